@@ -1,0 +1,35 @@
+// A position or a step in the plane, with y pointing down.
+pub data Vector { x: F64 = 0.0, y: F64 = 0.0 }
+pub Vector is vector
+
+// The step of length 1 at this angle, in radians clockwise from the right.
+pub fn heading(angle: F64) -> Vector { Vector { x: angle.cos(), y: angle.sin() } }
+
+pub fn Vector.dot(self, other: Vector) -> F64 { @x * other.x + @y * other.y }
+pub fn Vector.cross(self, other: Vector) -> F64 { @x * other.y - @y * other.x }
+pub fn Vector.length(self) -> F64 { @dot(self).sqrt() }
+pub fn Vector.distance_to(self, other: Vector) -> F64 { (other - self).length() }
+pub fn Vector.toward(self, other: Vector, share: F64) -> Vector { self + (other - self) * share }
+
+// A step of zero has no direction, and stays zero.
+pub fn Vector.direction(self) -> Vector {
+  length = @length()
+  if length == 0.0 { self } else { self / length }
+}
+
+// Turns this by the other's angle, and scales it by the other's length.
+pub fn Vector.turned_by(self, turn: Vector) -> Vector {
+  Vector { x: @x * turn.x - @y * turn.y, y: @x * turn.y + @y * turn.x }
+}
+
+pub fn center_of(points: [Vector]) -> Vector {
+  var total = Vector {}
+  for point in points { total += point }
+  total / F64(max(points.size, 1))
+}
+
+pub fn length_of(path: [Vector]) -> F64 {
+  var total = 0.0
+  for i in 1..path.size { total += path[i - 1].distance_to(path[i]) }
+  total
+}
