@@ -1,4 +1,4 @@
-fn at(x: Int, y: Int) -> Vector { Vector { x: F64(x), y: F64(y) } }
+import ./samples { at }
 
 test "a fast stroke and a slow one lay the same evenly spaced specks" {
   fast = sketch_of([[at(100, 50), at(150, 50)]])

@@ -1,0 +1,119 @@
+// The geometry of a shape, or of a piece of a drawing. Every curve has the same number of points,
+// so any two can be compared point by point.
+import ./vector { Vector, center_of, length_of }
+
+pub const curve_points = 32
+
+// A path counts as a loop if its ends are within this share of its length.
+const widest_loop_gap = 0.12
+
+// A loop's last point joins its first.
+pub data Curve { points: List<Vector>, is_loop: Bool } where points.size == curve_points
+
+// One curve, which may have another attached to it, as a pot has a handle.
+pub data Figure { spine: Curve, limb: Curve? = none }
+
+// How a figure is placed. A pose can move, turn, resize and mirror it, but can't bend it.
+pub data Pose {
+  turn: Vector = Vector { x: 1.0 },
+  shift: Vector = Vector {},
+  is_mirrored: Bool = false,
+}
+
+pub fn Pose.place(self, point: Vector) -> Vector {
+  facing = if @is_mirrored { Vector { x: -point.x, y: point.y } } else { point }
+  facing.turned_by(@turn) + @shift
+}
+
+pub fn Curve.placed(self, pose: Pose) -> Curve {
+  Curve { points: @points.map(point => pose.place(point)), is_loop: @is_loop }
+}
+
+// The line that a pen would follow to draw it.
+pub fn Curve.path(self) -> List<Vector> {
+  if @is_loop { @points + [@points[0]] } else { @points }
+}
+
+pub fn Figure.placed(self, pose: Pose) -> Figure {
+  Figure { spine: @spine.placed(pose), limb: @limb.map(limb => limb.placed(pose)) }
+}
+
+pub fn Figure.curves(self) -> List<Curve> {
+  if @limb is some(limb) { [@spine, limb] } else { [@spine] }
+}
+
+pub fn Figure.paths(self) -> List<List<Vector>> { @curves().map(curve => curve.path()) }
+pub fn Figure.points(self) -> List<Vector> { @curves().flat_map(curve => curve.points) }
+pub fn Figure.length(self) -> F64 { @paths().sum(path => length_of(path)) }
+
+// The same figure, centered in the square from -1 to 1 and touching its sides.
+pub fn Figure.normalized(self) -> Figure { @placed(framing(@points(), Vector {}, 1.0)) }
+
+// The pose that fits these points into a square, keeping their proportions.
+pub fn framing(points: [Vector], center: Vector, half_side: F64) -> Pose {
+  var low = points.first() else return Pose {}
+  var high = low
+  for point in points {
+    low = Vector { x: min(low.x, point.x), y: min(low.y, point.y) }
+    high = Vector { x: max(high.x, point.x), y: max(high.y, point.y) }
+  }
+
+  side = max(high.x - low.x, high.y - low.y)
+  scale = if side > 0.0 { 2.0 * half_side / side } else { 1.0 }
+  Pose { turn: Vector { x: scale }, shift: center - low.toward(high, 0.5) * scale }
+}
+
+// The curve that follows a path.
+pub fn curve_along(path: [Vector]) -> Curve {
+  require path.size >= 2
+
+  // People overshoot when they close a loop, so it ends where it comes nearest to its start.
+  late = path.size * 4 / 5
+  end = late + nearest_in(path[late..], path[0])
+  if path[end].distance_to(path[0]) < length_of(path) * widest_loop_gap {
+    points = spread_along(path[..end + 1].list() + [path[0]], curve_points + 1)
+    return Curve { points: points[..curve_points], is_loop: true }
+  }
+
+  Curve { points: spread_along(path, curve_points), is_loop: false }
+}
+
+// A figure of two curves. A loop has no start of its own, so each begins where it faces the other,
+// and then two such figures line up wherever their pens began.
+pub fn joined(spine: Curve, limb: Curve) -> Figure {
+  Figure { spine: spine.facing(center_of(limb.points)), limb: limb.facing(center_of(spine.points)) }
+}
+
+fn Curve.facing(self, target: Vector) -> Curve {
+  if not @is_loop { return self }
+  start = nearest_in(@points, target)
+  Curve { points: @points[start..].list() + @points[..start].list(), is_loop: true }
+}
+
+// The position of the point that's nearest to the target.
+pub fn nearest_in(points: [Vector], target: Vector) -> Int {
+  var best = 0
+  for i, point in points {
+    if point.distance_to(target) < points[best].distance_to(target) { best = i }
+  }
+
+  best
+}
+
+// Evenly spaced points from one end of a path to the other.
+pub fn spread_along(path: [Vector], count: Int) -> List<Vector> {
+  require path.size >= 2 and count >= 2
+
+  spacing = length_of(path) / F64(count - 1)
+  var end = 1, passed = 0.0
+  List.filled_by(count, i => {
+    goal = spacing * F64(i)
+    while end < path.size - 1 and passed + path[end - 1].distance_to(path[end]) < goal {
+      passed += path[end - 1].distance_to(path[end])
+      end += 1
+    }
+
+    leg = path[end - 1].distance_to(path[end])
+    path[end - 1].toward(path[end], if leg > 0.0 { (goal - passed) / leg } else { 0.0 })
+  })
+}
