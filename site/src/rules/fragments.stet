@@ -1,0 +1,140 @@
+// The ways that the sea takes a drawing apart.
+import json { Json }
+import ./drawing { Drawing, Speck, path_of }
+import ./figure { Figure, curve_along, joined }
+
+// Anything with fewer specks is too small to have a shape worth learning.
+const smallest_fragment = 12
+
+// Strokes that come this close are touching.
+const touching_distance = 30.0
+
+// A run of one stroke's specks, from the first to the last, including both.
+pub data Stretch { stroke: Int, first: Int, last: Int } where 0 <= stroke and 0 <= first < last
+
+// A piece of a drawing: one stretch, or two that touch.
+pub data Fragment { spine: Stretch, limb: Stretch? = none }
+pub Fragment is Json
+
+pub fn Fragment.stretches(self) -> List<Stretch> {
+  if @limb is some(limb) { [@spine, limb] } else { [@spine] }
+}
+
+pub fn Fragment.ink(self) -> Int {
+  @stretches().sum(stretch => stretch.last - stretch.first + 1)
+}
+
+pub fn Stretch.is_in(self, drawing: Drawing) -> Bool {
+  @stroke < drawing.strokes.size and @last < drawing.strokes[@stroke].size
+}
+
+pub fn Fragment.is_in(self, drawing: Drawing) -> Bool {
+  @spine.is_in(drawing) and (@limb?.is_in(drawing) else true)
+}
+
+pub fn Stretch.specks(self, drawing: Drawing) -> List<Speck> {
+  drawing.strokes[@stroke][@first..@last + 1]
+}
+
+pub fn Fragment.figure(self, drawing: Drawing) -> Figure {
+  spine = curve_along(path_of(@spine.specks(drawing)))
+  limb = @limb else return Figure { spine }
+  joined(spine, curve_along(path_of(limb.specks(drawing))))
+}
+
+// The pieces that could become shapes: whole strokes, the parts between their corners, and pairs of
+// strokes that touch. The largest come first.
+pub fn notable_fragments(drawing: Drawing) -> List<Fragment> {
+  var found = touching_pairs(drawing)
+  for stroke, specks in drawing.strokes {
+    for stretch in stretches_between(stroke, corners_of(specks), 2) {
+      found.push(Fragment { spine: stretch })
+    }
+  }
+
+  found.filter(each => each.ink() >= smallest_fragment).sorted_by(each => -each.ink())
+}
+
+// The stretches that a shape could be laid along. They may end partway round a bend, since a young
+// sea has to piece a bend together.
+pub fn fitting_stretches(drawing: Drawing) -> List<Stretch> {
+  var found = List<Stretch>()
+  for stroke, specks in drawing.strokes {
+    corners = corners_of(specks)
+    found.append(stretches_between(stroke, corners, 2))
+    found.append(stretches_between(stroke, subdivided(corners), 8))
+  }
+
+  Set.of(found).keys()
+}
+
+// The whole stroke, and each stretch from one landmark to another that's at most `reach` further
+// on.
+fn stretches_between(stroke: Int, landmarks: [Int], reach: Int) -> List<Stretch> {
+  whole = Stretch { stroke, first: 0, last: landmarks[landmarks.size - 1] }
+  var found: List<Stretch> = [whole]
+  for i, first in landmarks {
+    for last in landmarks[i + 1..min(i + 1 + reach, landmarks.size)] {
+      stretch = Stretch { stroke, first, last }
+      if stretch != whole { found.push(stretch) }
+    }
+  }
+
+  found
+}
+
+// The positions of a stroke's two ends, and of each sharp turn between them.
+fn corners_of(specks: [Speck]) -> List<Int> {
+  var corners: List<Int> = [0]
+  if specks.size >= smallest_fragment {
+    for i in 3..specks.size - 3 {
+      turn = turn_at(specks, i)
+      is_sharpest = turn >= turn_at(specks, i - 1) and turn > turn_at(specks, i + 1)
+      if turn > 0.9 and is_sharpest and i - corners[corners.size - 1] >= 3 { corners.push(i) }
+    }
+  }
+
+  corners + [specks.size - 1]
+}
+
+// How far a stroke turns at a speck, in radians.
+fn turn_at(specks: [Speck], i: Int) -> F64 {
+  before = specks[i].point() - specks[i - 2].point()
+  after = specks[i + 2].point() - specks[i].point()
+  before.cross(after).atan2(before.dot(after)).abs()
+}
+
+// Adds landmarks between the corners, so that none is more than 9 specks from the next.
+fn subdivided(corners: [Int]) -> List<Int> {
+  var landmarks: List<Int> = [0]
+  for i in 1..corners.size {
+    gap = corners[i] - corners[i - 1]
+    parts = gap.ceil_div(9)
+    for part in 1..=parts { landmarks.push(corners[i - 1] + gap * part / parts) }
+  }
+
+  landmarks
+}
+
+// Each stroke with each shorter one that ends on it, unless that's too slight to matter.
+pub fn touching_pairs(drawing: Drawing) -> List<Fragment> {
+  var pairs = List<Fragment>()
+  for i, long in drawing.strokes {
+    for j, short in drawing.strokes {
+      is_shorter = (short.size, i) < (long.size, j)
+      is_slight = short.size < smallest_fragment or short.size * 5 < long.size
+      if is_shorter and not is_slight and ends_on(short, long) {
+        spine = Stretch { stroke: i, first: 0, last: long.size - 1 }
+        pairs.push(Fragment { spine, limb: Stretch { stroke: j, first: 0, last: short.size - 1 } })
+      }
+    }
+  }
+
+  pairs
+}
+
+fn ends_on(stroke: [Speck], other: [Speck]) -> Bool {
+  [stroke[0], stroke[stroke.size - 1]].any(end => {
+    other.any(speck => speck.point().distance_to(end.point()) <= touching_distance)
+  })
+}

@@ -1,0 +1,35 @@
+import ./samples { arc, at, circle, drawing_of }
+import ./stencils { Stencil }
+
+fn spans(fragments: [Fragment]) -> List<(Int, Int)> {
+  fragments.map(each => (each.spine.first, each.spine.last))
+}
+
+test "a stroke is noticed whole, and between its corners, largest first" {
+  // The arms are 20 and 15 specks long.
+  corner = drawing_of([[at(100, 100), at(340, 100), at(340, 280)]])
+  expect spans(notable_fragments(corner)) == [(0, 35), (0, 20), (20, 35)]
+}
+
+test "a smooth stroke has no corners" {
+  expect notable_fragments(drawing_of([circle(at(500, 500), 200)])).size == 1
+}
+
+test "a dot is too small to learn from, but a shape can be laid on it" {
+  dot = drawing_of([[at(500, 500)]])
+  expect notable_fragments(dot).is_empty()
+  expect fitting_stretches(dot) == [Stretch { stroke: 0, first: 0, last: 8 }]
+}
+
+test "strokes make a pair only if they touch, and the longer is the spine" {
+  handle = arc(at(700, 500), 120, -0.29, 0.29)
+  pairs = touching_pairs(drawing_of([handle, circle(at(500, 500), 200)]))
+  expect pairs.map(pair => (pair.spine.stroke, pair.limb?.stroke else -1)) == [(1, 0)]
+  expect touching_pairs(drawing_of([handle, circle(at(250, 500), 200)])).is_empty()
+}
+
+test "every piece lies within its drawing" (stencil: Stencil, seed: u8) {
+  drawing = stencil.trace(seed).drawing() else panic("a stencil has strokes")
+  expect notable_fragments(drawing).all(each => each.is_in(drawing))
+  expect fitting_stretches(drawing).all(each => each.is_in(drawing))
+}
