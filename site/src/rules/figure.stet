@@ -1,6 +1,6 @@
 // The geometry of a shape, or of a piece of a drawing. Every curve has the same number of points,
 // so any two can be compared point by point.
-import ./vector { Vector, center_of, length_of }
+import ./vector { Vector, bounds_of, center_of, length_of }
 
 pub const curve_points = 32
 
@@ -51,13 +51,7 @@ pub fn Figure.normalized(self) -> Figure { @placed(framing(@points(), Vector {},
 
 // The pose that fits these points into a square, keeping their proportions.
 pub fn framing(points: [Vector], center: Vector, half_side: F64) -> Pose {
-  var low = points.first() else return Pose {}
-  var high = low
-  for point in points {
-    low = Vector { x: min(low.x, point.x), y: min(low.y, point.y) }
-    high = Vector { x: max(high.x, point.x), y: max(high.y, point.y) }
-  }
-
+  (low, high) = bounds_of(points)
   side = max(high.x - low.x, high.y - low.y)
   scale = if side > 0.0 { 2.0 * half_side / side } else { 1.0 }
   Pose { turn: Vector { x: scale }, shift: center - low.toward(high, 0.5) * scale }

@@ -33,3 +33,15 @@ pub fn length_of(path: [Vector]) -> F64 {
   for i in 1..path.size { total += path[i - 1].distance_to(path[i]) }
   total
 }
+
+// The top left and bottom right corners of the smallest box that holds the points.
+pub fn bounds_of(points: [Vector]) -> (Vector, Vector) {
+  var low = points.first() else Vector {}
+  var high = low
+  for point in points {
+    low = Vector { x: min(low.x, point.x), y: min(low.y, point.y) }
+    high = Vector { x: max(high.x, point.x), y: max(high.y, point.y) }
+  }
+
+  (low, high)
+}

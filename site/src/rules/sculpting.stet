@@ -1,0 +1,113 @@
+// Makes a copy of a drawing, by trying every shape on every part of it.
+import ./choosing { Offer, Piece, Placement, choose }
+import ./drawing { Drawing, path_of, speck_spacing }
+import ./figure { Figure }
+import ./fitting { Fit, fit, fit_curve }
+import ./fragments { Fragment, fitting_stretches, touching_pairs }
+import ./shapes { Shape }
+import ./vector { Vector, bounds_of }
+
+// A shape explains a speck if it passes within this distance, and runs within about 40° of the pen.
+const reach = 24.0
+const least_alignment = 0.77
+
+// A worse fit than this isn't offered.
+const worst_misfit = 0.3
+
+pub fn sculpt(vocabulary: [Shape], drawing: Drawing) -> List<Piece> {
+  claim every piece in result { piece.offer.placement.slot < vocabulary.size }
+  claim identical(result, choose(offers_for(vocabulary, drawing)))
+
+  choose(offers_for(vocabulary, drawing))
+}
+
+// The figure that a placement stands for.
+pub fn figure_at(vocabulary: [Shape], placement: Placement) -> Figure {
+  vocabulary[placement.slot].figure.placed(placement.pose)
+}
+
+// How much of the drawing these specks are, rounded down so that 100 means all of it.
+pub fn percent_of(drawing: Drawing, specks: Int) -> Int { specks * 100 / drawing.ink() }
+
+// The best-loved shapes come first, and then the closest fits, since that's how ties are broken.
+fn offers_for(vocabulary: [Shape], drawing: Drawing) -> List<Offer> {
+  claim every offer in result { offer.placement.slot < vocabulary.size }
+
+  targets = targets_in(drawing)
+  ink = ink_of(drawing)
+  var ranked = List<(Int, F64, Offer)>()
+  for slot, shape in vocabulary {
+    for found in close_fits(shape.figure, targets) {
+      placed = shape.figure.placed(found.pose)
+      length = (placed.length() / speck_spacing).to_int_clamped(0, 100_000)
+      placement = Placement { slot, pose: found.pose }
+      offer = Offer { placement, specks: specks_along(placed, ink), length }
+      ranked.push((-shape.love, found.misfit, offer))
+    }
+  }
+
+  ranked.sort_by(entry => (entry.0, entry.1.ordered_bits()))
+  ranked.map(entry => entry.2)
+}
+
+fn targets_in(drawing: Drawing) -> List<Figure> {
+  fragments = touching_pairs(drawing) + fitting_stretches(drawing).map(spine => Fragment { spine })
+  fragments.map(fragment => fragment.figure(drawing))
+}
+
+// A shape that has a limb is also tried by its spine alone, and the limb comes along uninvited.
+fn close_fits(figure: Figure, targets: [Figure]) -> List<Fit> {
+  targets
+    .filter_map(target => {
+      if target.limb is none {
+        some(fit_curve(figure.spine, target.spine))
+      } else {
+        fit(figure, target)
+      }
+    })
+    .filter(found => found.misfit <= worst_misfit)
+}
+
+// A speck, and the way that the pen was going there.
+data Mark { point: Vector, direction: Vector }
+
+fn ink_of(drawing: Drawing) -> List<Mark> {
+  var marks = List<Mark>()
+  for stroke in drawing.strokes {
+    path = path_of(stroke)
+    for i, point in path {
+      step = path[min(i + 1, path.size - 1)] - path[max(i - 1, 0)]
+      marks.push(Mark { point, direction: step.direction() })
+    }
+  }
+
+  marks
+}
+
+fn specks_along(figure: Figure, ink: [Mark]) -> List<Int> {
+  paths = figure.paths()
+  (low, high) = bounds_of(figure.points())
+  var specks = List<Int>()
+  for i, mark in ink {
+    is_close = low.x - reach <= mark.point.x <= high.x + reach
+      and low.y - reach <= mark.point.y <= high.y + reach
+    if is_close and paths.any(path => runs_along(path, mark)) { specks.push(i) }
+  }
+
+  specks
+}
+
+fn runs_along(path: [Vector], mark: Mark) -> Bool {
+  for i in 1..path.size {
+    leg = path[i] - path[i - 1]
+    offset = mark.point - path[i - 1]
+    square = leg.dot(leg)
+    miss = offset - leg * (offset.dot(leg) / square).clamp(0.0, 1.0)
+    if miss.dot(miss) <= reach * reach
+        and leg.direction().dot(mark.direction).abs() >= least_alignment {
+      return true
+    }
+  }
+
+  false
+}
