@@ -2,6 +2,7 @@
 import math { tau }
 import ./drawing { Drawing }
 import ./figure { Figure, curve_along }
+import ./lessons { Memory }
 import ./sketch { sketch_of }
 import ./vector { Vector, heading }
 
@@ -30,4 +31,10 @@ pub fn figure_of(path: [Vector]) -> Figure { Figure { spine: curve_along(path) }
 
 pub fn drawing_of(paths: [List<Vector>]) -> Drawing {
   sketch_of(paths).drawing() else panic("a sample needs a stroke")
+}
+
+pub const noon: Moment = Moment.from_ms(1_800_014_400_000)
+
+pub fn memory_of(paths: [List<Vector>]) -> Memory {
+  Memory { drawing: drawing_of(paths), fed_at: noon, bowl_name: "Sample" }
 }

@@ -1,0 +1,63 @@
+// Finds the pieces of a drawing that the sea has no shape for, and has seen before.
+import ./figure { Figure }
+import ./fitting { resembles }
+import ./fragments { Fragment, notable_fragments }
+import ./lessons { Lesson, Memory, figure_taught_by, lessons_needed }
+import ./shapes { Shape }
+
+// The sea dwells on only the largest new pieces of a drawing, which bounds the search.
+const max_notions = 24
+
+// A piece that might become a shape. Its first lesson is from the drawing that it was noticed in.
+pub data Notion { lessons: List<Lesson> }
+
+pub fn Notion.figure(self) -> Figure { figure_taught_by(@lessons) }
+pub fn Notion.is_ripe(self) -> Bool { @lessons.size == lessons_needed }
+
+// The notions that a drawing stirs. The most often seen come first, and then the largest.
+pub fn notions_in(newest: Memory, earlier: [Memory], vocabulary: [Shape]) -> List<Notion> {
+  var notions = new_fragments(newest, vocabulary)
+    .map(fragment => { Notion { lessons: [Lesson { memory: newest, fragment }] } })
+  notions.truncate(max_notions)
+
+  for memory in earlier {
+    pieces = notable_fragments(memory.drawing).map(each => (each, each.figure(memory.drawing)))
+    for edit notion in notions { notion.look_in(memory, pieces) }
+  }
+
+  // Three wobbly circles may each look new, and yet have only a circle in common.
+  notions.retain(notion => not is_known(notion.figure(), vocabulary))
+  notions.sorted_by(notion => -notion.lessons.size)
+}
+
+// A drawing counts once, however often it's fed and however many times it has the piece.
+fn Notion.look_in(edit self, memory: Memory, pieces: [(Fragment, Figure)]) {
+  if @is_ripe() or @lessons.any(lesson => lesson.memory.drawing == memory.drawing) { return }
+  sought = @lessons[0].figure()
+  (fragment, _) = pieces.first_where(piece => resembles(sought, piece.1)) else return
+  @lessons.push(Lesson { memory, fragment })
+}
+
+pub fn is_known(figure: Figure, vocabulary: [Shape]) -> Bool {
+  vocabulary.any(shape => resembles(shape.figure, figure))
+}
+
+fn new_fragments(memory: Memory, vocabulary: [Shape]) -> List<Fragment> {
+  fragments = notable_fragments(memory.drawing)
+  known = fragments.filter(each => is_known(each.figure(memory.drawing), vocabulary))
+  fragments.filter(each => not known.any(familiar => accounts_for(familiar, each)))
+}
+
+// A sea that knows a triangle needn't learn its corners, and one that knows a pot with a handle
+// needn't learn that pot again with a spout.
+fn accounts_for(known: Fragment, other: Fragment) -> Bool {
+  if known.limb is none and other.limb is none {
+    return known.spine.stroke == other.spine.stroke
+      and known.spine.first <= other.spine.first
+      and other.spine.last <= known.spine.last
+  }
+
+  known.limb is not none
+    and other.limb is not none
+    and known.stretches().any(stretch => other.stretches().has(stretch))
+}
