@@ -2,8 +2,10 @@
 import ./figure { Curve, Figure, Pose, curve_points }
 import ./vector { Vector, center_of }
 
-// Figures that differ by less than this are the same shape, drawn by an unsteady hand.
-const most_difference = 0.22
+// Figures that differ by less than the first of these are the same shape. Two quick sketches of a
+// star often differ by more, so the second is the limit for one to call the other to mind.
+const same_shape = 0.22
+const same_idea = 0.29
 
 // Of two poses that fit about as well, the one that keeps a figure upright is better.
 const tilt_cost = 0.01
@@ -79,7 +81,9 @@ fn least_squares(source: [Vector], target: [Vector], is_mirrored: Bool) -> (Pose
 }
 
 // Whether two figures are the same shape, at any size or angle, or in a mirror.
-pub fn resembles(a: Figure, b: Figure) -> Bool { difference(a, b) < most_difference }
+pub fn resembles(a: Figure, b: Figure) -> Bool { difference(a, b) < same_shape }
+
+pub fn recalls(a: Figure, b: Figure) -> Bool { difference(a, b) < same_idea }
 
 // Distance alone can hardly tell a square from a ring, so this also counts how far the two lines'
 // directions differ.

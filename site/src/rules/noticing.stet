@@ -1,6 +1,6 @@
 // Finds the pieces of a drawing that the sea has no shape for, and has seen before.
 import ./figure { Figure }
-import ./fitting { resembles }
+import ./fitting { recalls, resembles }
 import ./fragments { Fragment, notable_fragments }
 import ./lessons { Lesson, Memory, figure_taught_by, lessons_needed }
 import ./shapes { Shape }
@@ -22,7 +22,7 @@ pub fn notions_in(newest: Memory, earlier: [Memory], vocabulary: [Shape]) -> Lis
 
   for memory in earlier {
     pieces = notable_fragments(memory.drawing).map(each => (each, each.figure(memory.drawing)))
-    for edit notion in notions { notion.look_in(memory, pieces) }
+    for edit notion in notions { notion.look_in(memory, pieces, vocabulary) }
   }
 
   // Three wobbly circles may each look new, and yet have only a circle in common.
@@ -31,10 +31,12 @@ pub fn notions_in(newest: Memory, earlier: [Memory], vocabulary: [Shape]) -> Lis
 }
 
 // A drawing counts once, however often it's fed and however many times it has the piece.
-fn Notion.look_in(edit self, memory: Memory, pieces: [(Fragment, Figure)]) {
+fn Notion.look_in(edit self, memory: Memory, pieces: [(Fragment, Figure)], vocabulary: [Shape]) {
   if @is_ripe() or @lessons.any(lesson => lesson.memory.drawing == memory.drawing) { return }
   sought = @lessons[0].figure()
-  (fragment, _) = pieces.first_where(piece => resembles(sought, piece.1)) else return
+  found =
+    pieces.first_where(((_, seen)) => recalls(sought, seen) and not is_known(seen, vocabulary))
+  (fragment, _) = found else return
   @lessons.push(Lesson { memory, fragment })
 }
 

@@ -38,3 +38,10 @@ test "what the sea already has a shape for stirs nothing, and nor do its parts" 
   expect not sightings(box, []).is_empty()
   expect notions_in(box, [], knowing_boxes).is_empty()
 }
+
+test "a house is nearly round, but circles aren't sightings of it" {
+  house = memory_of([
+    [at(200, 800), at(200, 450), at(450, 200), at(700, 450), at(700, 800), at(200, 800)],
+  ])
+  expect sightings(house, [memory_of([circle(at(500, 500), 200)])]).all(count => count == 1)
+}

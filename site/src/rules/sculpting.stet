@@ -8,11 +8,11 @@ import ./shapes { Shape }
 import ./vector { Vector, bounds_of }
 
 // A shape explains a speck if it passes within this distance, and runs within about 40° of the pen.
-const reach = 24.0
+const reach = 22.0
 const least_alignment = 0.77
 
 // A worse fit than this isn't offered.
-const worst_misfit = 0.3
+const worst_misfit = 0.2
 
 pub fn sculpt(vocabulary: [Shape], drawing: Drawing) -> List<Piece> {
   claim every piece in result { piece.offer.placement.slot < vocabulary.size }

@@ -52,7 +52,7 @@ test "every speck that a copy explains is near its piece" {
     paths = figure_at(innate_shapes(), piece.offer.placement).paths()
     outline = paths.flat_map(path => figure.spread_along(path, 800))
     for i in piece.offer.specks {
-      expect outline.any(point => point.distance_to(specks[i]) < 24.5)
+      expect outline.any(point => point.distance_to(specks[i]) < 22.5)
     }
   }
 }

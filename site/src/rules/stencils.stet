@@ -12,10 +12,10 @@ fn Stencil.strokes(self) -> Str {
   match self {
     :teapot => """
       50,34 66,40 73,56 66,72 50,78 34,72 27,56 34,40 50,34
-      69,43 78,35 89,37 93,48 87,60 77,66 71,64
-      29,47 20,46 15,38 8,33 8,33 11,44 16,58 30,66
+      69,43 77,36 87,36 92,46 89,59 79,66 70,66
+      28,51 22,49 18,43 11,40 11,40 15,49 20,59 28,63
       38,36 43,29 50,27 57,29 62,36
-      50,27 46,23 50,19 54,23 50,27
+      50,24
       36,80 64,80
       """
     :visitor => """
@@ -39,23 +39,23 @@ fn Stencil.strokes(self) -> Str {
       """
     :fish => """
       8,52 22,36 42,31 60,39 74,52 74,52 60,64 42,71 22,67 8,52
-      74,52 93,34 93,34 88,52 93,70 93,70 74,52
+      74,52 74,52 93,34 93,34 88,52 93,70 93,70 74,52 74,52
       33,31 44,17 58,16 58,16 56,36
       22,48
       31,41 35,51 31,62
       """
     :snail => """
       44,50 48,46 44,41 36,44 35,54 44,61 56,56 59,43 51,31 36,29 23,38 21,55 30,69 46,73
-      6,78 30,76 58,76 74,68 78,52 85,47 91,54 87,72 72,84 40,85 6,78
+      6,78 6,78 30,76 58,76 74,68 78,52 85,47 91,54 87,72 72,84 40,85 6,78 6,78
       80,48 75,32
       87,47 93,32
       """
     :boat => """
-      14,64 86,64 86,64 72,79 72,79 28,79 28,79 14,64
+      14,64 14,64 86,64 86,64 72,79 72,79 28,79 28,79 14,64 14,64
       48,63 48,12
-      52,16 68,34 78,57 78,57 52,57 52,57 52,16
-      44,24 44,57 44,57 22,57 22,57 44,24
-      6,88 17,84 28,89 39,84 50,89 61,84 72,89 83,84 94,88
+      54,16 54,16 70,34 80,57 80,57 54,57 54,57 54,16 54,16
+      42,24 42,24 42,57 42,57 20,57 20,57 42,24 42,24
+      8,85 18,92 29,85 39,92 50,85 60,92 71,85 81,92 92,85
       """
   }
 }
@@ -80,12 +80,16 @@ fn read_number(text: Str) -> F64 { text.to_float() else panic("a stencil has a b
 
 // A Catmull-Rom spline through the points.
 fn smooth_path(points: [Vector]) -> List<Vector> {
+  last = points.size - 1
+  is_loop = last > 1 and points[0] == points[last]
+  (before, after) = if is_loop { (points[last - 1], points[1]) } else { (points[0], points[last]) }
+  guides = [before].list() + points.list() + [after]
   var path: List<Vector> = [points[0]]
   for i in 1..points.size {
     (from, to) = (points[i - 1], points[i])
     if from == to { continue }
-    leaving = from + (to - points[max(i - 2, 0)]) / 6.0
-    arriving = to - (points[min(i + 1, points.size - 1)] - from) / 6.0
+    leaving = from + (to - guides[i - 1]) / 6.0
+    arriving = to - (guides[i + 2] - from) / 6.0
     for step in 1..=12 {
       path.push(bezier(from, leaving, arriving, to, F64(step) / 12.0))
     }
