@@ -37,7 +37,10 @@ pub spec fn gain(offer: Offer, earlier: [Piece]) -> Int {
 // tie.
 pub fn choose(offers: [Offer]) -> List<Piece> {
   claim result.size <= max_pieces
-  claim every piece in result { offers.has(piece.offer) and piece.explains > 0 }
+  claim every piece in result {
+    piece.explains > 0 and any offer in offers { identical(offer, piece.offer) }
+  }
+
   claim every i, piece in result { piece.explains == new_specks(piece.offer, result[..i]) }
   claim every i, piece in result {
     every offer in offers { gain(offer, result[..i]) <= piece.explains }

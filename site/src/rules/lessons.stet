@@ -18,6 +18,7 @@ pub Memory is Json
 
 // A particular piece of a particular drawing.
 pub data Lesson { memory: Memory, fragment: Fragment } where fragment.is_in(memory.drawing)
+pub Lesson is Json
 
 pub fn Lesson.figure(self) -> Figure { @fragment.figure(@memory.drawing) }
 

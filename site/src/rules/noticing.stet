@@ -14,8 +14,18 @@ pub data Notion { lessons: List<Lesson> }
 pub fn Notion.figure(self) -> Figure { figure_taught_by(@lessons) }
 pub fn Notion.is_ripe(self) -> Bool { @lessons.size == lessons_needed }
 
+// The first lesson is from the newest drawing. Each of the others is from a drawing that the sea
+// remembers, and points to a piece of it that's like the first.
+pub spec fn is_traceable(lessons: [Lesson], newest: Memory, earlier: [Memory]) -> Bool {
+  lessons.size >= 1 and lessons[0].memory == newest and every i in 1..lessons.size {
+    earlier.has(lessons[i].memory) and recalls(lessons[0].figure(), lessons[i].figure())
+  }
+}
+
 // The notions that a drawing stirs. The most often seen come first, and then the largest.
 pub fn notions_in(newest: Memory, earlier: [Memory], vocabulary: [Shape]) -> List<Notion> {
+  claim every notion in result { is_traceable(notion.lessons, newest, earlier) }
+
   var notions = new_fragments(newest, vocabulary)
     .map(fragment => { Notion { lessons: [Lesson { memory: newest, fragment }] } })
   notions.truncate(max_notions)
@@ -34,10 +44,12 @@ pub fn notions_in(newest: Memory, earlier: [Memory], vocabulary: [Shape]) -> Lis
 fn Notion.look_in(edit self, memory: Memory, pieces: [(Fragment, Figure)], vocabulary: [Shape]) {
   if @is_ripe() or @lessons.any(lesson => lesson.memory.drawing == memory.drawing) { return }
   sought = @lessons[0].figure()
-  found =
-    pieces.first_where(((_, seen)) => recalls(sought, seen) and not is_known(seen, vocabulary))
-  (fragment, _) = found else return
-  @lessons.push(Lesson { memory, fragment })
+  for (fragment, seen) in pieces {
+    if recalls(sought, seen) and not is_known(seen, vocabulary) {
+      @lessons.push(Lesson { memory, fragment })
+      return
+    }
+  }
 }
 
 pub fn is_known(figure: Figure, vocabulary: [Shape]) -> Bool {

@@ -1,9 +1,11 @@
 // Paths and drawings that the rules' tests share.
 import math { tau }
+import ./bowl { Bowl }
 import ./drawing { Drawing }
 import ./figure { Figure, curve_along }
 import ./lessons { Memory }
 import ./sketch { sketch_of }
+import ./stencils { Stencil }
 import ./vector { Vector, heading }
 
 pub fn at(x: Int, y: Int) -> Vector { Vector { x: F64(x), y: F64(y) } }
@@ -37,4 +39,18 @@ pub const noon: Moment = Moment.from_ms(1_800_014_400_000)
 
 pub fn memory_of(paths: [List<Vector>]) -> Memory {
   Memory { drawing: drawing_of(paths), fed_at: noon, bowl_name: "Sample" }
+}
+
+pub fn traced(stencil: Stencil, seed: Int) -> Drawing {
+  stencil.trace(seed).drawing() else panic("a stencil has strokes")
+}
+
+// A bowl that has been fed several tracings of each stencil in turn.
+pub fn raised_on(diet: [Stencil], helpings: Int) -> Bowl {
+  var bowl = Bowl(diet.map(stencil => stencil.name).join(" and "), noon)
+  for stencil in diet {
+    for seed in 0..helpings { _ = bowl.feed(traced(stencil, seed), noon) }
+  }
+
+  bowl
 }

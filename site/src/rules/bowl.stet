@@ -1,0 +1,110 @@
+// One bowl of the sea. Only this file can change a bowl, so it's here that the rules are kept.
+import json { Json }
+import ./drawing { Drawing }
+import ./lessons { Learned, Love, Memory, max_love }
+import ./names { coin_name }
+import ./noticing { Notion, is_traceable, notions_in }
+import ./sculpting { sculpt }
+import ./shapes { Shape, innate_count, innate_shapes }
+
+pub const vocabulary_size = 12
+pub const max_memories = 24
+const max_learned = vocabulary_size - innate_count
+
+// This is enough to keep a new shape from being the next to go.
+const first_love = 300
+
+pub type Bowl {
+  pub readonly name: Text,
+  pub readonly filled_at: Moment,
+  pub readonly learned: List<Learned> = [],
+  // The latest drawings, newest first.
+  pub readonly memories: List<Memory> = [],
+}
+  claim @learned.size <= max_learned
+  claim @memories.size <= max_memories
+
+pub Bowl is Json
+
+// What a feeding did to the vocabulary.
+pub data Growth { slot: Int, forgotten: Text? }
+
+pub fn Bowl.new(name: Str, now: Moment) -> Bowl { Bowl { name, filled_at: now } }
+
+// The innate shapes, and then the learned ones.
+pub fn Bowl.vocabulary(self) -> List<Shape> {
+  claim result.size <= 12
+  claim identical(result, innate_shapes() + @learned.map(each => each.shape()))
+
+  innate_shapes() + @learned.map(each => each.shape())
+}
+
+// What's stirring after the latest drawing.
+pub fn Bowl.notions(self) -> List<Notion> {
+  newest = @memories.first() else return []
+  notions_in(newest, @memories[1..], @vocabulary())
+}
+
+// The sea learns at most one shape from each feeding, and gives none if it learned nothing.
+pub fn Bowl.feed(edit self, drawing: Drawing, now: Moment) -> Growth? {
+  spec fed = Memory { drawing, fed_at: now, bowl_name: old @name }
+
+  // Every shape keeps its lessons, apart from a new one, whose lessons are drawings that were fed.
+  claim every i, shape in @learned {
+    if result?.slot == innate_count + i {
+      is_traceable(shape.lessons, fed, old @memories)
+    } else {
+      i < old @learned.size and shape.lessons == (old @learned)[i].lessons
+    }
+  }
+
+  claim @learned.size == min(old @learned.size + (if result is none { 0 } else { 1 }), max_learned)
+  claim every memory in @memories { memory == fed or (old @memories).has(memory) }
+
+  @admire(drawing)
+  @remember(Memory { drawing, fed_at: now, bowl_name: @name })
+  notion = try @notions().first_where(each => each.is_ripe())
+  name = coin_name(drawing, @learned.map(each => each.name))
+  @learn(Learned { name, lessons: notion.lessons, love: first_love })
+}
+
+// Love is a running average of how much of each drawing a shape explains.
+fn Bowl.admire(edit self, drawing: Drawing) {
+  pieces = sculpt(@vocabulary(), drawing)
+  for i, edit shape in @learned {
+    own = pieces.filter(piece => piece.offer.placement.slot == innate_count + i)
+    share = own.sum(piece => piece.explains) * max_love / drawing.ink()
+    shape.love = (shape.love * 7 + share) / 8
+  }
+}
+
+fn Bowl.remember(edit self, memory: Memory) {
+  @memories.retain(other => other.drawing != memory.drawing)
+  @memories.insert(0, memory)
+  @memories.truncate(max_memories)
+}
+
+// In a full vocabulary, the new shape takes the place of the least loved.
+fn Bowl.learn(edit self, shape: Learned) -> Growth {
+  if @learned.size < max_learned {
+    @learned.push(shape)
+    return Growth { slot: innate_count + @learned.size - 1, forgotten: none }
+  }
+
+  position = least_loved(@learned)
+  forgotten = replace(edit @learned[position], shape)
+  Growth { slot: innate_count + position, forgotten: forgotten.name }
+}
+
+pub fn least_loved(shapes: [Learned]) -> Int {
+  require not shapes.is_empty()
+  claim 0 <= result < shapes.size
+  claim every shape in shapes { shapes[result].love <= shape.love }
+
+  var least = 0
+  for i, shape in shapes {
+    if shape.love < shapes[least].love { least = i }
+  }
+
+  least
+}

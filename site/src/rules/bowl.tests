@@ -1,0 +1,80 @@
+import ./samples { at, drawing_of, hook, noon, raised_on, traced }
+import ./stencils { Stencil }
+
+fn hook_drawing(x: Int) -> Drawing { drawing_of([hook(x, 700, 120)]) }
+
+test "a new sea knows three shapes" {
+  expect Bowl("A", noon).vocabulary().map(shape => shape.name) == ["Reed", "Swell", "Bubble"]
+}
+
+test "a piece becomes a shape at its third drawing, and names those three" {
+  var bowl = Bowl("A", noon)
+  expect bowl.feed(hook_drawing(200), noon) is none
+  expect bowl.feed(traced(:visitor, 1), noon + 1m) is none
+  expect bowl.feed(hook_drawing(300), noon + 2m) is none
+  expect bowl.feed(hook_drawing(400), noon + 3m) == Growth { slot: 3, forgotten: none }
+
+  sources = bowl.learned[0].lessons.map(lesson => lesson.memory)
+  expect sources.map(each => each.drawing)
+    == [hook_drawing(400), hook_drawing(300), hook_drawing(200)]
+  expect sources.map(each => each.fed_at - noon) == [3m, 2m, 0m]
+
+  expect bowl.feed(hook_drawing(500), noon + 4m) is none
+}
+
+test "one drawing teaches nothing, however often it's fed" {
+  var bowl = Bowl("A", noon)
+  for _ in 0..5 { expect bowl.feed(hook_drawing(200), noon) is none }
+  expect bowl.memories.size == 1
+}
+
+test "a sea raised on teapots gives a visitor a handle" {
+  vocabulary = raised_on([:teapot], 5).vocabulary()
+  head = sculpt(vocabulary, traced(:visitor, 1))[0].offer.placement
+  expect vocabulary[head.slot].figure.limb is not none
+}
+
+test "love grows when a shape is used, and fades when it isn't" {
+  var bowl = Bowl("A", noon)
+  for x in [200, 300, 400] { _ = bowl.feed(hook_drawing(x), noon) }
+  expect bowl.learned[0].love == 300
+  _ = bowl.feed(hook_drawing(500), noon)
+  expect bowl.learned[0].love == 387  // An eighth of the way to 1000.
+  _ = bowl.feed(drawing_of([[at(0, 0), at(900, 0)]]), noon)
+  expect bowl.learned[0].love == 338
+}
+
+test "a shape outlasts the memory of the drawings that taught it" {
+  var bowl = Bowl("A", noon)
+  for x in [200, 300, 400] { _ = bowl.feed(hook_drawing(x), noon) }
+  for y in 0..30 { _ = bowl.feed(drawing_of([[at(0, y), at(900, y)]]), noon) }
+  expect bowl.memories.size == 24 and bowl.memories.all(each => each.drawing.ink() == 76)
+  expect bowl.learned[0].lessons[2].memory.drawing == hook_drawing(200)
+}
+
+test "a full sea forgets its least loved shape to learn another" {
+  var bowl = raised_on([:teapot, :fish, :snail], 6)
+  expect bowl.vocabulary().size == 12
+  for x in [200, 300] { _ = bowl.feed(traced(:boat, x), noon) }
+
+  before = bowl.learned
+  growth = bowl.feed(traced(:boat, 400), noon) else panic("the third boat teaches a shape")
+  expect bowl.vocabulary().size == 12
+  expect growth.forgotten == before.min_by(shape => shape.love)?.name
+  expect bowl.learned.count(shape => before.any(old_one => old_one.name == shape.name)) == 8
+}
+
+test "a saved bowl reads back, unless it has too many shapes or a shape has lost a drawing" {
+  bowl = raised_on([:teapot], 3)
+  text = json.encode(bowl)
+  expect json.try_decode<Bowl>(text) == bowl
+
+  shape = json.encode(bowl.learned[0])
+  expect json.try_decode<Bowl>(text.replace(shape, List.filled(9, shape).join(","))) is not none
+  expect json.try_decode<Bowl>(text.replace(shape, List.filled(10, shape).join(","))) is none
+
+  [first, second, _] =
+    bowl.learned[0].lessons.map(lesson => json.encode(lesson)) else panic("three")
+  expect json.try_decode<Bowl>(text.replace(first + ",", "")) is none
+  expect json.try_decode<Bowl>(text.replace(first, second)) is none
+}
