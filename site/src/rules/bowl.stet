@@ -34,7 +34,10 @@ pub fn Bowl.new(name: Str, now: Moment) -> Bowl { Bowl { name, filled_at: now } 
 // The innate shapes, and then the learned ones.
 pub fn Bowl.vocabulary(self) -> List<Shape> {
   claim result.size <= 12
-  claim identical(result, innate_shapes() + @learned.map(each => each.shape()))
+  claim result.size == innate_count + @learned.size
+  claim every i, each in @learned {
+    if each.shape() returns shape { identical(result[innate_count + i], shape) }
+  }
 
   innate_shapes() + @learned.map(each => each.shape())
 }
@@ -65,6 +68,8 @@ pub fn Bowl.feed(edit self, drawing: Drawing, now: Moment) -> Growth? {
   @remember(Memory { drawing, fed_at: now, bowl_name: @name })
   notion = try @notions().first_where(each => each.is_ripe())
   name = coin_name(drawing, @learned.map(each => each.name))
+
+  // allow(slow-guard): it compares three drawings, once for each shape that's learned.
   @learn(Learned { name, lessons: notion.lessons, love: first_love })
 }
 

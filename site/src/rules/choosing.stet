@@ -23,49 +23,72 @@ pub data Piece { offer: Offer, explains: Int }
 // to explain something new.
 fn is_worth_raising(explains: Int, length: Size) -> Bool { explains >= 3 and explains > length / 2 }
 
-pub spec fn new_specks(offer: Offer, earlier: [Piece]) -> Int {
-  offer.specks.count(speck => not earlier.any(piece => piece.offer.specks.has(speck)))
+spec fn is_explained(speck: Int, pieces: [Piece]) -> Bool {
+  pieces.any(piece => piece.offer.specks.has(speck))
 }
 
-// What an offer would add to a copy, which is nothing if it isn't worth raising.
+// What an offer would add to the earlier pieces, which is nothing if it isn't worth raising.
 pub spec fn gain(offer: Offer, earlier: [Piece]) -> Int {
-  count = new_specks(offer, earlier)
+  count = offer.specks.count(speck => not is_explained(speck, earlier))
   if count >= 3 and 2 * count > offer.length { count } else { 0 }
+}
+
+// The piece was on offer, it explains as much as it says, and no other offer would explain more.
+pub spec fn is_best(piece: Piece, offers: [Offer], earlier: [Piece]) -> Bool {
+  (any offer in offers { identical(offer, piece.offer) })
+    and piece.explains > 0
+    and piece.explains == gain(piece.offer, earlier)
+    and every offer in offers { gain(offer, earlier) <= piece.explains }
 }
 
 // Takes the offer that explains the most of what's left, again and again. The earlier one wins a
 // tie.
 pub fn choose(offers: [Offer]) -> List<Piece> {
+  claim every i, piece in result { is_best(piece, offers, result[..i]) }
   claim result.size <= max_pieces
-  claim every piece in result {
-    piece.explains > 0 and any offer in offers { identical(offer, piece.offer) }
-  }
-
-  claim every i, piece in result { piece.explains == new_specks(piece.offer, result[..i]) }
-  claim every i, piece in result {
-    every offer in offers { gain(offer, result[..i]) <= piece.explains }
-  }
-
   claim result.size == max_pieces or every offer in offers { gain(offer, result) == 0 }
 
-  var pieces = List<Piece>(), explained = Set<Int>()
+  var pieces = List<Piece>()
   while pieces.size < max_pieces {
-    piece = best_piece(offers, explained) else break
-    for speck in piece.offer.specks { explained.add(speck) }
-    pieces.push(piece)
+    invariant every i, piece in pieces { is_best(piece, offers, pieces[..i]) }
+
+    pieces.push(next_piece(offers, pieces) else break)
   }
 
   pieces
 }
 
-fn best_piece(offers: [Offer], explained: Set<Int>) -> Piece? {
+fn next_piece(offers: [Offer], earlier: [Piece]) -> Piece? {
+  claim if result is some(piece) { is_best(piece, offers, earlier) }
+  claim if result is none {
+    every offer in offers { gain(offer, earlier) == 0 }
+  }
+
+  explained = specks_of(earlier)
   var best: Piece? = none
-  for offer in offers {
+  for at, offer in offers {
+    invariant if best is some(piece) { is_best(piece, offers[..at], earlier) }
+    invariant if best is none {
+      every other in offers[..at] { gain(other, earlier) == 0 }
+    }
+
     explains = offer.specks.count(speck => not explained.has(speck))
+    prove explains == offer.specks.count(speck => not is_explained(speck, earlier))
     if is_worth_raising(explains, offer.length) and explains > (best?.explains else 0) {
       best = Piece { offer, explains }
     }
   }
 
   best
+}
+
+fn specks_of(pieces: [Piece]) -> Set<Int> {
+  claim every speck: Int { result.has(speck) == is_explained(speck, pieces) }
+
+  var specks = Set<Int>()
+  for piece in pieces {
+    for speck in piece.offer.specks { specks.add(speck) }
+  }
+
+  specks
 }

@@ -14,11 +14,15 @@ pub data Notion { lessons: List<Lesson> }
 pub fn Notion.figure(self) -> Figure { figure_taught_by(@lessons) }
 pub fn Notion.is_ripe(self) -> Bool { @lessons.size == lessons_needed }
 
+spec fn is_like(first: Lesson, other: Lesson) -> Bool {
+  recalls(first.figure(), other.fragment.figure(other.memory.drawing))
+}
+
 // The first lesson is from the newest drawing. Each of the others is from a drawing that the sea
 // remembers, and points to a piece of it that's like the first.
 pub spec fn is_traceable(lessons: [Lesson], newest: Memory, earlier: [Memory]) -> Bool {
   lessons.size >= 1 and lessons[0].memory == newest and every i in 1..lessons.size {
-    earlier.has(lessons[i].memory) and recalls(lessons[0].figure(), lessons[i].figure())
+    earlier.has(lessons[i].memory) and is_like(lessons[0], lessons[i])
   }
 }
 
@@ -31,25 +35,48 @@ pub fn notions_in(newest: Memory, earlier: [Memory], vocabulary: [Shape]) -> Lis
   notions.truncate(max_notions)
 
   for memory in earlier {
+    invariant every notion in notions { is_traceable(notion.lessons, newest, earlier) }
+
     pieces = notable_fragments(memory.drawing).map(each => (each, each.figure(memory.drawing)))
-    for edit notion in notions { notion.look_in(memory, pieces, vocabulary) }
+    for edit notion in notions {
+      invariant every other in notions { is_traceable(other.lessons, newest, earlier) }
+
+      if notion.sighting_in(memory, pieces, vocabulary) is some(lesson) {
+        notion.lessons.push(lesson)
+      }
+    }
   }
 
   // Three wobbly circles may each look new, and yet have only a circle in common.
-  notions.retain(notion => not is_known(notion.figure(), vocabulary))
-  notions.sorted_by(notion => -notion.lessons.size)
+  var unknown = List<Notion>()
+  for notion in notions {
+    invariant every kept in unknown { is_traceable(kept.lessons, newest, earlier) }
+
+    if not is_known(notion.figure(), vocabulary) { unknown.push(notion) }
+  }
+
+  unknown.sorted_by(notion => -notion.lessons.size)
 }
 
 // A drawing counts once, however often it's fed and however many times it has the piece.
-fn Notion.look_in(edit self, memory: Memory, pieces: [(Fragment, Figure)], vocabulary: [Shape]) {
-  if @is_ripe() or @lessons.any(lesson => lesson.memory.drawing == memory.drawing) { return }
+fn Notion.sighting_in(
+  self,
+  memory: Memory,
+  pieces: [(Fragment, Figure)],
+  vocabulary: [Shape],
+) -> Lesson? {
+  proved require every piece in pieces { identical(piece.1, piece.0.figure(memory.drawing)) }
+  claim if result is some(lesson) { lesson.memory == memory and is_like(@lessons[0], lesson) }
+
+  if @is_ripe() or @lessons.any(lesson => lesson.memory.drawing == memory.drawing) { return none }
   sought = @lessons[0].figure()
   for (fragment, seen) in pieces {
     if recalls(sought, seen) and not is_known(seen, vocabulary) {
-      @lessons.push(Lesson { memory, fragment })
-      return
+      return Lesson { memory, fragment }
     }
   }
+
+  none
 }
 
 pub fn is_known(figure: Figure, vocabulary: [Shape]) -> Bool {
