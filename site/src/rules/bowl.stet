@@ -1,6 +1,7 @@
 // One bowl of the sea. Only this file can change a bowl, so it's here that the rules are kept.
 import json { Json }
 import ./drawing { Drawing }
+import ./dreams { Dream, dream_up }
 import ./lessons { Learned, Love, Memory, max_love }
 import ./names { coin_name }
 import ./noticing { Notion, is_traceable, notions_in }
@@ -11,6 +12,11 @@ pub const vocabulary_size = 12
 pub const max_memories = 24
 const max_learned = vocabulary_size - innate_count
 
+// A sea that's left alone dreams once in each of these spells.
+const dream_spell = 10m
+const max_dreams_a_night = 4
+const max_dreams = 8
+
 // This is enough to keep a new shape from being the next to go.
 const first_love = 300
 
@@ -20,16 +26,21 @@ pub type Bowl {
   pub readonly learned: List<Learned> = [],
   // The latest drawings, newest first.
   pub readonly memories: List<Memory> = [],
+  // The latest dreams, newest first.
+  pub readonly dreams: List<Dream> = [],
+  pub readonly visited_at: Moment,
 }
   claim @learned.size <= max_learned
   claim @memories.size <= max_memories
+  claim @dreams.size <= max_dreams
+  claim every dream in @dreams { dream.fits(innate_count + @learned.size) }
 
 pub Bowl is Json
 
 // What a feeding did to the vocabulary.
 pub data Growth { slot: Int, forgotten: Text? }
 
-pub fn Bowl.new(name: Str, now: Moment) -> Bowl { Bowl { name, filled_at: now } }
+pub fn Bowl.new(name: Str, now: Moment) -> Bowl { Bowl { name, filled_at: now, visited_at: now } }
 
 // The innate shapes, and then the learned ones.
 pub fn Bowl.vocabulary(self) -> List<Shape> {
@@ -64,6 +75,7 @@ pub fn Bowl.feed(edit self, drawing: Drawing, now: Moment) -> Growth? {
   claim @learned.size == min(old @learned.size + (if result is none { 0 } else { 1 }), max_learned)
   claim every memory in @memories { memory == fed or (old @memories).has(memory) }
 
+  @visited_at = now
   @admire(drawing)
   @remember(Memory { drawing, fed_at: now, bowl_name: @name })
   notion = try @notions().first_where(each => each.is_ripe())
@@ -89,7 +101,8 @@ fn Bowl.remember(edit self, memory: Memory) {
   @memories.truncate(max_memories)
 }
 
-// In a full vocabulary, the new shape takes the place of the least loved.
+// In a full vocabulary, the new shape takes the place of the least loved, and the dreams of
+// that one fade with it.
 fn Bowl.learn(edit self, shape: Learned) -> Growth {
   if @learned.size < max_learned {
     @learned.push(shape)
@@ -97,11 +110,30 @@ fn Bowl.learn(edit self, shape: Learned) -> Growth {
   }
 
   position = least_loved(@learned)
+  @dreams.retain(dream => not dream.uses(innate_count + position))
   forgotten = replace(edit @learned[position], shape)
   Growth { slot: innate_count + position, forgotten: forgotten.name }
 }
 
-pub fn least_loved(shapes: [Learned]) -> Int {
+// Begins a visit, and returns how many dreams the sea has had since the last one.
+pub fn Bowl.wake(edit self, now: Moment, seed: u32) -> Int {
+  claim @learned == old @learned and @memories == old @memories
+
+  away = now - @visited_at
+  count = (away.ms() / dream_spell.ms()).clamp(0, max_dreams_a_night)
+  vocabulary = @vocabulary()
+  var dreams = copy @dreams
+  for i in 1..=count {
+    dreams.insert(0, dream_up(vocabulary, seed +% u32(i), @visited_at + away / (count + 1) * i))
+  }
+
+  dreams.truncate(max_dreams)
+  @dreams = dreams
+  @visited_at = now
+  count
+}
+
+fn least_loved(shapes: [Learned]) -> Int {
   require not shapes.is_empty()
   claim 0 <= result < shapes.size
   claim every shape in shapes { shapes[result].love <= shape.love }

@@ -78,3 +78,35 @@ test "a saved bowl reads back, unless it has too many shapes or a shape has lost
   expect json.try_decode<Bowl>(text.replace(first + ",", "")) is none
   expect json.try_decode<Bowl>(text.replace(first, second)) is none
 }
+
+test "the sea dreams once for each ten minutes alone, up to four times" {
+  for (away, dreams) in [(0s, 0), (599s, 0), (10m, 1), (35m, 3), (9000h, 4), (0s - 5h, 0)] {
+    var bowl = Bowl("A", noon)
+    expect bowl.wake(noon + away, 7) == dreams and bowl.dreams.size == dreams
+    expect bowl.wake(noon + away, 7) == 0
+  }
+}
+
+test "dreams fall between the visits, and the newest eight are kept" {
+  var bowl = Bowl("A", noon)
+  for night in 1..=3 { _ = bowl.wake(noon + 5h * night, u32(night * 100)) }
+  hours = [14h, 13h, 12h, 11h, 9h, 8h, 7h, 6h]
+  expect bowl.dreams.map(dream => dream.dreamed_at - noon) == hours
+}
+
+test "a feeding counts as a visit" {
+  var bowl = Bowl("A", noon)
+  _ = bowl.feed(hook_drawing(200), noon + 1h)
+  expect bowl.wake(noon + 65m, 7) == 0
+}
+
+test "dreams of a forgotten shape fade, and the others stay" {
+  var bowl = raised_on([:teapot, :fish, :snail], 6)
+  for x in [200, 300] { _ = bowl.feed(traced(:boat, x), noon) }
+  bowl.dreams = List.filled_by(8, i => {
+    Dream { form: :tree, body: 0, limb: 1, trim: 3 + i, seed: 0, dreamed_at: noon }
+  })
+
+  growth = bowl.feed(traced(:boat, 400), noon) else panic("the third boat teaches a shape")
+  expect bowl.dreams.size == 7 and bowl.dreams.all(dream => dream.trim != growth.slot)
+}

@@ -46,6 +46,15 @@ pub fn Figure.paths(self) -> List<List<Vector>> { @curves().map(curve => curve.p
 pub fn Figure.points(self) -> List<Vector> { @curves().flat_map(curve => curve.points) }
 pub fn Figure.length(self) -> F64 { @paths().sum(path => length_of(path)) }
 
+pub fn Figure.farthest_from(self, origin: Vector) -> Vector {
+  var farthest = origin
+  for point in @points() {
+    if origin.distance_to(point) > origin.distance_to(farthest) { farthest = point }
+  }
+
+  farthest
+}
+
 // The same figure, centered in the square from -1 to 1 and touching its sides.
 pub fn Figure.normalized(self) -> Figure { @placed(framing(@points(), Vector {}, 1.0)) }
 
