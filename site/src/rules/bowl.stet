@@ -3,6 +3,7 @@ import json { Json }
 import ./drawing { Drawing }
 import ./dreams { Dream, dream_up }
 import ./lessons { Learned, Love, Memory, max_love }
+import ./mixing { mixed_memories, mixed_shapes }
 import ./names { coin_name }
 import ./noticing { Notion, is_traceable, notions_in }
 import ./sculpting { sculpt }
@@ -23,6 +24,8 @@ const first_love = 300
 pub type Bowl {
   pub readonly name: Text,
   pub readonly filled_at: Moment,
+  // The names of the bowls that it was poured from, if it was.
+  pub readonly parents: List<Text> = [],
   pub readonly learned: List<Learned> = [],
   // The latest drawings, newest first.
   pub readonly memories: List<Memory> = [],
@@ -41,6 +44,23 @@ pub Bowl is Json
 pub data Growth { slot: Int, forgotten: Text? }
 
 pub fn Bowl.new(name: Str, now: Moment) -> Bowl { Bowl { name, filled_at: now, visited_at: now } }
+
+// Starts a third bowl with a ladle from each of two others, which stay as they were.
+pub fn pour(first: Bowl, second: Bowl, name: Str, now: Moment) -> Bowl {
+  claim every shape in result.learned { first.learned.has(shape) or second.learned.has(shape) }
+  claim every memory in result.memories {
+    first.memories.has(memory) or second.memories.has(memory)
+  }
+
+  Bowl {
+    name,
+    filled_at: now,
+    parents: [first.name, second.name],
+    learned: mixed_shapes(first.learned, second.learned, max_learned),
+    memories: mixed_memories(first.memories, second.memories, max_memories),
+    visited_at: now,
+  }
+}
 
 // The innate shapes, and then the learned ones.
 pub fn Bowl.vocabulary(self) -> List<Shape> {

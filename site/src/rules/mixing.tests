@@ -1,0 +1,39 @@
+import ./bowl { Bowl, pour }
+import ./samples { noon, raised_on, traced }
+
+fn names(shapes: [Learned]) -> List<Text> { shapes.map(shape => shape.name) }
+
+test "a poured bowl has the shapes of both, which still name their own drawings" {
+  (tea, snails) = (raised_on([:teapot], 5), raised_on([:snail], 4))
+  third = pour(tea, snails, "Third", noon)
+  expect third.parents == ["teapot", "snail"]
+  expect Set.of(third.learned) == Set.of(tea.learned + snails.learned)
+  expect third.learned.map(shape => shape.lessons[0].memory.bowl_name)[..2] == ["teapot", "snail"]
+}
+
+test "with too little room, each bowl gives its favorites" {
+  (tea, fish) = (raised_on([:teapot], 6).learned, raised_on([:fish], 6).learned)
+  favorites = [tea, fish].map(shapes => shapes.max_by(shape => shape.love)?.name)
+  expect mixed_shapes(tea, fish, 2).map(shape => some(shape.name)) == favorites
+}
+
+test "two full bowls make one full bowl" {
+  first = raised_on([:teapot, :fish, :snail], 6)
+  third = pour(first, raised_on([:boat, :cat], 7), "Third", noon)
+  expect third.vocabulary().size == 12 and third.memories.size == 24
+}
+
+test "a bowl that's poured with its own child gives nothing twice" {
+  tea = raised_on([:teapot], 5)
+  again = pour(tea, pour(tea, Bowl("Empty", noon), "Child", noon), "Again", noon)
+  expect names(again.learned).sorted() == names(tea.learned).sorted()
+  expect again.memories == tea.memories
+}
+
+test "a piece that each bowl has seen once is learned at the next sight" {
+  var other = Bowl("Other", noon)
+  _ = other.feed(traced(:snail, 5), noon)
+  var third = pour(raised_on([:snail], 1), other, "Third", noon)
+  expect third.feed(traced(:snail, 6), noon) is not none
+  expect third.learned[0].lessons.map(each => each.memory.bowl_name) == ["Third", "snail", "Other"]
+}
