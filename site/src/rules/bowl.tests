@@ -1,5 +1,4 @@
 import ./samples { at, drawing_of, hook, noon, raised_on, traced }
-import ./stencils { Stencil }
 
 fn hook_drawing(x: Int) -> Drawing { drawing_of([hook(x, 700, 120)]) }
 

@@ -1,0 +1,48 @@
+// The sheet that's being drawn on.
+import extra/undo
+import ../rules/sketch { Sketch }
+import ../rules/stencils { Stencil }
+import ../rules/vector { Vector }
+
+pub var sketch = Sketch()
+var history = undo.History<Sketch>.new(max_steps: 100)
+
+// The pointer that's drawing. Any other, such as a resting palm, is ignored until it's lifted.
+var pen_id: Int? = none
+
+pub live can_undo = @history.can_undo()
+
+pub fn press(pointer: Int, point: Vector) {
+  if @pen_id is some(id) and id != pointer { return }
+  finish_stroke()
+  if @sketch.is_dry() { return }
+  @history.record(@sketch)
+  @pen_id = pointer
+  @sketch.press(point)
+}
+
+pub fn drag(pointer: Int, point: Vector) {
+  if @pen_id == pointer { @sketch.drag(point) }
+}
+
+pub fn release(pointer: Int) {
+  if @pen_id == pointer { finish_stroke() }
+}
+
+fn finish_stroke() {
+  @pen_id = none
+  @sketch.lift()
+}
+
+pub fn undo_last() {
+  finish_stroke()
+  @history.undo(edit @sketch)
+}
+
+pub fn clear() { replace_sketch(Sketch()) }
+pub fn trace(stencil: Stencil) { replace_sketch(stencil.trace(Random.below(1_000_000_000))) }
+
+fn replace_sketch(sketch: Sketch) {
+  finish_stroke()
+  if sketch != @sketch { @history.record(replace(edit @sketch, sketch)) }
+}

@@ -1,0 +1,20 @@
+// What the page tests' visitor does.
+import test_tabs { BrowserTab, css, open_tab }
+
+pub fn arrive() -> BrowserTab {
+  tab = open_tab("/")
+  tab.set_frame_rate(2)
+  tab
+}
+
+pub const sheet: Text = css("#sheet")
+
+// Drags the pen through these points of the sheet, which is 1000 wide.
+pub fn draw(tab: BrowserTab, points: [(Int, Int)]) {
+  for i, (x, y) in points {
+    tab.point_at(sheet, F64(x), F64(y))
+    if i == 0 { tab.pointer_down() }
+  }
+
+  tab.pointer_up()
+}
