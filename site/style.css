@@ -64,3 +64,5 @@ polyline {
   stroke-linecap: round;
   stroke-linejoin: round;
 }
+
+.glyph { display: block; flex: none; height: auto; stroke-width: 0.11; }

@@ -3,6 +3,8 @@
 import widgets/shortcuts
 import widgets/tooltips
 import ./state/desk
+import ./state/shelf
+import ./views/caption
 import ./views/sheet
 
 type Shortcut = undo
@@ -22,9 +24,12 @@ view Page() {
         <p>"It copies whatever you draw, out of the few shapes it has come to love."</p>
       </hgroup>
     </header>
-    <main>
-      <sheet.Desk/>
-    </main>
+    if shelf.is_ready {
+      <main>
+        <sheet.Desk/>
+        <figure class="stage"><caption.Caption/></figure>
+      </main>
+    }
     <tooltips.Tooltips/>
   </div>
 }

@@ -18,3 +18,13 @@ pub fn draw(tab: BrowserTab, points: [(Int, Int)]) {
 
   tab.pointer_up()
 }
+
+pub fn feed_tracings(tab: BrowserTab, stencil: Str, count: Int) {
+  for _ in 0..count {
+    tab.click("Trace a {stencil}")
+    tab.click("Feed the sea")
+  }
+}
+
+pub fn headline(tab: BrowserTab) -> Text { tab.texts(css(".headline")).join("") }
+pub fn news(tab: BrowserTab) -> Text { tab.texts(css(".news")).join("") }

@@ -13,6 +13,7 @@
 
 .paper svg { display: block; width: 100%; cursor: crosshair; stroke-width: 11; touch-action: none; }
 .paper p { position: absolute; inset-inline: 1rem; text-align: center; pointer-events: none; }
+.fed { opacity: 0.28; }
 .hint { top: 42%; color: #6f6650; font: italic 1.1rem/1.5 var(--font-heading); }
 .dry { bottom: 0.75rem; padding: 0.25rem; border-radius: 4px; background: var(--ink); color: var(--paper); font-size: 0.8rem; }
 .ink-left { position: absolute; bottom: 0; height: 3px; background: var(--ink); opacity: 0.35; }

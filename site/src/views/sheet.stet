@@ -4,6 +4,7 @@ import ../rules/drawing { max_specks, sheet_size }
 import ../rules/stencils { Stencil }
 import ../rules/vector { Vector }
 import ../state/desk
+import ../state/stage
 import ./pictures { Ink, Lines }
 
 fn point_of(event: PointerEvent) -> Vector {
@@ -14,6 +15,9 @@ pub view Desk() {
   <section class="desk" aria-label="Your drawing">
     <Sheet/>
     <div class="desk-buttons">
+      <button class="primary" disabled={desk.is_empty} on.click={stage.feed()}>
+        if desk.last_fed is none { "Feed the sea" } else { "Feed it again" }
+      </button>
       <button
         class="ghost icon"
         aria-label="Undo"
@@ -27,7 +31,7 @@ pub view Desk() {
         class="ghost icon"
         aria-label="Clear"
         data-tip="Clear"
-        disabled={desk.sketch.is_blank()}
+        disabled={desk.is_empty}
         on.click={desk.clear()}
       >
         <Icon name={icons.eraser}/>
@@ -61,10 +65,15 @@ view Sheet() {
       on.pointerup={desk.release(event.id)}
       on.pointercancel={desk.release(event.id)}
     >
+      if desk.last_fed is some(fed) {
+        <g class="fed">
+          for i, stroke in fed.strokes key i { <Ink specks={stroke}/> }
+        </g>
+      }
       for i, stroke in desk.sketch.strokes key i { <Ink specks={stroke}/> }
       if desk.sketch.wet is [first, ..] { <Ink specks={[first].list() + desk.sketch.wet}/> }
     </svg>
-    if desk.sketch.is_blank() {
+    if desk.is_empty {
       <p class="hint">"Draw something simple." <br/> "A cup, a heart, a face."</p>
     }
     if desk.sketch.is_dry() {

@@ -1,0 +1,57 @@
+import test_tabs { css }
+import ./visitor { arrive, draw, feed_tracings, headline, news }
+
+with test_tabs
+
+test "the caption adds up the pieces of a copy" {
+  tab = arrive()
+  expect tab.is_disabled("Feed the sea")
+
+  // The lines have 61 and 30 specks, and the dot has 9.
+  draw(tab, [(100, 200), (825, 200)])
+  draw(tab, [(100, 600), (453, 600)])
+  draw(tab, [(800, 800)])
+  tab.click("Feed the sea")
+  expect headline(tab) == "A copy in 3 pieces, explaining 100% of the drawing."
+  expect tab.texts(css(".ingredients li")) == ["Reed ×2 91%", "Bubble ×1 9%"]
+}
+
+test "a copy that runs out of pieces says how much it left out" {
+  tab = arrive()
+  for i in 0..20 { draw(tab, [(100 + i % 5 * 200, 100 + i / 5 * 200)]) }
+  tab.click("Feed the sea")
+  expect headline(tab) == "A copy in 14 pieces, explaining 70% of the drawing."
+}
+
+test "a fed drawing fades, a new stroke replaces it, and Undo brings it back" {
+  tab = arrive()
+  feed_tracings(tab, "teapot", 1)
+  expect tab.count(css(".fed polyline")) == 6
+  draw(tab, [(100, 200), (800, 200)])
+  expect tab.count(css("#sheet polyline")) == 1
+  tab.click("Undo")
+  tab.click("Undo")
+  expect tab.count(css("#sheet polyline")) == 6 and tab.count(css(".fed")) == 0
+}
+
+test "the third snail teaches a shape, but the same snail three times doesn't" {
+  tab = arrive()
+  feed_tracings(tab, "snail", 1)
+  for _ in 0..3 {
+    tab.click("Feed it again")
+    expect news(tab).starts_with("It has met this very drawing before")
+  }
+
+  feed_tracings(tab, "snail", 1)
+  expect news(tab) == ""
+  feed_tracings(tab, "snail", 1)
+  expect news(tab).starts_with("It has learned a new shape")
+}
+
+test "after a reload, the sea raises its last copy again" {
+  tab = arrive()
+  feed_tracings(tab, "snail", 4)
+  before = tab.texts(css(".ingredients li"))
+  tab.reload()
+  expect tab.texts(css(".ingredients li")) == before and before.size >= 3
+}

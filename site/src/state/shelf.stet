@@ -1,0 +1,42 @@
+// The bowls that this browser keeps, and which of them is open.
+import page
+import storage
+import ../rules/bowl { Bowl, Growth }
+import ../rules/drawing { Drawing }
+import ../rules/stencils { Stencil }
+
+live stored = storage.records<Bowl>("bowls")
+
+pub var open_key = ""
+pub live is_ready = @stored.all.has(@open_key)
+
+// An empty bowl stands in for the moment before the shelf has loaded.
+pub live bowl = @stored.all.get(@open_key) else Bowl("", Moment.epoch())
+pub live vocabulary = @bowl.vocabulary()
+
+// This runs when the page loads, and again if the open bowl is emptied, here or in another tab.
+task open_a_bowl {
+  run while not @stored.is_loading and not @is_ready
+
+  if @stored.all.is_empty() { stock_shelf() }
+  @open_key = @stored.all.map((key, each) => (each.visited_at, key)).max()?.1 else ""
+}
+
+// A first visit finds a young sea, and an older one that shows what a diet can do.
+fn stock_shelf() {
+  now = Clock.now()
+  var elder = Bowl("Raised on teapots", now - 1s)
+  for seed, stencil in [Stencil.teapot, :teapot, :teapot, :teapot, :teapot, :teapot, :visitor] {
+    _ = elder.feed(stencil.trace(seed).drawing() else continue, now - 1s)
+  }
+
+  @stored.set(page.uuid(), elder)
+  @stored.set(page.uuid(), Bowl("Your bowl", now))
+}
+
+pub fn feed(drawing: Drawing) -> Growth? {
+  var fed = @bowl
+  growth = fed.feed(drawing, Clock.now())
+  @stored.set(@open_key, fed)
+  growth
+}

@@ -1,0 +1,61 @@
+// The words under the bowl, which say what it's raising and what that's made of.
+import ../rules/drawing { Drawing }
+import ../rules/sculpting { percent_of }
+import ../rules/tally { shares_of }
+import ../state/shelf
+import ../state/stage
+import ./pictures { Glyph }
+
+pub view Caption() {
+  <figcaption>
+    <div role="status">
+      match stage.showing {
+        :stillness => <p class="headline">"The sea is still. Feed it a drawing."</p>
+        :copy_of(drawing) => <CopyHeadline drawing={drawing}/>
+      }
+      <News/>
+    </div>
+    if stage.showing is :copy_of(drawing) { <Ingredients drawing={drawing}/> }
+  </figcaption>
+}
+
+view CopyHeadline(drawing: Drawing) {
+  live percent = percent_of(drawing, stage.pieces.sum(piece => piece.explains))
+
+  <p class="headline">
+    if stage.pieces.is_empty() {
+      "None of its shapes explains any of that drawing."
+    } else {
+      "A copy in {stage.pieces.size.with_noun("piece", "pieces")}, explaining {@percent}% of the drawing."
+    }
+  </p>
+}
+
+view Ingredients(drawing: Drawing) {
+  <ul class="ingredients" aria-label="What the copy is made of">
+    for share in shares_of(stage.pieces) {
+      shape = shelf.vocabulary[share.slot]
+      <li>
+        <Glyph figure={shape.figure} slot={share.slot}/>
+        "{shape.name} ×{share.count} "
+        <small>"{percent_of(drawing, share.specks)}%"</small>
+      </li>
+    }
+  </ul>
+}
+
+view News() {
+  match stage.news {
+    :nothing => {}
+    :seen_before => <p class="news">
+      "It has met this very drawing before, so that doesn't count as a new sighting."
+    </p>
+    :learned(slot, forgotten) => {
+      shape = shelf.vocabulary.get(slot) else return
+      <p class="news learned">
+        "It has learned a new shape, {shape.name}."
+        if forgotten is some(name) { " To make room, it forgot {name}." }
+      </p>
+    }
+  }
+}
