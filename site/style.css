@@ -66,3 +66,8 @@ polyline {
 }
 
 .glyph { display: block; flex: none; height: auto; stroke-width: 0.11; }
+
+.stage { display: grid; gap: 0.25rem; justify-items: center; margin: 0; }
+
+/* The bowl is as large as it can be with its caption still in the window. */
+.stage canvas { width: min(100%, max(22rem, (100dvh - 14rem) * 720 / 740)); aspect-ratio: 720 / 740; }

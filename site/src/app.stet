@@ -4,6 +4,7 @@ import widgets/shortcuts
 import widgets/tooltips
 import ./state/desk
 import ./state/shelf
+import ./views/bowl_picture
 import ./views/caption
 import ./views/sheet
 
@@ -15,7 +16,7 @@ view Page() {
   var listener = shortcuts.Listener()
 
   <div
-    class="room dark"
+    class="room"
     on.keydown={if @listener.press(event, commands) is not none { desk.undo_last() }}
   >
     <header class="masthead">
@@ -27,7 +28,7 @@ view Page() {
     if shelf.is_ready {
       <main>
         <sheet.Desk/>
-        <figure class="stage"><caption.Caption/></figure>
+        <figure class="stage"><bowl_picture.BowlPicture/><caption.Caption/></figure>
       </main>
     }
     <tooltips.Tooltips/>

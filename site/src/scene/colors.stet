@@ -1,5 +1,7 @@
 // Each place in the vocabulary has a color, on the canvas and in the lists alike. The innate shapes
 // are as pale as plain foam, so whatever the sea has learned stands out.
+import ../rules/lessons { Learned }
+
 pub data Tint { hue: Int, saturation: Int, lightness: Int }
 
 const innate_hues = [205, 170, 250]
@@ -15,4 +17,11 @@ pub fn tint_of(slot: Int) -> Tint {
 
 pub fn Tint.css(self, opacity: F64) -> Text {
   "hsl({@hue} {@saturation}% {@lightness}% / {opacity.round_to(3)})"
+}
+
+// A young sea is teal. Each shape that it learns stains it a little, by a color that comes from the
+// drawing that taught it, so a poured bowl's color lies between those of its parents.
+pub fn water_hue(learned: [Learned]) -> Int {
+  stains = learned.map(shape => 190 + shape.lessons[0].memory.drawing.ink() * 5 / 4 % 150)
+  (182 + stains.sum()) / (1 + stains.size)
 }

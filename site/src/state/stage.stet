@@ -2,7 +2,8 @@
 // it is now, so they can't be left over from another bowl, or from a shape that's been forgotten.
 import ../rules/choosing { Piece }
 import ../rules/drawing { Drawing }
-import ../rules/sculpting { sculpt }
+import ../rules/sculpting { figure_at, sculpt }
+import ../scene/foam { Part }
 import ./desk
 import ./shelf
 
@@ -18,6 +19,16 @@ pub live pieces: List<Piece> = match @showing {
   else => []
 }
 
+pub live parts = @pieces.map(piece => {
+  Part {
+    slot: piece.offer.placement.slot,
+    figure: figure_at(shelf.vocabulary, piece.offer.placement),
+  }
+})
+
+// This counts what's been shown, so that the same thing can be raised twice running.
+pub var act = 0
+
 task greet {
   run while shelf.is_ready
   restart on shelf.open_key
@@ -32,6 +43,7 @@ task greet {
 pub fn show(showing: Showing) {
   @showing = showing
   @news = :nothing
+  @act += 1
 }
 
 pub fn feed() {

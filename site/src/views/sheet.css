@@ -18,7 +18,7 @@
 .dry { bottom: 0.75rem; padding: 0.25rem; border-radius: 4px; background: var(--ink); color: var(--paper); font-size: 0.8rem; }
 .ink-left { position: absolute; bottom: 0; height: 3px; background: var(--ink); opacity: 0.35; }
 
-.desk-buttons { display: flex; gap: 0.25rem; align-items: center; }
+.desk-buttons { position: relative; display: flex; gap: 0.25rem; align-items: center; }
 .desk-buttons .primary { flex: 1; min-height: 2.75rem; margin-inline-end: 0.25rem; font-size: 1rem; }
 
 .stencils { display: grid; grid-template-columns: repeat(6, 1fr); gap: 0.375rem; }

@@ -1,0 +1,62 @@
+import test_tabs { BrowserTab, TestColor, css, wait }
+import ./visitor { arrive, draw, feed_tracings }
+
+with test_tabs
+
+// The color at a point of the picture, which is 720 wide.
+fn color_at(tab: BrowserTab, x: Int, y: Int) -> TestColor {
+  scale = tab.bounding_box(css("#bowl")).width / 720.0
+  tab.color_at(css("#bowl"), F64(x) * scale, F64(y) * scale)
+}
+
+// Foam sways by up to 7 units, so this looks that far to each side.
+fn has_foam(tab: BrowserTab, x: Int, y: Int) -> Bool {
+  [-7, 0, 7].any(offset => color_at(tab, x + offset, y).a > 90)
+}
+
+// The L's specks span 396 by 398. It's enlarged by a tenth, so it runs down x = 142 and along y
+// = 473.
+fn feed_an_l(tab: BrowserTab) {
+  draw(tab, [(200, 200), (200, 600), (600, 600)])
+  tab.click("Feed the sea")
+}
+
+test "the foam rises into the drawing's shape, the right way round" {
+  tab = arrive()
+  feed_an_l(tab)
+  expect not has_foam(tab, 142, 100)
+  wait(5s)
+  expect has_foam(tab, 142, 100) and has_foam(tab, 142, 400) and has_foam(tab, 550, 473)
+  expect not has_foam(tab, 580, 200) and not has_foam(tab, 360, 35) and not has_foam(tab, 360, 250)
+}
+
+test "the last copy falls when the next is fed" {
+  tab = arrive()
+  feed_an_l(tab)
+  wait(5s)
+  draw(tab, [(100, 500), (700, 500)])
+  tab.click("Feed the sea")
+  wait(5s)
+  expect has_foam(tab, 360, 418) and not has_foam(tab, 142, 100)
+}
+
+test "a learned shape's foam has its own color" {
+  tab = arrive()
+  for x in [200, 250, 300] {
+    draw(tab, [(x, 200), (x, 600), (x + 400, 600)])
+    tab.click("Feed the sea")
+    wait(5s)
+
+    // A reed is pale blue, and the first shape that's learned is amber.
+    foam = color_at(tab, 142, 300)
+    expect foam.a > 90 and (foam.r > foam.b) == (x == 300)
+  }
+}
+
+test "with reduced motion, a copy appears whole" {
+  tab = arrive()
+  tab.set_reduced_motion(true)
+  feed_an_l(tab)
+  wait(500ms)
+  expect has_foam(tab, 142, 100) and has_foam(tab, 550, 473)
+}

@@ -1,0 +1,90 @@
+// The canvas, and the loop that keeps it moving.
+import browser
+import ../rules/bowl { vocabulary_size }
+import ../rules/vector { Vector }
+import ../scene/colors { tint_of, water_hue }
+import ../scene/foam { Breeze, Strand, whip_up }
+import ../scene/layout
+import ../scene/sculpture
+import ../scene/vessel
+import ../state/shelf
+import ../state/stage
+
+// A sculpture, and the time on the picture's clock when it began to rise.
+data Raising { strands: List<Strand> = [], began: F64 = 0.0 }
+
+// Any sculpture is complete by this age, in seconds.
+const full_age = 60.0
+
+var standing = Raising {}
+var falling = Raising {}
+var breeze = Breeze { time: 0.0, hand: Vector {}, hand_strength: 0.0 }
+var is_hand_near = false
+
+live hue = water_hue(shelf.bowl.learned)
+
+task raise {
+  restart on stage.parts, stage.act
+
+  @falling = replace(edit @standing, Raising { strands: whip_up(stage.parts), began: @breeze.time })
+}
+
+fn animate(canvas: HTMLCanvasElement) {
+  sharpness = (window.device_pixel_ratio * 1.1).clamp(1.0, 2.0)
+  canvas.width = (layout.width * sharpness).round()
+  canvas.height = (layout.height * sharpness).round()
+  pen = canvas.get_context("2d") else return
+  pen.scale(sharpness, sharpness)
+  pen.line_cap = :round
+  pen.line_join = :round
+
+  sprites = List.filled_by(vocabulary_size, slot => sculpture.bubble_sprite(tint_of(slot)))
+  stillness = window.match_media("(prefers-reduced-motion: reduce)")
+  var last_frame = await Window.next_frame()
+  loop {
+    now = await Window.next_frame()
+    if not stillness.matches { advance(min(now - last_frame, 500.0) / 1000.0) }
+    last_frame = now
+    paint(pen, sprites, if stillness.matches { full_age } else { @breeze.time - @standing.began })
+  }
+}
+
+fn advance(seconds: F64) {
+  @breeze.time += seconds
+  goal = if @is_hand_near { 1.0 } else { 0.0 }
+  @breeze.hand_strength += (goal - @breeze.hand_strength) * min(seconds * 6.0, 1.0)
+}
+
+fn paint(pen: CanvasRenderingContext2D, sprites: [OffscreenCanvas], age: F64) {
+  pen.clear_rect(0, 0, layout.width, layout.height)
+  vessel.paint_bowl(pen, @hue, shelf.vocabulary, @breeze.time)
+  if age < sculpture.fall_seconds {
+    age_at_fall = @standing.began - @falling.began
+    for strand in @falling.strands {
+      sculpture.paint_falling(pen, strand, sprites[strand.slot], age_at_fall, age, @breeze)
+    }
+  }
+
+  for strand in @standing.strands {
+    sculpture.paint_frame(pen, strand, age, @breeze)
+    sculpture.paint_bubbles(pen, strand, sprites[strand.slot], age, @breeze)
+  }
+
+  vessel.paint_glass(pen)
+}
+
+fn follow_hand(event: PointerEvent) {
+  @breeze.hand = Vector { x: event.x, y: event.y } * (layout.width / event.width)
+  @is_hand_near = true
+}
+
+pub view BowlPicture() {
+  <canvas
+    id="bowl"
+    role="img"
+    aria-label="A glass bowl of sea, and the foam that it has raised"
+    on.pointermove={follow_hand(event)}
+    on.pointerleave={@is_hand_near = false}
+    on.mount={await animate(element)}
+  ></canvas>
+}
