@@ -1,6 +1,6 @@
 @import "stet/look";
 
-@palette { color: #6fe3d4 }
+@palette { color: #6fe3d4; gray: cool }
 
 /* The frame of the page. Each view's own rules are in a sheet beside it. */
 :root {
@@ -11,7 +11,7 @@
   --hairline: rgb(170 210 255 / 0.14);
   --tile: rgb(170 210 255 / 0.05);
   --paper: #f1e9d6;
-  --ink: #27324a;
+  --pen: #27324a;
 }
 
 body { background: var(--night); }
@@ -71,3 +71,7 @@ polyline {
 
 /* The bowl is as large as it can be with its caption still in the window. */
 .stage canvas { width: min(100%, max(22rem, (100dvh - 14rem) * 720 / 740)); aspect-ratio: 720 / 740; }
+
+.aside { margin-top: 0.6rem; color: var(--mist); font-size: 0.85rem; }
+
+dialog { border: 1px solid var(--hairline); background: #0e1a2a; }

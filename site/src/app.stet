@@ -4,9 +4,12 @@ import widgets/shortcuts
 import widgets/tooltips
 import ./state/desk
 import ./state/shelf
+import ./state/stage
 import ./views/bowl_picture
 import ./views/caption
+import ./views/origins
 import ./views/sheet
+import ./views/vocabulary
 
 type Shortcut = undo
 
@@ -29,7 +32,9 @@ view Page() {
       <main>
         <sheet.Desk/>
         <figure class="stage"><bowl_picture.BowlPicture/><caption.Caption/></figure>
+        <section class="notebook" aria-label="What the sea knows"><vocabulary.Vocabulary/></section>
       </main>
+      if stage.examined is some(slot) { <origins.Origins slot={slot}/> }
     }
     <tooltips.Tooltips/>
   </div>

@@ -135,6 +135,14 @@ fn Bowl.learn(edit self, shape: Learned) -> Growth {
   Growth { slot: innate_count + position, forgotten: forgotten.name }
 }
 
+pub fn Bowl.rename_shape(edit self, slot: Int, name: Str) {
+  require innate_count <= slot < innate_count + @learned.size
+  claim @learned.size == old @learned.size
+  claim every i, shape in @learned { shape.lessons == (old @learned)[i].lessons }
+
+  @learned[slot - innate_count].name = name
+}
+
 // Begins a visit, and returns how many dreams the sea has had since the last one.
 pub fn Bowl.wake(edit self, now: Moment, seed: u32) -> Int {
   claim @learned == old @learned and @memories == old @memories

@@ -5,14 +5,14 @@ import ../rules/lessons { Learned }
 pub data Tint { hue: Int, saturation: Int, lightness: Int }
 
 const innate_hues = [205, 170, 250]
-const learned_hues = [38, 335, 130, 280, 12, 62, 192, 305, 225]
+const learned_hues = [38, 335, 110, 280, 12, 62, 192, 305, 225]
 
 pub fn tint_of(slot: Int) -> Tint {
   if slot < innate_hues.size {
     return Tint { hue: innate_hues[slot], saturation: 70, lightness: 86 }
   }
 
-  Tint { hue: learned_hues[slot - innate_hues.size], saturation: 100, lightness: 72 }
+  Tint { hue: learned_hues[slot - innate_hues.size], saturation: 92, lightness: 77 }
 }
 
 pub fn Tint.css(self, opacity: F64) -> Text {

@@ -23,8 +23,8 @@ pub fn paint_bowl(pen: CanvasRenderingContext2D, hue: Int, vocabulary: [Shape], 
 fn paint_depths(pen: CanvasRenderingContext2D, hue: Int, vocabulary: [Shape], time: F64) {
   water = pen.create_linear_gradient(0, surface.y, 0, rim.y + bowl_depth)
   water.add_color_stop(0, "hsl({hue} 72% 30%)")
-  water.add_color_stop(0.55, "hsl({hue + 18} 70% 16%)")
-  water.add_color_stop(1, "hsl({hue + 32} 65% 11%)")
+  water.add_color_stop(0.55, "hsl({hue + 8} 70% 16%)")
+  water.add_color_stop(1, "hsl({hue + 14} 65% 11%)")
 
   pen.save()
   trace_ellipse(
@@ -44,7 +44,7 @@ fn paint_depths(pen: CanvasRenderingContext2D, hue: Int, vocabulary: [Shape], ti
     0.3,
   )
   paint_motes(pen, time)
-  for slot, shape in vocabulary { paint_swimmer(pen, shape, slot, time) }
+  for slot, shape in vocabulary { paint_swimmer(pen, shape, slot, vocabulary.size, time) }
   pen.restore()
 }
 
@@ -65,12 +65,11 @@ fn paint_motes(pen: CanvasRenderingContext2D, time: F64) {
 }
 
 // The vocabulary circles slowly under the surface. A shape is larger as it passes the front.
-fn paint_swimmer(pen: CanvasRenderingContext2D, shape: Shape, slot: Int, time: F64) {
+fn paint_swimmer(pen: CanvasRenderingContext2D, shape: Shape, slot: Int, school: Int, time: F64) {
   n = F64(slot)
-  orbit = heading(n * 2.4 + time * 0.11)
-  depth = (n * 0.382).floor_mod(1.0)
+  orbit = heading(tau * n / F64(school) + time * 0.11 + 0.8)
   center = surface
-    + Vector { x: orbit.x * (195.0 - depth * 85.0), y: 72.0 + depth * 42.0 + orbit.y * 12.0 }
+    + Vector { x: orbit.x * 185.0, y: 88.0 + orbit.y * 27.0 + (time + n).sin() * 3.0 }
   pose = Pose {
     turn: heading((time * 0.5 + n).sin() * 0.4) * (14.0 + orbit.y * 4.0),
     shift: center,
@@ -86,7 +85,7 @@ fn paint_swimmer(pen: CanvasRenderingContext2D, shape: Shape, slot: Int, time: F
 fn paint_surface(pen: CanvasRenderingContext2D, hue: Int, time: F64) {
   sheen =
     pen.create_linear_gradient(0, surface.y - surface_radius.y, 0, surface.y + surface_radius.y)
-  sheen.add_color_stop(0, "hsl({hue + 14} 66% 17%)")
+  sheen.add_color_stop(0, "hsl({hue + 6} 66% 17%)")
   sheen.add_color_stop(1, "hsl({hue} 66% 35%)")
   trace_ellipse(pen, surface, surface_radius)
   pen.fill_style = sheen

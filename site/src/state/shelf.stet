@@ -40,3 +40,7 @@ pub fn feed(drawing: Drawing) -> Growth? {
   @stored.set(@open_key, fed)
   growth
 }
+
+pub fn rename_shape(slot: Int, name: Str) {
+  @stored.change(@open_key, open => open.rename_shape(slot, name))
+}

@@ -29,10 +29,18 @@ pub live parts = @pieces.map(piece => {
 // This counts what's been shown, so that the same thing can be raised twice running.
 pub var act = 0
 
+// The shape whose origins are open, and the one that's picked out in the foam, by their places.
+pub var examined: Int? = none
+pub var spotlit: Int? = none
+
+pub fn examine(slot: Int?) { @examined = slot }
+pub fn spotlight(slot: Int?) { @spotlit = slot }
+
 task greet {
   run while shelf.is_ready
   restart on shelf.open_key
 
+  @examined = none
   if shelf.bowl.memories.first() is some(latest) {
     show(:copy_of(latest.drawing))
   } else {
@@ -43,6 +51,7 @@ task greet {
 pub fn show(showing: Showing) {
   @showing = showing
   @news = :nothing
+  @spotlit = none
   @act += 1
 }
 

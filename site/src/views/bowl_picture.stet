@@ -65,11 +65,14 @@ fn paint(pen: CanvasRenderingContext2D, sprites: [OffscreenCanvas], age: F64) {
     }
   }
 
+  is_spotlit = @standing.strands.any(strand => stage.spotlit == strand.slot)
   for strand in @standing.strands {
+    pen.global_alpha = if is_spotlit and stage.spotlit != strand.slot { 0.16 } else { 1.0 }
     sculpture.paint_frame(pen, strand, age, @breeze)
     sculpture.paint_bubbles(pen, strand, sprites[strand.slot], age, @breeze)
   }
 
+  pen.global_alpha = 1.0
   vessel.paint_glass(pen)
 }
 

@@ -33,12 +33,15 @@ view CopyHeadline(drawing: Drawing) {
 
 view Ingredients(drawing: Drawing) {
   <ul class="ingredients" aria-label="What the copy is made of">
-    for share in shares_of(stage.pieces) {
+    for share in shares_of(stage.pieces, drawing) {
       shape = shelf.vocabulary[share.slot]
-      <li>
+      <li
+        on.pointerenter={stage.spotlight(Int(share.slot))}
+        on.pointerleave={stage.spotlight(none)}
+      >
         <Glyph figure={shape.figure} slot={share.slot}/>
         "{shape.name} ×{share.count} "
-        <small>"{percent_of(drawing, share.specks)}%"</small>
+        <small>"{share.percent}%"</small>
       </li>
     }
   </ul>
@@ -55,6 +58,8 @@ view News() {
       <p class="news learned">
         "It has learned a new shape, {shape.name}."
         if forgotten is some(name) { " To make room, it forgot {name}." }
+        " "
+        <button class="link" on.click={stage.examine(slot)}>"See where it came from"</button>
       </p>
     }
   }

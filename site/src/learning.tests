@@ -1,0 +1,91 @@
+import test_tabs { BrowserTab, css }
+import ./visitor { arrive, draw, feed_tracings }
+
+with test_tabs
+
+fn names(tab: BrowserTab) -> List<Text> { tab.texts(css(".places .name")) }
+fn sightings(tab: BrowserTab) -> List<Text> { tab.texts(css(".notions li")) }
+
+// An L whose top is at this x, and a line that's far from it.
+fn feed_an_l(tab: BrowserTab, x: Int) {
+  draw(tab, [(x, 100), (x, 340), (x + 240, 340)])
+  draw(tab, [(100, 800), (900, 800)])
+  tab.click("Feed the sea")
+}
+
+fn first_point(tab: BrowserTab, selector: Str) -> Text {
+  (tab.attribute(css(selector), "points") else "").cut(' ').0
+}
+
+test "a piece is counted up to three, and then takes a place in the vocabulary" {
+  tab = arrive()
+  expect names(tab) == ["Reed", "Swell", "Bubble"] and tab.count(css(".vacant")) == 9
+  expect sightings(tab).is_empty()
+  feed_an_l(tab, 100)
+  expect sightings(tab) == ["seen 1 of 3"]
+  feed_an_l(tab, 200)
+  expect sightings(tab) == ["seen 2 of 3"]
+  feed_an_l(tab, 300)
+  expect sightings(tab).is_empty() and names(tab).size == 4
+  expect tab.is_visible("Knows 4 of a possible 12")
+
+  // The line has 67 specks, and the L has 41.
+  expect tab.texts(css(".ingredients li")) == ["Reed ×1 62%", "{names(tab)[3]} ×1 38%"]
+}
+
+test "a shape shows the three drawings that taught it, and marks its piece in each" {
+  tab = arrive()
+  feed_an_l(tab, 100)
+  feed_tracings(tab, "visitor", 1)
+  for x in [200, 300] { feed_an_l(tab, x) }
+  tab.click("See where it came from")
+  expect tab.texts(css(".fed-to")) == List<Text>.filled(3, "Fed to “Your bowl”")
+  expect tab.count(css(".whole polyline")) == 6
+  for i in 1..=3 {
+    expect first_point(tab, ".teachers li:nth-child({i}) .marked polyline") == "{i}00,100"
+  }
+
+  expect tab.has_text(css("dialog"), "love for it is 30 out of 100")
+}
+
+test "an innate shape says that no drawing taught it, and can't be renamed" {
+  tab = arrive()
+  tab.click("Swell")
+  expect tab.has_text(css("dialog"), "No drawing taught it") and tab.count(css("dialog input")) == 0
+  tab.press("escape")
+  expect tab.count(css("dialog")) == 0
+}
+
+test "a learned shape keeps the name that it's given, unless that's blank" {
+  tab = arrive()
+  feed_tracings(tab, "snail", 3)
+  tab.click("See where it came from")
+  tab.type("Your name for it", "  Foot ")
+  tab.press("enter")
+  tab.type("Your name for it", "  ")
+  tab.click("Close")
+  tab.reload()
+  expect names(tab) == ["Reed", "Swell", "Bubble", "Foot"]
+}
+
+test "a name that's typed is kept when Escape closes the dialog" {
+  tab = arrive()
+  feed_tracings(tab, "snail", 3)
+  tab.click("See where it came from")
+  tab.type("Your name for it", "Foot")
+  tab.press("escape")
+  expect names(tab)[3] == "Foot"
+}
+
+test "a full vocabulary stays at twelve, and the page says what was forgotten" {
+  set_time_limit(120s)
+  tab = arrive()
+  for stencil in ["teapot", "fish", "snail"] { feed_tracings(tab, stencil, 6) }
+  before = names(tab)
+  feed_tracings(tab, "boat", 3)
+  after = names(tab)
+  expect before.size == 12 and after.size == 12
+  [gone] = before.filter(name => not after.has(name)) else panic("one shape should go")
+  [come] = after.filter(name => not before.has(name)) else panic("one shape should come")
+  expect tab.has_text(css(".news"), "new shape, {come}. To make room, it forgot {gone}.")
+}

@@ -1,0 +1,69 @@
+// Where a shape came from: the drawings that taught it, with the piece that it took from each.
+import locale
+import widgets/dialog
+import ../rules/lessons { Learned, Lesson, max_love }
+import ../rules/shapes { innate_count }
+import ../scene/colors { tint_of }
+import ../state/shelf
+import ../state/stage
+import ./naming { NameField }
+import ./pictures { Glyph, Ink }
+
+pub view Origins(slot: Int) {
+  shape = shelf.vocabulary.get(slot) else return
+
+  <dialog.Dialog
+    class="origins"
+    aria-label="Where {shape.name} came from"
+    on.close={stage.examine(none)}
+  >
+    <header>
+      <Glyph figure={shape.figure} slot={slot}/>
+      <h2>{shape.name}</h2>
+    </header>
+    if slot < innate_count {
+      <p>"Every sea is born knowing this shape, and never forgets it. No drawing taught it."</p>
+    } else {
+      <Teachers learned={shelf.bowl.learned[slot - innate_count]} slot={slot}/>
+    }
+    <footer>
+      if slot >= innate_count {
+        <NameField
+          label="Your name for it"
+          name={shape.name}
+          on.rename={shelf.rename_shape(slot, value)}
+        />
+      }
+      <button type="button" autofocus on.click={stage.examine(none)}>"Close"</button>
+    </footer>
+  </dialog.Dialog>
+}
+
+view Teachers(learned: Learned, slot: Int) {
+  <p>"These drawings taught it. The shape is a blend of the pieces that are marked."</p>
+  <ol class="teachers">
+    for i, lesson in learned.lessons.reversed() key i { <Teacher lesson={lesson} slot={slot}/> }
+  </ol>
+  <p class="aside">
+    "The sea's love for it is {learned.love * 100 / max_love} out of 100. That grows as the shape explains drawings, and fades when it doesn't."
+  </p>
+}
+
+view Teacher(lesson: Lesson, slot: Int) {
+  memory = lesson.memory
+
+  <li>
+    <svg viewBox="0 0 1000 1000" role="img" aria-label="A drawing, with one piece marked">
+      <g class="marked" style.color="hsl({tint_of(slot).hue} 95% 62%)">
+        for i, stretch in lesson.fragment.stretches() key i {
+          <Ink specks={stretch.specks(memory.drawing)}/>
+        }
+      </g>
+      <g class="whole">
+        for i, stroke in memory.drawing.strokes key i { <Ink specks={stroke}/> }
+      </g>
+    </svg>
+    <span class="fed-to">"Fed to “{memory.bowl_name}”"</span>
+    <small>{locale.date_time(memory.fed_at)}</small>
+  </li>
+}

@@ -1,0 +1,73 @@
+// The bowl's twelve places, and the pieces that may be about to fill one.
+import ../rules/bowl { vocabulary_size }
+import ../rules/lessons { lessons_needed, max_love }
+import ../rules/noticing { Notion }
+import ../rules/shapes { innate_count }
+import ../state/shelf
+import ../state/stage
+import ./pictures { Glyph }
+
+const notions_shown = 4
+
+pub view Vocabulary() {
+  <h2>"Knows {shelf.vocabulary.size} of a possible {vocabulary_size}"</h2>
+  <ul class="places" aria-label="Vocabulary">
+    for slot in 0..vocabulary_size {
+      if slot < shelf.vocabulary.size {
+        <Place slot={slot}/>
+      } else {
+        <li class="vacant" aria-hidden="true"></li>
+      }
+    }
+  </ul>
+  <h2>"Stirring in the water"</h2>
+  <Stirrings/>
+}
+
+view Place(slot: Int) {
+  shape = shelf.vocabulary.get(slot) else return
+
+  <li class.fresh={stage.news is :learned(learned, _) and learned == slot}>
+    <button
+      class="plain"
+      aria-label={shape.name}
+      on.click={stage.examine(slot)}
+      on.pointerenter={stage.spotlight(slot)}
+      on.pointerleave={stage.spotlight(none)}
+    >
+      <Glyph figure={shape.figure} slot={slot}/>
+      <span class="name">{shape.name}</span>
+      if slot < innate_count {
+        <small>"born with"</small>
+      } else {
+        <meter aria-label="Love for {shape.name}" max={max_love} value={shape.love}></meter>
+      }
+    </button>
+  </li>
+}
+
+view Stirrings() {
+  live notions = shelf.bowl.notions()
+
+  if not @notions.is_empty() {
+    <ul class="notions" aria-label="Pieces that it has noticed">
+      for i, notion in @notions[..min(@notions.size, notions_shown)] key i {
+        <Stirring notion={notion}/>
+      }
+    </ul>
+  }
+  <p class="aside">
+    if @notions.is_empty() and not shelf.bowl.memories.is_empty() {
+      "Nothing in the last drawing was new to it. "
+    }
+    "A piece that turns up in {lessons_needed} different drawings becomes a shape, one at each feeding."
+    if shelf.vocabulary.size == vocabulary_size { " The least loved is then forgotten." }
+  </p>
+}
+
+view Stirring(notion: Notion) {
+  <li class.ripe={notion.is_ripe()}>
+    <Glyph figure={notion.figure()}/>
+    <small>"seen {notion.lessons.size} of {lessons_needed}"</small>
+  </li>
+}
