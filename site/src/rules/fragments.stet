@@ -6,6 +6,10 @@ import ./figure { Figure, curve_along, joined }
 // Anything with fewer specks is too small to have a shape worth learning.
 const smallest_fragment = 12
 
+// A tangle has hundreds of pieces. The sea attends to only the largest, which bounds its work.
+const max_pairs = 10
+const max_notable = 32
+
 // Strokes that come this close are touching.
 const touching_distance = 30.0
 
@@ -52,7 +56,11 @@ pub fn notable_fragments(drawing: Drawing) -> List<Fragment> {
     }
   }
 
-  found.filter(each => each.ink() >= smallest_fragment).sorted_by(each => -each.ink())
+  largest(found.filter(each => each.ink() >= smallest_fragment), max_notable)
+}
+
+fn largest(fragments: [Fragment], count: Int) -> List<Fragment> {
+  fragments.sorted_by(each => -each.ink())[..min(count, fragments.size)]
 }
 
 // The stretches that a shape could be laid along. They may end partway round a bend, since a young
@@ -130,7 +138,7 @@ pub fn touching_pairs(drawing: Drawing) -> List<Fragment> {
     }
   }
 
-  pairs
+  largest(pairs, max_pairs)
 }
 
 fn ends_on(stroke: [Speck], other: [Speck]) -> Bool {

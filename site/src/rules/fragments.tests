@@ -33,3 +33,11 @@ test "every piece lies within its drawing" (stencil: Stencil, seed: u8) {
   expect notable_fragments(drawing).all(each => each.is_in(drawing))
   expect fitting_stretches(drawing).all(each => each.is_in(drawing))
 }
+
+test "a tangle of strokes gives only so many pieces" {
+  tangle = drawing_of(List.filled_by(30, i => {
+    [at(400 + i, 400), at(560, 400 + i), at(480, 520 + i)].list()
+  }))
+
+  expect touching_pairs(tangle).size == 10 and notable_fragments(tangle).size == 32
+}

@@ -5,9 +5,6 @@ import ./fragments { Fragment, notable_fragments }
 import ./lessons { Lesson, Memory, figure_taught_by, lessons_needed }
 import ./shapes { Shape }
 
-// The sea dwells on only the largest new pieces of a drawing, which bounds the search.
-const max_notions = 24
-
 // A piece that might become a shape. Its first lesson is from the drawing that it was noticed in.
 pub data Notion { lessons: List<Lesson> }
 
@@ -32,7 +29,6 @@ pub fn notions_in(newest: Memory, earlier: [Memory], vocabulary: [Shape]) -> Lis
 
   var notions = new_fragments(newest, vocabulary)
     .map(fragment => { Notion { lessons: [Lesson { memory: newest, fragment }] } })
-  notions.truncate(max_notions)
 
   for memory in earlier {
     invariant every notion in notions { is_traceable(notion.lessons, newest, earlier) }

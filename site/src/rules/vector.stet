@@ -23,9 +23,14 @@ pub fn Vector.turned_by(self, turn: Vector) -> Vector {
 }
 
 pub fn center_of(points: [Vector]) -> Vector {
-  var total = Vector {}
-  for point in points { total += point }
-  total / F64(max(points.size, 1))
+  // Fitting calls this constantly, and adding plain numbers saves making a Vector for each point.
+  var x = 0.0, y = 0.0
+  for point in points {
+    x += point.x
+    y += point.y
+  }
+
+  Vector { x, y } / F64(max(points.size, 1))
 }
 
 pub fn length_of(path: [Vector]) -> F64 {
