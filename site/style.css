@@ -12,8 +12,15 @@
   --tile: rgb(170 210 255 / 0.05);
   --paper: #f1e9d6;
   --pen: #27324a;
+  --background: var(--night);
+  --card: #0e1a2a;
+  --popover: #0e1a2a;
+  --secondary: #1b2c42;
+  --muted: #16253a;
+  --accent: #1b2c42;
 }
 
+p { margin-block: 0; }
 body { background: var(--night); }
 
 .room {
@@ -65,7 +72,7 @@ polyline {
   stroke-linejoin: round;
 }
 
-.glyph { display: block; flex: none; height: auto; stroke-width: 0.11; }
+.shape-glyph { display: block; flex: none; height: auto; stroke-width: 0.11; }
 
 .stage { display: grid; gap: 0.25rem; justify-items: center; margin: 0; }
 
@@ -74,4 +81,5 @@ polyline {
 
 .aside { margin-top: 0.6rem; color: var(--mist); font-size: 0.85rem; }
 
-dialog { border: 1px solid var(--hairline); background: #0e1a2a; }
+dialog { border: 1px solid var(--hairline); }
+dialog > * + p { margin-top: 1rem; }

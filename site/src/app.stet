@@ -7,9 +7,9 @@ import ./state/shelf
 import ./state/stage
 import ./views/bowl_picture
 import ./views/caption
+import ./views/notebook
 import ./views/origins
 import ./views/sheet
-import ./views/vocabulary
 
 type Shortcut = undo
 
@@ -32,7 +32,7 @@ view Page() {
       <main>
         <sheet.Desk/>
         <figure class="stage"><bowl_picture.BowlPicture/><caption.Caption/></figure>
-        <section class="notebook" aria-label="What the sea knows"><vocabulary.Vocabulary/></section>
+        <notebook.Notebook/>
       </main>
       if stage.examined is some(slot) { <origins.Origins slot={slot}/> }
     }

@@ -41,6 +41,14 @@ pub fn feed(drawing: Drawing) -> Growth? {
   growth
 }
 
+// Returns how many dreams the open bowl has had since it was last visited.
+pub fn wake(seed: u32) -> Int {
+  var woken = @bowl
+  count = woken.wake(Clock.now(), seed)
+  @stored.set(@open_key, woken)
+  count
+}
+
 pub fn rename_shape(slot: Int, name: Str) {
   @stored.change(@open_key, open => open.rename_shape(slot, name))
 }

@@ -1,30 +1,23 @@
 // What the open bowl is raising. The pieces are always worked out from that bowl's vocabulary as
 // it is now, so they can't be left over from another bowl, or from a shape that's been forgotten.
-import ../rules/choosing { Piece }
+import browser
+import ../rules/choosing { Piece, Placement }
 import ../rules/drawing { Drawing }
+import ../rules/dreams { Dream, dream_up }
 import ../rules/sculpting { figure_at, sculpt }
 import ../scene/foam { Part }
 import ./desk
 import ./shelf
 
-pub type Showing = stillness | copy_of(Drawing)
+const daydream_time = 9s
 
-pub type News = nothing | learned(slot: Int, forgotten: Text?) | seen_before
+// A daydream is made up while someone watches, and isn't kept.
+pub type Showing = daydream(seed: u32) | past_dream(Dream) | copy_of(Drawing)
 
-pub var showing = Showing.stillness
+pub type News = nothing | learned(slot: Int, forgotten: Text?) | seen_before | dreamed(count: Int)
+
+pub var showing = Showing.daydream(0)
 pub var news = News.nothing
-
-pub live pieces: List<Piece> = match @showing {
-  :copy_of(drawing) => sculpt(shelf.vocabulary, drawing)
-  else => []
-}
-
-pub live parts = @pieces.map(piece => {
-  Part {
-    slot: piece.offer.placement.slot,
-    figure: figure_at(shelf.vocabulary, piece.offer.placement),
-  }
-})
 
 // This counts what's been shown, so that the same thing can be raised twice running.
 pub var act = 0
@@ -33,26 +26,84 @@ pub var act = 0
 pub var examined: Int? = none
 pub var spotlit: Int? = none
 
+pub live pieces: List<Piece> = match @showing {
+  :copy_of(drawing) => sculpt(shelf.vocabulary, drawing)
+  else => []
+}
+
+pub live dream: Dream? = match @showing {
+  :daydream(seed) => dream_up(shelf.vocabulary, seed, Moment.epoch())
+  :past_dream(past) if shelf.bowl.dreams.has(past) => past
+  else => none
+}
+
+live placements: List<Placement> =
+  @dream?.placements(shelf.vocabulary) else @pieces.map(piece => piece.offer.placement)
+
+pub live parts =
+  @placements.map(each => Part { slot: each.slot, figure: figure_at(shelf.vocabulary, each) })
+
 pub fn examine(slot: Int?) { @examined = slot }
 pub fn spotlight(slot: Int?) { @spotlit = slot }
 
-task greet {
-  run while shelf.is_ready
-  restart on shelf.open_key
-
-  @examined = none
-  if shelf.bowl.memories.first() is some(latest) {
-    show(:copy_of(latest.drawing))
-  } else {
-    show(:stillness)
-  }
-}
-
-pub fn show(showing: Showing) {
+fn raise(showing: Showing) {
   @showing = showing
   @news = :nothing
   @spotlit = none
   @act += 1
+}
+
+// On a narrow screen, the bowl may be out of sight of the button that was pressed.
+pub fn show(showing: Showing) {
+  raise(showing)
+  document.element("canvas#bowl").scroll_into_view(block: :nearest)
+}
+
+fn new_seed() -> u32 { u32(Random.below(1 << 30)) }
+pub fn doze() { show(:daydream(new_seed())) }
+
+task keep_dozing {
+  run while @showing is :daydream(_)
+  restart on @act
+
+  await sleep(daydream_time)
+  raise(:daydream(new_seed()))
+}
+
+task visit {
+  run while shelf.is_ready
+  restart on shelf.open_key
+
+  @examined = none
+  raise(
+    if shelf.bowl.memories is [latest, ..] {
+      :copy_of(latest.drawing)
+    } else {
+      :daydream(new_seed())
+    }
+  )
+  loop {
+    // allow(stops-itself): waking a bowl saves it, and never takes it off the shelf.
+    wake()
+    await return_to_tab()
+  }
+}
+
+fn return_to_tab() {
+  loop {
+    await Window.wait_for(["visibilitychange"])
+
+    // A tab that has slept needs a moment to read what others have saved, or it would save over it.
+    await sleep(1s)
+    if not document.hidden { return }
+  }
+}
+
+fn wake() {
+  count = shelf.wake(new_seed())
+  if count == 0 { return }
+  raise(:past_dream(shelf.bowl.dreams[0]))
+  @news = :dreamed(count)
 }
 
 pub fn feed() {

@@ -28,4 +28,4 @@ figcaption { display: grid; gap: 0.5rem; align-content: start; min-height: 6.5re
 }
 
 .ingredients small { color: var(--mist); }
-.ingredients :global(.glyph) { width: 1.25rem; stroke-width: 0.2; }
+.ingredients :global(.shape-glyph) { width: 1.25rem; stroke-width: 0.2; }

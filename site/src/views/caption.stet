@@ -1,5 +1,6 @@
 // The words under the bowl, which say what it's raising and what that's made of.
 import ../rules/drawing { Drawing }
+import ../rules/dreams { Dream }
 import ../rules/sculpting { percent_of }
 import ../rules/tally { shares_of }
 import ../state/shelf
@@ -10,12 +11,22 @@ pub view Caption() {
   <figcaption>
     <div role="status">
       match stage.showing {
-        :stillness => <p class="headline">"The sea is still. Feed it a drawing."</p>
+        :daydream(_) => <p class="headline">
+          "The sea is daydreaming. Feed it a drawing to wake it."
+        </p>
+        :past_dream(dream) => <p class="headline">
+          if stage.dream is none {
+            "That dream has faded."
+          } else {
+            "It dreamed of a {dream.form.name}."
+          }
+        </p>
         :copy_of(drawing) => <CopyHeadline drawing={drawing}/>
       }
       <News/>
     </div>
     if stage.showing is :copy_of(drawing) { <Ingredients drawing={drawing}/> }
+    if stage.dream is some(dream) { <DreamIngredients dream={dream}/> }
   </figcaption>
 }
 
@@ -34,22 +45,35 @@ view CopyHeadline(drawing: Drawing) {
 view Ingredients(drawing: Drawing) {
   <ul class="ingredients" aria-label="What the copy is made of">
     for share in shares_of(stage.pieces, drawing) {
-      shape = shelf.vocabulary[share.slot]
-      <li
-        on.pointerenter={stage.spotlight(Int(share.slot))}
-        on.pointerleave={stage.spotlight(none)}
-      >
-        <Glyph figure={shape.figure} slot={share.slot}/>
-        "{shape.name} ×{share.count} "
-        <small>"{share.percent}%"</small>
-      </li>
+      <Ingredient slot={share.slot}>
+        " ×{share.count} " <small>"{share.percent}%"</small>
+      </Ingredient>
     }
   </ul>
+}
+
+view DreamIngredients(dream: Dream) {
+  <ul class="ingredients" aria-label="What the dream is made of">
+    for slot in Set.of([dream.body, dream.limb, dream.trim]).keys() { <Ingredient slot={slot}/> }
+  </ul>
+}
+
+view Ingredient(slot: Int, children: view()) {
+  shape = shelf.vocabulary[slot]
+
+  <li on.pointerenter={stage.spotlight(slot)} on.pointerleave={stage.spotlight(none)}>
+    <Glyph figure={shape.figure} slot={slot}/>
+    {shape.name}
+    children()
+  </li>
 }
 
 view News() {
   match stage.news {
     :nothing => {}
+    :dreamed(count) => <p class="news">
+      "While it was left alone, it had {count.with_noun("dream", "dreams")}."
+    </p>
     :seen_before => <p class="news">
       "It has met this very drawing before, so that doesn't count as a new sighting."
     </p>

@@ -1,7 +1,7 @@
 .origins { width: min(44rem, 100vw - 2rem); max-width: none; }
 
 header { display: flex; gap: 1rem; align-items: center; justify-content: start; }
-header :global(.glyph) { width: 4.5rem; }
+header :global(.shape-glyph) { width: 4.5rem; }
 h2 { min-width: 0; font: 1.9rem var(--font-heading); overflow-wrap: anywhere; }
 
 .teachers { display: grid; grid-template-columns: repeat(3, minmax(0, 1fr)); gap: 0.75rem; padding: 0; list-style: none; }

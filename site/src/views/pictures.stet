@@ -14,14 +14,20 @@ pub view Ink(specks: [Speck], ...polyline) {
   <polyline points={specks.map(speck => "{speck.x},{speck.y}").join(" ")} .../>
 }
 
-// A shape in the color of its place in the vocabulary. With no place, it takes the text's color.
+// A figure in the color of its shape's place in the vocabulary.
+pub view Tinted(figure: Figure, slot: Int) {
+  tint = tint_of(slot)
+
+  <g style.color="hsl({tint.hue} {tint.saturation}% {tint.lightness}%)">
+    <Lines paths={figure.paths()}/>
+  </g>
+}
+
+// A shape by itself. One that has no place yet takes the text's color.
 pub view Glyph(figure: Figure, slot: Int? = none) {
-  <svg class="glyph" viewBox="-1.2 -1.2 2.4 2.4" aria-hidden="true">
+  <svg class="shape-glyph" viewBox="-1.2 -1.2 2.4 2.4" aria-hidden="true">
     if slot is some(place) {
-      tint = tint_of(place)
-      <g style.color="hsl({tint.hue} {tint.saturation}% {tint.lightness}%)">
-        <Lines paths={figure.paths()}/>
-      </g>
+      <Tinted figure={figure} slot={place}/>
     } else {
       <Lines paths={figure.paths()}/>
     }

@@ -19,7 +19,7 @@ li { margin: 0; }
 }
 
 .places button:hover { background: rgb(170 210 255 / 0.12); }
-.places :global(.glyph) { width: min(72%, 3.5rem); }
+.places :global(.shape-glyph) { width: min(72%, 3.5rem); }
 .fresh button { border-color: #ffd98c; box-shadow: 0 0 1rem rgb(255 217 140 / 0.35); }
 
 .name { max-width: 100%; overflow: hidden; font: 0.85rem/1.4 var(--font-heading); text-overflow: ellipsis; white-space: nowrap; }
@@ -31,5 +31,5 @@ meter::-webkit-meter-optimum-value { background: #ff9db8; }
 meter::-moz-meter-bar { background: #ff9db8; }
 
 .notions li { display: grid; justify-items: center; gap: 0.15rem; color: #7f9bb3; }
-.notions :global(.glyph) { width: min(60%, 3rem); stroke-dasharray: 0.01 0.2; stroke-width: 0.13; }
+.notions :global(.shape-glyph) { width: min(60%, 3rem); stroke-dasharray: 0.01 0.2; stroke-width: 0.13; }
 .notions .ripe, .ripe small { color: #ffd98c; }

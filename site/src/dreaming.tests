@@ -1,0 +1,67 @@
+import test_tabs { BrowserTab, css, wait }
+import ./visitor { arrive, feed_tracings, headline, news }
+
+with test_tabs
+
+const daydreaming = "The sea is daydreaming. Feed it a drawing to wake it."
+
+fn leave_for(tab: BrowserTab, time: Duration) {
+  tab.hide()
+  wait(time)
+  tab.show()
+  wait(2s)
+}
+
+test "a young sea daydreams until it's fed, and keeps none of that" {
+  tab = arrive()
+  expect headline(tab) == daydreaming and tab.count(css(".ingredients li")) >= 2
+  feed_tracings(tab, "fish", 1)
+  wait(20s)
+  expect headline(tab).starts_with("A copy in")
+  tab.click("Dreams")
+  tab.click("Watch it daydream")
+  expect headline(tab) == daydreaming and tab.count(css(".dreams li")) == 0
+}
+
+test "a sea that's left for half an hour has three dreams to show" {
+  tab = arrive()
+  feed_tracings(tab, "fish", 1)
+  leave_for(tab, 9m)
+  expect headline(tab).starts_with("A copy in")
+  leave_for(tab, 32m)
+  expect news(tab) == "While it was left alone, it had 3 dreams."
+  expect headline(tab).starts_with("It dreamed of a")
+
+  tab.click("Dreams")
+  expect tab.texts(css(".dreams small")) == ["8 minutes ago", "16 minutes ago", "24 minutes ago"]
+  tab.click(css(".dreams li:last-child button"))
+  form = tab.attribute(css(".dreams li:last-child svg"), "aria-label") else ""
+  expect headline(tab) == "It dreamed of {form.lower_ascii()}."
+}
+
+test "it dreams while the page is closed, and a reload doesn't repeat that" {
+  first = arrive()
+  first.close()
+  wait(8h)
+  tab = arrive()
+  expect news(tab) == "While it was left alone, it had 4 dreams."
+  tab.reload()
+  tab.click("Dreams")
+  expect news(tab) == "" and tab.count(css(".dreams li")) == 4
+}
+
+test "an old drawing is copied with today's shapes, and that doesn't feed it" {
+  tab = arrive()
+  tab.click("Drawings")
+  expect tab.is_visible("This sea hasn't been fed yet.")
+  feed_tracings(tab, "snail", 1)
+  expect tab.has_text(css(".ingredients"), "Swell")
+  feed_tracings(tab, "snail", 3)
+  feed_tracings(tab, "cat", 1)
+  tab.click("Copy drawing 5 again")
+
+  // Its foot and its shell are now a piece each, and its horns are reeds.
+  expect headline(tab).starts_with("A copy in 4 pieces")
+  expect tab.is_visible("Remembers 5 of a possible 24")
+  expect tab.count(css(".drawings li:first-child polyline")) == 10
+}
