@@ -12,12 +12,12 @@
   --tile: rgb(170 210 255 / 0.05);
   --paper: #f1e9d6;
   --pen: #27324a;
-  --background: var(--night);
-  --card: #0e1a2a;
-  --popover: #0e1a2a;
-  --secondary: #1b2c42;
-  --muted: #16253a;
-  --accent: #1b2c42;
+  --background: light-dark(#fff, #070d18);
+  --card: light-dark(#fff, #0e1a2a);
+  --popover: light-dark(#fff, #0e1a2a);
+  --secondary: light-dark(#fff, #1b2c42);
+  --muted: light-dark(#fff, #16253a);
+  --accent: light-dark(#fff, #1b2c42);
 }
 
 p { margin-block: 0; }

@@ -1,5 +1,6 @@
 // A Bowl of Living Sea. rules/ has the sea itself, state/ has what the page knows, scene/ paints
 // the bowl, and views/ has the rest of what shows.
+import widgets/dialog
 import widgets/shortcuts
 import widgets/tooltips
 import ./state/desk
@@ -10,6 +11,7 @@ import ./views/caption
 import ./views/notebook
 import ./views/origins
 import ./views/sheet
+import ./views/shelf_bar
 
 type Shortcut = undo
 
@@ -27,6 +29,7 @@ view Page() {
         <h1>"A Bowl of Living Sea"</h1>
         <p>"It copies whatever you draw, out of the few shapes it has come to love."</p>
       </hgroup>
+      if shelf.is_ready { <shelf_bar.ShelfBar/> }
     </header>
     if shelf.is_ready {
       <main>
@@ -36,6 +39,7 @@ view Page() {
       </main>
       if stage.examined is some(slot) { <origins.Origins slot={slot}/> }
     }
+    <dialog.ConfirmDialog/>
     <tooltips.Tooltips/>
   </div>
 }

@@ -1,9 +1,8 @@
 import test_tabs { BrowserTab, css }
-import ./visitor { arrive, draw, feed_tracings }
+import ./visitor { arrive, draw, feed_tracings, names }
 
 with test_tabs
 
-fn names(tab: BrowserTab) -> List<Text> { tab.texts(css(".places .name")) }
 fn sightings(tab: BrowserTab) -> List<Text> { tab.texts(css(".notions li")) }
 
 // An L whose top is at this x, and a line that's far from it.

@@ -28,3 +28,11 @@ pub fn feed_tracings(tab: BrowserTab, stencil: Str, count: Int) {
 
 pub fn headline(tab: BrowserTab) -> Text { tab.texts(css(".headline")).join("") }
 pub fn news(tab: BrowserTab) -> Text { tab.texts(css(".news")).join("") }
+pub fn names(tab: BrowserTab) -> List<Text> { tab.texts(css(".places .name")) }
+pub fn bowls(tab: BrowserTab) -> List<Text> { tab.texts(css(".bowls button")) }
+pub fn open_bowl(tab: BrowserTab) -> Text { tab.texts(css(".bowls [aria-pressed=true]")).join("") }
+
+pub fn pick_from_menu(tab: BrowserTab, item: Str) {
+  tab.click("More about bowls")
+  tab.click(item)
+}

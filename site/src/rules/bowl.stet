@@ -135,6 +135,8 @@ fn Bowl.learn(edit self, shape: Learned) -> Growth {
   Growth { slot: innate_count + position, forgotten: forgotten.name }
 }
 
+pub fn Bowl.rename(edit self, name: Str) { @name = name }
+
 pub fn Bowl.rename_shape(edit self, slot: Int, name: Str) {
   require innate_count <= slot < innate_count + @learned.size
   claim @learned.size == old @learned.size

@@ -4,6 +4,7 @@ import storage
 import ../rules/bowl { Bowl, Growth }
 import ../rules/drawing { Drawing }
 import ../rules/stencils { Stencil }
+import ../scene/colors { water_hue }
 
 live stored = storage.records<Bowl>("bowls")
 
@@ -13,6 +14,18 @@ pub live is_ready = @stored.all.has(@open_key)
 // An empty bowl stands in for the moment before the shelf has loaded.
 pub live bowl = @stored.all.get(@open_key) else Bowl("", Moment.epoch())
 pub live vocabulary = @bowl.vocabulary()
+
+pub data Label { key key: Text, name: Text, hue: Int, filled_at: Moment }
+
+// Every bowl, the oldest first.
+pub live labels = @stored.all
+  .map((key, each) => Label {
+    key,
+    name: each.name,
+    hue: water_hue(each.learned),
+    filled_at: each.filled_at,
+  })
+  .sorted_by(label => (label.filled_at, label.key[..]))
 
 // This runs when the page loads, and again if the open bowl is emptied, here or in another tab.
 task open_a_bowl {
@@ -50,5 +63,29 @@ pub fn wake(seed: u32) -> Int {
 }
 
 pub fn rename_shape(slot: Int, name: Str) {
-  @stored.change(@open_key, open => open.rename_shape(slot, name))
+  @stored.change(@open_key, each => each.rename_shape(slot, name))
+}
+
+pub fn open(key: Str) { @open_key = key }
+pub fn rename(name: Str) { @stored.change(@open_key, each => each.rename(name)) }
+pub fn remove(key: Str) { @stored.remove(key) }
+
+pub fn fill_new() { add(Bowl(unused_name("New bowl"), Clock.now())) }
+
+// Puts a bowl on the shelf, and opens it.
+fn add(bowl: Bowl) {
+  key = page.uuid()
+  @stored.set(key, bowl)
+  @open_key = key
+}
+
+// Adds a number to a name that's already on the shelf.
+fn unused_name(wanted: Str) -> Text {
+  var name = copy wanted, number = 1
+  while @labels.any(label => label.name == name) {
+    number += 1
+    name = "{wanted} {number}"
+  }
+
+  name
 }

@@ -33,3 +33,10 @@ pub view Glyph(figure: Figure, slot: Int? = none) {
     }
   </svg>
 }
+
+pub view SmallBowl(hue: Int) {
+  <svg class="small-bowl" viewBox="0 0 32 22" width="30" aria-hidden="true">
+    <path d="M2 6a14 14 0 0 0 28 0z" fill="hsl({hue} 70% 38%)"/>
+    <ellipse cx="16" cy="6" rx="14" ry="3.5" fill="hsl({hue} 75% 62%)"/>
+  </svg>
+}

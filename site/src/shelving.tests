@@ -1,0 +1,79 @@
+import test_tabs { css, wait }
+import ./visitor { arrive, bowls, feed_tracings, headline, names, open_bowl, pick_from_menu }
+
+with test_tabs
+
+test "a first visit finds a young bowl, and one that has given a visitor a handle" {
+  tab = arrive()
+  expect bowls(tab) == ["Raised on teapots", "Your bowl"] and open_bowl(tab) == "Your bowl"
+  tab.click("Raised on teapots")
+  pot = names(tab)[3]
+  expect tab.count(css(".places li:nth-child(4) polyline")) == 2
+  expect tab.texts(css(".ingredients li"))[0].starts_with(pot)
+}
+
+test "each bowl learns by itself, and copies with only its own shapes" {
+  tab = arrive()
+  feed_tracings(tab, "snail", 4)
+  expect names(tab).size == 5
+  pick_from_menu(tab, "Fill a new bowl")
+  tab.click("Feed it again")
+  expect names(tab) == ["Reed", "Swell", "Bubble"]
+  used = tab.texts(css(".ingredients li")).map(line => copy line.cut(' ').0)
+  expect used.sorted() == ["Bubble", "Reed", "Swell"]
+}
+
+test "new bowls get different names, and the last one visited is open after a reload" {
+  tab = arrive()
+  for _ in 0..2 {
+    wait(1s)
+    pick_from_menu(tab, "Fill a new bowl")
+  }
+
+  wait(1s)
+  tab.click("New bowl")
+  pick_from_menu(tab, "Rename this bowl")
+  tab.type("This bowl's name", "Puddle")
+  tab.press("enter")
+  expect tab.count(css("dialog")) == 0
+  tab.reload()
+  expect bowls(tab) == ["Raised on teapots", "Your bowl", "Puddle", "New bowl 2"]
+  expect open_bowl(tab) == "Puddle"
+}
+
+test "emptying a bowl asks first, and the last bowl can't be emptied" {
+  tab = arrive()
+  pick_from_menu(tab, "Empty this bowl")
+  tab.press("escape")
+  expect bowls(tab).size == 2
+  pick_from_menu(tab, "Empty this bowl")
+  tab.click("Empty it")
+  expect bowls(tab) == ["Raised on teapots"] and headline(tab).starts_with("A copy in")
+  tab.click("More about bowls")
+  expect tab.is_disabled("Empty this bowl")
+}
+
+test "two tabs feed one sea" {
+  (first, second) = (arrive(), arrive())
+  feed_tracings(first, "snail", 1)
+  feed_tracings(second, "snail", 1)
+  feed_tracings(first, "snail", 1)
+  expect bowls(second).size == 2 and names(first).size == 4 and names(second) == names(first)
+}
+
+test "a tab moves on when another empties the bowl whose shape it's examining" {
+  (first, second) = (arrive(), arrive())
+  first.click("Raised on teapots")
+  first.click(names(first)[3])
+  second.click("Raised on teapots")
+  pick_from_menu(second, "Empty this bowl")
+  second.click("Empty it")
+  expect open_bowl(first) == "Your bowl" and first.count(css("dialog")) == 0
+}
+
+test "with storage full, the sea still copies, and the page says that it couldn't save" {
+  tab = arrive()
+  tab.set_storage_full(true)
+  feed_tracings(tab, "fish", 1)
+  expect headline(tab).starts_with("A copy in") and tab.screen().contains("save")
+}
