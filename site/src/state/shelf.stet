@@ -66,6 +66,7 @@ pub fn rename_shape(slot: Int, name: Str) {
   @stored.change(@open_key, each => each.rename_shape(slot, name))
 }
 
+pub fn bowl_at(key: Str) -> Bowl? { @stored.all.get(key) }
 pub fn open(key: Str) { @open_key = key }
 pub fn rename(name: Str) { @stored.change(@open_key, each => each.rename(name)) }
 pub fn remove(key: Str) { @stored.remove(key) }
@@ -73,14 +74,14 @@ pub fn remove(key: Str) { @stored.remove(key) }
 pub fn fill_new() { add(Bowl(unused_name("New bowl"), Clock.now())) }
 
 // Puts a bowl on the shelf, and opens it.
-fn add(bowl: Bowl) {
+pub fn add(bowl: Bowl) {
   key = page.uuid()
   @stored.set(key, bowl)
   @open_key = key
 }
 
 // Adds a number to a name that's already on the shelf.
-fn unused_name(wanted: Str) -> Text {
+pub fn unused_name(wanted: Str) -> Text {
   var name = copy wanted, number = 1
   while @labels.any(label => label.name == name) {
     number += 1

@@ -1,10 +1,12 @@
 // What the open bowl is raising. The pieces are always worked out from that bowl's vocabulary as
 // it is now, so they can't be left over from another bowl, or from a shape that's been forgotten.
 import browser
+import ../rules/bowl
 import ../rules/choosing { Piece, Placement }
 import ../rules/drawing { Drawing }
 import ../rules/dreams { Dream, dream_up }
 import ../rules/sculpting { figure_at, sculpt }
+import ../scene/colors { water_hue }
 import ../scene/foam { Part }
 import ./desk
 import ./shelf
@@ -14,10 +16,11 @@ const daydream_time = 9s
 // A daydream is made up while someone watches, and isn't kept.
 pub type Showing = daydream(seed: u32) | past_dream(Dream) | copy_of(Drawing)
 
-pub type News = nothing | learned(slot: Int, forgotten: Text?) | seen_before | dreamed(count: Int)
+pub type News = nothing | learned(slot: Int, forgotten: Text?) | seen_before | dreamed(count: Int) | poured(first_hue: Int, second_hue: Int)
 
 pub var showing = Showing.daydream(0)
 pub var news = News.nothing
+var just_poured: News? = none
 
 // This counts what's been shown, so that the same thing can be raised twice running.
 pub var act = 0
@@ -75,17 +78,23 @@ task visit {
   restart on shelf.open_key
 
   @examined = none
-  raise(
-    if shelf.bowl.memories is [latest, ..] {
-      :copy_of(latest.drawing)
-    } else {
-      :daydream(new_seed())
-    }
-  )
+  greet()
   loop {
     // allow(stops-itself): waking a bowl saves it, and never takes it off the shelf.
     wake()
     await return_to_tab()
+  }
+}
+
+// A bowl begins with its latest copy. One that has just been poured shows off its new mix instead.
+fn greet() {
+  if @just_poured.take() is some(pouring) {
+    show(:daydream(new_seed()))
+    @news = pouring
+  } else if shelf.bowl.memories is [latest, ..] {
+    raise(:copy_of(latest.drawing))
+  } else {
+    raise(:daydream(new_seed()))
   }
 }
 
@@ -116,4 +125,11 @@ pub fn feed() {
   } else if is_repeat {
     @news = :seen_before
   }
+}
+
+pub fn pour(first_key: Str, second_key: Str, name: Str) {
+  first = shelf.bowl_at(first_key) else return
+  second = shelf.bowl_at(second_key) else return
+  @just_poured = :poured(water_hue(first.learned), water_hue(second.learned))
+  shelf.add(bowl.pour(first, second, shelf.unused_name(name), Clock.now()))
 }

@@ -6,6 +6,7 @@ import ../scene/colors { tint_of, water_hue }
 import ../scene/foam { Breeze, Strand, whip_up }
 import ../scene/layout
 import ../scene/sculpture
+import ../scene/streams
 import ../scene/vessel
 import ../state/shelf
 import ../state/stage
@@ -26,7 +27,11 @@ live hue = water_hue(shelf.bowl.learned)
 task raise {
   restart on stage.parts, stage.act
 
-  @falling = replace(edit @standing, Raising { strands: whip_up(stage.parts), began: @breeze.time })
+  // A bowl that's being poured has to fill before it can raise anything.
+  delay = if stage.news is :poured(_, _) { streams.pour_seconds } else { 0.0 }
+  next = Raising { strands: whip_up(stage.parts), began: @breeze.time + delay }
+  @falling = replace(edit @standing, next)
+  if delay > 0.0 { @falling = Raising {} }
 }
 
 fn animate(canvas: HTMLCanvasElement) {
@@ -58,6 +63,10 @@ fn advance(seconds: F64) {
 fn paint(pen: CanvasRenderingContext2D, sprites: [OffscreenCanvas], age: F64) {
   pen.clear_rect(0, 0, layout.width, layout.height)
   vessel.paint_bowl(pen, @hue, shelf.vocabulary, @breeze.time)
+  if age < 0.0 and stage.news is :poured(first_hue, second_hue) {
+    streams.paint_streams(pen, first_hue, second_hue, age + streams.pour_seconds)
+  }
+
   if age < sculpture.fall_seconds {
     age_at_fall = @standing.began - @falling.began
     for strand in @falling.strands {

@@ -71,6 +71,7 @@ view Ingredient(slot: Int, children: view()) {
 view News() {
   match stage.news {
     :nothing => {}
+    :poured(_, _) => <p class="news">"The two seas have mingled in a third bowl."</p>
     :dreamed(count) => <p class="news">
       "While it was left alone, it had {count.with_noun("dream", "dreams")}."
     </p>

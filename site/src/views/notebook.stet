@@ -37,6 +37,7 @@ pub view Notebook() {
         :dreams => <Dreams/>
       }
     </tabs.Panel>
+    if shelf.bowl.parents is [first, second] { <p class="aside">"Poured from “{first}” and “{second}”."</p> }
   </section>
 }
 

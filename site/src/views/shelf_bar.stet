@@ -5,6 +5,7 @@ import widgets/menus
 import ../state/shelf
 import ./naming { NameField }
 import ./pictures { SmallBowl }
+import ./pouring { Pouring }
 
 action empty_bowl() {
   skip if running
@@ -21,6 +22,7 @@ action empty_bowl() {
 
 pub view ShelfBar() {
   var is_renaming = false
+  var is_pouring = false
 
   <nav class="shelf" aria-label="Your bowls">
     <div class="bowls">
@@ -35,6 +37,10 @@ pub view ShelfBar() {
         </button>
       }
     </div>
+    <button aria-label="Pour two together" on.click={@is_pouring = true}>
+      <Icon name={icons.blend}/>
+      <span class="wide-only">"Pour two together"</span>
+    </button>
     <menus.Menu class="icon" aria-label="More about bowls">
       view label() { <Icon name={icons.ellipsis}/> }
       <menus.MenuItem on.click={shelf.fill_new()}>"Fill a new bowl"</menus.MenuItem>
@@ -44,6 +50,7 @@ pub view ShelfBar() {
       </menus.MenuItem>
     </menus.Menu>
   </nav>
+  if @is_pouring { <Pouring on.close={@is_pouring = false}/> }
   if @is_renaming {
     <Renaming key={shelf.open_key} on.close={@is_renaming = false}/>
   }
