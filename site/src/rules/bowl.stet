@@ -3,7 +3,7 @@ import json { Json }
 import ./drawing { Drawing }
 import ./dreams { Dream, dream_up }
 import ./lessons { Learned, Love, Memory, max_love }
-import ./mixing { mixed_memories, mixed_shapes }
+import ./mixing { is_among, mixed_memories, mixed_shapes }
 import ./names { coin_name }
 import ./noticing { Notion, is_traceable, notions_in }
 import ./sculpting { sculpt }
@@ -47,7 +47,7 @@ pub fn Bowl.new(name: Str, now: Moment) -> Bowl { Bowl { name, filled_at: now, v
 
 // Starts a third bowl with a ladle from each of two others, which stay as they were.
 pub fn pour(first: Bowl, second: Bowl, name: Str, now: Moment) -> Bowl {
-  claim every shape in result.learned { first.learned.has(shape) or second.learned.has(shape) }
+  claim every shape in result.learned { is_among(shape, first.learned) or is_among(shape, second.learned) }
   claim every memory in result.memories {
     first.memories.has(memory) or second.memories.has(memory)
   }

@@ -1,16 +1,23 @@
 // What a third bowl gets from the two that are poured into it.
 import ./fitting { resembles }
 import ./lessons { Learned, Memory, figure_taught_by }
+import ./names { numbered }
+
+pub spec fn is_among(shape: Learned, shapes: [Learned]) -> Bool {
+  any other in shapes { other.lessons == shape.lessons }
+}
 
 // The bowls take turns to give their best-loved shapes, until there's no more room. A shape that
 // both know is given once.
 pub fn mixed_shapes(first: [Learned], second: [Learned], room: Size) -> List<Learned> {
   claim result.size <= room
-  claim every shape in result { first.has(shape) or second.has(shape) }
+  claim every shape in result { is_among(shape, first) or is_among(shape, second) }
 
   var mixed = List<Learned>()
   for shape in alternating(by_love(first), by_love(second)) {
-    if mixed.size < room and not mixed.any(other => are_alike(shape, other)) { mixed.push(shape) }
+    if mixed.size < room and not mixed.any(other => are_alike(shape, other)) {
+      mixed.push(Learned { ..shape, name: numbered(shape.name, mixed.map(other => other.name)) })
+    }
   }
 
   mixed

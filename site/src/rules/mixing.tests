@@ -37,3 +37,10 @@ test "a piece that each bowl has seen once is learned at the next sight" {
   expect third.feed(traced(:snail, 6), noon) is not none
   expect third.learned[0].lessons.map(each => each.memory.bowl_name) == ["Third", "snail", "Other"]
 }
+
+test "different shapes that share a name are told apart" {
+  var tea = raised_on([:teapot], 3), snails = raised_on([:snail], 3)
+  tea.rename_shape(3, "Pet")
+  snails.rename_shape(3, "Pet")
+  expect names(pour(tea, snails, "Third", noon).learned) == ["Pet", "Pet 2"]
+}

@@ -1,4 +1,4 @@
-// The sea's own words for the shapes that it learns.
+// The sea's own words for the shapes that it learns, and a way to keep names apart.
 import ./drawing { Drawing }
 
 const openings: List<Text> = [
@@ -13,4 +13,15 @@ pub fn coin_name(drawing: Drawing, in_use: [Text]) -> Text {
   names = endings.flat_map(ending => openings.map(opening => opening + ending))
   free = names.filter(name => not in_use.has(name))
   free[drawing.strokes.sum(stroke => stroke.sum(speck => speck.x + speck.y)) % free.size]
+}
+
+// Adds a number to a name that's in use.
+pub fn numbered(wanted: Str, in_use: [Text]) -> Text {
+  var name = copy wanted, number = 1
+  while in_use.has(name) {
+    number += 1
+    name = "{wanted} {number}"
+  }
+
+  name
 }

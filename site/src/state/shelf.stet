@@ -3,6 +3,7 @@ import page
 import storage
 import ../rules/bowl { Bowl, Growth }
 import ../rules/drawing { Drawing }
+import ../rules/names { numbered }
 import ../rules/stencils { Stencil }
 import ../scene/colors { water_hue }
 
@@ -80,13 +81,4 @@ pub fn add(bowl: Bowl) {
   @open_key = key
 }
 
-// Adds a number to a name that's already on the shelf.
-pub fn unused_name(wanted: Str) -> Text {
-  var name = copy wanted, number = 1
-  while @labels.any(label => label.name == name) {
-    number += 1
-    name = "{wanted} {number}"
-  }
-
-  name
-}
+pub fn unused_name(wanted: Str) -> Text { numbered(wanted, @labels.map(label => label.name)) }
