@@ -83,3 +83,19 @@ polyline {
 
 dialog { border: 1px solid var(--hairline); }
 dialog > * + p { margin-top: 1rem; }
+
+@media (max-width: 66rem) {
+  .room > main { grid-template-columns: minmax(15rem, 2fr) minmax(0, 3fr); row-gap: 1.5rem; }
+  .room > main > .notebook { grid-column: 1 / -1; width: min(100%, 34rem); margin-inline: auto; }
+}
+
+@media (max-width: 42rem) {
+  .room { padding-top: 0.75rem; }
+  .room > main { grid-template-columns: minmax(0, 1fr); row-gap: 0.75rem; }
+  .room > main > .notebook { margin-top: 1rem; }
+  .masthead { gap: 0.5rem; margin-bottom: 0.25rem; }
+  .masthead h1 { font-size: 1.4rem; }
+  .masthead > nav { width: 100%; }
+  .stage { order: -1; }
+  .stage canvas { width: min(100%, 40dvh); }
+}

@@ -47,7 +47,10 @@ pub fn Bowl.new(name: Str, now: Moment) -> Bowl { Bowl { name, filled_at: now, v
 
 // Starts a third bowl with a ladle from each of two others, which stay as they were.
 pub fn pour(first: Bowl, second: Bowl, name: Str, now: Moment) -> Bowl {
-  claim every shape in result.learned { is_among(shape, first.learned) or is_among(shape, second.learned) }
+  claim every shape in result.learned {
+    is_among(shape, first.learned) or is_among(shape, second.learned)
+  }
+
   claim every memory in result.memories {
     first.memories.has(memory) or second.memories.has(memory)
   }

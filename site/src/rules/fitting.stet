@@ -7,9 +7,6 @@ import ./vector { Vector, center_of }
 const same_shape = 0.22
 const same_idea = 0.29
 
-// Of two poses that fit about as well, the one that keeps a figure upright is better.
-const tilt_cost = 0.01
-
 pub data Fit {
   pose: Pose,
   // How far apart matching points are, from 0 for a perfect fit to 1 for no likeness.
@@ -19,11 +16,12 @@ pub data Fit {
 }
 
 // The pose that lays the source most closely over the target, whichever way the target was drawn.
-pub fn fit_curve(source: Curve, target: Curve) -> Fit {
+// Turning it upside down counts as twice `tilt_cost` of misfit.
+pub fn fit_curve(source: Curve, target: Curve, tilt_cost: F64 = 0.0) -> Fit {
   starts = if target.is_loop { curve_points } else { 1 }
   var orders = List<List<Vector>>()
   for start in 0..starts { orders.append(readings(target, start)) }
-  best_fit(source.points, orders)
+  best_fit(source.points, orders, tilt_cost)
 }
 
 // It's none if only one of the figures has a limb.
@@ -31,7 +29,7 @@ pub fn fit(source: Figure, target: Figure) -> Fit? {
   if (source.limb is none) != (target.limb is none) { return none }
   limb = target.limb else return fit_curve(source.spine, target.spine)
   orders = readings(target.spine, 0).flat_map(spine => readings(limb, 0).map(rest => spine + rest))
-  best_fit(source.points(), orders)
+  best_fit(source.points(), orders, 0.0)
 }
 
 // A curve's points forward and backward. A loop can be read from any start.
@@ -42,7 +40,7 @@ fn readings(curve: Curve, start: Int) -> List<List<Vector>> {
   })
 }
 
-fn best_fit(source: [Vector], orders: [List<Vector>]) -> Fit {
+fn best_fit(source: [Vector], orders: [List<Vector>], tilt_cost: F64) -> Fit {
   var best = Fit { pose: Pose {}, misfit: 1.0, matches: orders[0] }
   var least_cost = F64.infinity()
   for order in orders {

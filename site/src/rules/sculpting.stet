@@ -55,12 +55,15 @@ fn targets_in(drawing: Drawing) -> List<Figure> {
   fragments.map(fragment => fragment.figure(drawing))
 }
 
-// A shape that has a limb is also tried by its spine alone, and the limb comes along uninvited.
+// A shape that has a limb is also tried by its spine alone, and the limb comes along uninvited. A
+// round spine fits at any angle, so such a shape prefers to stay upright, with its handle at the
+// side.
 fn close_fits(figure: Figure, targets: [Figure]) -> List<Fit> {
+  tilt_cost = if figure.limb is none { 0.0 } else { 0.15 }
   targets
     .filter_map(target => {
       if target.limb is none {
-        some(fit_curve(figure.spine, target.spine))
+        some(fit_curve(figure.spine, target.spine, tilt_cost: tilt_cost))
       } else {
         fit(figure, target)
       }

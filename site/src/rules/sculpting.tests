@@ -1,5 +1,5 @@
 import ./figure { curve_along, joined }
-import ./samples { arc, at, circle, drawing_of, figure_of, square }
+import ./samples { arc, at, circle, drawing_of, figure_of, raised_on, square, traced }
 import ./shapes { innate_shapes }
 import ./stencils { Stencil }
 
@@ -55,4 +55,10 @@ test "every speck that a copy explains is near its piece" {
       expect outline.any(point => point.distance_to(specks[i]) < 22.5)
     }
   }
+}
+
+test "an uninvited handle stays at the side of a head that isn't quite round" {
+  vocabulary = raised_on([:teapot], 3).vocabulary()
+  head = sculpt(vocabulary, traced(:visitor, each(0..6)))[0].offer.placement
+  expect head.slot == 3 and head.pose.turn.direction().x > 0.85
 }

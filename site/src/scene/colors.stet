@@ -19,9 +19,15 @@ pub fn Tint.css(self, opacity: F64) -> Text {
   "hsl({@hue} {@saturation}% {@lightness}% / {opacity.round_to(3)})"
 }
 
-// A young sea is teal. Each shape that it learns stains it a little, by a color that comes from the
-// drawing that taught it, so a poured bowl's color lies between those of its parents.
+// A young sea is teal, and the shapes that it loves best stain it. A shape's stain comes from a
+// drawing that taught it, and so is carried along when it's poured.
 pub fn water_hue(learned: [Learned]) -> Int {
-  stains = learned.map(shape => 190 + shape.lessons[0].memory.drawing.ink() * 5 / 4 % 150)
-  (182 + stains.sum()) / (1 + stains.size)
+  var total = 182 * 150 * 150, weight = 150 * 150
+  for shape in learned {
+    stain = 150 + shape.lessons[0].memory.drawing.ink() * 2 / 3 % 200
+    total += stain * shape.love * shape.love
+    weight += shape.love * shape.love
+  }
+
+  total / weight
 }

@@ -57,9 +57,7 @@ view Stirrings() {
     </ul>
   }
   <p class="aside">
-    if @notions.is_empty() and not shelf.bowl.memories.is_empty() {
-      "Nothing in the last drawing was new to it. "
-    }
+    if @notions.is_empty() { "Nothing just now. " }
     "A piece that turns up in {lessons_needed} different drawings becomes a shape, one at each feeding."
     if shelf.vocabulary.size == vocabulary_size { " The least loved is then forgotten." }
   </p>
