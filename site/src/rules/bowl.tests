@@ -109,3 +109,8 @@ test "dreams of a forgotten shape fade, and the others stay" {
   growth = bowl.feed(traced(:boat, 400), noon) else panic("the third boat teaches a shape")
   expect bowl.dreams.size == 7 and bowl.dreams.all(dream => dream.trim != growth.slot)
 }
+
+test "a sea raised on teapots doesn't take a cat's ear for a spout" {
+  var bowl = raised_on([:teapot], 6)
+  expect bowl.feed(traced(:cat, each(0..8)), noon) is none
+}

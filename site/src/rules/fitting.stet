@@ -83,9 +83,16 @@ pub fn resembles(a: Figure, b: Figure) -> Bool { difference(a, b) < same_shape }
 
 pub fn recalls(a: Figure, b: Figure) -> Bool { difference(a, b) < same_idea }
 
+// A large spine would hide what its limb is like, so the limbs are compared by themselves too.
+pub fn difference(a: Figure, b: Figure) -> F64 {
+  whole = outline_difference(a, b)
+  (some(limb), some(other)) = (a.limb, b.limb) else return whole
+  max(whole, 0.7 * outline_difference(Figure { spine: limb }, Figure { spine: other }))
+}
+
 // Distance alone can hardly tell a square from a ring, so this also counts how far the two lines'
 // directions differ.
-pub fn difference(a: Figure, b: Figure) -> F64 {
+fn outline_difference(a: Figure, b: Figure) -> F64 {
   found = fit(a, b) else return F64.infinity()
   points = a.placed(found.pose).points()
   var veering = 0.0
