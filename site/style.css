@@ -53,10 +53,12 @@ body { background: var(--night); }
   margin: 0 auto 1.25rem;
 }
 
+.room > .alert { margin-bottom: 1rem; }
+
 .masthead h1 { font-size: 1.75rem; font-weight: 400; letter-spacing: 0.01em; }
 .masthead hgroup p { color: var(--mist); }
 
-h2 { font-weight: 400; }
+dialog h2 { font: 1.5rem var(--font-heading); }
 
 section h2 {
   color: var(--mist);

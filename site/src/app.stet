@@ -31,6 +31,11 @@ view Page() {
       </hgroup>
       if shelf.is_ready { <shelf_bar.ShelfBar/> }
     </header>
+    if shelf.damaged_count > 0 {
+      <p class="alert warning" role="alert">
+        "{shelf.damaged_count.with_noun("saved bowl", "saved bowls")} couldn't be read. Nothing has been erased."
+      </p>
+    }
     if shelf.is_ready {
       <main>
         <sheet.Desk/>

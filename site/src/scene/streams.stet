@@ -21,7 +21,10 @@ fn paint_stream(pen: CanvasRenderingContext2D, hue: Int, side: F64, seconds: F64
     fade = pen.create_linear_gradient(0, 20, 0, 170)
     fade.add_color_stop(0, "hsl({hue} 80% {lightness}% / 0)")
     fade.add_color_stop(1, "hsl({hue} 80% {lightness}% / {opacity})")
-    trace_path(pen, List.filled_by(41, i => stream_at(tail + (head - tail) * F64(i) / 40.0, side, seconds)))
+    trace_path(
+      pen,
+      List.filled_by(41, i => stream_at(tail + (head - tail) * F64(i) / 40.0, side, seconds)),
+    )
     pen.stroke_style = fade
     pen.line_width = width
     pen.stroke()
@@ -40,5 +43,8 @@ fn paint_stream(pen: CanvasRenderingContext2D, hue: Int, side: F64, seconds: F64
 // The stream falls in a parabola, from a top corner at 0 to the water at 1.
 fn stream_at(along: F64, side: F64, seconds: F64) -> Vector {
   wobble = (along * 16.0 - seconds * 14.0).sin() * 2.5 * along
-  Vector { x: surface.x + side * (290.0 - 245.0 * along) + wobble, y: 20.0 + (surface.y - 20.0) * along * along }
+  Vector {
+    x: surface.x + side * (290.0 - 245.0 * along) + wobble,
+    y: 20.0 + (surface.y - 20.0) * along * along,
+  }
 }

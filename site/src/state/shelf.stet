@@ -10,6 +10,7 @@ import ../scene/colors { water_hue }
 live stored = storage.records<Bowl>("bowls")
 
 pub var open_key = ""
+pub live damaged_count = @stored.unreadable.size
 pub live is_ready = @stored.all.has(@open_key)
 
 // An empty bowl stands in for the moment before the shelf has loaded.
@@ -73,6 +74,12 @@ pub fn rename(name: Str) { @stored.change(@open_key, each => each.rename(name)) 
 pub fn remove(key: Str) { @stored.remove(key) }
 
 pub fn fill_new() { add(Bowl(unused_name("New bowl"), Clock.now())) }
+
+// A bowl from a file never replaces one that's here.
+pub fn adopt(take bowl: Bowl) {
+  bowl.rename(unused_name(bowl.name))
+  add(bowl)
+}
 
 // Puts a bowl on the shelf, and opens it.
 pub fn add(bowl: Bowl) {

@@ -16,7 +16,12 @@ const daydream_time = 9s
 // A daydream is made up while someone watches, and isn't kept.
 pub type Showing = daydream(seed: u32) | past_dream(Dream) | copy_of(Drawing)
 
-pub type News = nothing | learned(slot: Int, forgotten: Text?) | seen_before | dreamed(count: Int) | poured(first_hue: Int, second_hue: Int)
+pub type News =
+  | nothing
+  | learned(slot: Int, forgotten: Text?)
+  | seen_before
+  | dreamed(count: Int)
+  | poured(first_hue: Int, second_hue: Int)
 
 pub var showing = Showing.daydream(0)
 pub var news = News.nothing

@@ -37,7 +37,9 @@ pub view Notebook() {
         :dreams => <Dreams/>
       }
     </tabs.Panel>
-    if shelf.bowl.parents is [first, second] { <p class="aside">"Poured from “{first}” and “{second}”."</p> }
+    if shelf.bowl.parents is [first, second] {
+      <p class="aside">"Poured from “{first}” and “{second}”."</p>
+    }
   </section>
 }
 

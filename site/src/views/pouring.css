@@ -1,6 +1,5 @@
 .pouring { width: min(36rem, 100vw - 2rem); max-width: none; }
 form { margin-top: 1rem; }
-h2 { font: 1.5rem var(--font-heading); }
 
 .parents { display: grid; grid-template-columns: repeat(2, minmax(0, 1fr)); gap: 0.75rem; }
 .parent, .third { padding: 0.75rem; border: 1px solid var(--hairline); border-radius: 12px; background: var(--tile); }

@@ -15,8 +15,8 @@ pub view Pouring(on.close) {
 
   // It's none if one bowl is chosen twice, or if another tab has emptied one.
   live third: Bowl? = if @first_key != @second_key
-    and shelf.bowl_at(@first_key) is some(first)
-    and shelf.bowl_at(@second_key) is some(second) {
+      and shelf.bowl_at(@first_key) is some(first)
+      and shelf.bowl_at(@second_key) is some(second) {
     pour(first, second, shelf.unused_name("Mixed waters"), Moment.epoch())
   } else {
     none
@@ -40,7 +40,11 @@ pub view Pouring(on.close) {
         <Parent label="Second bowl" chosen={edit @second_key}/>
       </div>
       <div class="third" role="status">
-        if @third is some(bowl) { <Contents bowl={bowl}/> } else { <p>"Choose two different bowls."</p> }
+        if @third is some(bowl) {
+          <Contents bowl={bowl}/>
+        } else {
+          <p>"Choose two different bowls."</p>
+        }
       </div>
       <label>
         "Name the third bowl"
@@ -67,7 +71,9 @@ view Contents(bowl: Bowl) {
   <div class="contents">
     <SmallBowl hue={water_hue(bowl.learned)}/>
     <div class="learned">
-      for i, shape in bowl.learned key i { <Glyph figure={shape.shape().figure} slot={innate_count + i}/> }
+      for i, shape in bowl.learned key i {
+        <Glyph figure={shape.shape().figure} slot={innate_count + i}/>
+      }
     </div>
     <small>{bowl.learned.size.with_noun("learned shape", "learned shapes")}</small>
   </div>

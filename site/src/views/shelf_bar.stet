@@ -3,9 +3,12 @@ import icons { Icon }
 import widgets/dialog
 import widgets/menus
 import ../state/shelf
+import ./bottling { Bottling }
 import ./naming { NameField }
 import ./pictures { SmallBowl }
 import ./pouring { Pouring }
+
+type Errand = pouring | renaming | bottling
 
 action empty_bowl() {
   skip if running
@@ -21,8 +24,7 @@ action empty_bowl() {
 }
 
 pub view ShelfBar() {
-  var is_renaming = false
-  var is_pouring = false
+  var errand: Errand? = none
 
   <nav class="shelf" aria-label="Your bowls">
     <div class="bowls">
@@ -37,22 +39,25 @@ pub view ShelfBar() {
         </button>
       }
     </div>
-    <button aria-label="Pour two together" on.click={@is_pouring = true}>
+    <button aria-label="Pour two together" on.click={@errand = :pouring}>
       <Icon name={icons.blend}/>
       <span class="wide-only">"Pour two together"</span>
     </button>
     <menus.Menu class="icon" aria-label="More about bowls">
       view label() { <Icon name={icons.ellipsis}/> }
       <menus.MenuItem on.click={shelf.fill_new()}>"Fill a new bowl"</menus.MenuItem>
-      <menus.MenuItem on.click={@is_renaming = true}>"Rename this bowl"</menus.MenuItem>
+      <menus.MenuItem on.click={@errand = :renaming}>"Rename this bowl"</menus.MenuItem>
+      <menus.MenuItem on.click={@errand = :bottling}>"Swap bowls with a friend"</menus.MenuItem>
       <menus.MenuItem disabled={shelf.labels.size < 2} on.click={empty_bowl()}>
         "Empty this bowl"
       </menus.MenuItem>
     </menus.Menu>
   </nav>
-  if @is_pouring { <Pouring on.close={@is_pouring = false}/> }
-  if @is_renaming {
-    <Renaming key={shelf.open_key} on.close={@is_renaming = false}/>
+  match @errand {
+    some(:pouring) => <Pouring on.close={@errand = none}/>
+    some(:renaming) => <Renaming key={shelf.open_key} on.close={@errand = none}/>
+    some(:bottling) => <Bottling on.close={@errand = none}/>
+    none => {}
   }
 }
 

@@ -1,0 +1,46 @@
+import test_tabs { BrowserTab, css, open_tab, role, wait }
+import ./visitor { arrive, bowls, feed_tracings, names, open_bowl, pick_from_menu }
+
+with test_tabs
+
+fn bottle_of_teapots(tab: BrowserTab) -> Text {
+  tab.click("Raised on teapots")
+  pick_from_menu(tab, "Swap bowls with a friend")
+  tab.click("Bottle this bowl")
+  tab.click("Close")
+  tab.downloads()[0].text()
+}
+
+fn uncork(tab: BrowserTab, text: Str) {
+  pick_from_menu(tab, "Swap bowls with a friend")
+  tab.add_file("gift.json", "application/json", text.bytes)
+  tab.type(css("input[type=file]"), "gift.json")
+}
+
+test "a bottled bowl opens with all its shapes, beside the one that has its name" {
+  tab = arrive()
+  bottle = bottle_of_teapots(tab)
+  expect tab.downloads()[0].name == "Raised on teapots.sea.json"
+  shapes = names(tab)
+  uncork(tab, bottle)
+  expect open_bowl(tab) == "Raised on teapots 2" and names(tab) == shapes and bowls(tab).size == 3
+}
+
+test "a bottle that's cut short, or whose lesson points outside its drawing, is refused" {
+  tab = arrive()
+  bottle = bottle_of_teapots(tab)
+  for damaged in [bottle.first_bytes(5000), bottle.replace(`"stroke":0`, `"stroke":30`)] {
+    uncork(tab, damaged)
+    expect tab.has_text(role(:alert), "There's no living sea in “gift.json”")
+    tab.click("Close")
+  }
+
+  expect bowls(tab).size == 2
+}
+
+test "a saved bowl that can't be read is reported, and the others still open" {
+  tab = arrive()
+  tab.store_file("bowls/broken", `{"name":`.bytes)
+  tab.reload()
+  expect tab.has_text(role(:alert), "1 saved bowl couldn't be read") and bowls(tab).size == 2
+}
