@@ -61,9 +61,17 @@ fn raise(showing: Showing) {
   @act += 1
 }
 
-// On a narrow screen, the bowl may be out of sight of the button that was pressed.
 pub fn show(showing: Showing) {
   raise(showing)
+  bring_into_sight()
+}
+
+// On a narrow screen, the bowl may be far from the button that was pressed. This waits for the new
+// caption, whose height moves it.
+action bring_into_sight() {
+  restart if running
+
+  await next_draw()
   document.element("canvas#bowl").scroll_into_view(block: :nearest)
 }
 
