@@ -65,3 +65,21 @@ test "an old drawing is copied with today's shapes, and that doesn't feed it" {
   expect tab.is_visible("Remembers 5 of a possible 24")
   expect tab.count(css(".drawings li:first-child polyline")) == 10
 }
+
+test "a dream's picture has the colors of just the shapes that its caption names" {
+  tab = arrive()
+  tab.click("Raised on teapots")
+  leave_for(tab, 1h)
+  tab.click("Dreams")
+  for i in 1..=4 {
+    tab.click(css(".dreams li:nth-child({i}) button"))
+    expect colors_in(tab, ".dreams li:nth-child({i}) svg > g")
+      == colors_in(tab, ".ingredients li", " g")
+  }
+}
+
+fn colors_in(tab: BrowserTab, items: Str, inside: Str = "") -> Set<Text> {
+  Set.of(List.filled_by(tab.count(css(items)), i => {
+    tab.attribute(css("{items}:nth-child({i + 1}){inside}"), "style") else panic("no color")
+  }))
+}

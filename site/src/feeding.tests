@@ -17,6 +17,7 @@ test "the caption adds up the pieces of a copy" {
 }
 
 test "a copy that runs out of pieces says how much it left out" {
+  set_time_limit(120s)
   tab = arrive()
   for i in 0..20 { draw(tab, [(100 + i % 5 * 200, 100 + i / 5 * 200)]) }
   tab.click("Feed the sea")

@@ -45,6 +45,8 @@ test "a shape shows the three drawings that taught it, and marks its piece in ea
   }
 
   expect tab.has_text(css("dialog"), "love for it is 30 out of 100")
+  expect tab.attribute(css("meter"), "value") == "300"
+    and tab.attribute(css("meter"), "max") == "1000"
 }
 
 test "an innate shape says that no drawing taught it, and can't be renamed" {

@@ -60,3 +60,17 @@ test "with reduced motion, a copy appears whole" {
   wait(500ms)
   expect has_foam(tab, 142, 100) and has_foam(tab, 550, 473)
 }
+
+test "pointing at a shape picks out its pieces in the foam" {
+  tab = arrive()
+  draw(tab, [(200, 200), (200, 600), (600, 600)])
+  draw(tab, [(400, 400)])
+  tab.click("Feed the sea")
+  wait(5s)
+  tab.hover("Reed")
+  wait(1s)
+  expect has_foam(tab, 142, 100)
+  tab.hover("Bubble")
+  wait(1s)
+  expect not has_foam(tab, 142, 100)
+}

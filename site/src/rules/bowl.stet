@@ -18,7 +18,7 @@ const dream_spell = 10m
 const max_dreams_a_night = 4
 const max_dreams = 8
 
-// This is enough to keep a new shape from being the next to go.
+// A new shape starts with some love, which gives it time to prove useful.
 const first_love = 300
 
 pub type Bowl {

@@ -68,7 +68,8 @@ pub fn Dream.placements(self, vocabulary: [Shape]) -> List<Placement> {
 // A line of the skeleton, along which a shape is laid.
 data Bone { slot: Size, from: Vector, to: Vector, is_mirrored: Bool = false }
 
-// Lays the figure's longest axis along the bone. That's at least 2 long, unless the figure has no size.
+// Lays the figure's longest axis along the bone. That's at least 2 long, unless the figure has no
+// size.
 fn Bone.pose(self, figure: Figure) -> Pose {
   facing = figure.placed(Pose { is_mirrored: @is_mirrored })
   tip = facing.farthest_from(facing.spine.points[0])
