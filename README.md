@@ -32,9 +32,9 @@ mirror a shape but can't bend it. The sea lays each shape along stretches of the
 taking the placement that explains the most ink that's left. Ties go to the better-loved shape.
 
 - *Proved:* every piece names a shape in the vocabulary that it was sculpted from. Each piece
-  explains as much new ink as it says, and no placement on offer would have explained more, apart
-  from those that are half waste or explain under three specks. The copy stops only at 14 pieces, or
-  when no such placement is left.
+  explains as much new ink as it says, and no worthwhile placement on offer would have explained
+  more. One is worthwhile if more than half of it, and at least three specks, is new ink. The copy
+  stops only at 14 pieces, or when no worthwhile placement is left.
 - *Only tested:* the geometry, which decides what placements are offered and what ink each one
   explains. So are the ties, the percentages, and that the page paints the open bowl's copy.
 

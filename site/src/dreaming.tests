@@ -23,6 +23,17 @@ test "a young sea daydreams until it's fed, and keeps none of that" {
   expect headline(tab) == daydreaming and tab.count(css(".dreams li")) == 0
 }
 
+test "one daydream gives way to another" {
+  tab = arrive()
+  var seen = Set<List<Text>>()
+  for _ in 0..5 {
+    seen.add(tab.texts(css(".ingredients li")))
+    wait(9s)
+  }
+
+  expect seen.size > 1
+}
+
 test "a sea that's left for half an hour has three dreams to show" {
   tab = arrive()
   feed_tracings(tab, "fish", 1)
@@ -34,6 +45,7 @@ test "a sea that's left for half an hour has three dreams to show" {
 
   tab.click("Dreams")
   expect tab.texts(css(".dreams small")) == ["8 minutes ago", "16 minutes ago", "24 minutes ago"]
+  expect tab.texts(css(".dreams [aria-pressed=true] small")) == ["8 minutes ago"]
   tab.click(css(".dreams li:last-child button"))
   form = tab.attribute(css(".dreams li:last-child svg"), "aria-label") else ""
   expect headline(tab) == "It dreamed of {form.lower_ascii()}."
