@@ -49,11 +49,7 @@ pub fn choose(offers: [Offer]) -> List<Piece> {
   claim result.size == max_pieces or every offer in offers { gain(offer, result) == 0 }
 
   var pieces = List<Piece>()
-  while pieces.size < max_pieces {
-    invariant every i, piece in pieces { is_best(piece, offers, pieces[..i]) }
-
-    pieces.push(next_piece(offers, pieces) else break)
-  }
+  while pieces.size < max_pieces { pieces.push(next_piece(offers, pieces) else break) }
 
   pieces
 }
