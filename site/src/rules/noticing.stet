@@ -75,7 +75,18 @@ fn Notion.sighting_in(
   none
 }
 
-pub fn is_known(figure: Figure, vocabulary: [Shape]) -> Bool {
+// The first few notions that look different, since a cat's two ears stir the same one twice.
+pub fn unlike_notions(notions: [Notion], count: Int) -> List<Notion> {
+  var kept = List<Notion>()
+  for notion in notions {
+    if kept.size == count { break }
+    if not kept.any(other => recalls(other.figure(), notion.figure())) { kept.push(notion) }
+  }
+
+  kept
+}
+
+fn is_known(figure: Figure, vocabulary: [Shape]) -> Bool {
   vocabulary.any(shape => resembles(shape.figure, figure))
 }
 

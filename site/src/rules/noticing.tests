@@ -28,6 +28,7 @@ test "the same drawing counts once, however often it's fed" {
 test "three hooks in one drawing are one sighting each" {
   hooks = memory_of([hook(150, 500, 80), hook(450, 500, 80), hook(750, 500, 80)])
   expect sightings(hooks, []) == [1, 1, 1]
+  expect unlike_notions(notions_in(hooks, [], innate_shapes()), 4).size == 1
 }
 
 test "what the sea already has a shape for stirs nothing, and nor do its parts" {

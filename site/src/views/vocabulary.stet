@@ -1,7 +1,7 @@
 // The bowl's twelve places, and the pieces that may be about to fill one.
 import ../rules/bowl { vocabulary_size }
 import ../rules/lessons { lessons_needed, max_love }
-import ../rules/noticing { Notion }
+import ../rules/noticing { Notion, unlike_notions }
 import ../rules/shapes { innate_count }
 import ../state/shelf
 import ../state/stage
@@ -47,11 +47,11 @@ view Place(slot: Int) {
 }
 
 view Stirrings() {
-  live notions = shelf.bowl.notions()
+  live notions = unlike_notions(shelf.bowl.notions(), notions_shown)
 
   if not @notions.is_empty() {
     <ul class="notions" aria-label="Pieces that it has noticed">
-      for i, notion in @notions[..min(@notions.size, notions_shown)] key i {
+      for i, notion in @notions key i {
         <Stirring notion={notion}/>
       }
     </ul>
