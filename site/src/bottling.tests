@@ -1,7 +1,10 @@
 import test_tabs { BrowserTab, css, open_tab, role, wait }
-import ./visitor { arrive, bowls, feed_tracings, names, open_bowl, pick_from_menu }
+import ./visitor { arrive, bowls, feed_tracings, gap_in, names, open_bowl, pick_from_menu }
 
 with test_tabs
+
+// An earlier version of the page bottled this bowl, after it had been fed three spirals.
+const bottle_of_spirals: [u8] = embed "bottles/spirals.sea.json"
 
 fn bottle_of_teapots(tab: BrowserTab) -> Text {
   tab.click("Raised on teapots")
@@ -24,6 +27,28 @@ test "a bottled bowl opens with all its shapes, beside the one that has its name
   shapes = names(tab)
   uncork(tab, bottle)
   expect open_bowl(tab) == "Raised on teapots 2" and names(tab) == shapes and bowls(tab).size == 3
+}
+
+test "an old bottle's spiral keeps its name, its love and its drawings, and is open" {
+  tab = arrive()
+  uncork(tab, bottle_of_spirals.utf8_lossy())
+  expect names(tab) == ["Reed", "Swell", "Bubble", "Mith"]
+  tab.click("Drawings")
+  tab.click("Copy drawing 1 again")
+  expect tab.texts(css(".ingredients li"))[0] == "Mith ×1 97%"
+  tab.click("Shapes")
+
+  // Its ends are 280 apart, and it's 553 wide.
+  expect 0.98 < gap_in(tab, ".places li:nth-child(4) polyline") < 1.04
+
+  tab.click("Mith")
+  expect tab.has_text(css("dialog"), "love for it is 30 out of 100")
+  for i, start in ["470,500 ", "520,500 ", "570,500 "] {
+    teacher = ".teachers li:nth-child({i + 1})"
+    marked = tab.attribute(css("{teacher} .marked polyline"), "points") else ""
+    expect marked.starts_with(start)
+    expect tab.attribute(css("{teacher} .whole polyline"), "points") == marked
+  }
 }
 
 test "a bottle that's cut short, or whose lesson points outside its drawing, is refused" {

@@ -1,5 +1,5 @@
-import test_tabs { BrowserTab, css }
-import ./visitor { arrive, draw, feed_tracings, names }
+import test_tabs { BrowserTab, css, wait }
+import ./visitor { arrive, draw, feed_tracings, gap_in, names }
 
 with test_tabs
 
@@ -30,6 +30,28 @@ test "a piece is counted up to three, and then takes a place in the vocabulary" 
 
   // The line has 67 specks, and the L has 41.
   expect tab.texts(css(".ingredients li")) == ["Reed ×1 62%", "{names(tab)[3]} ×1 38%"]
+}
+
+test "a tall U is open among the stirrings, on its card and in dreams" {
+  tab = arrive()
+  for x in [300, 350, 400] {
+    draw(tab, [(x, 200), (x, 800), (x + 160, 800), (x + 160, 200)])
+    tab.click("Feed the sea")
+
+    // Its mouth is 160 wide, and it's 600 tall.
+    glyph = if x < 400 { ".notions li:first-child" } else { ".places li:nth-child(4)" }
+    expect 0.5 < gap_in(tab, "{glyph} polyline") < 0.56
+  }
+
+  expect tab.texts(css(".ingredients li")) == ["{names(tab)[3]} ×1 100%"]
+
+  amber = tab.attribute(css(".places li:nth-child(4) g"), "style") else panic("no color")
+  tab.hide()
+  wait(10m)
+  tab.show()
+  wait(2s)
+  tab.click("Dreams")
+  expect gap_in(tab, ".dreams g:nth-child(1 of [style='{amber}']) polyline") > 10.0
 }
 
 test "a shape shows the three drawings that taught it, and marks its piece in each" {

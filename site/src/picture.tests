@@ -53,6 +53,19 @@ test "a learned shape's foam has its own color" {
   }
 }
 
+// The U is shrunk to be 450 tall, so its arms run down x = 300 and x = 420.
+test "a learned U's foam has no lid" {
+  tab = arrive()
+  for x in [300, 350, 400] {
+    draw(tab, [(x, 200), (x, 800), (x + 160, 800), (x + 160, 200)])
+    tab.click("Feed the sea")
+  }
+
+  wait(5s)
+  expect has_foam(tab, 300, 100) and has_foam(tab, 420, 100)
+  for y in 20..400 by 5 { expect not has_foam(tab, 360, y) }
+}
+
 test "with reduced motion, a copy appears whole" {
   tab = arrive()
   tab.set_reduced_motion(true)

@@ -1,5 +1,6 @@
 // What the page tests' visitor does.
 import test_tabs { BrowserTab, css, open_tab }
+import ./rules/vector { Vector }
 
 pub fn arrive() -> BrowserTab {
   tab = open_tab("/")
@@ -31,6 +32,17 @@ pub fn news(tab: BrowserTab) -> Text { tab.texts(css(".news")).join("") }
 pub fn names(tab: BrowserTab) -> List<Text> { tab.texts(css(".places .name")) }
 pub fn bowls(tab: BrowserTab) -> List<Text> { tab.texts(css(".bowls button")) }
 pub fn open_bowl(tab: BrowserTab) -> Text { tab.texts(css(".bowls [aria-pressed=true]")).join("") }
+
+// How far apart a line's two ends are, in its picture's units. A shape by itself is 2 across.
+pub fn gap_in(tab: BrowserTab, polyline: Str) -> F64 {
+  points = (tab.attribute(css(polyline), "points") else "").words().list().map(read_point)
+  points[0].distance_to(points[points.size - 1])
+}
+
+fn read_point(word: Str) -> Vector {
+  [x, y] = word.split(',').list().filter_map(part => part.to_float()) else panic("not a point")
+  Vector { x, y }
+}
 
 pub fn pick_from_menu(tab: BrowserTab, item: Str) {
   tab.click("More about bowls")

@@ -29,6 +29,25 @@ pub fn hook(x: Int, y: Int, size: Int) -> List<Vector> {
   [at(x + size, y - size * 3)].list() + arc(at(x, y), size, 0.0, 0.55)
 }
 
+// A spiral about (450, 500), whose radius grows evenly to 300.
+pub fn spiral(inner_radius: Int, turns: F64) -> List<Vector> {
+  List.filled_by(721, i => {
+    share = F64(i) / 720.0
+    radius = F64(inner_radius) + F64(300 - inner_radius) * share
+    at(450, 500) + heading(tau * turns * share) * radius
+  })
+}
+
+// Its teeth are 500 tall, and it starts at (200, 750).
+pub fn zigzag(teeth: Int, tooth_width: Int) -> List<Vector> {
+  List.filled_by(2 * teeth + 1, i => at(200 + i * tooth_width / 2, 750 - i % 2 * 500))
+}
+
+// A U that's 600 tall, and starts at (300, 200).
+pub fn tall_u(width: Int) -> List<Vector> {
+  [at(300, 200), at(300, 800), at(300 + width, 800), at(300 + width, 200)]
+}
+
 pub fn figure_of(path: [Vector]) -> Figure { Figure { spine: curve_along(path) } }
 
 pub fn drawing_of(paths: [List<Vector>]) -> Drawing {
@@ -53,4 +72,16 @@ pub fn raised_on(diet: [Stencil], helpings: Int) -> Bowl {
   }
 
   bowl
+}
+
+// A new bowl that has been fed each of these strokes as a drawing.
+pub fn fed_on(strokes: [List<Vector>]) -> Bowl {
+  var bowl = Bowl("Doodles", noon)
+  for stroke in strokes { _ = bowl.feed(drawing_of([stroke]), noon) }
+  bowl
+}
+
+// The stroke as it is, then 50 to the right, and then 100.
+pub fn three_times(stroke: [Vector]) -> List<List<Vector>> {
+  List.filled_by(3, i => stroke.map(point => point + at(50 * i, 0)))
 }
