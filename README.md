@@ -60,6 +60,17 @@ own. It keeps three drawings with a piece marked in each, and its outline is wor
 - *Only tested:* that the test of likeness agrees with the eye, the blending of the three pieces,
   and which shapes a poured bowl inherits.
 
+**A piece that was drawn open is learned open and whole,** whichever way the pen went. One rule says
+what counts as closed: each end of the piece comes back to the fifth of it at the other end, leaving
+a gap that's less than a third of the loop's width, seen from any side, with no coil running through
+it. So a ring may stop about a tenth of a turn short, or run about a third of a turn past its start,
+and a U is open however tall it is. The rule can't know what was meant: a C or a horseshoe whose
+mouth is under that third is closed, and a careless loop with a wider gap is left open.
+
+- *Proved:* three pieces that count as open never teach a closed shape.
+- *Only tested:* the rule itself, that an open shape runs from one end of its pieces to the other,
+  and that the shapes in older bowls and bottles follow the rule too.
+
 The proofs are about calls that return, and don't rule out a panic. The rest is tested: the pen,
 dreams, saving, two tabs at once, and what the page and its canvas show.
 
@@ -67,6 +78,8 @@ dreams, saving, two tabs at once, and what the page and its canvas show.
 
 - A piece may overhang the drawing by less than half its length. That's where the handles come from.
 - A shape is a stroke, a part of one between corners, or two strokes that touch.
+- A stroke's outline has 32 points, so a long one loses some detail. The sharpest tips of a zigzag
+  are blunted, and a spiral of five turns has corners.
 - The sea remembers its last 24 drawings. The very same drawing counts once, however often it's fed.
 - A drawing has at most 40 strokes, and about eleven sheet-widths of ink. In a crowded one, the sea
   looks for new shapes among only the 32 largest pieces.

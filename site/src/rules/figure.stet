@@ -1,11 +1,13 @@
 // The geometry of a shape, or of a piece of a drawing. Every curve has the same number of points,
 // so any two can be compared point by point.
-import ./vector { Vector, bounds_of, center_of, length_of }
+import math { tau }
+import ./vector { Vector, bounds_of, center_of, heading, length_of, width_along }
 
 pub const curve_points = 32
 
-// A path counts as a loop if its ends are within this share of its length.
-const widest_loop_gap = 0.12
+// A loop may have a gap of up to this share of its width, when it's seen from each of these sides.
+const widest_loop_gap = 1.0 / 3.0
+const sides: List<Vector> = List.filled_by(36, i => heading(tau * F64(i) / 72.0))
 
 // A loop's last point joins its first.
 pub data Curve { points: List<Vector>, is_loop: Bool } where points.size == curve_points
@@ -70,15 +72,44 @@ pub fn framing(points: [Vector], center: Vector, half_side: F64) -> Pose {
 pub fn curve_along(path: [Vector]) -> Curve {
   require path.size >= 2
 
-  // People overshoot when they close a loop, so it ends where it comes nearest to its start.
-  late = path.size * 4 / 5
-  end = late + nearest_in(path[late..], path[0])
-  if path[end].distance_to(path[0]) < length_of(path) * widest_loop_gap {
-    points = spread_along(path[..end + 1].list() + [path[0]], curve_points + 1)
-    return Curve { points: points[..curve_points], is_loop: true }
+  if not is_closed(path) {
+    return Curve { points: spread_along(path, curve_points), is_loop: false }
   }
 
-  Curve { points: spread_along(path, curve_points), is_loop: false }
+  points = spread_along(path[..return_to_start(path) + 1].list() + [path[0]], curve_points + 1)
+  Curve { points: points[..curve_points], is_loop: true }
+}
+
+// People overshoot when they close a loop, so it ends where it comes nearest to its start.
+fn return_to_start(path: [Vector]) -> Int {
+  late = path.size * 4 / 5
+  late + nearest_in(path[late..], path[0])
+}
+
+// Both ends have to come back, so a 6 keeps its tail whichever way the pen went.
+fn is_closed(path: [Vector]) -> Bool {
+  backward = path.reversed()
+  ring = path[path.size - 1 - return_to_start(backward)..return_to_start(path) + 1]
+  comes_back(path, ring) and comes_back(backward, ring)
+}
+
+// A tall U's mouth is small beside its height, so the gap has to look narrow from every side.
+fn comes_back(path: [Vector], ring: [Vector]) -> Bool {
+  gap = path[return_to_start(path)] - path[0]
+  sides.all(side => gap.dot(side).abs() < width_along(side, ring) * widest_loop_gap)
+    and not has_coil_in(gap, path)
+}
+
+// A tight spiral's gap is narrow, but midway along the path the pen goes through it, heading much
+// as it did at the start. The lines that cross a star's gap head another way.
+fn has_coil_in(gap: Vector, path: [Vector]) -> Bool {
+  (middle, outset) = (path[0] + gap / 2.0, (path[1] - path[0]).direction())
+  for i in path.size / 4..path.size * 3 / 4 {
+    is_in_gap = path[i].distance_to(middle) < gap.length() / 4.0
+    if is_in_gap and (path[i + 1] - path[i]).direction().dot(outset) > 0.7 { return true }
+  }
+
+  false
 }
 
 // A figure of two curves. A loop has no start of its own, so each begins where it faces the other,

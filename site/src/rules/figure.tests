@@ -89,6 +89,18 @@ test "a loop is closed wherever it begins, if it's a little short or runs a litt
   expect hand.teaches(path).figure().spine.is_loop
 }
 
+test "a gap is forgiven up to a third of the loop's width" {
+  // The square is 600 wide, and the pen goes along its top last.
+  for (gap, is_loop) in [(180, true), (220, false)] {
+    path = [at(200, 200), at(200, 800), at(800, 800), at(800, 200), at(200 + gap, 200)]
+    expect curve_along(path_of(drawing_of([path]).strokes[0])).is_loop == is_loop
+  }
+
+  for (turns, is_loop) in [(0.88, false), (0.91, true), (1.33, true), (1.42, false)] {
+    expect curve_along(arc(at(0, 0), 100, 0.0, turns)).is_loop == is_loop
+  }
+}
+
 test "a star is closed, though its gap has another of its lines through it" {
   lap = spread_along(Loop.star.path(), 257)
   path = List.filled_by(250, i => lap[(i + 137) % 256])

@@ -42,8 +42,13 @@ pub fn are_from_different_drawings(lessons: [Lesson]) -> Bool {
 // What these lessons have in common.
 pub fn figure_taught_by(lessons: [Lesson]) -> Figure {
   // Pieces that are all open never teach a closed shape.
-  claim if result.spine.is_loop { any lesson in lessons { lesson.figure().spine.is_loop } }
-  claim if result.limb?.is_loop == true { any lesson in lessons { lesson.figure().limb?.is_loop == true } }
+  claim if result.spine.is_loop {
+    any lesson in lessons { lesson.figure().spine.is_loop }
+  }
+
+  claim if result.limb?.is_loop == true {
+    any lesson in lessons { lesson.figure().limb?.is_loop == true }
+  }
 
   blend(lessons[0].figure(), lessons[1..].map(lesson => lesson.figure())).normalized()
 }

@@ -39,6 +39,17 @@ pub fn length_of(path: [Vector]) -> F64 {
   total
 }
 
+// How far the points spread in a direction, which is a step of length 1.
+pub fn width_along(direction: Vector, points: [Vector]) -> F64 {
+  var low = F64.infinity(), high = -F64.infinity()
+  for point in points {
+    low = min(low, point.dot(direction))
+    high = max(high, point.dot(direction))
+  }
+
+  high - low
+}
+
 // The top left and bottom right corners of the smallest box that holds the points.
 pub fn bounds_of(points: [Vector]) -> (Vector, Vector) {
   var low = points.first() else Vector {}
