@@ -80,6 +80,8 @@ dreams, saving, two tabs at once, and what the page and its canvas show.
 - A shape is a stroke, a part of one between corners, or two strokes that touch.
 - A stroke's outline has 32 points, so a long one loses some detail. The sharpest tips of a zigzag
   are blunted, and a spiral of five turns has corners.
+- An older bowl may have taken a wide gap for a closed loop. If that piece no longer lines up with
+  the shape's newest, it's left out of the outline, and is still shown among the shape's drawings.
 - The sea remembers its last 24 drawings. The very same drawing counts once, however often it's fed.
 - A drawing has at most 40 strokes, and about eleven sheet-widths of ink. In a crowded one, the sea
   looks for new shapes among only the 32 largest pieces.

@@ -110,6 +110,11 @@ pub fn blend(first: Figure, others: [Figure]) -> Figure {
   var points = first.points(), count = 1.0
   for other in others {
     found = fit(first, other) else continue
+
+    // An old bowl may have matched two pieces as loops that now count as open, with their gaps in
+    // different places. Their mean would be like neither. Pieces that `recalls` matched all pass.
+    if found.misfit >= same_idea { continue }
+
     (back, _) = least_squares(found.matches, first.points(), found.pose.is_mirrored)
     count += 1.0
     for i, partner in found.matches {
