@@ -69,6 +69,7 @@ pub fn pour(first: Bowl, second: Bowl, name: Str, now: Moment) -> Bowl {
 pub fn Bowl.vocabulary(self) -> List<Shape> {
   claim result.size <= 12
   claim result.size == innate_count + @learned.size
+  claim every i, innate in innate_shapes() { identical(result[i], innate) }
   claim every i, each in @learned {
     if each.shape() returns shape { identical(result[innate_count + i], shape) }
   }

@@ -11,6 +11,7 @@ pub const innate_count = 3
 // The shapes that every sea is born with, and never forgets.
 pub fn innate_shapes() -> List<Shape> {
   claim result.size == innate_count
+  claim result[0].name == "Reed" and result[1].name == "Swell" and result[2].name == "Bubble"
 
   [
     shape_along("Reed", [heading(tau * 0.375), heading(tau * 0.875)]),
