@@ -86,6 +86,7 @@ pub fn Bowl.notions(self) -> List<Notion> {
 // The sea learns at most one shape from each feeding, and gives none if it learned nothing.
 pub fn Bowl.feed(edit self, drawing: Drawing, now: Moment) -> Growth? {
   spec fed = Memory { drawing, fed_at: now, bowl_name: old @name }
+  spec earlier = (old @memories).filter(other => other.drawing != drawing)
 
   // Every shape keeps its lessons, apart from a new one, whose lessons are drawings that were fed.
   claim every i, shape in @learned {
@@ -99,18 +100,67 @@ pub fn Bowl.feed(edit self, drawing: Drawing, now: Moment) -> Growth? {
   claim @learned.size == min(old @learned.size + (if result is none { 0 } else { 1 }), max_learned)
   claim every memory in @memories { memory == fed or (old @memories).has(memory) }
 
-  @visited_at = now
+  // The drawing becomes the newest of the last 24, and is there once however often it's fed.
+  claim @memories == [fed] + earlier[..min(earlier.size, 23)]
+
+  // A shape that stays keeps its name, and its love follows how much of the drawing it explains.
+  claim every i, shape in old @learned {
+    result?.slot == innate_count + i
+      or (@learned[i].name == shape.name and @learned[i].love == love_after(old self, i, drawing))
+  }
+
+  // A new shape takes a free place if there is one.
+  claim if result is some(growth) and old @learned.size < max_learned {
+    growth.slot == innate_count + old @learned.size and growth.forgotten is none
+  }
+
+  // Otherwise it takes a learned shape's, and no shape that stays is loved less than that one.
+  claim if result is some(growth) and old @learned.size == max_learned {
+    spec gone = growth.slot - innate_count
+    0 <= gone < max_learned
+      and growth.forgotten == (old @learned)[gone].name
+      and every i, shape in @learned {
+        i == gone or shape.love >= love_after(old self, gone, drawing)
+      }
+  }
+
+  // The dreams of a forgotten shape fade, so none comes to show the new one. The others stay.
+  claim if result is none { @dreams == old @dreams }
+  claim if result is some(growth) {
+    @dreams == (old @dreams).filter(dream => not dream.uses(growth.slot))
+  }
+
   @admire(drawing)
+  @visited_at = now
   @remember(Memory { drawing, fed_at: now, bowl_name: @name })
   notion = try @notions().first_where(each => each.is_ripe())
+  prove is_traceable(notion.lessons, fed, @memories[1..])
+  prove is_traceable(notion.lessons, fed, old @memories)
   name = coin_name(drawing, @learned.map(each => each.name))
 
   // allow(slow-guard): it compares three drawings, once for each shape that's learned.
   @learn(Learned { name, lessons: notion.lessons, love: first_love })
 }
 
-// Love is a running average of how much of each drawing a shape explains.
+// Love is a running average of how much of each drawing a shape explains, in thousandths.
+spec fn love_after(bowl: Bowl, position: Int, drawing: Drawing) -> Int {
+  require 0 <= position < bowl.learned.size
+
+  explained = sculpt(bowl.vocabulary(), drawing)
+    .filter(piece => piece.offer.placement.slot == innate_count + position)
+    .sum(piece => piece.explains)
+  (bowl.learned[position].love * 7 + explained * 1000 / drawing.ink()) / 8
+}
+
 fn Bowl.admire(edit self, drawing: Drawing) {
+  claim identical(self, Bowl { ..old self, learned: @learned })
+  claim @learned.size == old @learned.size
+  claim every i, shape in old @learned {
+    @learned[i].name == shape.name
+      and identical(@learned[i].lessons, shape.lessons)
+      and @learned[i].love == love_after(old self, i, drawing)
+  }
+
   pieces = sculpt(@vocabulary(), drawing)
   for i, edit shape in @learned {
     own = pieces.filter(piece => piece.offer.placement.slot == innate_count + i)

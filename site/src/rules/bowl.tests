@@ -63,6 +63,18 @@ test "a full sea forgets its least loved shape to learn another" {
   expect bowl.learned.count(shape => before.any(old_one => old_one.name == shape.name)) == 8
 }
 
+test "a shape that the newest drawing has just used is spared, though it was the least loved" {
+  var bowl = raised_on([:teapot, :fish, :snail], 6)
+  for x in [200, 300] { _ = bowl.feed(traced(:boat, x), noon) }
+  for edit shape in bowl.learned { shape.love = 9 }
+
+  // The first shape is the pot, and the rest are loved alike, so the next place is the one to go.
+  bowl.learned[0].love = 0
+  pot = Drawing { strokes: traced(:boat, 400).strokes + traced(:teapot, 9).strokes[..2].list() }
+  growth = bowl.feed(pot, noon) else panic("the third boat teaches a shape")
+  expect bowl.learned[0].love > 9 and growth.slot > 3
+}
+
 test "a saved bowl reads back, unless it has too many shapes or a shape has lost a drawing" {
   bowl = raised_on([:teapot], 3)
   text = json.encode(bowl)
