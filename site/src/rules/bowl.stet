@@ -5,7 +5,7 @@ import ./dreams { Dream, dream_up }
 import ./lessons { Learned, Love, Memory, max_love }
 import ./mixing { is_among, mixed_memories, mixed_shapes }
 import ./names { coin_name }
-import ./noticing { Notion, is_traceable, notions_in }
+import ./noticing { Notion, has_shape_to_teach, is_traceable, notions_in }
 import ./sculpting { sculpt }
 import ./shapes { Shape, innate_count, innate_shapes }
 
@@ -103,6 +103,9 @@ pub fn Bowl.feed(edit self, drawing: Drawing, now: Moment) -> Growth? {
   // The drawing becomes the newest of the last 24, and is there once however often it's fed.
   claim @memories == [fed] + earlier[..min(earlier.size, 23)]
 
+  // It learns a shape if a new piece has turned up in three of those drawings, and not otherwise.
+  claim (result is not none) == has_shape_to_teach(fed, @memories[1..], (old self).vocabulary())
+
   // A shape that stays keeps its name, and its love follows how much of the drawing it explains.
   claim every i, shape in old @learned {
     result?.slot == innate_count + i
@@ -130,10 +133,12 @@ pub fn Bowl.feed(edit self, drawing: Drawing, now: Moment) -> Growth? {
     @dreams == (old @dreams).filter(dream => not dream.uses(growth.slot))
   }
 
+  vocabulary = @vocabulary()
   @admire(drawing)
   @visited_at = now
-  @remember(Memory { drawing, fed_at: now, bowl_name: @name })
-  notion = try @notions().first_where(each => each.is_ripe())
+  newest = Memory { drawing, fed_at: now, bowl_name: @name }
+  @remember(newest)
+  notion = try notions_in(newest, @memories[1..], vocabulary).first_where(each => each.is_ripe())
   prove is_traceable(notion.lessons, fed, @memories[1..])
   prove is_traceable(notion.lessons, fed, old @memories)
   name = coin_name(drawing, @learned.map(each => each.name))

@@ -27,6 +27,14 @@ test "one drawing teaches nothing, however often it's fed" {
   expect bowl.memories.size == 1
 }
 
+test "a sighting counts for as long as its drawing is among the last 24" {
+  lines = each(21, 22)
+  var bowl = Bowl("A", noon)
+  for x in [200, 300] { _ = bowl.feed(hook_drawing(x), noon) }
+  for y in 0..lines { _ = bowl.feed(drawing_of([[at(0, y), at(900, y)]]), noon) }
+  expect (bowl.feed(hook_drawing(400), noon) is not none) == (lines == 21)
+}
+
 test "a sea raised on teapots gives a visitor a handle" {
   vocabulary = raised_on([:teapot], 5).vocabulary()
   head = sculpt(vocabulary, traced(:visitor, 1))[0].offer.placement

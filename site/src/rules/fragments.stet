@@ -25,6 +25,8 @@ pub fn Fragment.stretches(self) -> List<Stretch> {
 }
 
 pub fn Fragment.ink(self) -> Int {
+  claim if @limb is none { result == @spine.last - @spine.first + 1 }
+
   @stretches().sum(stretch => stretch.last - stretch.first + 1)
 }
 
@@ -34,6 +36,15 @@ pub fn Stretch.is_in(self, drawing: Drawing) -> Bool {
 
 pub fn Fragment.is_in(self, drawing: Drawing) -> Bool {
   @spine.is_in(drawing) and (@limb?.is_in(drawing) else true)
+}
+
+// The piece is the whole of this stroke, and nothing else.
+pub spec fn Fragment.is_whole(self, stroke: Int, drawing: Drawing) -> Bool {
+  @is_in(drawing)
+    and @limb is none
+    and @spine.stroke == stroke
+    and @spine.first == 0
+    and @spine.last == drawing.strokes[stroke].size - 1
 }
 
 pub fn Stretch.specks(self, drawing: Drawing) -> List<Speck> {
@@ -49,9 +60,28 @@ pub fn Fragment.figure(self, drawing: Drawing) -> Figure {
 // The pieces that could become shapes: whole strokes, the parts between their corners, and pairs of
 // strokes that touch. The largest come first.
 pub fn notable_fragments(drawing: Drawing) -> List<Fragment> {
+  claim every fragment in result { fragment.is_in(drawing) }
+
+  // A stroke is passed over only if it's small, or if the drawing is crowded.
+  claim result.size == 32 or every stroke, specks in drawing.strokes {
+    specks.size < 12 or any fragment in result { fragment.is_whole(stroke, drawing) }
+  }
+
   var found = touching_pairs(drawing)
   for stroke, specks in drawing.strokes {
-    for stretch in stretches_between(stroke, corners_of(specks), 2) {
+    invariant every fragment in found { fragment.is_in(drawing) }
+    invariant every done in 0..stroke {
+      any fragment in found { fragment.is_whole(done, drawing) }
+    }
+
+    for at, stretch in stretches_between(stroke, corners_of(specks), 2) {
+      invariant every fragment in found { fragment.is_in(drawing) }
+      invariant every done in 0..stroke {
+        any fragment in found { fragment.is_whole(done, drawing) }
+      }
+
+      invariant at == 0 or any fragment in found { fragment.is_whole(stroke, drawing) }
+
       found.push(Fragment { spine: stretch })
     }
   }
@@ -59,7 +89,14 @@ pub fn notable_fragments(drawing: Drawing) -> List<Fragment> {
   largest(found.filter(each => each.ink() >= smallest_fragment), max_notable)
 }
 
-fn largest(fragments: [Fragment], count: Int) -> List<Fragment> {
+fn largest(fragments: [Fragment], count: Size) -> List<Fragment> {
+  claim result.size == min(count, fragments.size)
+  claim every fragment in result { fragments.has(fragment) }
+  claim every fragment in fragments {
+    result.has(fragment)
+      or (result.size == count and every kept in result { kept.ink() >= fragment.ink() })
+  }
+
   fragments.sorted_by(each => -each.ink())[..min(count, fragments.size)]
 }
 
@@ -79,6 +116,12 @@ pub fn fitting_stretches(drawing: Drawing) -> List<Stretch> {
 // The whole stroke, and each stretch from one landmark to another that's at most `reach` further
 // on.
 fn stretches_between(stroke: Int, landmarks: [Int], reach: Int) -> List<Stretch> {
+  proved require landmarks.size >= 1
+  claim every stretch in result { stretch.stroke == stroke and landmarks.has(stretch.last) }
+  claim result.size >= 1
+    and result[0].first == 0
+    and result[0].last == landmarks[landmarks.size - 1]
+
   whole = Stretch { stroke, first: 0, last: landmarks[landmarks.size - 1] }
   var found: List<Stretch> = [whole]
   for i, first in landmarks {
@@ -93,6 +136,9 @@ fn stretches_between(stroke: Int, landmarks: [Int], reach: Int) -> List<Stretch>
 
 // The positions of a stroke's two ends, and of each sharp turn between them.
 fn corners_of(specks: [Speck]) -> List<Int> {
+  claim result.size >= 2 and result[result.size - 1] == specks.size - 1
+  claim every corner in result { corner == 0 or corner < specks.size }
+
   var corners: List<Int> = [0]
   if specks.size >= smallest_fragment {
     for i in 3..specks.size - 3 {
@@ -114,6 +160,8 @@ fn turn_at(specks: [Speck], i: Int) -> F64 {
 
 // Adds landmarks between the corners, so that none is more than 9 specks from the next.
 fn subdivided(corners: [Int]) -> List<Int> {
+  claim result.size >= 1
+
   var landmarks: List<Int> = [0]
   for i in 1..corners.size {
     gap = corners[i] - corners[i - 1]
@@ -126,6 +174,8 @@ fn subdivided(corners: [Int]) -> List<Int> {
 
 // Each stroke with each shorter one that ends on it, unless that's too slight to matter.
 pub fn touching_pairs(drawing: Drawing) -> List<Fragment> {
+  claim every pair in result { pair.is_in(drawing) }
+
   var pairs = List<Fragment>()
   for i, long in drawing.strokes {
     for j, short in drawing.strokes {

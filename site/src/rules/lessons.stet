@@ -30,6 +30,12 @@ pub data Learned { name: Text, lessons: List<Lesson>, love: Love }
 pub Learned is Json
 
 pub fn are_from_different_drawings(lessons: [Lesson]) -> Bool {
+  claim result == every later in 0..lessons.size {
+    every earlier in 0..later {
+      lessons[earlier].memory.drawing != lessons[later].memory.drawing
+    }
+  }
+
   for later in 0..lessons.size {
     for earlier in 0..later {
       if lessons[earlier].memory.drawing == lessons[later].memory.drawing { return false }
