@@ -82,7 +82,9 @@ dreams, saving, two tabs at once, and what the page and its canvas show.
   are blunted, and a spiral of five turns has corners.
 - An older bowl may have taken a wide gap for a closed loop. If that piece no longer lines up with
   the shape's newest, it's left out of the outline, and is still shown among the shape's drawings.
-- The sea remembers its last 24 drawings. The very same drawing counts once, however often it's fed.
+- The sea remembers its last 24 drawings. The very same drawing counts once as a sighting, however
+  often it's fed. Each **Feed it again** still moves love, and can teach a shape that was already
+  ripe, since a feeding teaches only one.
 - A drawing has at most 40 strokes, and about eleven sheet-widths of ink. In a crowded one, the sea
   looks for new shapes among only the 32 largest pieces.
 - It dreams once for each ten minutes since it was last fed or opened, up to four times, and keeps

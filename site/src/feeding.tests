@@ -1,5 +1,5 @@
 import test_tabs { css }
-import ./visitor { arrive, draw, feed_tracings, headline, news }
+import ./visitor { arrive, draw, feed_tracings, headline, names, news }
 
 with test_tabs
 
@@ -47,6 +47,22 @@ test "the third snail teaches a shape, but the same snail three times doesn't" {
   expect news(tab) == ""
   feed_tracings(tab, "snail", 1)
   expect news(tab).starts_with("It has learned a new shape")
+}
+
+test "feeding a drawing again can teach its second shape, and moves love" {
+  tab = arrive()
+  for x in [100, 200, 300] {
+    draw(tab, [(x, 100), (x, 460), (x + 360, 460)])
+    draw(tab, [(x, 600), (x + 120, 900), (x + 240, 600)])
+    tab.click("Feed the sea")
+  }
+
+  expect names(tab).size == 4 and tab.texts(css(".notions .ripe")) == ["seen 3 of 3"]
+  tab.click("Feed it again")
+  expect names(tab).size == 5 and news(tab).starts_with("It has learned a new shape")
+
+  // The L has 61 of the drawing's 115 specks, so love goes an eighth of the way from 300 to 530.
+  expect tab.attribute(css(".places li:nth-child(4) meter"), "value") == "328"
 }
 
 test "after a reload, the sea raises its last copy again" {

@@ -27,6 +27,31 @@ test "one drawing teaches nothing, however often it's fed" {
   expect bowl.memories.size == 1
 }
 
+test "feeding the very same drawing again moves love each time" {
+  var bowl = Bowl("A", noon)
+  for x in [200, 300, 400] { _ = bowl.feed(hook_drawing(x), noon) }
+  for love in [387, 463, 530] {
+    expect bowl.feed(hook_drawing(400), noon) is none and bowl.learned[0].love == love
+  }
+
+  expect bowl.memories.size == 3
+}
+
+test "feeding a drawing again teaches a shape that was ripe, from three different drawings" {
+  drawings = [200, 300, 400].map(x => drawing_of([
+    hook(x, 500, 120),
+    [at(x, 750), at(x, 950), at(x + 200, 950)],
+  ]))
+  var bowl = Bowl("A", noon)
+  for drawing in drawings { _ = bowl.feed(drawing, noon) }
+  expect bowl.learned.size == 1
+
+  expect bowl.feed(drawings[2], noon) == Growth { slot: 4, forgotten: none }
+  expect bowl.learned.map(shape => shape.lessons[0].fragment.spine.stroke) == [0, 1]
+  expect bowl.learned[1].lessons.map(lesson => lesson.memory.drawing) == drawings.reversed()
+  expect bowl.feed(drawings[2], noon) is none
+}
+
 test "a sighting counts for as long as its drawing is among the last 24" {
   lines = each(21, 22)
   var bowl = Bowl("A", noon)
