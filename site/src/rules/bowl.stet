@@ -3,7 +3,10 @@ import json { Json }
 import ./drawing { Drawing }
 import ./dreams { Dream, dream_up }
 import ./lessons { Learned, Love, Memory, max_love }
-import ./mixing { is_among, mixed_memories, mixed_shapes }
+import ./mixing {
+  are_all_unlike, has_favorites, is_among, is_heir, is_inherited, is_remembered, mixed_memories,
+  mixed_shapes,
+}
 import ./names { coin_name }
 import ./noticing { Notion, has_shape_to_teach, is_traceable, notions_in }
 import ./sculpting { sculpt }
@@ -51,9 +54,37 @@ pub fn pour(first: Bowl, second: Bowl, name: Str, now: Moment) -> Bowl {
     is_among(shape, first.learned) or is_among(shape, second.learned)
   }
 
+  // Each comes with its love, and no two look alike.
+  claim every heir in result.learned {
+    any shape in first.learned + second.learned { is_heir(heir, shape) }
+  }
+
+  claim are_all_unlike(result.learned)
+
+  // A shape is left out only if the third bowl is full, and never one of a parent's four favorites.
+  claim result.learned.size == max_learned
+    or every shape in first.learned + second.learned { is_inherited(shape, result.learned) }
+  claim has_favorites(result.learned, first.learned, 4)
+  claim has_favorites(result.learned, second.learned, 4)
+
   claim every memory in result.memories {
     first.memories.has(memory) or second.memories.has(memory)
   }
+
+  // It's the same for drawings, of which each parent gives at least its latest twelve.
+  claim result.memories.size == 24 or every memory in first.memories + second.memories {
+    is_remembered(memory.drawing, result.memories)
+  }
+
+  claim every i, memory in first.memories {
+    i >= 12 or is_remembered(memory.drawing, result.memories)
+  }
+
+  claim every i, memory in second.memories {
+    i >= 12 or is_remembered(memory.drawing, result.memories)
+  }
+
+  claim result.parents == [first.name, second.name]
 
   Bowl {
     name,
