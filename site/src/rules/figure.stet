@@ -33,10 +33,33 @@ pub fn Curve.placed(self, pose: Pose) -> Curve {
 
 // The line that a pen would follow to draw it.
 pub fn Curve.path(self) -> List<Vector> {
+  claim result.size == curve_points + (if @is_loop { 1 } else { 0 })
+  claim every i, point in result { identical(point, @points[i % curve_points]) }
+
   if @is_loop { @points + [@points[0]] } else { @points }
 }
 
+// The figure has the original's curves, open or closed as they were, with every point moved alike.
+pub spec fn Figure.is_posed(self, original: Figure, pose: Pose) -> Bool {
+  @spine.is_posed(original.spine, pose) and match (@limb, original.limb) {
+    (some(limb), some(other)) => limb.is_posed(other, pose)
+    (none, none) => true
+    else => false
+  }
+}
+
+// As complex numbers, each point is multiplied by the turn, and then the shift is added.
+spec fn Curve.is_posed(self, original: Curve, pose: Pose) -> Bool {
+  @is_loop == original.is_loop and every i, point in original.points {
+    spec x = if pose.is_mirrored { -point.x } else { point.x }
+    identical(@points[i].x, x * pose.turn.x - point.y * pose.turn.y + pose.shift.x)
+      and identical(@points[i].y, x * pose.turn.y + point.y * pose.turn.x + pose.shift.y)
+  }
+}
+
 pub fn Figure.placed(self, pose: Pose) -> Figure {
+  claim result.is_posed(self, pose)
+
   Figure { spine: @spine.placed(pose), limb: @limb.map(limb => limb.placed(pose)) }
 }
 
@@ -44,7 +67,14 @@ pub fn Figure.curves(self) -> List<Curve> {
   if @limb is some(limb) { [@spine, limb] } else { [@spine] }
 }
 
-pub fn Figure.paths(self) -> List<List<Vector>> { @curves().map(curve => curve.path()) }
+pub fn Figure.paths(self) -> List<List<Vector>> {
+  claim result.size == (if @limb is none { 1 } else { 2 })
+  claim identical(result[0], @spine.path())
+  claim if @limb is some(limb) { identical(result[1], limb.path()) }
+
+  @curves().map(curve => curve.path())
+}
+
 pub fn Figure.points(self) -> List<Vector> { @curves().flat_map(curve => curve.points) }
 pub fn Figure.length(self) -> F64 { @paths().sum(path => length_of(path)) }
 

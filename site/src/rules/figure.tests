@@ -121,3 +121,19 @@ test "any scribble keeps both its ends unless it's closed, whichever way the pen
     expect curve.points[curve_points - 1].distance_to(ink[ink.size - 1]) < 0.01
   }
 }
+
+test "a pose changes every distance in a figure by the same factor, so it can't bend it" (
+  turn: (i8, i8),
+  shift: (i8, i8),
+  is_mirrored: Bool,
+) {
+  pose = Pose { turn: at(turn.0, turn.1) / 16.0, shift: at(shift.0, shift.1), is_mirrored }
+  pot = joined(curve_along(square(0, 0, 100)), curve_along(arc(at(100, 50), 40, -0.25, 0.25)))
+  (before, after) = (pot.points(), pot.placed(pose).points())
+  for i in 0..before.size {
+    for j in 0..i {
+      scaled = before[i].distance_to(before[j]) * pose.turn.length()
+      expect (after[i].distance_to(after[j]) - scaled).abs() < 1e-9
+    }
+  }
+}

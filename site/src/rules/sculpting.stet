@@ -23,6 +23,9 @@ pub fn sculpt(vocabulary: [Shape], drawing: Drawing) -> List<Piece> {
 
 // The figure that a placement stands for.
 pub fn figure_at(vocabulary: [Shape], placement: Placement) -> Figure {
+  claim placement.slot < vocabulary.size
+  claim result.is_posed(vocabulary[placement.slot].figure, placement.pose)
+
   vocabulary[placement.slot].figure.placed(placement.pose)
 }
 

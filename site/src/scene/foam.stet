@@ -1,6 +1,9 @@
 // Turns placed shapes into bubbles, and says where each bubble is at any time.
 import random { Rng }
+import ../rules/choosing { Placement }
 import ../rules/figure { Figure, Pose, spread_along }
+import ../rules/sculpting { figure_at }
+import ../rules/shapes { Shape }
 import ../rules/vector { Vector, bounds_of, length_of }
 import ./layout
 
@@ -26,15 +29,59 @@ pub data Strand {
   starts_at: F64,
 }
 
+// Each part is its shape in its pose, and has that shape's place, which gives it its color.
+pub fn parts_of(vocabulary: [Shape], placements: [Placement]) -> List<Part> {
+  claim result.size == placements.size
+  claim every i, placement in placements {
+    placement.slot < vocabulary.size
+      and result[i].slot == placement.slot
+      and result[i].figure.is_posed(vocabulary[placement.slot].figure, placement.pose)
+  }
+
+  placements.map(each => Part { slot: each.slot, figure: figure_at(vocabulary, each) })
+}
+
+// The strand runs along one of a part's curves, once the sculpture has been stood in this pose.
+spec fn is_from(strand: Strand, parts: [Part], pose: Pose) -> Bool {
+  any part in parts {
+    any path in part.figure.placed(pose).paths() { runs_along(strand, part.slot, path) }
+  }
+}
+
+spec fn is_raised(part: Part, strands: [Strand], pose: Pose) -> Bool {
+  every path in part.figure.placed(pose).paths() {
+    any strand in strands { runs_along(strand, part.slot, path) }
+  }
+}
+
+spec fn runs_along(strand: Strand, slot: Int, path: [Vector]) -> Bool {
+  strand.slot == slot and identical(strand.path[..], path)
+}
+
 // The strands rise in the order that their parts were chosen.
 pub fn whip_up(parts: [Part]) -> List<Strand> {
+  // The sculpture has every curve of every part and nothing else, and is moved all in one piece.
+  spec stance = standing(parts.flat_map(part => part.figure.points()))
+  claim every strand in result { is_from(strand, parts, stance) }
+  claim every part in parts { is_raised(part, result, stance) }
+
   pose = standing(parts.flat_map(part => part.figure.points()))
   length = parts.sum(part => part.figure.length()) * pose.turn.x
   spacing = max(2.0, length / most_bubbles)
   pause = min(0.35, 2.2 / F64(parts.size))
   var rng = random.new(1), strands = List<Strand>()
   for i, part in parts {
-    for path in part.figure.placed(pose).paths() {
+    invariant every strand in strands { is_from(strand, parts, pose) }
+    invariant every done in parts[..i] { is_raised(done, strands, pose) }
+
+    paths = part.figure.placed(pose).paths()
+    for at, path in paths {
+      invariant every strand in strands { is_from(strand, parts, pose) }
+      invariant every done in parts[..i] { is_raised(done, strands, pose) }
+      invariant every done in paths[..at] {
+        any strand in strands { runs_along(strand, part.slot, done) }
+      }
+
       strands.push(strand_along(path, part.slot, 0.3 + pause * F64(i), spacing, edit rng))
     }
   }
@@ -56,6 +103,8 @@ fn standing(points: [Vector]) -> Pose {
 }
 
 fn strand_along(path: [Vector], slot: Int, starts_at: F64, spacing: F64, edit rng: Rng) -> Strand {
+  claim runs_along(result, slot, path)
+
   lowest = path.max_by(point => point.y.to_int_clamped()) else panic("a curve has points")
   foot = Vector {
     x: layout.surface.x + (lowest.x - layout.surface.x) * 0.55 + rng.normal() * 10.0,

@@ -1,15 +1,14 @@
 import ../rules/bowl { Bowl }
-import ../rules/choosing { Placement }
 import ../rules/drawing { Drawing, Speck }
 import ../rules/dreams { dream_up }
-import ../rules/samples { figure_of, noon, at }
-import ../rules/sculpting { figure_at, sculpt }
-import ../rules/shapes { Shape, innate_shapes }
+import ../rules/samples { at, figure_of, noon, raised_on, traced }
+import ../rules/sculpting { sculpt }
+import ../rules/shapes { innate_shapes }
+import ../rules/stencils { Stencil }
 
 // A canvas throws on a number that isn't finite, which would stop the picture for good.
 fn stands_in_the_picture(vocabulary: [Shape], placements: [Placement]) -> Bool {
-  parts = placements.map(each => Part { slot: each.slot, figure: figure_at(vocabulary, each) })
-  whip_up(parts).all(strand => {
+  whip_up(parts_of(vocabulary, placements)).all(strand => {
     strand.path.all(
       point => 0.0 <= point.x <= layout.width and 0.0 <= point.y <= layout.floor + 1.0
     ) and strand.bubbles.all(bubble => bubble.home.length().is_finite())
@@ -31,4 +30,17 @@ test "a shape with no size, as a forged bottle could hold, can still be dreamed 
   vocabulary = innate_shapes() + [point]
   dream = dream_up(vocabulary, u32(each(0..8)), noon)
   expect stands_in_the_picture(vocabulary, dream.placements(vocabulary))
+}
+
+test "the bubbles settle all along their strand, and nowhere else" {
+  vocabulary = raised_on([:teapot], 3).vocabulary()
+  pieces = sculpt(vocabulary, traced(each(Stencil.all), 7))
+  strands = whip_up(parts_of(vocabulary, pieces.map(piece => piece.offer.placement)))
+  expect strands.size >= pieces.size >= 2
+  for strand in strands {
+    line = spread_along(strand.path, 400)
+    settled = strand.bubbles.map(bubble => bubble.position(60.0) else panic("it never left"))
+    expect settled.all(bubble => line.any(point => point.distance_to(bubble) < 17.0))
+    expect line.all(point => settled.any(bubble => point.distance_to(bubble) < 12.0))
+  }
 }

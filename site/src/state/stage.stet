@@ -5,9 +5,9 @@ import ../rules/bowl
 import ../rules/choosing { Piece, Placement }
 import ../rules/drawing { Drawing }
 import ../rules/dreams { Dream, dream_up }
-import ../rules/sculpting { figure_at, sculpt }
+import ../rules/sculpting { sculpt }
 import ../scene/colors { water_hue }
-import ../scene/foam { Part }
+import ../scene/foam { parts_of }
 import ./desk
 import ./shelf
 
@@ -48,8 +48,7 @@ pub live dream: Dream? = match @showing {
 live placements: List<Placement> =
   @dream?.placements(shelf.vocabulary) else @pieces.map(piece => piece.offer.placement)
 
-pub live parts =
-  @placements.map(each => Part { slot: each.slot, figure: figure_at(shelf.vocabulary, each) })
+pub live parts = parts_of(shelf.vocabulary, @placements)
 
 pub fn examine(slot: Int?) { @examined = slot }
 pub fn spotlight(slot: Int?) { @spotlit = slot }
