@@ -23,7 +23,7 @@ pub data Piece { offer: Offer, explains: Int }
 // to explain something new.
 fn is_worth_raising(explains: Int, length: Size) -> Bool { explains >= 3 and explains > length / 2 }
 
-spec fn is_explained(speck: Int, pieces: [Piece]) -> Bool {
+pub spec fn is_explained(speck: Int, pieces: [Piece]) -> Bool {
   pieces.any(piece => piece.offer.specks.has(speck))
 }
 
@@ -87,4 +87,58 @@ fn specks_of(pieces: [Piece]) -> Set<Int> {
   }
 
   specks
+}
+
+pub spec fn is_increasing(numbers: [Int]) -> Bool {
+  every later, number in numbers {
+    every earlier in numbers[..later] { earlier < number }
+  }
+}
+
+// What the pieces say that they explain adds up to the specks that any of them runs along.
+pub proof fn counts_each_speck_once(pieces: [Piece], ink: Size) {
+  require every i, piece in pieces {
+    piece.explains > 0
+      and piece.explains == gain(piece.offer, pieces[..i])
+      and is_increasing(piece.offer.specks)
+      and every speck in piece.offer.specks { 0 <= speck < ink }
+  }
+
+  claim pieces.sum(piece => piece.explains)
+    == range_list(0, ink).count(speck => is_explained(speck, pieces))
+
+  if pieces.last() is some(last) {
+    earlier = pieces[..pieces.size - 1]
+    prove every i in 0..earlier.size { identical(earlier[..i], pieces[..i]) }
+    counts_each_speck_once(earlier, ink)
+    prove every speck: Int {
+      is_explained(speck, pieces) == (is_explained(speck, earlier) or last.offer.specks.has(speck))
+    }
+
+    adds_its_new_specks(last.offer.specks, earlier, ink)
+    count_same(
+      range_list(0, ink),
+      speck => is_explained(speck, pieces),
+      speck => is_explained(speck, earlier) or last.offer.specks.has(speck),
+    )
+  }
+}
+
+proof fn adds_its_new_specks(specks: [Int], earlier: [Piece], ink: Size) {
+  require is_increasing(specks) and every speck in specks { 0 <= speck < ink }
+  claim range_list(0, ink).count(speck => is_explained(speck, earlier) or specks.has(speck))
+    == range_list(0, ink).count(speck => is_explained(speck, earlier))
+      + specks.count(speck => not is_explained(speck, earlier))
+
+  if specks.last() is some(last) {
+    rest = specks[..specks.size - 1]
+    adds_its_new_specks(rest, earlier, ink)
+    prove not rest.has(last)
+    count_differs_at(
+      range_list(0, ink),
+      last,
+      speck => is_explained(speck, earlier) or specks.has(speck),
+      speck => is_explained(speck, earlier) or rest.has(speck),
+    )
+  }
 }

@@ -31,3 +31,18 @@ pub fn Speck.point(self) -> Vector { Vector { x: F64(@x), y: F64(@y) } }
 pub fn path_of(specks: [Speck]) -> List<Vector> { specks.map(speck => speck.point()) }
 
 pub fn Drawing.ink(self) -> Int { @strokes.sum(stroke => stroke.size) }
+
+// All of its specks, numbered through the whole drawing.
+pub spec fn Drawing.specks(self) -> [Speck] {
+  claim result.size == @strokes.sum(stroke => stroke.size)
+
+  proof sizes_add_up(@strokes)
+
+  @strokes.flat_map(stroke => stroke)
+}
+
+proof fn sizes_add_up(strokes: [Stroke]) {
+  claim strokes.flat_map(stroke => stroke).size == strokes.sum(stroke => stroke.size)
+
+  if not strokes.is_empty() { sizes_add_up(strokes[..strokes.size - 1]) }
+}

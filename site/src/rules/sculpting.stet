@@ -1,5 +1,7 @@
 // Makes a copy of a drawing, by trying every shape on every part of it.
-import ./choosing { Offer, Piece, Placement, choose }
+import ./choosing {
+  Offer, Piece, Placement, choose, counts_each_speck_once, is_explained, is_increasing,
+}
 import ./drawing { Drawing, path_of, speck_spacing }
 import ./figure { Figure }
 import ./fitting { Fit, fit, fit_curve }
@@ -14,11 +16,44 @@ const least_alignment = 0.77
 // A worse fit than this isn't offered.
 const worst_misfit = 0.2
 
+// The offer is credited only with specks that its shape passes near, and with each of them once.
+spec fn is_honest(offer: Offer, vocabulary: [Shape], drawing: Drawing) -> Bool {
+  offer.placement.slot < vocabulary.size
+    and is_increasing(offer.specks)
+    and every speck in offer.specks {
+      0 <= speck < drawing.specks().size
+        and any path in figure_at(vocabulary, offer.placement).paths() {
+          is_near(drawing.specks()[speck].point(), path)
+        }
+    }
+}
+
+// Somewhere between two of its points, the path comes within 22 of this one.
+spec fn is_near(point: Vector, path: [Vector]) -> Bool {
+  any i in 1..path.size {
+    any share: F64 {
+      0.0 <= share <= 1.0 and is_within_22(point - path[i - 1] - (path[i] - path[i - 1]) * share)
+    }
+  }
+}
+
+spec fn is_within_22(step: Vector) -> Bool { step.x * step.x + step.y * step.y <= 22.0 * 22.0 }
+
 pub fn sculpt(vocabulary: [Shape], drawing: Drawing) -> List<Piece> {
   claim every piece in result { piece.offer.placement.slot < vocabulary.size }
+  claim every piece in result { is_honest(piece.offer, vocabulary, drawing) }
   claim identical(result, choose(offers_for(vocabulary, drawing)))
 
-  choose(offers_for(vocabulary, drawing))
+  // Together they're credited with just the specks that some piece explains, so never over 100%.
+  claim result.sum(piece => piece.explains)
+    == range_list(0, drawing.ink()).count(speck => is_explained(speck, result))
+  claim result.sum(piece => piece.explains) <= drawing.ink()
+
+  pieces = choose(offers_for(vocabulary, drawing))
+  prove drawing.specks().size == drawing.ink()
+  prove every piece in pieces { is_honest(piece.offer, vocabulary, drawing) }
+  proof counts_each_speck_once(pieces, drawing.ink())
+  pieces
 }
 
 // The figure that a placement stands for.
@@ -35,16 +70,22 @@ pub fn percent_of(drawing: Drawing, specks: Int) -> Int { specks * 100 / drawing
 // The best-loved shapes come first, and then the closest fits, since that's how ties are broken.
 fn offers_for(vocabulary: [Shape], drawing: Drawing) -> List<Offer> {
   claim every offer in result { offer.placement.slot < vocabulary.size }
+  claim every offer in result { is_honest(offer, vocabulary, drawing) }
 
   targets = targets_in(drawing)
   ink = ink_of(drawing)
   var ranked = List<(Int, F64, Offer)>()
   for slot, shape in vocabulary {
+    invariant every entry in ranked { is_honest(entry.2, vocabulary, drawing) }
+
     for found in close_fits(shape.figure, targets) {
-      placed = shape.figure.placed(found.pose)
-      length = (placed.length() / speck_spacing).to_int_clamped(0, 100_000)
+      invariant every entry in ranked { is_honest(entry.2, vocabulary, drawing) }
+
       placement = Placement { slot, pose: found.pose }
+      placed = figure_at(vocabulary, placement)
+      length = (placed.length() / speck_spacing).to_int_clamped(0, 100_000)
       offer = Offer { placement, specks: specks_along(placed, ink), length }
+      prove is_honest(offer, vocabulary, drawing)
       ranked.push((-shape.love, found.misfit, offer))
     }
   }
@@ -78,6 +119,9 @@ fn close_fits(figure: Figure, targets: [Figure]) -> List<Fit> {
 data Mark { point: Vector, direction: Vector }
 
 fn ink_of(drawing: Drawing) -> List<Mark> {
+  claim result.size == drawing.specks().size
+  claim every i, speck in drawing.specks() { identical(result[i].point, speck.point()) }
+
   var marks = List<Mark>()
   for stroke in drawing.strokes {
     path = path_of(stroke)
@@ -91,6 +135,11 @@ fn ink_of(drawing: Drawing) -> List<Mark> {
 }
 
 fn specks_along(figure: Figure, ink: [Mark]) -> List<Int> {
+  claim is_increasing(result)
+  claim every speck in result {
+    0 <= speck < ink.size and any path in figure.paths() { is_near(ink[speck].point, path) }
+  }
+
   paths = figure.paths()
   (low, high) = bounds_of(figure.points())
   var specks = List<Int>()
@@ -104,6 +153,8 @@ fn specks_along(figure: Figure, ink: [Mark]) -> List<Int> {
 }
 
 fn runs_along(path: [Vector], mark: Mark) -> Bool {
+  claim if result { is_near(mark.point, path) }
+
   for i in 1..path.size {
     leg = path[i] - path[i - 1]
     offset = mark.point - path[i - 1]
