@@ -34,8 +34,12 @@ pub spec fn gain(offer: Offer, earlier: [Piece]) -> Int {
 }
 
 // The piece was on offer, it explains as much as it says, and no other offer would explain more.
+// Those that come before it would explain less.
 pub spec fn is_best(piece: Piece, offers: [Offer], earlier: [Piece]) -> Bool {
-  (any offer in offers { identical(offer, piece.offer) })
+  (any at, offer in offers {
+    identical(offer, piece.offer)
+      and every other in offers[..at] { gain(other, earlier) < piece.explains }
+  })
     and piece.explains > 0
     and piece.explains == gain(piece.offer, earlier)
     and every offer in offers { gain(offer, earlier) <= piece.explains }

@@ -103,8 +103,16 @@ fn largest(fragments: [Fragment], count: Size) -> List<Fragment> {
 // The stretches that a shape could be laid along. They may end partway round a bend, since a young
 // sea has to piece a bend together.
 pub fn fitting_stretches(drawing: Drawing) -> List<Stretch> {
+  claim every stroke in 0..drawing.strokes.size {
+    any spine in result { Fragment { spine }.is_whole(stroke, drawing) }
+  }
+
   var found = List<Stretch>()
   for stroke, specks in drawing.strokes {
+    invariant every done in 0..stroke {
+      any spine in found { Fragment { spine }.is_whole(done, drawing) }
+    }
+
     corners = corners_of(specks)
     found.append(stretches_between(stroke, corners, 2))
     found.append(stretches_between(stroke, subdivided(corners), 8))

@@ -1,9 +1,9 @@
 // Makes a copy of a drawing, by trying every shape on every part of it.
 import ./choosing {
-  Offer, Piece, Placement, choose, counts_each_speck_once, is_explained, is_increasing,
+  Offer, Piece, Placement, choose, counts_each_speck_once, gain, is_explained, is_increasing,
 }
 import ./drawing { Drawing, path_of, speck_spacing }
-import ./figure { Figure }
+import ./figure { Figure, curve_along }
 import ./fitting { Fit, fit, fit_curve }
 import ./fragments { Fragment, fitting_stretches, touching_pairs }
 import ./shapes { Shape }
@@ -44,6 +44,14 @@ pub fn sculpt(vocabulary: [Shape], drawing: Drawing) -> List<Piece> {
   claim every piece in result { is_honest(piece.offer, vocabulary, drawing) }
   claim identical(result, choose(offers_for(vocabulary, drawing)))
 
+  // An offer of a better-loved shape would have explained less.
+  claim every i, piece in result {
+    every offer in offers_for(vocabulary, drawing) {
+      love_for(offer, vocabulary) <= love_for(piece.offer, vocabulary)
+        or gain(offer, result[..i]) < piece.explains
+    }
+  }
+
   // Together they're credited with just the specks that some piece explains, so never over 100%.
   claim result.sum(piece => piece.explains)
     == range_list(0, drawing.ink()).count(speck => is_explained(speck, result))
@@ -67,26 +75,80 @@ pub fn figure_at(vocabulary: [Shape], placement: Placement) -> Figure {
 // How much of the drawing these specks are, rounded down so that 100 means all of it.
 pub fn percent_of(drawing: Drawing, specks: Int) -> Int { specks * 100 / drawing.ink() }
 
+// If the shape fits this part of the drawing closely, then it's on offer there.
+spec fn is_tried(
+  slot: Size,
+  target: Figure,
+  offers: [Offer],
+  vocabulary: [Shape],
+  ink: [Mark],
+) -> Bool {
+  require slot < vocabulary.size
+
+  found = fit_to(vocabulary[slot].figure, target) else return true
+  if found.misfit <= 0.2 {
+    any offer in offers {
+      identical(offer, offer_of(vocabulary, Placement { slot, pose: found.pose }, ink))
+    }
+  } else {
+    true
+  }
+}
+
+spec fn love_for(offer: Offer, vocabulary: [Shape]) -> Int {
+  vocabulary.get(offer.placement.slot)?.love else 0
+}
+
 // The best-loved shapes come first, and then the closest fits, since that's how ties are broken.
 fn offers_for(vocabulary: [Shape], drawing: Drawing) -> List<Offer> {
   claim every offer in result { offer.placement.slot < vocabulary.size }
   claim every offer in result { is_honest(offer, vocabulary, drawing) }
+  claim every slot in 0..vocabulary.size {
+    every target in targets_in(drawing) {
+      is_tried(slot, target, result, vocabulary, ink_of(drawing))
+    }
+  }
+
+  claim every later, offer in result {
+    every earlier in result[..later] {
+      love_for(earlier, vocabulary) >= love_for(offer, vocabulary)
+    }
+  }
 
   targets = targets_in(drawing)
   ink = ink_of(drawing)
   var ranked = List<(Int, F64, Offer)>()
   for slot, shape in vocabulary {
-    invariant every entry in ranked { is_honest(entry.2, vocabulary, drawing) }
+    invariant every entry in ranked {
+      is_honest(entry.2, vocabulary, drawing) and entry.0 == -love_for(entry.2, vocabulary)
+    }
 
-    for found in close_fits(shape.figure, targets) {
-      invariant every entry in ranked { is_honest(entry.2, vocabulary, drawing) }
+    invariant every done in 0..slot {
+      every target in targets {
+        is_tried(done, target, ranked.map(entry => entry.2), vocabulary, ink)
+      }
+    }
 
-      placement = Placement { slot, pose: found.pose }
-      placed = figure_at(vocabulary, placement)
-      length = (placed.length() / speck_spacing).to_int_clamped(0, 100_000)
-      offer = Offer { placement, specks: specks_along(placed, ink), length }
-      prove is_honest(offer, vocabulary, drawing)
-      ranked.push((-shape.love, found.misfit, offer))
+    for at, target in targets {
+      invariant every entry in ranked {
+        is_honest(entry.2, vocabulary, drawing) and entry.0 == -love_for(entry.2, vocabulary)
+      }
+
+      invariant every done in 0..slot {
+        every other in targets {
+          is_tried(done, other, ranked.map(entry => entry.2), vocabulary, ink)
+        }
+      }
+
+      invariant every other in targets[..at] {
+        is_tried(slot, other, ranked.map(entry => entry.2), vocabulary, ink)
+      }
+
+      if fit_to(shape.figure, target) is some(found) and found.misfit <= worst_misfit {
+        offer = offer_of(vocabulary, Placement { slot, pose: found.pose }, ink)
+        prove is_honest(offer, vocabulary, drawing)
+        ranked.push((-shape.love, found.misfit, offer))
+      }
     }
   }
 
@@ -94,7 +156,20 @@ fn offers_for(vocabulary: [Shape], drawing: Drawing) -> List<Offer> {
   ranked.map(entry => entry.2)
 }
 
+fn offer_of(vocabulary: [Shape], placement: Placement, ink: [Mark]) -> Offer {
+  placed = figure_at(vocabulary, placement)
+  length = (placed.length() / speck_spacing).to_int_clamped(0, 100_000)
+  Offer { placement, specks: specks_along(placed, ink), length }
+}
+
 fn targets_in(drawing: Drawing) -> List<Figure> {
+  // Each whole stroke is among them.
+  claim every stroke in 0..drawing.strokes.size {
+    any target in result {
+      identical(target, Figure { spine: curve_along(path_of(drawing.strokes[stroke])) })
+    }
+  }
+
   fragments = touching_pairs(drawing) + fitting_stretches(drawing).map(spine => Fragment { spine })
   fragments.map(fragment => fragment.figure(drawing))
 }
@@ -102,17 +177,11 @@ fn targets_in(drawing: Drawing) -> List<Figure> {
 // A shape that has a limb is also tried by its spine alone, and the limb comes along uninvited. A
 // round spine fits at any angle, so such a shape prefers to stay upright, with its handle at the
 // side.
-fn close_fits(figure: Figure, targets: [Figure]) -> List<Fit> {
-  tilt_cost = if figure.limb is none { 0.0 } else { 0.15 }
-  targets
-    .filter_map(target => {
-      if target.limb is none {
-        some(fit_curve(figure.spine, target.spine, tilt_cost: tilt_cost))
-      } else {
-        fit(figure, target)
-      }
-    })
-    .filter(found => found.misfit <= worst_misfit)
+fn fit_to(figure: Figure, target: Figure) -> Fit? {
+  claim (result is none) == (figure.limb is none and target.limb is not none)
+
+  if target.limb is not none { return fit(figure, target) }
+  fit_curve(figure.spine, target.spine, tilt_cost: if figure.limb is none { 0.0 } else { 0.15 })
 }
 
 // A speck, and the way that the pen was going there.

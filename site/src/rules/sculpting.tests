@@ -1,7 +1,9 @@
-import ./figure { curve_along, joined }
-import ./samples { arc, at, circle, drawing_of, figure_of, raised_on, square, traced }
+import math { tau }
+import ./figure { Pose, joined, spread_along }
+import ./samples { arc, at, circle, drawing_of, figure_of, hook, raised_on, square, traced }
 import ./shapes { innate_shapes }
 import ./stencils { Stencil }
+import ./vector { heading, length_of }
 
 fn names(vocabulary: [Shape], drawing: Drawing) -> List<Text> {
   sculpt(vocabulary, drawing).map(piece => vocabulary[piece.offer.placement.slot].name)
@@ -50,11 +52,66 @@ test "every speck that a copy explains is near its piece" {
   expect 70 <= percent_of(drawing, pieces.sum(piece => piece.explains)) <= 100
   for piece in pieces {
     paths = figure_at(innate_shapes(), piece.offer.placement).paths()
-    outline = paths.flat_map(path => figure.spread_along(path, 800))
+    outline = paths.flat_map(path => spread_along(path, 800))
     for i in piece.offer.specks {
       expect outline.any(point => point.distance_to(specks[i]) < 22.5)
     }
   }
+}
+
+// Whether one of these closely spaced points is well within reach of the speck, and the line
+// through them runs within 35° of the pen there.
+fn plainly_runs_along(line: [Vector], stroke: [Vector], speck: Int) -> Bool {
+  pen = (stroke[min(speck + 1, stroke.size - 1)] - stroke[max(speck - 1, 0)]).direction()
+  for i in 1..line.size {
+    is_aligned = (line[i] - line[i - 1]).direction().dot(pen).abs() > 0.82
+    if line[i].distance_to(stroke[speck]) < 21.0 and is_aligned { return true }
+  }
+
+  false
+}
+
+test "a piece is credited with all the ink that it runs along, and knows its own length" {
+  vocabulary = raised_on([:teapot], 3).vocabulary()
+  drawing = traced(each(Stencil.all), 3)
+  for piece in sculpt(vocabulary, drawing) {
+    paths = figure_at(vocabulary, piece.offer.placement).paths()
+    expect 0.0 <= paths.sum(path => length_of(path)) / 12.0 - F64(piece.offer.length) < 1.0
+
+    // Each leg is taken by itself, so that no step cuts a corner.
+    legs =
+      paths.flat_map(path => List.filled_by(path.size - 1, i => spread_along(path[i..i + 2], 40)))
+    var number = 0
+    for stroke in drawing.strokes.map(each => path_of(each)) {
+      for speck in 0..stroke.size {
+        if legs.any(leg => plainly_runs_along(leg, stroke, speck)) {
+          expect piece.offer.specks.has(number)
+        }
+
+        number += 1
+      }
+    }
+  }
+}
+
+test "any shape that the sea knows is copied in one piece, however it's turned, sized or mirrored" (
+  angle: u8,
+  size: u8,
+  is_mirrored: Bool,
+  is_backward: Bool,
+) {
+  pot = joined(curve_along(circle(at(0, 0), 100)), curve_along(arc(at(100, 0), 60, -0.28, 0.28)))
+  learned = [figure_of(hook(0, 0, 50)), figure_of(square(0, 0, 10)), pot]
+  shape = each(innate_shapes() + learned.map(figure => knowing("Learned", figure)[3]))
+
+  // The sea knows no other learned shape, since one that knows pots would give a ring a handle.
+  vocabulary = if shape.name == "Learned" { innate_shapes() + [shape] } else { innate_shapes() }
+  turn = heading(tau * F64(angle) / 256.0) * (150.0 + F64(size) * 0.75)
+  paths = shape.figure.placed(Pose { turn, shift: at(500, 500), is_mirrored }).paths()
+  drawing = drawing_of(if is_backward { paths.map(path => path.reversed()) } else { paths })
+
+  expect names(vocabulary, drawing) == [shape.name]
+  expect percent_of(drawing, sculpt(vocabulary, drawing)[0].explains) >= 90
 }
 
 test "an uninvited handle stays at the side of a head that isn't quite round" {
