@@ -75,7 +75,15 @@ pub fn Figure.paths(self) -> List<List<Vector>> {
   @curves().map(curve => curve.path())
 }
 
-pub fn Figure.points(self) -> List<Vector> { @curves().flat_map(curve => curve.points) }
+pub fn Figure.points(self) -> List<Vector> {
+  claim identical(
+    result,
+    if @limb is some(limb) { @spine.points + limb.points } else { @spine.points },
+  )
+
+  @curves().flat_map(curve => curve.points)
+}
+
 pub fn Figure.length(self) -> F64 { @paths().sum(path => length_of(path)) }
 
 pub fn Figure.farthest_from(self, origin: Vector) -> Vector {

@@ -18,6 +18,8 @@ pub data Fit {
 // The pose that lays the source most closely over the target, whichever way the target was drawn.
 // Turning it upside down counts as twice `tilt_cost` of misfit.
 pub fn fit_curve(source: Curve, target: Curve, tilt_cost: F64 = 0.0) -> Fit {
+  claim is_reading(result.matches, target.points)
+
   starts = if target.is_loop { curve_points } else { 1 }
   var orders = List<List<Vector>>()
   for start in 0..starts { orders.append(readings(target, start)) }
@@ -26,21 +28,66 @@ pub fn fit_curve(source: Curve, target: Curve, tilt_cost: F64 = 0.0) -> Fit {
 
 // It's none if only one of the figures has a limb.
 pub fn fit(source: Figure, target: Figure) -> Fit? {
+  claim (result is none) == ((source.limb is none) != (target.limb is none))
+  claim if result is some(found) { is_reading(found.matches, target.points()) }
+
   if (source.limb is none) != (target.limb is none) { return none }
   limb = target.limb else return fit_curve(source.spine, target.spine)
-  orders = readings(target.spine, 0).flat_map(spine => readings(limb, 0).map(rest => spine + rest))
+  var orders = List<List<Vector>>()
+  for spine in readings(target.spine, 0) {
+    invariant every order in orders { is_reading(order, target.spine.points + limb.points) }
+
+    for rest in readings(limb, 0) {
+      invariant every order in orders { is_reading(order, target.spine.points + limb.points) }
+
+      proof join_readings(spine, target.spine.points, rest, limb.points)
+      orders.push(spine + rest)
+    }
+  }
+
   best_fit(source.points(), orders, 0.0)
+}
+
+// It has all the original's points and no others, in some order.
+spec fn is_reading(order: [Vector], original: [Vector]) -> Bool {
+  order.size == original.size and are_among(order, original) and are_among(original, order)
+}
+
+spec fn are_among(points: [Vector], others: [Vector]) -> Bool {
+  every point in points {
+    any other in others { identical(point, other) }
+  }
+}
+
+proof fn join_readings(a: [Vector], of_a: [Vector], b: [Vector], of_b: [Vector]) {
+  require is_reading(a, of_a) and is_reading(b, of_b)
+  claim is_reading(a + b, of_a + of_b)
 }
 
 // A curve's points forward and backward. A loop can be read from any start.
 fn readings(curve: Curve, start: Int) -> List<List<Vector>> {
+  claim result.size == 2 and every order in result { is_reading(order, curve.points) }
+
   if not curve.is_loop { return [curve.points, curve.points.reversed()] }
-  [1, -1].map(step => {
+  [read_round(curve, start, 1), read_round(curve, start, -1)]
+}
+
+fn read_round(curve: Curve, start: Int, step: Int) -> List<Vector> {
+  proved require step == 1 or step == -1
+  claim is_reading(result, curve.points)
+
+  order =
     List.filled_by(curve_points, i => curve.points[(start + step * i).floor_mod(curve_points)])
-  })
+  prove every j, point in curve.points {
+    identical(point, order[((j - start) * step).floor_mod(curve_points)])
+  }
+
+  order
 }
 
 fn best_fit(source: [Vector], orders: [List<Vector>], tilt_cost: F64) -> Fit {
+  claim any order in orders { identical(result.matches, order) }
+
   var best = Fit { pose: Pose {}, misfit: 1.0, matches: orders[0] }
   var least_cost = F64.infinity()
   for order in orders {
@@ -93,10 +140,14 @@ pub fn difference(a: Figure, b: Figure) -> F64 {
 // Distance alone can hardly tell a square from a ring, so this also counts how far the two lines'
 // directions differ.
 fn outline_difference(a: Figure, b: Figure) -> F64 {
+  claim if result < same_idea { fit(a, b) is some(found) and not found.misfit >= same_idea }
+
   found = fit(a, b) else return F64.infinity()
   points = a.placed(found.pose).points()
   var veering = 0.0
   for i in 1..points.size {
+    invariant not veering < 0.0
+
     if i == curve_points { continue }  // The pen is lifted between the spine and the limb.
     own = (points[i] - points[i - 1]).direction()
     veering += own.distance_to((found.matches[i] - found.matches[i - 1]).direction())
@@ -105,20 +156,96 @@ fn outline_difference(a: Figure, b: Figure) -> F64 {
   found.misfit + 0.5 * veering / F64(points.size)
 }
 
+// These are all the original's points and no others, in this pose.
+spec fn is_laid(points: [Vector], original: [Vector], pose: Pose) -> Bool {
+  (every point in points {
+    any own in original { identical(point, pose.place(own)) }
+  })
+    and every own in original {
+      any point in points { identical(point, pose.place(own)) }
+    }
+}
+
+// The other figure's points, laid over the first, and each in its partner's place.
+fn laid_over(first: Figure, other: Figure) -> List<Vector>? {
+  // A piece that the sea has matched is never left out.
+  claim if recalls(first, other) { result is not none }
+  claim if result is some(laid) {
+    laid.size == first.points().size and any pose: Pose { is_laid(laid, other.points(), pose) }
+  }
+
+  found = try fit(first, other)
+
+  // An old bowl may have matched two pieces as loops that now count as open, with their gaps in
+  // different places. Their mean would be like neither.
+  if found.misfit >= same_idea { return none }
+
+  (back, _) = least_squares(found.matches, first.points(), found.pose.is_mirrored)
+  laid = found.matches.map(partner => back.place(partner))
+  prove is_laid(laid, other.points(), back)
+  laid
+}
+
+// The mean of the points that the first figure and each of the others have at this position.
+spec fn mean_at(i: Int, first: Figure, others: [List<Vector>]) -> Vector {
+  require others.size <= Size.max_items()
+  require 0 <= i < first.points().size and every other in others { i < other.size }
+
+  last = others.last() else return first.points()[i]
+  mean_at(i, first, others[..others.size - 1]).toward(last[i], 1.0 / F64(others.size + 1))
+}
+
+// Each point is halfway from the first figure's to the second's, and then a third of the way on to
+// the third's, which gives the three an equal say.
+pub spec fn is_mean_of_three(mean: Figure, first: Figure, second: Figure, third: Figure) -> Bool {
+  opaque
+
+  one = laid_over(first, second) else return false
+  other = laid_over(first, third) else return false
+  mean.points().size == first.points().size and every i, point in first.points() {
+    identical(mean.points()[i], point.toward(one[i], 1.0 / 2.0).toward(other[i], 1.0 / 3.0))
+  }
+}
+
 // The mean of several figures, once each has been laid over the first.
 pub fn blend(first: Figure, others: [Figure]) -> Figure {
-  var points = first.points(), count = 1.0
-  for other in others {
-    found = fit(first, other) else continue
+  spec laid = others.filter_map(other => laid_over(first, other))
+  claim result.spine.is_loop == first.spine.is_loop and result.limb?.is_loop == first.limb?.is_loop
+  claim result.points().size == first.points().size
+  claim every i, point in result.points() { identical(point, mean_at(i, first, laid)) }
+  claim if others.size == 2 and recalls(first, others[0]) and recalls(first, others[1]) {
+    is_mean_of_three(result, first, others[0], others[1])
+  }
 
-    // An old bowl may have matched two pieces as loops that now count as open, with their gaps in
-    // different places. Their mean would be like neither. Pieces that `recalls` matched all pass.
-    if found.misfit >= same_idea { continue }
+  var points = first.points()
+  layers = others.filter_map(other => laid_over(first, other))
+  prove if others.size == 2
+      and laid_over(first, others[0]) is some(one)
+      and laid_over(first, others[1]) is some(other) {
+    layers.size == 2 and identical(layers[0], one) and identical(layers[1], other)
+  }
 
-    (back, _) = least_squares(found.matches, first.points(), found.pose.is_mirrored)
-    count += 1.0
-    for i, partner in found.matches {
-      points[i] = points[i].toward(back.place(partner), 1.0 / count)
+  for count, partners in layers {
+    invariant points.size == first.points().size
+    invariant every i, point in points { identical(point, mean_at(i, first, layers[..count])) }
+
+    for i, partner in partners {
+      invariant points.size == first.points().size
+      invariant every j, point in points {
+        identical(point, mean_at(j, first, layers[..if j < i { count + 1 } else { count }]))
+      }
+
+      points[i] = points[i].toward(partner, 1.0 / F64(count + 2))
+    }
+  }
+
+  prove if layers.size == 2 {
+    every i, point in first.points() {
+      identical(points[i], point.toward(layers[0][i], 1.0 / 2.0).toward(layers[1][i], 1.0 / 3.0))
+    }
+  } by {
+    prove every i in 0..points.size {
+      identical(mean_at(i, first, layers[..1]), first.points()[i].toward(layers[0][i], 1.0 / 2.0))
     }
   }
 

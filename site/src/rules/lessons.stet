@@ -1,8 +1,8 @@
 // What a sea remembers, and what a learned shape is made of.
 import json { Json }
 import ./drawing { Drawing }
-import ./figure { Figure }
-import ./fitting { blend }
+import ./figure { Figure, Pose }
+import ./fitting { blend, is_mean_of_three, recalls }
 import ./fragments { Fragment }
 import ./shapes { Shape }
 
@@ -45,6 +45,22 @@ pub fn are_from_different_drawings(lessons: [Lesson]) -> Bool {
   true
 }
 
+pub spec fn is_like(first: Lesson, other: Lesson) -> Bool {
+  recalls(first.figure(), other.fragment.figure(other.memory.drawing)) returns _
+    and recalls(first.figure(), other.fragment.figure(other.memory.drawing))
+}
+
+// The figure is the mean of all three marked pieces, point by point, in some pose.
+pub spec fn is_mean_of(figure: Figure, lessons: [Lesson]) -> Bool {
+  opaque
+
+  [first, second, third] = lessons else return false
+  any mean: Figure {
+    is_mean_of_three(mean, first.figure(), second.figure(), third.figure())
+      and any pose: Pose { figure.is_posed(mean, pose) }
+  }
+}
+
 // What these lessons have in common.
 pub fn figure_taught_by(lessons: [Lesson]) -> Figure {
   // Pieces that are all open never teach a closed shape.
@@ -56,9 +72,35 @@ pub fn figure_taught_by(lessons: [Lesson]) -> Figure {
     any lesson in lessons { lesson.figure().limb?.is_loop == true }
   }
 
-  blend(lessons[0].figure(), lessons[1..].map(lesson => lesson.figure())).normalized()
+  // No piece is left out if the sea takes it to be like the first.
+  claim if lessons.size == 3
+      and is_like(lessons[0], lessons[1])
+      and is_like(lessons[0], lessons[2]) {
+    is_mean_of(result, lessons)
+  }
+
+  first = lessons[0].figure()
+  others = lessons[1..].map(lesson => lesson.figure())
+  mean = blend(first, others)
+  prove if lessons.size == 3 {
+    identical(others[0], lessons[1].figure()) and identical(others[1], lessons[2].figure())
+  }
+
+  prove if lessons.size == 3
+      and is_like(lessons[0], lessons[1])
+      and is_like(lessons[0], lessons[2]) {
+    is_mean_of_three(mean, first, others[0], others[1])
+  }
+
+  mean.normalized()
 }
 
 pub fn Learned.shape(self) -> Shape {
+  claim result.name == @name and result.love == @love
+  claim identical(result.figure, figure_taught_by(@lessons))
+  claim if is_like(@lessons[0], @lessons[1]) and is_like(@lessons[0], @lessons[2]) {
+    is_mean_of(result.figure, @lessons)
+  }
+
   Shape { name: @name, figure: figure_taught_by(@lessons), love: @love }
 }

@@ -1,8 +1,10 @@
+import ./drawing { path_of }
 import ./figure { spread_along }
-import ./fitting { difference }
+import ./fitting { difference, fit }
 import ./fragments { Stretch }
-import ./samples { arc, at, figure_of, memory_of }
-import ./vector { Vector }
+import ./samples { arc, at, figure_of, memory_of, raised_on }
+import ./stencils { Stencil }
+import ./vector { Vector, bounds_of }
 
 // A lesson that marks the whole of a stroke.
 fn lesson_of(path: [Vector]) -> Lesson {
@@ -30,4 +32,27 @@ test "a lesson that no longer lines up with the others doesn't spoil their shape
   lessons = [house(0, 100), house(65, 100), house(30, 90)]
   expect lessons.map(lesson => lesson.figure().spine.is_loop) == [true, true, false]
   expect difference(figure_taught_by(lessons), lessons[0].figure()) < 0.05
+}
+
+fn stays_within(reach: F64, points: [Vector], others: [Vector]) -> Bool {
+  points.all(point => others.any(other => point.distance_to(other) < reach))
+}
+
+test "a learned outline can be laid along the ink of each of its marked pieces" {
+  bowl = raised_on([each(Stencil.all)], 6)
+  expect not bowl.learned.is_empty()
+  for learned in bowl.learned {
+    outline = learned.shape().figure
+    for lesson in learned.lessons {
+      found = fit(outline, lesson.figure()) else panic("only one of them has a limb")
+      laid = outline.placed(found.pose).paths().flat_map(path => spread_along(path, 200))
+      ink = lesson.fragment.stretches()
+        .flat_map(each => path_of(each.specks(lesson.memory.drawing)))
+
+      // Neither strays from the other by a tenth of the piece's size.
+      (low, high) = bounds_of(ink)
+      reach = low.distance_to(high) / 10.0
+      expect stays_within(reach, laid, ink) and stays_within(reach, ink, laid)
+    }
+  }
 }

@@ -3,7 +3,10 @@ import ./drawing { Drawing }
 import ./figure { Figure }
 import ./fitting { recalls, resembles }
 import ./fragments { Fragment, notable_fragments }
-import ./lessons { Lesson, Memory, are_from_different_drawings, figure_taught_by, lessons_needed }
+import ./lessons {
+  Learned, Lesson, Memory, are_from_different_drawings, figure_taught_by, is_like, is_mean_of,
+  lessons_needed,
+}
 import ./shapes { Shape }
 
 // A piece that might become a shape. Its first lesson is from the drawing that it was noticed in.
@@ -12,16 +15,20 @@ pub data Notion { lessons: List<Lesson> }
 pub fn Notion.figure(self) -> Figure { figure_taught_by(@lessons) }
 pub fn Notion.is_ripe(self) -> Bool { @lessons.size == lessons_needed }
 
-spec fn is_like(first: Lesson, other: Lesson) -> Bool {
-  recalls(first.figure(), other.fragment.figure(other.memory.drawing))
-}
-
 // The first lesson is from the newest drawing. Each of the others is from a drawing that the sea
 // remembers, and points to a piece of it that's like the first.
 pub spec fn is_traceable(lessons: [Lesson], newest: Memory, earlier: [Memory]) -> Bool {
   lessons.size >= 1 and lessons[0].memory == newest and every i in 1..lessons.size {
     earlier.has(lessons[i].memory) and is_like(lessons[0], lessons[i])
   }
+}
+
+// A newly learned shape's lessons are traceable, so all three of its pieces are in its outline.
+pub proof fn leaves_no_piece_out(shape: Learned, newest: Memory, earlier: [Memory]) {
+  require is_traceable(shape.lessons, newest, earlier)
+  claim if shape.shape() returns taught { is_mean_of(taught.figure, shape.lessons) }
+
+  prove is_like(shape.lessons[0], shape.lessons[1]) and is_like(shape.lessons[0], shape.lessons[2])
 }
 
 spec fn has_lesson_from(lessons: [Lesson], drawing: Drawing) -> Bool {
