@@ -106,9 +106,27 @@ pub fn framing(points: [Vector], center: Vector, half_side: F64) -> Pose {
   Pose { turn: Vector { x: scale }, shift: center - low.toward(high, 0.5) * scale }
 }
 
+spec fn is_between(point: Vector, from: Vector, to: Vector) -> Bool {
+  any share: F64 {
+    0.0 <= share <= 1.0 and identical(point, from.toward(to, share))
+  }
+}
+
+spec fn is_on(point: Vector, path: [Vector]) -> Bool {
+  any i in 1..path.size { is_between(point, path[i - 1], path[i]) }
+}
+
+// Each of its points is on the path, or on the line that closes a loop, back to the path's start.
+pub spec fn Curve.lies_on(self, path: [Vector]) -> Bool {
+  every point in @points {
+    is_on(point, path) or (@is_loop and any end in path { is_between(point, end, path[0]) })
+  }
+}
+
 // The curve that follows a path.
 pub fn curve_along(path: [Vector]) -> Curve {
   require path.size >= 2
+  claim result.lies_on(path)
 
   if not is_closed(path) {
     return Curve { points: spread_along(path, curve_points), is_loop: false }
@@ -157,6 +175,11 @@ pub fn joined(spine: Curve, limb: Curve) -> Figure {
 }
 
 fn Curve.facing(self, target: Vector) -> Curve {
+  claim result.is_loop == @is_loop
+  claim every point in result.points {
+    any own in @points { identical(point, own) }
+  }
+
   if not @is_loop { return self }
   start = nearest_in(@points, target)
   Curve { points: @points[start..].list() + @points[..start].list(), is_loop: true }
@@ -175,6 +198,7 @@ pub fn nearest_in(points: [Vector], target: Vector) -> Int {
 // Evenly spaced points from one end of a path to the other.
 pub fn spread_along(path: [Vector], count: Int) -> List<Vector> {
   require path.size >= 2 and count >= 2
+  claim every point in result { is_on(point, path) }
 
   spacing = length_of(path) / F64(count - 1)
   var end = 1, passed = 0.0
@@ -186,6 +210,14 @@ pub fn spread_along(path: [Vector], count: Int) -> List<Vector> {
     }
 
     leg = path[end - 1].distance_to(path[end])
-    path[end - 1].toward(path[end], if leg > 0.0 { (goal - passed) / leg } else { 0.0 })
+    path[end - 1].toward(path[end], share_of(goal - passed, leg))
   })
+}
+
+// Rounding can put the last goal a hair past the path's end.
+fn share_of(distance: F64, leg: F64) -> F64 {
+  claim 0.0 <= result <= 1.0
+
+  share = distance / leg
+  if share > 1.0 { 1.0 } else if share > 0.0 { share } else { 0.0 }
 }

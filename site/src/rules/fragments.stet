@@ -48,10 +48,20 @@ pub spec fn Fragment.is_whole(self, stroke: Int, drawing: Drawing) -> Bool {
 }
 
 pub fn Stretch.specks(self, drawing: Drawing) -> List<Speck> {
+  claim result.size == @last - @first + 1
+  claim every i, speck in result { speck == drawing.strokes[@stroke][@first + i] }
+
   drawing.strokes[@stroke][@first..@last + 1]
 }
 
 pub fn Fragment.figure(self, drawing: Drawing) -> Figure {
+  // It has a curve for each marked stretch, which lies on that stretch's ink.
+  claim result.spine.lies_on(path_of(@spine.specks(drawing)))
+  claim (result.limb is none) == (@limb is none)
+  claim if result.limb is some(curve) and @limb is some(stretch) {
+    curve.lies_on(path_of(stretch.specks(drawing)))
+  }
+
   spine = curve_along(path_of(@spine.specks(drawing)))
   limb = @limb else return Figure { spine }
   joined(spine, curve_along(path_of(limb.specks(drawing))))
