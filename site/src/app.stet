@@ -13,6 +13,9 @@ import ./views/origins
 import ./views/sheet
 import ./views/shelf_bar
 
+// A bowl goes for good, so only after a yes.
+claim before shelf.remove(_) { dialog.confirm returned true }
+
 type Shortcut = undo
 
 const commands = [shortcuts.Command { id: Shortcut.undo, label: "Undo", keys: "mod+z" }]

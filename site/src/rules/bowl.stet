@@ -225,12 +225,19 @@ fn Bowl.learn(edit self, shape: Learned) -> Growth {
   Growth { slot: innate_count + position, forgotten: forgotten.name }
 }
 
-pub fn Bowl.rename(edit self, name: Str) { @name = name }
+pub fn Bowl.rename(edit self, name: Str) {
+  claim identical(self, Bowl { ..old self, name })
+
+  @name = name
+}
 
 pub fn Bowl.rename_shape(edit self, slot: Int, name: Str) {
   require innate_count <= slot < innate_count + @learned.size
   claim @learned.size == old @learned.size
   claim every i, shape in @learned { shape.lessons == (old @learned)[i].lessons }
+  claim every i, shape in old @learned {
+    @learned[i] == if innate_count + i == slot { Learned { ..shape, name } } else { shape }
+  }
 
   @learned[slot - innate_count].name = name
 }
@@ -238,6 +245,11 @@ pub fn Bowl.rename_shape(edit self, slot: Int, name: Str) {
 // Begins a visit, and returns how many dreams the sea has had since the last one.
 pub fn Bowl.wake(edit self, now: Moment, seed: u32) -> Int {
   claim @learned == old @learned and @memories == old @memories
+
+  // It dreams once for each ten minutes, up to four times, and the oldest dreams make room.
+  claim result == ((now - old @visited_at).ms() / 600_000).clamp(0, 4) and @visited_at == now
+  claim @dreams.size == min(old @dreams.size + result, 8)
+  claim every i in result..@dreams.size { @dreams[i] == (old @dreams)[i - result] }
 
   away = now - @visited_at
   count = (away.ms() / dream_spell.ms()).clamp(0, max_dreams_a_night)

@@ -62,7 +62,9 @@ view Parent(label: Str, edit chosen: Text) {
   <div class="parent">
     <select aria-label={label} value={edit @chosen}>
       // Another tab may have emptied the chosen bowl, or there may be no second one to choose.
-      if shelf.bowl_at(@chosen) is none { <option value={@chosen} disabled>"Choose a bowl"</option> }
+      if shelf.bowl_at(@chosen) is none {
+        <option value={@chosen} disabled>"Choose a bowl"</option>
+      }
       for each in shelf.labels { <option value={each.key}>{each.name}</option> }
     </select>
     if shelf.bowl_at(@chosen) is some(bowl) { <Contents bowl={bowl}/> }
