@@ -1,5 +1,5 @@
 import test_tabs { BrowserTab, TestColor, css, wait }
-import ./visitor { arrive, draw, feed_tracings }
+import ./visitor { arrive, draw, pick_from_menu }
 
 with test_tabs
 
@@ -50,6 +50,27 @@ test "a learned shape's foam has its own color" {
     // A reed is pale blue, and the first shape that's learned is amber.
     foam = color_at(tab, 142, 300)
     expect foam.a > 90 and (foam.r > foam.b) == (x == 300)
+  }
+}
+
+test "the foam is made of the open bowl's shapes, and changes when another is opened" {
+  set_time_limit(120s)
+  tab = arrive()
+  tab.set_reduced_motion(true)
+  for x in [200, 250, 300] {
+    draw(tab, [(x, 200), (x, 600), (x + 400, 600)])
+    tab.click("Feed the sea")
+  }
+
+  pick_from_menu(tab, "Fill a new bowl")
+  tab.click("Feed it again")
+
+  // Both bowls now copy the same L, but only the first has the amber shape for it.
+  for bowl in ["New bowl", "Your bowl", "New bowl"] {
+    tab.click(bowl)
+    wait(1s)
+    foam = color_at(tab, 142, 300)
+    expect foam.a > 90 and (foam.r > foam.b) == (bowl == "Your bowl")
   }
 }
 
