@@ -143,6 +143,13 @@ pub fn Bowl.feed(edit self, drawing: Drawing, now: Moment) -> Growth? {
       or (@learned[i].name == shape.name and @learned[i].love == love_after(old self, i, drawing))
   }
 
+  // A new shape is given a name that no other had.
+  claim every i, shape in @learned {
+    if result?.slot == innate_count + i {
+      every other in old @learned { other.name != shape.name }
+    }
+  }
+
   // A new shape takes a free place if there is one.
   claim if result is some(growth) and old @learned.size < max_learned {
     growth.slot == innate_count + old @learned.size and growth.forgotten is none

@@ -38,11 +38,14 @@ fn stays_within(reach: F64, points: [Vector], others: [Vector]) -> Bool {
   points.all(point => others.any(other => point.distance_to(other) < reach))
 }
 
-test "a learned outline can be laid along the ink of each of its marked pieces" {
+test "a learned outline fills its square, and can be laid along the ink of each marked piece" {
   bowl = raised_on([each(Stencil.all)], 6)
   expect not bowl.learned.is_empty()
   for learned in bowl.learned {
     outline = learned.shape().figure
+    (corner, opposite) = bounds_of(outline.points())
+    expect (corner + opposite).length() < 1e-9 and (max(opposite.x, opposite.y) - 1.0).abs() < 1e-9
+
     for lesson in learned.lessons {
       found = fit(outline, lesson.figure()) else panic("only one of them has a limb")
       laid = outline.placed(found.pose).paths().flat_map(path => spread_along(path, 200))
@@ -55,4 +58,15 @@ test "a learned outline can be laid along the ink of each of its marked pieces" 
       expect stays_within(reach, laid, ink) and stays_within(reach, ink, laid)
     }
   }
+}
+
+test "a lesson is read only if its spine and its limb both lie within its drawing" {
+  // The strokes have 11 specks and 6.
+  memory = memory_of([[at(0, 0), at(120, 0)], [at(0, 50), at(60, 50)]])
+  inside = Stretch { stroke: 0, first: 0, last: 10 }
+  (stroke, last, is_inside) = each((1, 5, true), (1, 6, false), (0, 11, false), (2, 1, false))
+  other = Stretch { stroke, first: 0, last }
+  fragment = each(Fragment { spine: other, limb: inside }, Fragment { spine: inside, limb: other })
+  text = `{"memory":` + json.encode(memory) + `,"fragment":` + json.encode(fragment) + "}"
+  expect (json.try_decode<Lesson>(text) is not none) == is_inside
 }

@@ -1,5 +1,5 @@
 import ./bowl { Bowl, pour }
-import ./samples { noon, raised_on, traced }
+import ./samples { at, fed_on, noon, raised_on, three_times, traced }
 
 fn names(shapes: [Learned]) -> List<Text> { shapes.map(shape => shape.name) }
 
@@ -28,6 +28,15 @@ test "a bowl that's poured with its own child gives nothing twice" {
   again = pour(tea, pour(tea, Bowl("Empty", noon), "Child", noon), "Again", noon)
   expect names(again.learned).sorted() == names(tea.learned).sorted()
   expect again.memories == tea.memories
+}
+
+test "a shape that each bowl learned from its own drawings is inherited once" {
+  ells = fed_on(three_times([at(200, 200), at(200, 600), at(600, 600)]))
+  var others = fed_on(three_times([at(700, 100), at(400, 100), at(400, 400)]))
+  others.rename_shape(3, "Corner")
+  expect ells.learned.size == 1 and others.learned.size == 1
+  expect pour(ells, others, "Third", noon).learned == ells.learned
+  expect pour(others, ells, "Third", noon).learned == others.learned
 }
 
 test "a piece that each bowl has seen once is learned at the next sight" {

@@ -10,6 +10,8 @@ const endings: List<Text> = ["li", "ma", "mo", "ne", "ra", "ri", "ssa", "sh", "t
 
 // A name that follows from the drawing, and isn't one of those in use.
 pub fn coin_name(drawing: Drawing, in_use: [Text]) -> Text {
+  claim not in_use.has(result)
+
   names = endings.flat_map(ending => openings.map(opening => opening + ending))
   free = names.filter(name => not in_use.has(name))
   free[drawing.strokes.sum(stroke => stroke.sum(speck => speck.x + speck.y)) % free.size]

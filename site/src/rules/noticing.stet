@@ -70,6 +70,7 @@ pub fn notions_in(newest: Memory, earlier: [Memory], vocabulary: [Shape]) -> Lis
   claim every notion in result { is_traceable(notion.lessons, newest, earlier) }
   claim every notion in result { are_from_different_drawings(notion.lessons) }
   claim result.any(notion => notion.is_ripe()) == has_shape_to_teach(newest, earlier, vocabulary)
+  claim every i in 1..result.size { result[i - 1].lessons.size >= result[i].lessons.size }
 
   // Three wobbly circles may each look new, and yet have only a circle in common.
   gathered = gather(newest, earlier, vocabulary)

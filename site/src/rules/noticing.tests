@@ -1,4 +1,4 @@
-import ./samples { at, circle, figure_of, hook, memory_of, square }
+import ./samples { arc, at, circle, figure_of, hook, memory_of, square }
 import ./shapes { innate_shapes }
 
 fn sightings(newest: Memory, earlier: [Memory]) -> List<Int> {
@@ -45,4 +45,15 @@ test "a house is nearly round, but circles aren't sightings of it" {
     [at(200, 800), at(200, 450), at(450, 200), at(700, 450), at(700, 800), at(200, 800)],
   ])
   expect sightings(house, [memory_of([circle(at(500, 500), 200)])]).all(count => count == 1)
+}
+
+test "knowing one pair of strokes doesn't hide another pair in the same drawing" {
+  pot = [circle(at(250, 300), 150), arc(at(400, 300), 90, -0.28, 0.28)]
+  flag = [[at(700, 900), at(700, 400)].list(), [at(700, 400), at(900, 500), at(700, 600)]]
+  [pair, ..] = notions_in(memory_of(pot), [], innate_shapes()) else panic("a pot is new")
+  knowing_pots = innate_shapes() + [Shape { name: "Pot", figure: pair.figure() }]
+
+  pairs = notions_in(memory_of(pot.list() + flag.list()), [], knowing_pots)
+    .filter_map(notion => notion.lessons[0].fragment.limb)
+  expect pairs.map(limb => limb.stroke) == [3]
 }

@@ -44,6 +44,19 @@ test "a shape doesn't explain a line that it only crosses" {
   expect sculpt(innate_shapes(), cross).map(piece => piece.explains) == [51, 41]
 }
 
+test "a shape explains ink that runs within about 40° of it, in either direction" {
+  for (degrees, is_explained) in [(0, true), (38, true), (42, false), (138, false), (142, true)] {
+    mark = Mark { point: at(50, 5), direction: heading(F64(degrees).to_radians()) }
+    expect runs_along([at(0, 0), at(100, 0)], mark) == is_explained
+  }
+}
+
+test "of two shapes that explain as much and are loved alike, the closer fit is taken" {
+  bend = drawing_of([arc(at(500, 500), 120, 0.0, 0.18)])
+  expect sculpt(innate_shapes()[..1], bend)[0].explains == bend.ink()
+  expect names(innate_shapes(), bend) == ["Swell"]
+}
+
 test "every speck that a copy explains is near its piece" {
   stencil = each(Stencil.all)
   drawing = stencil.trace(3).drawing() else panic("a stencil has strokes")
