@@ -113,18 +113,8 @@ pub proof fn counts_each_speck_once(pieces: [Piece], ink: Size) {
 
   if pieces.last() is some(last) {
     earlier = pieces[..pieces.size - 1]
-    prove every i in 0..earlier.size { identical(earlier[..i], pieces[..i]) }
     counts_each_speck_once(earlier, ink)
-    prove every speck: Int {
-      is_explained(speck, pieces) == (is_explained(speck, earlier) or last.offer.specks.has(speck))
-    }
-
     adds_its_new_specks(last.offer.specks, earlier, ink)
-    count_same(
-      range_list(0, ink),
-      speck => is_explained(speck, pieces),
-      speck => is_explained(speck, earlier) or last.offer.specks.has(speck),
-    )
   }
 }
 
@@ -137,7 +127,6 @@ proof fn adds_its_new_specks(specks: [Int], earlier: [Piece], ink: Size) {
   if specks.last() is some(last) {
     rest = specks[..specks.size - 1]
     adds_its_new_specks(rest, earlier, ink)
-    prove not rest.has(last)
     count_differs_at(
       range_list(0, ink),
       last,

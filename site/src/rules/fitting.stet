@@ -37,12 +37,7 @@ pub fn fit(source: Figure, target: Figure) -> Fit? {
   for spine in readings(target.spine, 0) {
     invariant every order in orders { is_reading(order, target.spine.points + limb.points) }
 
-    for rest in readings(limb, 0) {
-      invariant every order in orders { is_reading(order, target.spine.points + limb.points) }
-
-      proof join_readings(spine, target.spine.points, rest, limb.points)
-      orders.push(spine + rest)
-    }
+    for rest in readings(limb, 0) { orders.push(spine + rest) }
   }
 
   best_fit(source.points(), orders, 0.0)
@@ -57,11 +52,6 @@ spec fn are_among(points: [Vector], others: [Vector]) -> Bool {
   every point in points {
     any other in others { identical(point, other) }
   }
-}
-
-proof fn join_readings(a: [Vector], of_a: [Vector], b: [Vector], of_b: [Vector]) {
-  require is_reading(a, of_a) and is_reading(b, of_b)
-  claim is_reading(a + b, of_a + of_b)
 }
 
 // A curve's points forward and backward. A loop can be read from any start.
@@ -181,9 +171,7 @@ fn laid_over(first: Figure, other: Figure) -> List<Vector>? {
   if found.misfit >= same_idea { return none }
 
   (back, _) = least_squares(found.matches, first.points(), found.pose.is_mirrored)
-  laid = found.matches.map(partner => back.place(partner))
-  prove is_laid(laid, other.points(), back)
-  laid
+  found.matches.map(partner => back.place(partner))
 }
 
 // The mean of the points that the first figure and each of the others have at this position.
@@ -219,24 +207,10 @@ pub fn blend(first: Figure, others: [Figure]) -> Figure {
 
   var points = first.points()
   layers = others.filter_map(other => laid_over(first, other))
-  prove if others.size == 2
-      and laid_over(first, others[0]) is some(one)
-      and laid_over(first, others[1]) is some(other) {
-    layers.size == 2 and identical(layers[0], one) and identical(layers[1], other)
-  }
-
   for count, partners in layers {
-    invariant points.size == first.points().size
     invariant every i, point in points { identical(point, mean_at(i, first, layers[..count])) }
 
-    for i, partner in partners {
-      invariant points.size == first.points().size
-      invariant every j, point in points {
-        identical(point, mean_at(j, first, layers[..if j < i { count + 1 } else { count }]))
-      }
-
-      points[i] = points[i].toward(partner, 1.0 / F64(count + 2))
-    }
+    for i, partner in partners { points[i] = points[i].toward(partner, 1.0 / F64(count + 2)) }
   }
 
   prove if layers.size == 2 {

@@ -85,11 +85,6 @@ pub fn notable_fragments(drawing: Drawing) -> List<Fragment> {
     }
 
     for at, stretch in stretches_between(stroke, corners_of(specks), 2) {
-      invariant every fragment in found { fragment.is_in(drawing) }
-      invariant every done in 0..stroke {
-        any fragment in found { fragment.is_whole(done, drawing) }
-      }
-
       invariant at == 0 or any fragment in found { fragment.is_whole(stroke, drawing) }
 
       found.push(Fragment { spine: stretch })

@@ -45,6 +45,8 @@ pub fn are_from_different_drawings(lessons: [Lesson]) -> Bool {
   true
 }
 
+// The sea has compared the two pieces, and found them alike. A proof can use what `recalls` claims
+// only if it knows that the call returns.
 pub spec fn is_like(first: Lesson, other: Lesson) -> Bool {
   recalls(first.figure(), other.fragment.figure(other.memory.drawing)) returns _
     and recalls(first.figure(), other.fragment.figure(other.memory.drawing))

@@ -49,7 +49,6 @@ pub fn mixed_shapes(first: [Learned], second: [Learned], room: Size) -> List<Lea
   var mixed = List<Learned>()
   turns = alternating(by_love(first), by_love(second))
   for at, shape in turns {
-    invariant mixed.size <= at
     invariant every i in 0..at {
       (mixed.size == room and i >= room) or is_inherited(turns[i], mixed)
     }
@@ -59,8 +58,6 @@ pub fn mixed_shapes(first: [Learned], second: [Learned], room: Size) -> List<Lea
     }
   }
 
-  prove every turn, shape in by_love(first) { turn >= room / 2 or is_inherited(shape, mixed) }
-  prove every turn, shape in by_love(second) { turn >= room / 2 or is_inherited(shape, mixed) }
   mixed
 }
 
@@ -81,7 +78,6 @@ pub fn mixed_memories(first: [Memory], second: [Memory], room: Size) -> List<Mem
   var mixed = List<Memory>()
   turns = alternating(first, second)
   for at, memory in turns {
-    invariant mixed.size <= at
     invariant every i in 0..at {
       (mixed.size == room and i >= room) or is_remembered(turns[i].drawing, mixed)
     }

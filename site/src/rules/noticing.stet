@@ -27,8 +27,6 @@ pub spec fn is_traceable(lessons: [Lesson], newest: Memory, earlier: [Memory]) -
 pub proof fn leaves_no_piece_out(shape: Learned, newest: Memory, earlier: [Memory]) {
   require is_traceable(shape.lessons, newest, earlier)
   claim if shape.shape() returns taught { is_mean_of(taught.figure, shape.lessons) }
-
-  prove is_like(shape.lessons[0], shape.lessons[1]) and is_like(shape.lessons[0], shape.lessons[2])
 }
 
 spec fn has_lesson_from(lessons: [Lesson], drawing: Drawing) -> Bool {
@@ -106,11 +104,9 @@ fn gather(newest: Memory, earlier: [Memory], vocabulary: [Shape]) -> List<Notion
 
   for at, memory in earlier {
     invariant every notion in notions { is_traceable(notion.lessons, newest, earlier) }
-    invariant every notion in notions { has_sightings(notion.lessons, earlier[..at], vocabulary) }
 
     pieces = notable_fragments(memory.drawing).map(each => (each, each.figure(memory.drawing)))
     for done, edit notion in notions {
-      invariant every other in notions { is_traceable(other.lessons, newest, earlier) }
       invariant every i, other in notions {
         has_sightings(other.lessons, earlier[..if i < done { at + 1 } else { at }], vocabulary)
       }

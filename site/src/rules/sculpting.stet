@@ -58,8 +58,6 @@ pub fn sculpt(vocabulary: [Shape], drawing: Drawing) -> List<Piece> {
   claim result.sum(piece => piece.explains) <= drawing.ink()
 
   pieces = choose(offers_for(vocabulary, drawing))
-  prove drawing.specks().size == drawing.ink()
-  prove every piece in pieces { is_honest(piece.offer, vocabulary, drawing) }
   proof counts_each_speck_once(pieces, drawing.ink())
   pieces
 }

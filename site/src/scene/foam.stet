@@ -71,9 +71,6 @@ pub fn whip_up(parts: [Part]) -> List<Strand> {
   pause = min(0.35, 2.2 / F64(parts.size))
   var rng = random.new(1), strands = List<Strand>()
   for i, part in parts {
-    invariant every strand in strands { is_from(strand, parts, pose) }
-    invariant every done in parts[..i] { is_raised(done, strands, pose) }
-
     paths = part.figure.placed(pose).paths()
     for at, path in paths {
       invariant every strand in strands { is_from(strand, parts, pose) }
