@@ -31,34 +31,71 @@ explain.** A piece is only a place in the vocabulary and a pose, which can move,
 mirror a shape but can't bend it. The sea lays each shape along stretches of the drawing, and keeps
 taking the placement that explains the most ink that's left. Ties go to the better-loved shape.
 
-- *Proved:* every piece names a shape in the vocabulary that it was sculpted from. Each piece
-  explains as much new ink as it says, and no worthwhile placement on offer would have explained
-  more. One is worthwhile if more than half of it, and at least three specks, is new ink. The copy
-  stops only at 14 pieces, or when no worthwhile placement is left.
-- *Only tested:* the geometry, which decides what placements are offered and what ink each one
-  explains. So are the ties, the percentages, and that the page paints the open bowl's copy.
+- *Proved, of the choice:* every piece names a shape in the vocabulary that it was sculpted from.
+  Each piece explains as much new ink as it says, no worthwhile placement on offer would have
+  explained more, and one of a better-loved shape would have explained less. One is worthwhile if
+  more than half of it, and at least three specks, is new ink. The copy stops only at 14 pieces, or
+  when no worthwhile placement is left.
+- *Proved, of the offers:* every shape is tried on each whole stroke, and on each other part that
+  the sea picks out, though a pair of strokes only takes a shape that has two curves. Every fit that
+  the sea measures as close is offered.
+- *Proved, of the ink:* a piece is credited only with specks that are within 22 of its posed shape,
+  on a sheet that's 1000 wide. No speck is counted twice, so a copy never explains more ink than the
+  drawing has.
+- *Proved, of the foam:* the figure that's raised for a piece is its shape, with every point moved
+  by the piece's pose. The sculpture has a strand along each curve of those figures and no others,
+  and is stood over the bowl all in one piece. The same holds for a dream.
+- *Only tested:* which parts of a stroke are picked out, finding the pose that fits and measuring
+  how close it is, a piece's length, and that a piece is credited with all the ink that it runs
+  along, within about 40°. So are the caption's percentages, where the sculpture stands, that the
+  bubbles settle on their strands, and that the page paints the open bowl's copy.
 
 **The vocabulary never has more than 12 shapes.** The first three are never forgotten. Once it's
 full, a new shape takes the place of the least loved.
 
-- *Proved:* the limit, for every bowl, however it was fed or poured. A bowl that's read from storage
-  or a file is checked against it. A feeding adds at most one shape, and forgets one only if the
-  vocabulary is full.
-- *Only tested:* that a recurring piece does get learned, how love grows and fades, and that the
-  least loved is the one to go.
+- *Proved:* the limit, for every bowl, however it was fed or poured, and that its first three shapes
+  are the Reed, the Swell and the Bubble that it was born with. A feeding adds at most one shape,
+  under a name that isn't in use, and forgets one only if the vocabulary is full. Each feeding first
+  moves every learned shape's love an eighth of the way to the share of the drawing that it
+  explains. The shape that goes is then loved no more than any older learned one that stays, and
+  just the dreams that had it fade.
+- *Checked whenever a bowl is read* from storage or a file: the limit.
+- *Only tested:* that the first three are a line, a bend and a ring, and a new shape's first love.
+
+**A piece that keeps recurring is learned.**
+
+- *Proved:* a feeding teaches a shape exactly when a new piece of that drawing is also found in two
+  other drawings among the last 24, and the three don't blend into a shape that the sea knows. A
+  piece that resembles a known shape isn't a sighting. Every whole stroke of 12 specks or more that
+  resembles no shape is a new piece, unless the drawing has 32 pieces to attend to.
+- *Only tested:* that the tests of likeness agree with the eye, and which parts of strokes and pairs
+  of strokes are new pieces.
 
 **Each learned shape can be traced to the drawings that taught it.** A shape has no outline of its
 own. It keeps three drawings with a piece marked in each, and its outline is worked out from those.
 
-- *Proved:* a new shape's drawings are the one that was just fed and two that the bowl remembered,
-  and the pieces marked in those two pass the sea's test of likeness with the first. Feeding,
-  dreaming and renaming a shape never change another shape's drawings. Every learned shape in a
-  poured bowl has the same drawings as a shape in one of its parents.
+- *Proved, of the drawings:* a new shape's drawings are the one that was just fed and two that the
+  bowl remembered, and the pieces marked in those two pass the sea's test of likeness with the
+  first. Feeding, dreaming and renaming never change another shape's drawings. Every learned shape
+  in a poured bowl has the same drawings as a shape in one of its parents.
+- *Proved, of the outline:* a newly learned shape's is the mean of all three marked pieces, point by
+  point, once two of them have been posed over the first. None is left out. Each point of a piece
+  lies on its marked ink, or on the line that closes its loop.
 - *Checked whenever a shape is made or read:* its three drawings are different, and each marked
   piece lies within its drawing. Nothing checks that a file from a friend tells the truth about who
-  drew what.
-- *Only tested:* that the test of likeness agrees with the eye, the blending of the three pieces,
-  and which shapes a poured bowl inherits.
+  drew what, or that its three pieces are alike.
+- *Only tested:* that a piece's points are spread along all of it, and that the pieces are posed and
+  their points paired so that the mean runs close to each.
+
+**A poured bowl inherits from both its parents.**
+
+- *Proved:* it has every learned shape of both, or one that the sea takes to look like it, unless
+  it's full. Even then it has each parent's four best loved, apart from any that tie with a fifth.
+  Shapes keep their love, and no two of them look alike. It remembers every drawing that either
+  parent does, unless it has 24, and always each parent's latest twelve. None is there twice.
+- *Only tested:* what looks alike, that the parents take turns, and that the page pours the two
+  bowls that it names, even while another tab changes the shelf. If a chosen bowl is emptied, the
+  page asks for another, and pours nothing until one is picked.
 
 **A piece that was drawn open is learned open and whole,** whichever way the pen went. One rule says
 what counts as closed: each end of the piece comes back to the fifth of it at the other end, leaving
@@ -71,8 +108,12 @@ mouth is under that third is closed, and a careless loop with a wider gap is lef
 - *Only tested:* the rule itself, that an open shape runs from one end of its pieces to the other,
   and that the shapes in older bowls and bottles follow the rule too.
 
-The proofs are about calls that return, and don't rule out a panic. The rest is tested: the pen,
-dreams, saving, two tabs at once, and what the page and its canvas show.
+It's also proved how many dreams a sea has while it's left alone, and that the page empties a bowl
+only after a yes. That last proof rests on Stet's experimental model of a page.
+
+The proofs are about calls that return, and don't rule out a panic. Distances and means are as
+floating point works them out. The rest is tested: the pen, what dreams look like, saving, two tabs
+at once, and what the page and its canvas show.
 
 ## Where the brief was silent
 
