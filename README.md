@@ -108,8 +108,8 @@ mouth is under that third is closed, and a careless loop with a wider gap is lef
 - *Only tested:* the rule itself, that an open shape runs from one end of its pieces to the other,
   and that the shapes in older bowls and bottles follow the rule too.
 
-It's also proved how many dreams a sea has while it's left alone, and that the page empties a bowl
-only after a yes. That last proof rests on Stet's experimental model of a page.
+It's also proved how many dreams a sea has while it's left alone, and that the function that
+empties a bowl is called only after a yes. That proof rests on Stet's experimental model of a page.
 
 The proofs are about calls that return, and don't rule out a panic. Distances and means are as
 floating point works them out. The rest is tested: the pen, what dreams look like, saving, two tabs

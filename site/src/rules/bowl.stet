@@ -84,6 +84,10 @@ pub fn pour(first: Bowl, second: Bowl, name: Str, now: Moment) -> Bowl {
     i >= 12 or is_remembered(memory.drawing, result.memories)
   }
 
+  claim every i, memory in result.memories {
+    not is_remembered(memory.drawing, result.memories[..i])
+  }
+
   claim result.parents == [first.name, second.name]
 
   Bowl {
