@@ -77,6 +77,8 @@ pub fn notable_fragments(drawing: Drawing) -> List<Fragment> {
     specks.size < 12 or any fragment in result { fragment.is_whole(stroke, drawing) }
   }
 
+  claim result.size == 32 or every pair in touching_pairs(drawing) { result.has(pair) }
+
   var found = touching_pairs(drawing)
   for stroke, specks in drawing.strokes {
     invariant every fragment in found { fragment.is_in(drawing) }
@@ -185,9 +187,34 @@ fn subdivided(corners: [Int]) -> List<Int> {
   landmarks
 }
 
+// Somewhere along them, the two strokes come within 30 of each other.
+spec fn come_close(stroke: [Speck], other: [Speck]) -> Bool {
+  any a in stroke {
+    any b in other {
+      (a.x - b.x) * (a.x - b.x) + (a.y - b.y) * (a.y - b.y) <= 30 * 30
+    }
+  }
+}
+
+// The piece is the whole of these two strokes.
+spec fn Fragment.joins(self, long: Int, short: Int, drawing: Drawing) -> Bool {
+  limb = @limb else return false
+  Fragment { spine: @spine }.is_whole(long, drawing)
+    and Fragment { spine: limb }.is_whole(short, drawing)
+}
+
 // Each stroke with each shorter one that ends on it, unless that's too slight to matter.
 pub fn touching_pairs(drawing: Drawing) -> List<Fragment> {
   claim every pair in result { pair.is_in(drawing) }
+
+  // Strokes that touch are passed over only if one is slight, or if the drawing is crowded.
+  claim result.size == 10 or every i, long in drawing.strokes {
+    every j, short in drawing.strokes {
+      if i != j and 12 <= short.size <= long.size <= 5 * short.size and come_close(short, long) {
+        any pair in result { pair.joins(i, j, drawing) or pair.joins(j, i, drawing) }
+      }
+    }
+  }
 
   var pairs = List<Fragment>()
   for i, long in drawing.strokes {

@@ -1,4 +1,5 @@
-import ./samples { arc, at, circle, drawing_of }
+import ./figure { spread_along }
+import ./samples { arc, at, circle, drawing_of, hook, square }
 import ./stencils { Stencil }
 
 fn spans(fragments: [Fragment]) -> List<(Int, Int)> {
@@ -26,6 +27,27 @@ test "strokes make a pair only if they touch, and the longer is the spine" {
   pairs = touching_pairs(drawing_of([handle, circle(at(500, 500), 200)]))
   expect pairs.map(pair => (pair.spine.stroke, pair.limb?.stroke else -1)) == [(1, 0)]
   expect touching_pairs(drawing_of([handle, circle(at(250, 500), 200)])).is_empty()
+}
+
+test "two strokes are a pair wherever they meet, in either order" (
+  places: (u8, u8),
+  is_reordered: Bool,
+) {
+  doodles = [
+    [at(0, 0), at(400, 0)].list(),
+    circle(at(0, 0), 100),
+    square(0, 0, 200),
+    hook(0, 0, 70),
+  ]
+
+  // Each is moved so that the chosen place along it is at the middle of the sheet.
+  strokes = [(each(doodles), places.0), (each(doodles), places.1)].map(((path, place)) => {
+    meeting = spread_along(path, 256)[place]
+    path.map(point => point - meeting + at(500, 500))
+  })
+
+  drawing = drawing_of(if is_reordered { strokes.reversed() } else { strokes })
+  expect notable_fragments(drawing).count(each => each.limb is not none) == 1
 }
 
 test "every piece lies within its drawing" (stencil: Stencil, seed: u8) {
