@@ -30,6 +30,11 @@ pub fn speck_at(point: Vector) -> Speck {
 pub fn Speck.point(self) -> Vector { Vector { x: F64(@x), y: F64(@y) } }
 pub fn path_of(specks: [Speck]) -> List<Vector> { specks.map(speck => speck.point()) }
 
+pub fn Speck.is_within(self, distance: Coordinate, other: Speck) -> Bool {
+  (across, down) = (@x - other.x, @y - other.y)
+  across * across + down * down <= distance * distance
+}
+
 pub fn Drawing.ink(self) -> Int { @strokes.sum(stroke => stroke.size) }
 
 // All of its specks, numbered through the whole drawing.

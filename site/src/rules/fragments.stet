@@ -11,7 +11,7 @@ const max_pairs = 10
 const max_notable = 32
 
 // Strokes that come this close are touching.
-const touching_distance = 30.0
+const touching_distance = 30
 
 // A run of one stroke's specks, from the first to the last, including both.
 pub data Stretch { stroke: Int, first: Int, last: Int } where 0 <= stroke and 0 <= first < last
@@ -25,7 +25,11 @@ pub fn Fragment.stretches(self) -> List<Stretch> {
 }
 
 pub fn Fragment.ink(self) -> Int {
-  claim if @limb is none { result == @spine.last - @spine.first + 1 }
+  claim result
+    == @spine.last
+      - @spine.first
+      + 1
+      + (if @limb is some(limb) { limb.last - limb.first + 1 } else { 0 })
 
   @stretches().sum(stretch => stretch.last - stretch.first + 1)
 }
@@ -82,6 +86,7 @@ pub fn notable_fragments(drawing: Drawing) -> List<Fragment> {
   var found = touching_pairs(drawing)
   for stroke, specks in drawing.strokes {
     invariant every fragment in found { fragment.is_in(drawing) }
+    invariant every pair in touching_pairs(drawing) { found.has(pair) }
     invariant every done in 0..stroke {
       any fragment in found { fragment.is_whole(done, drawing) }
     }
@@ -203,25 +208,55 @@ spec fn Fragment.joins(self, long: Int, short: Int, drawing: Drawing) -> Bool {
     and Fragment { spine: limb }.is_whole(short, drawing)
 }
 
-// Each stroke with each shorter one that ends on it, unless that's too slight to matter.
+// If the second stroke is the shorter, isn't slight and touches the first, then they're among the
+// pairs. Of two that are as long, the later counts as the shorter.
+spec fn is_paired(i: Int, j: Int, pairs: [Fragment], drawing: Drawing) -> Bool {
+  require 0 <= i < drawing.strokes.size and 0 <= j < drawing.strokes.size
+
+  (long, short) = (drawing.strokes[i], drawing.strokes[j])
+  is_shorter = short.size < long.size or (short.size == long.size and i < j)
+  if is_shorter and 12 <= short.size and long.size <= 5 * short.size and come_close(short, long) {
+    any pair in pairs { pair.joins(i, j, drawing) }
+  } else {
+    true
+  }
+}
+
+// Each stroke with each shorter one that touches it, unless that's too slight to matter.
 pub fn touching_pairs(drawing: Drawing) -> List<Fragment> {
-  claim every pair in result { pair.is_in(drawing) }
+  claim every pair in result {
+    pair.is_in(drawing) and pair.spine.last - pair.spine.first + 1 >= 12
+  }
 
   // Strokes that touch are passed over only if one is slight, or if the drawing is crowded.
-  claim result.size == 10 or every i, long in drawing.strokes {
-    every j, short in drawing.strokes {
-      if i != j and 12 <= short.size <= long.size <= 5 * short.size and come_close(short, long) {
-        any pair in result { pair.joins(i, j, drawing) or pair.joins(j, i, drawing) }
-      }
-    }
+  claim result.size == 10 or every i in 0..drawing.strokes.size {
+    every j in 0..drawing.strokes.size { is_paired(i, j, result, drawing) }
   }
 
   var pairs = List<Fragment>()
   for i, long in drawing.strokes {
+    invariant every pair in pairs {
+      pair.is_in(drawing) and pair.spine.last - pair.spine.first + 1 >= 12
+    }
+
+    invariant every done in 0..i {
+      every other in 0..drawing.strokes.size { is_paired(done, other, pairs, drawing) }
+    }
+
     for j, short in drawing.strokes {
+      invariant every pair in pairs {
+        pair.is_in(drawing) and pair.spine.last - pair.spine.first + 1 >= 12
+      }
+
+      invariant every done in 0..i {
+        every other in 0..drawing.strokes.size { is_paired(done, other, pairs, drawing) }
+      }
+
+      invariant every other in 0..j { is_paired(i, other, pairs, drawing) }
+
       is_shorter = (short.size, i) < (long.size, j)
       is_slight = short.size < smallest_fragment or short.size * 5 < long.size
-      if is_shorter and not is_slight and ends_on(short, long) {
+      if is_shorter and not is_slight and touches(short, long) {
         spine = Stretch { stroke: i, first: 0, last: long.size - 1 }
         pairs.push(Fragment { spine, limb: Stretch { stroke: j, first: 0, last: short.size - 1 } })
       }
@@ -231,8 +266,8 @@ pub fn touching_pairs(drawing: Drawing) -> List<Fragment> {
   largest(pairs, max_pairs)
 }
 
-fn ends_on(stroke: [Speck], other: [Speck]) -> Bool {
-  [stroke[0], stroke[stroke.size - 1]].any(end => {
-    other.any(speck => speck.point().distance_to(end.point()) <= touching_distance)
-  })
+fn touches(stroke: [Speck], other: [Speck]) -> Bool {
+  claim result == come_close(stroke, other)
+
+  stroke.any(speck => other.any(near => speck.is_within(touching_distance, near)))
 }
