@@ -36,3 +36,19 @@ test "a snowman is learned, whether his head is begun at the neck or the crown" 
   head = arc(at(450, 300), 130, start, start + 1.0)
   expect is_learned_whole(three_times([circle(at(450, 650), 220), head]))
 }
+
+test "a T whose strokes are about as long is one piece, whichever came out longer" {
+  tees = [590, 630, 570].map(stem => {
+    [[at(200, 200), at(800, 200)].list(), [at(500, 200), at(500, 200 + stem)]].list()
+  })
+
+  expect is_learned_whole(tees)
+}
+
+test "a ring with a line across it is one piece, though the line misses its very middle" {
+  signs = [at(5, 0), at(0, 5), at(-4, 4)].map(slip => {
+    [circle(at(500, 500), 300), [at(200, 500) + slip, at(800, 500) + slip]].list()
+  })
+
+  expect is_learned_whole(signs)
+}
