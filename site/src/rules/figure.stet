@@ -1,7 +1,7 @@
 // The geometry of a shape, or of a piece of a drawing. Every curve has the same number of points,
 // so any two can be compared point by point.
 import math { tau }
-import ./vector { Vector, bounds_of, center_of, heading, length_of, width_along }
+import ./vector { Vector, bounds_of, heading, length_of, width_along }
 
 pub const curve_points = 32
 
@@ -168,25 +168,8 @@ fn has_coil_in(gap: Vector, path: [Vector]) -> Bool {
   false
 }
 
-// A figure of two curves. A loop has no start of its own, so each begins where it faces the other,
-// and then two such figures line up wherever their pens began.
-pub fn joined(spine: Curve, limb: Curve) -> Figure {
-  Figure { spine: spine.facing(center_of(limb.points)), limb: limb.facing(center_of(spine.points)) }
-}
-
-fn Curve.facing(self, target: Vector) -> Curve {
-  claim result.is_loop == @is_loop
-  claim every point in result.points {
-    any own in @points { identical(point, own) }
-  }
-
-  if not @is_loop { return self }
-  start = nearest_in(@points, target)
-  Curve { points: @points[start..].list() + @points[..start].list(), is_loop: true }
-}
-
 // The position of the point that's nearest to the target.
-pub fn nearest_in(points: [Vector], target: Vector) -> Int {
+fn nearest_in(points: [Vector], target: Vector) -> Int {
   var best = 0
   for i, point in points {
     if point.distance_to(target) < points[best].distance_to(target) { best = i }

@@ -5,7 +5,7 @@ import ./drawing { path_of }
 import ./lessons { Lesson, figure_taught_by }
 import ./fitting { fit_curve }
 import ./fragments { Fragment, Stretch }
-import ./samples { arc, at, circle, drawing_of, memory_of, spiral, square, tall_u, zigzag }
+import ./samples { arc, at, circle, drawing_of, joined, memory_of, spiral, square, tall_u, zigzag }
 import ./vector { heading }
 
 // How someone puts a doodle on the sheet. It's from 300 to 680 across.

@@ -13,6 +13,8 @@ pub data Fit {
   misfit: F64,
   // The target's points, in the order that matches the source's.
   matches: List<Vector>,
+  // Whether the source's spine lies over the target's limb, and its limb over the spine.
+  is_swapped: Bool = false,
 }
 
 // The pose that lays the source most closely over the target, whichever way the target was drawn.
@@ -20,10 +22,7 @@ pub data Fit {
 pub fn fit_curve(source: Curve, target: Curve, tilt_cost: F64 = 0.0) -> Fit {
   claim is_reading(result.matches, target.points)
 
-  starts = if target.is_loop { curve_points } else { 1 }
-  var orders = List<List<Vector>>()
-  for start in 0..starts { orders.append(readings(target, start)) }
-  best_fit(source.points, orders, tilt_cost)
+  best_fit(source.points, readings(target), tilt_cost)
 }
 
 // It's none if only one of the figures has a limb.
@@ -33,14 +32,62 @@ pub fn fit(source: Figure, target: Figure) -> Fit? {
 
   if (source.limb is none) != (target.limb is none) { return none }
   limb = target.limb else return fit_curve(source.spine, target.spine)
-  var orders = List<List<Vector>>()
-  for spine in readings(target.spine, 0) {
-    invariant every order in orders { is_reading(order, target.spine.points + limb.points) }
 
-    for rest in readings(limb, 0) { orders.push(spine + rest) }
+  // Of two strokes that are about as long, either may have come out as the spine.
+  (spines, limbs) = (readings(target.spine), readings(limb))
+  straight = fit_pair(source.points(), spines, limbs)
+  swapped = fit_pair(source.points(), limbs, spines)
+  if swapped.misfit < straight.misfit { Fit { ..swapped, is_swapped: true } } else { straight }
+}
+
+// Lays the points of two curves over the readings of two others that suit them best.
+fn fit_pair(source: [Vector], firsts: [List<Vector>], seconds: [List<Vector>]) -> Fit {
+  claim any first in firsts {
+    any second in seconds { identical(result.matches, first + second) }
   }
 
-  best_fit(source.points(), orders, 0.0)
+  center = center_of(source)
+  var orders = List<List<Vector>>()
+  for is_mirrored in [false, true] {
+    arms = source.map(point => Pose { is_mirrored }.place(point - center))
+    (first, second) = strongest_together(
+      firsts.map(order => pull_on(arms[..curve_points], order)),
+      seconds.map(order => pull_on(arms[curve_points..], order)),
+    )
+
+    orders.push(firsts[first] + seconds[second])
+  }
+
+  best_fit(source, orders, 0.0)
+}
+
+// The turn that a curve's partners ask for, given the arms from its figure's center to its points.
+// A figure fits most closely where its curves' pulls have the longest sum. Two loops can be read in
+// 4,096 ways, and adding their pulls is much quicker than fitting each of those.
+fn pull_on(arms: [Vector], partners: [Vector]) -> Vector {
+  var along = 0.0, across = 0.0
+  for i, arm in arms {
+    along += arm.dot(partners[i])
+    across += arm.cross(partners[i])
+  }
+
+  Vector { x: along, y: across }
+}
+
+// The positions of the two pulls, one from each list, that have the longest sum.
+fn strongest_together(firsts: [Vector], seconds: [Vector]) -> (Int, Int) {
+  var best = (0, 0), strongest = 0.0
+  for i, first in firsts {
+    for j, second in seconds {
+      sum = first + second
+      if sum.dot(sum) > strongest {
+        strongest = sum.dot(sum)
+        best = (i, j)
+      }
+    }
+  }
+
+  best
 }
 
 // It has all the original's points and no others, in some order.
@@ -55,11 +102,17 @@ spec fn are_among(points: [Vector], others: [Vector]) -> Bool {
 }
 
 // A curve's points forward and backward. A loop can be read from any start.
-fn readings(curve: Curve, start: Int) -> List<List<Vector>> {
-  claim result.size == 2 and every order in result { is_reading(order, curve.points) }
+fn readings(curve: Curve) -> List<List<Vector>> {
+  claim every order in result { is_reading(order, curve.points) }
 
   if not curve.is_loop { return [curve.points, curve.points.reversed()] }
-  [read_round(curve, start, 1), read_round(curve, start, -1)]
+  var orders = List<List<Vector>>()
+  for start in 0..curve_points {
+    orders.push(read_round(curve, start, 1))
+    orders.push(read_round(curve, start, -1))
+  }
+
+  orders
 }
 
 fn read_round(curve: Curve, start: Int, step: Int) -> List<Vector> {
@@ -122,18 +175,21 @@ pub fn recalls(a: Figure, b: Figure) -> Bool { difference(a, b) < same_idea }
 
 // A large spine would hide what its limb is like, so the limbs are compared by themselves too.
 pub fn difference(a: Figure, b: Figure) -> F64 {
-  whole = outline_difference(a, b)
+  claim if result < same_idea { fit(a, b) is some(found) and not found.misfit >= same_idea }
+
+  found = fit(a, b) else return F64.infinity()
+  whole = outline_difference(a, found)
   (some(limb), some(other)) = (a.limb, b.limb) else return whole
-  max(whole, 0.7 * outline_difference(Figure { spine: limb }, Figure { spine: other }))
+  partner = if found.is_swapped { b.spine } else { other }
+  max(whole, 0.7 * outline_difference(Figure { spine: limb }, fit_curve(limb, partner)))
 }
 
 // Distance alone can hardly tell a square from a ring, so this also counts how far the two lines'
 // directions differ.
-fn outline_difference(a: Figure, b: Figure) -> F64 {
-  claim if result < same_idea { fit(a, b) is some(found) and not found.misfit >= same_idea }
+fn outline_difference(source: Figure, found: Fit) -> F64 {
+  claim if result < same_idea { not found.misfit >= same_idea }
 
-  found = fit(a, b) else return F64.infinity()
-  points = a.placed(found.pose).points()
+  points = source.placed(found.pose).points()
   var veering = 0.0
   for i in 1..points.size {
     invariant not veering < 0.0

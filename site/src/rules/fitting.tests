@@ -1,5 +1,5 @@
-import ./figure { curve_along, joined }
-import ./samples { arc, at, circle, figure_of, hook, square }
+import ./figure { curve_along }
+import ./samples { arc, at, circle, figure_of, hook, joined, square }
 import ./vector { heading }
 
 fn is_near(a: Vector, b: Vector) -> Bool { a.distance_to(b) < 0.01 }

@@ -1,7 +1,7 @@
 // The ways that the sea takes a drawing apart.
 import json { Json }
 import ./drawing { Drawing, Speck, path_of }
-import ./figure { Figure, curve_along, joined }
+import ./figure { Figure, curve_along }
 
 // Anything with fewer specks is too small to have a shape worth learning.
 const smallest_fragment = 12
@@ -68,7 +68,7 @@ pub fn Fragment.figure(self, drawing: Drawing) -> Figure {
 
   spine = curve_along(path_of(@spine.specks(drawing)))
   limb = @limb else return Figure { spine }
-  joined(spine, curve_along(path_of(limb.specks(drawing))))
+  Figure { spine, limb: curve_along(path_of(limb.specks(drawing))) }
 }
 
 // The pieces that could become shapes: whole strokes, the parts between their corners, and pairs of

@@ -2,7 +2,7 @@
 import math { tau }
 import ./bowl { Bowl }
 import ./drawing { Drawing }
-import ./figure { Figure, curve_along }
+import ./figure { Curve, Figure, curve_along }
 import ./lessons { Memory }
 import ./sketch { sketch_of }
 import ./stencils { Stencil }
@@ -49,6 +49,7 @@ pub fn tall_u(width: Int) -> List<Vector> {
 }
 
 pub fn figure_of(path: [Vector]) -> Figure { Figure { spine: curve_along(path) } }
+pub fn joined(spine: Curve, limb: Curve) -> Figure { Figure { spine, limb } }
 
 pub fn drawing_of(paths: [List<Vector>]) -> Drawing {
   sketch_of(paths).drawing() else panic("a sample needs a stroke")

@@ -1,6 +1,6 @@
 import math { tau }
-import ./figure { Pose, joined, spread_along }
-import ./samples { arc, at, circle, drawing_of, figure_of, hook, raised_on, square, traced }
+import ./figure { Pose, spread_along }
+import ./samples { arc, at, circle, drawing_of, figure_of, hook, joined, raised_on, square, traced }
 import ./shapes { innate_shapes }
 import ./stencils { Stencil }
 import ./vector { heading, length_of }
