@@ -1,5 +1,5 @@
 import ./bowl { Bowl, pour }
-import ./samples { at, fed_on, noon, raised_on, three_times, traced }
+import ./samples { at, fed_on, noon, raised_on, square, three_times, traced }
 
 fn names(shapes: [Learned]) -> List<Text> { shapes.map(shape => shape.name) }
 
@@ -37,6 +37,13 @@ test "a shape that each bowl learned from its own drawings is inherited once" {
   expect ells.learned.size == 1 and others.learned.size == 1
   expect pour(ells, others, "Third", noon).learned == ells.learned
   expect pour(others, ells, "Third", noon).learned == others.learned
+}
+
+test "a square and a square with a gap, which one bowl learned apart, are both inherited" {
+  gapped = [at(200, 200), at(600, 200), at(600, 600), at(200, 600), at(200, 340)]
+  bowl = fed_on(three_times(square(200, 200, 400)) + three_times(gapped))
+  third = pour(bowl, Bowl("Empty", noon), "Third", noon)
+  expect names(third.learned).sorted() == names(bowl.learned).sorted()
 }
 
 test "a piece that each bowl has seen once is learned at the next sight" {
