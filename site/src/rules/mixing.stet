@@ -109,6 +109,13 @@ fn are_alike(a: Learned, b: Learned) -> Bool {
   resembles(figure_taught_by(a.lessons), figure_taught_by(b.lessons))
 }
 
+// Which of two shapes is poured first can't decide whether they're the same.
+pub proof fn likeness_is_mutual(a: Learned, b: Learned) {
+  claim if are_alike(a, b) returns one_way and are_alike(b, a) returns other_way {
+    one_way == other_way
+  }
+}
+
 fn alternating<T: Copy + Equal>(first: [T], second: [T]) -> List<T> {
   claim every item in result { first.has(item) or second.has(item) }
   claim result.size == first.size + second.size

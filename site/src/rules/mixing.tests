@@ -1,4 +1,5 @@
 import ./bowl { Bowl, pour }
+import ./figure { spread_along }
 import ./samples { at, fed_on, noon, raised_on, square, three_times, traced }
 
 fn names(shapes: [Learned]) -> List<Text> { shapes.map(shape => shape.name) }
@@ -44,6 +45,21 @@ test "a square and a square with a gap, which one bowl learned apart, are both i
   bowl = fed_on(three_times(square(200, 200, 400)) + three_times(gapped))
   third = pour(bowl, Bowl("Empty", noon), "Third", noon)
   expect names(third.learned).sorted() == names(bowl.learned).sorted()
+}
+
+test "whatever a bowl has learned from loops, whole or cut short, an empty bowl takes none away" (
+  start: u8,
+  shortfall: u8,
+  is_whole_first: Bool,
+) {
+  triangle = [at(200, 600), at(400, 250), at(600, 600), at(200, 600)].list()
+  lap = spread_along(each(square(200, 200, 400), square(200, 200, 300), triangle), 65)
+
+  // It starts at any of sixteen places, and stops up to an eighth short.
+  cut = List.filled_by(64 - Int(shortfall) % 8, i => lap[(i + Int(start) * 4) % 64])
+  (first, second) = if is_whole_first { (lap, cut) } else { (cut, lap) }
+  bowl = fed_on(three_times(first) + three_times(second))
+  expect Set.of(pour(bowl, Bowl("Empty", noon), "Third", noon).learned) == Set.of(bowl.learned)
 }
 
 test "a piece that each bowl has seen once is learned at the next sight" {
