@@ -105,8 +105,11 @@ fn by_love(shapes: [Learned]) -> List<Learned> {
   sorted
 }
 
+// An open curve may resemble a loop that doesn't resemble it. One bowl can learn both of those, so
+// they're different shapes here too.
 fn are_alike(a: Learned, b: Learned) -> Bool {
-  resembles(figure_taught_by(a.lessons), figure_taught_by(b.lessons))
+  (one, other) = (figure_taught_by(a.lessons), figure_taught_by(b.lessons))
+  resembles(one, other) and resembles(other, one)
 }
 
 // Which of two shapes is poured first can't decide whether they're the same.
