@@ -1,0 +1,30 @@
+import test_tabs { BrowserTab, css }
+import ./visitor { arrive, bowls, feed_tracings, names, pick_from_menu }
+
+with test_tabs
+
+fn rename_bowl(tab: BrowserTab, name: Str) {
+  pick_from_menu(tab, "Rename this bowl")
+  tab.type("This bowl's name", name)
+  tab.press("enter")
+}
+
+test "a bowl that's given another's name gets a number, so the two can be told apart" {
+  tab = arrive()
+  rename_bowl(tab, "Raised on teapots")
+  expect bowls(tab) == ["Raised on teapots", "Raised on teapots 2"]
+  tab.click("Pour two together")
+  expect tab.texts(css("[aria-label='First bowl'] option")) == bowls(tab)
+}
+
+test "a shape that's given another's name gets a number, and only one however often it's asked" {
+  tab = arrive()
+  feed_tracings(tab, "snail", 3)
+  tab.click("See where it came from")
+  for _ in 0..2 {
+    tab.type("Your name for it", "Reed")
+    tab.press("enter")
+    expect names(tab) == ["Reed", "Swell", "Bubble", "Reed 2"]
+    expect tab.value("Your name for it") == "Reed 2"
+  }
+}
