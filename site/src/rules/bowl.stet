@@ -2,7 +2,7 @@
 import json { Json }
 import ./drawing { Drawing }
 import ./dreams { Dream, dream_up }
-import ./lessons { Learned, Love, Memory, max_love }
+import ./lessons { Learned, Love, Memory, has_own_name, max_love }
 import ./mixing {
   are_all_unlike, has_favorites, is_among, is_heir, is_inherited, is_remembered, mixed_memories,
   mixed_shapes,
@@ -60,6 +60,7 @@ pub fn pour(first: Bowl, second: Bowl, name: Str, now: Moment) -> Bowl {
   }
 
   claim are_all_unlike(result.learned)
+  claim every i in 0..result.learned.size { has_own_name(i, result.learned) }
 
   // A shape is left out only if the third bowl is full, and never one of a parent's four favorites.
   claim result.learned.size == max_learned
@@ -150,7 +151,7 @@ pub fn Bowl.feed(edit self, drawing: Drawing, now: Moment) -> Growth? {
   // A new shape is given a name that no other had.
   claim every i, shape in @learned {
     if result?.slot == innate_count + i {
-      every other in old @learned { other.name != shape.name }
+      has_own_name(i, @learned) and every other in old @learned { other.name != shape.name }
     }
   }
 
@@ -245,6 +246,7 @@ pub fn Bowl.rename(edit self, name: Str) {
 pub fn Bowl.rename_shape(edit self, slot: Int, name: Str) {
   require innate_count <= slot < innate_count + @learned.size
   claim @learned.size == old @learned.size
+  claim has_own_name(slot - innate_count, @learned)
   claim every i, shape in @learned { shape.lessons == (old @learned)[i].lessons }
   claim every i, shape in old @learned {
     @learned[i] == if innate_count + i == slot { Learned { ..shape, name } } else { shape }

@@ -29,6 +29,16 @@ pub data Learned { name: Text, lessons: List<Lesson>, love: Love }
 
 pub Learned is Json
 
+// No other shape in the vocabulary has the name of the learned one at this position.
+pub spec fn has_own_name(position: Int, learned: [Learned]) -> Bool {
+  require 0 <= position < learned.size
+
+  name = learned[position].name
+  name != "Reed" and name != "Swell" and name != "Bubble" and every i, other in learned {
+    i == position or other.name != name
+  }
+}
+
 pub fn are_from_different_drawings(lessons: [Lesson]) -> Bool {
   claim result == every later in 0..lessons.size {
     every earlier in 0..later {

@@ -29,6 +29,10 @@ pub live labels = @stored.all
   })
   .sorted_by(label => (label.filled_at, label.key[..]))
 
+// Every page test checks this after each step. Only an old shelf, or two tabs that name bowls at the
+// same instant, can break it.
+tested claim Set.of(@labels.map(label => label.name)).size == @labels.size
+
 // This runs when the page loads, and again if the open bowl is emptied, here or in another tab.
 task open_a_bowl {
   run while not @stored.is_loading and not @is_ready
