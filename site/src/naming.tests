@@ -17,6 +17,14 @@ test "a bowl that's given another's name gets a number, so the two can be told a
   expect tab.texts(css("[aria-label='First bowl'] option")) == bowls(tab)
 }
 
+test "a poured bowl that's given a parent's name gets a number" {
+  tab = arrive()
+  tab.click("Pour two together")
+  tab.type("Name the third bowl", "Your bowl")
+  tab.click("Pour")
+  expect bowls(tab).sorted() == ["Raised on teapots", "Your bowl", "Your bowl 2"]
+}
+
 test "a shape that's given another's name gets a number, and only one however often it's asked" {
   tab = arrive()
   feed_tracings(tab, "snail", 3)

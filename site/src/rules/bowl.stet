@@ -2,12 +2,12 @@
 import json { Json }
 import ./drawing { Drawing }
 import ./dreams { Dream, dream_up }
-import ./lessons { Learned, Love, Memory, has_own_name, max_love }
+import ./lessons { Learned, Love, Memory, has_own_name, max_love, names_in }
 import ./mixing {
   are_all_unlike, has_favorites, is_among, is_heir, is_inherited, is_remembered, mixed_memories,
   mixed_shapes,
 }
-import ./names { coin_name }
+import ./names { coin_name, numbered }
 import ./noticing { Notion, has_shape_to_teach, is_traceable, notions_in }
 import ./sculpting { sculpt }
 import ./shapes { Shape, innate_count, innate_shapes }
@@ -184,7 +184,7 @@ pub fn Bowl.feed(edit self, drawing: Drawing, now: Moment) -> Growth? {
   notion = try notions_in(newest, @memories[1..], vocabulary).first_where(each => each.is_ripe())
   prove is_traceable(notion.lessons, fed, @memories[1..])
   prove is_traceable(notion.lessons, fed, old @memories)
-  name = coin_name(drawing, @learned.map(each => each.name))
+  name = coin_name(drawing, names_in(@learned))
 
   // allow(slow-guard): it compares three drawings, once for each shape that's learned.
   @learn(Learned { name, lessons: notion.lessons, love: first_love })
@@ -243,16 +243,23 @@ pub fn Bowl.rename(edit self, name: Str) {
   @name = name
 }
 
+// A name that another shape has gets a number.
 pub fn Bowl.rename_shape(edit self, slot: Int, name: Str) {
   require innate_count <= slot < innate_count + @learned.size
   claim @learned.size == old @learned.size
   claim has_own_name(slot - innate_count, @learned)
   claim every i, shape in @learned { shape.lessons == (old @learned)[i].lessons }
   claim every i, shape in old @learned {
-    @learned[i] == if innate_count + i == slot { Learned { ..shape, name } } else { shape }
+    @learned[i]
+      == if innate_count + i == slot { Learned { ..shape, name: @learned[i].name } } else { shape }
   }
 
-  @learned[slot - innate_count].name = name
+  claim @learned[slot - innate_count].name == name
+    or any other, taken in names_in(old @learned) { other != slot and taken == name }
+
+  var others = names_in(@learned)
+  _ = others.remove(slot)
+  @learned[slot - innate_count].name = numbered(name, others)
 }
 
 // Begins a visit, and returns how many dreams the sea has had since the last one.

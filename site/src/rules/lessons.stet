@@ -4,7 +4,7 @@ import ./drawing { Drawing }
 import ./figure { Figure, Pose }
 import ./fitting { blend, is_mean_of_three, recalls }
 import ./fragments { Fragment }
-import ./shapes { Shape }
+import ./shapes { Shape, innate_names }
 
 // A piece becomes a shape once it has been seen in this many different drawings.
 pub const lessons_needed = 3
@@ -29,14 +29,18 @@ pub data Learned { name: Text, lessons: List<Lesson>, love: Love }
 
 pub Learned is Json
 
+// The name in each place of a vocabulary that has learned these shapes.
+pub fn names_in(learned: [Learned]) -> List<Text> { innate_names + learned.map(each => each.name) }
+
 // No other shape in the vocabulary has the name of the learned one at this position.
 pub spec fn has_own_name(position: Int, learned: [Learned]) -> Bool {
   require 0 <= position < learned.size
 
   name = learned[position].name
-  name != "Reed" and name != "Swell" and name != "Bubble" and every i, other in learned {
-    i == position or other.name != name
-  }
+  name != "Reed"
+    and name != "Swell"
+    and name != "Bubble"
+    and every i, other in learned { i == position or other.name != name }
 }
 
 pub fn are_from_different_drawings(lessons: [Lesson]) -> Bool {

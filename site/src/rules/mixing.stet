@@ -1,7 +1,7 @@
 // What a third bowl gets from the two that are poured into it.
 import ./drawing { Drawing }
 import ./fitting { resembles }
-import ./lessons { Learned, Memory, figure_taught_by }
+import ./lessons { Learned, Memory, figure_taught_by, has_own_name, names_in }
 import ./names { numbered }
 
 pub spec fn is_among(shape: Learned, shapes: [Learned]) -> Bool {
@@ -45,6 +45,7 @@ pub fn mixed_shapes(first: [Learned], second: [Learned], room: Size) -> List<Lea
   claim result.size == room or every shape in first + second { is_inherited(shape, result) }
   claim has_favorites(result, first, room / 2) and has_favorites(result, second, room / 2)
   claim are_all_unlike(result)
+  claim every i in 0..result.size { has_own_name(i, result) }
 
   var mixed = List<Learned>()
   turns = alternating(by_love(first), by_love(second))
@@ -54,7 +55,7 @@ pub fn mixed_shapes(first: [Learned], second: [Learned], room: Size) -> List<Lea
     }
 
     if mixed.size < room and not mixed.any(other => are_alike(shape, other)) {
-      mixed.push(Learned { ..shape, name: numbered(shape.name, mixed.map(other => other.name)) })
+      mixed.push(Learned { ..shape, name: numbered(shape.name, names_in(mixed)) })
     }
   }
 

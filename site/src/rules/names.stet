@@ -19,6 +19,9 @@ pub fn coin_name(drawing: Drawing, in_use: [Text]) -> Text {
 
 // Adds a number to a name that's in use.
 pub fn numbered(wanted: Str, in_use: [Text]) -> Text {
+  claim not in_use.has(result)
+  claim in_use.has(wanted) or result == wanted
+
   var name = copy wanted, number = 1
   while in_use.has(name) {
     number += 1

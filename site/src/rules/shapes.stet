@@ -7,6 +7,7 @@ import ./vector { Vector, heading }
 pub data Shape { name: Text, figure: Figure, love: Int = 0 }
 
 pub const innate_count = 3
+pub const innate_names: List<Text> = ["Reed", "Swell", "Bubble"]
 
 // The shapes that every sea is born with, and never forgets.
 pub fn innate_shapes() -> List<Shape> {
@@ -14,9 +15,9 @@ pub fn innate_shapes() -> List<Shape> {
   claim result[0].name == "Reed" and result[1].name == "Swell" and result[2].name == "Bubble"
 
   [
-    shape_along("Reed", [heading(tau * 0.375), heading(tau * 0.875)]),
-    shape_along("Swell", arc(0.6, 0.9)),
-    shape_along("Bubble", arc(0.0, 1.0)),
+    shape_along(innate_names[0], [heading(tau * 0.375), heading(tau * 0.875)]),
+    shape_along(innate_names[1], arc(0.6, 0.9)),
+    shape_along(innate_names[2], arc(0.0, 1.0)),
   ]
 }
 

@@ -29,8 +29,8 @@ pub live labels = @stored.all
   })
   .sorted_by(label => (label.filled_at, label.key[..]))
 
-// Every page test checks this after each step. Only an old shelf, or two tabs that name bowls at the
-// same instant, can break it.
+// Every page test checks this after each step. Only an old shelf, or two tabs that name bowls at
+// the same instant, can break it.
 tested claim Set.of(@labels.map(label => label.name)).size == @labels.size
 
 // This runs when the page loads, and again if the open bowl is emptied, here or in another tab.
@@ -74,19 +74,19 @@ pub fn rename_shape(slot: Int, name: Str) {
 
 pub fn bowl_at(key: Str) -> Bowl? { @stored.all.get(key) }
 pub fn open(key: Str) { @open_key = key }
-pub fn rename(name: Str) { @stored.change(@open_key, each => each.rename(name)) }
 pub fn remove(key: Str) { @stored.remove(key) }
 
-pub fn fill_new() { add(Bowl(unused_name("New bowl"), Clock.now())) }
-
-// A bowl from a file never replaces one that's here.
-pub fn adopt(take bowl: Bowl) {
-  bowl.rename(unused_name(bowl.name))
-  add(bowl)
+pub fn rename(wanted: Str) {
+  others = @labels.filter(label => label.key != @open_key)
+  name = numbered(wanted, others.map(label => label.name))
+  @stored.change(@open_key, each => each.rename(name))
 }
 
-// Puts a bowl on the shelf, and opens it.
-pub fn add(bowl: Bowl) {
+pub fn fill_new() { add(Bowl("New bowl", Clock.now())) }
+
+// Puts a bowl on the shelf beside the others, under a name of its own, and opens it.
+pub fn add(take bowl: Bowl) {
+  bowl.rename(unused_name(bowl.name))
   key = page.uuid()
   @stored.set(key, bowl)
   @open_key = key

@@ -143,5 +143,5 @@ pub fn pour(first_key: Str, second_key: Str, name: Str) {
   first = shelf.bowl_at(first_key) else return
   second = shelf.bowl_at(second_key) else return
   @just_poured = :poured(water_hue(first.learned), water_hue(second.learned))
-  shelf.add(bowl.pour(first, second, shelf.unused_name(name), Clock.now()))
+  shelf.add(bowl.pour(first, second, name, Clock.now()))
 }

@@ -26,7 +26,7 @@ pub view Bottling(on.close) {
     skip if running
 
     if await read_bowl(file) is some(bowl) {
-      shelf.adopt(bowl)
+      shelf.add(bowl)
       await on.close()
     } else {
       @refused = Files.name(file)
