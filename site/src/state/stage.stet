@@ -5,7 +5,9 @@ import ../rules/bowl
 import ../rules/choosing { Piece, Placement }
 import ../rules/drawing { Drawing }
 import ../rules/dreams { Dream, dream_up }
+import ../rules/lessons { Lesson }
 import ../rules/sculpting { sculpt }
+import ../rules/shapes { innate_count }
 import ../scene/colors { water_hue }
 import ../scene/foam { parts_of }
 import ./desk
@@ -16,22 +18,38 @@ const daydream_time = 9s
 // A daydream is made up while someone watches, and isn't kept.
 pub type Showing = daydream(seed: u32) | past_dream(Dream) | copy_of(Drawing)
 
+// A shape, by its place and what taught it, since another tab may give that place to a new one.
+pub data Tenant { slot: Int, lessons: List<Lesson> }
+
+fn tenant_of(slot: Int) -> Tenant {
+  Tenant { slot, lessons: shelf.bowl.learned.get(slot - innate_count)?.lessons else [] }
+}
+
+fn is_still_there(tenant: Tenant) -> Bool { tenant == tenant_of(tenant.slot) }
+
 pub type News =
   | nothing
-  | learned(slot: Int, forgotten: Text?)
+  | learned(shape: Tenant, forgotten: Text?)
   | seen_before
   | dreamed(count: Int)
   | poured(first_hue: Int, second_hue: Int)
 
 pub var showing = Showing.daydream(0)
-pub var news = News.nothing
+var latest_news = News.nothing
 var just_poured: News? = none
+
+pub live news: News = match @latest_news {
+  :learned(shape, _) if not is_still_there(shape) => :nothing
+  else => @latest_news
+}
 
 // This counts what's been shown, so that the same thing can be raised twice running.
 pub var act = 0
 
+var chosen: Tenant? = none
+
 // The shape whose origins are open, and the one that's picked out in the foam, by their places.
-pub var examined: Int? = none
+pub live examined: Int? = if @chosen is some(shape) and is_still_there(shape) { shape.slot } else { none }
 pub var spotlit: Int? = none
 
 pub live pieces: List<Piece> = match @showing {
@@ -50,12 +68,12 @@ live placements: List<Placement> =
 
 pub live parts = parts_of(shelf.vocabulary, @placements)
 
-pub fn examine(slot: Int?) { @examined = slot }
+pub fn examine(slot: Int?) { @chosen = slot.map(place => tenant_of(place)) }
 pub fn spotlight(slot: Int?) { @spotlit = slot }
 
 fn raise(showing: Showing) {
   @showing = showing
-  @news = :nothing
+  @latest_news = :nothing
   @spotlit = none
   @act += 1
 }
@@ -89,7 +107,7 @@ task visit {
   run while shelf.is_ready
   restart on shelf.open_key
 
-  @examined = none
+  examine(none)
   greet()
   loop {
     // allow(stops-itself): waking a bowl saves it, and never takes it off the shelf.
@@ -102,7 +120,7 @@ task visit {
 fn greet() {
   if @just_poured.take() is some(pouring) {
     show(:daydream(new_seed()))
-    @news = pouring
+    @latest_news = pouring
   } else if shelf.bowl.memories is [latest, ..] {
     raise(:copy_of(latest.drawing))
   } else {
@@ -124,7 +142,7 @@ fn wake() {
   count = shelf.wake(new_seed())
   if count == 0 { return }
   raise(:past_dream(shelf.bowl.dreams[0]))
-  @news = :dreamed(count)
+  @latest_news = :dreamed(count)
 }
 
 pub fn feed() {
@@ -133,9 +151,9 @@ pub fn feed() {
   growth = shelf.feed(drawing)
   show(:copy_of(drawing))
   if growth is some(grown) {
-    @news = :learned(grown.slot, grown.forgotten)
+    @latest_news = :learned(tenant_of(grown.slot), grown.forgotten)
   } else if is_repeat {
-    @news = :seen_before
+    @latest_news = :seen_before
   }
 }
 

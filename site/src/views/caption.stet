@@ -78,13 +78,13 @@ view News() {
     :seen_before => <p class="news">
       "It has met this very drawing before, so that doesn't count as a new sighting."
     </p>
-    :learned(slot, forgotten) => {
-      shape = shelf.vocabulary.get(slot) else return
+    :learned(learned, forgotten) => {
+      shape = shelf.vocabulary.get(learned.slot) else return
       <p class="news learned">
         "It has learned a new shape, {shape.name}."
         if forgotten is some(name) { " To make room, it forgot {name}." }
         " "
-        <button class="link" on.click={stage.examine(slot)}>"See where it came from"</button>
+        <button class="link" on.click={stage.examine(learned.slot)}>"See where it came from"</button>
       </p>
     }
   }

@@ -27,7 +27,7 @@ pub view Vocabulary() {
 view Place(slot: Int) {
   shape = shelf.vocabulary.get(slot) else return
 
-  <li class.fresh={stage.news is :learned(learned, _) and learned == slot}>
+  <li class.fresh={stage.news is :learned(learned, _) and learned.slot == slot}>
     <button
       class="plain"
       aria-label={shape.name}
