@@ -62,6 +62,30 @@ test "it dreams while the page is closed, and a reload doesn't repeat that" {
   expect news(tab) == "" and tab.count(css(".dreams li")) == 4
 }
 
+test "a sea that's fed the moment that someone is back still has the night's dreams" {
+  tab = arrive()
+  feed_tracings(tab, "fish", 1)
+  tab.hide()
+  wait(8h)
+  tab.show()
+  tab.click("Feed it again")
+  wait(2s)
+  tab.click("Dreams")
+  expect headline(tab).starts_with("A copy in") and tab.count(css(".dreams li")) == 4
+}
+
+test "a sea that's left on the screen for ten minutes, and then fed, has had a dream" {
+  set_time_limit(180s)
+  tab = arrive()
+  tab.set_frame_rate(1)
+  tab.set_reduced_motion(true)
+  feed_tracings(tab, "fish", 1)
+  wait(10m)
+  tab.click("Feed it again")
+  tab.click("Dreams")
+  expect tab.count(css(".dreams li")) == 1
+}
+
 test "an old drawing is copied with today's shapes, and that doesn't feed it" {
   tab = arrive()
   tab.click("Drawings")
