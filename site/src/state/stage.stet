@@ -49,7 +49,12 @@ pub var act = 0
 var chosen: Tenant? = none
 
 // The shape whose origins are open, and the one that's picked out in the foam, by their places.
-pub live examined: Int? = if @chosen is some(shape) and is_still_there(shape) { shape.slot } else { none }
+pub live examined: Int? = if @chosen is some(shape) and is_still_there(shape) {
+  shape.slot
+} else {
+  none
+}
+
 pub var spotlit: Int? = none
 
 pub live pieces: List<Piece> = match @showing {

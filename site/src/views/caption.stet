@@ -84,7 +84,9 @@ view News() {
         "It has learned a new shape, {shape.name}."
         if forgotten is some(name) { " To make room, it forgot {name}." }
         " "
-        <button class="link" on.click={stage.examine(learned.slot)}>"See where it came from"</button>
+        <button class="link" on.click={stage.examine(learned.slot)}>
+          "See where it came from"
+        </button>
       </p>
     }
   }
