@@ -176,6 +176,14 @@ pub fn Bowl.feed(edit self, drawing: Drawing, now: Moment) -> Growth? {
     @dreams == (old @dreams).filter(dream => not dream.uses(growth.slot))
   }
 
+  // Only waking restarts the sea's clock, so no dream that it's owed is lost.
+  claim identical(self, Bowl {
+    ..old self,
+    learned: @learned,
+    memories: @memories,
+    dreams: @dreams,
+  })
+
   vocabulary = @vocabulary()
   @admire(drawing)
   @visited_at = now
@@ -246,6 +254,7 @@ pub fn Bowl.rename(edit self, name: Str) {
 // A name that another shape has gets a number.
 pub fn Bowl.rename_shape(edit self, slot: Int, name: Str) {
   require innate_count <= slot < innate_count + @learned.size
+  claim identical(self, Bowl { ..old self, learned: @learned })
   claim @learned.size == old @learned.size
   claim has_own_name(slot - innate_count, @learned)
   claim every i, shape in @learned { shape.lessons == (old @learned)[i].lessons }
