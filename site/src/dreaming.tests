@@ -86,6 +86,20 @@ test "a sea that's left on the screen for ten minutes, and then fed, has had a d
   expect tab.count(css(".dreams li")) == 1
 }
 
+test "a feeding counts as a visit" {
+  tab = arrive()
+  for _ in 0..2 {
+    tab.hide()
+    wait(6m)
+    tab.show()
+    feed_tracings(tab, "fish", 1)
+  }
+
+  wait(2s)
+  tab.click("Dreams")
+  expect tab.is_visible("Watch it daydream") and tab.count(css(".dreams li")) == 0
+}
+
 test "an old drawing is copied with today's shapes, and that doesn't feed it" {
   tab = arrive()
   tab.click("Drawings")

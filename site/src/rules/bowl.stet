@@ -186,7 +186,6 @@ pub fn Bowl.feed(edit self, drawing: Drawing, now: Moment) -> Growth? {
 
   vocabulary = @vocabulary()
   @admire(drawing)
-  @visited_at = now
   newest = Memory { drawing, fed_at: now, bowl_name: @name }
   @remember(newest)
   notion = try notions_in(newest, @memories[1..], vocabulary).first_where(each => each.is_ripe())

@@ -138,12 +138,6 @@ test "dreams fall between the visits, and the newest eight are kept" {
   expect bowl.dreams.map(dream => dream.dreamed_at - noon) == hours
 }
 
-test "a feeding counts as a visit" {
-  var bowl = Bowl("A", noon)
-  _ = bowl.feed(hook_drawing(200), noon + 1h)
-  expect bowl.wake(noon + 65m, 7) == 0
-}
-
 test "dreams of a forgotten shape fade, and the others stay" {
   var bowl = raised_on([:teapot, :fish, :snail], 6)
   for x in [200, 300] { _ = bowl.feed(traced(:boat, x), noon) }

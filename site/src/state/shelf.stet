@@ -53,8 +53,10 @@ fn stock_shelf() {
   @stored.set(page.uuid(), Bowl("Your bowl", now))
 }
 
-pub fn feed(drawing: Drawing) -> Growth? {
+// A feeding is a visit, so the sea first has any dreams that it's owed.
+pub fn feed(drawing: Drawing, seed: u32) -> Growth? {
   var fed = @bowl
+  _ = fed.wake(Clock.now(), seed)
   growth = fed.feed(drawing, Clock.now())
   @stored.set(@open_key, fed)
   growth

@@ -79,7 +79,7 @@ view Dreams() {
     </ul>
   }
   <p class="aside">
-    "Leave the sea alone for ten minutes or more, and it dreams up new combinations of its shapes. They'll be here when you come back."
+    "Leave the sea alone for ten minutes or more, and it dreams up new combinations of its shapes. They'll be here when you next open this bowl or feed it."
   </p>
   <button class="doze" on.click={stage.doze()}><Icon name={icons.moon}/>"Watch it daydream"</button>
 }
