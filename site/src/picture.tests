@@ -108,3 +108,17 @@ test "pointing at a shape picks out its pieces in the foam" {
   wait(1s)
   expect not has_foam(tab, 142, 100)
 }
+
+test "tabbing to a shape picks out its pieces too, until the focus moves on" {
+  tab = arrive()
+  tab.set_reduced_motion(true)
+  draw(tab, [(200, 200), (200, 600), (600, 600)])
+  draw(tab, [(400, 400)])
+  tab.click("Feed the sea")
+  tab.press_in("Swell", "tab")
+  wait(1s)
+  expect tab.is_focused("Bubble") and not has_foam(tab, 142, 100)
+  tab.focus("Drawings")
+  wait(1s)
+  expect has_foam(tab, 142, 100)
+}
