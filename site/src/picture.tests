@@ -1,5 +1,5 @@
 import test_tabs { BrowserTab, TestColor, css, wait }
-import ./visitor { arrive, draw, pick_from_menu }
+import ./visitor { arrive, draw, names, pick_from_menu }
 
 with test_tabs
 
@@ -121,4 +121,32 @@ test "tabbing to a shape picks out its pieces too, until the focus moves on" {
   tab.focus("Drawings")
   wait(1s)
   expect has_foam(tab, 142, 100)
+}
+
+test "the keyboard picks out just what the pointer does, and a click leaves nothing picked out" {
+  set_time_limit(120s)
+  tab = arrive()
+  tab.set_reduced_motion(true)
+  tab.click("Raised on teapots")
+  whole = foam_down_the_middle(tab)
+  tab.focus("Shapes")
+  for name in names(tab) {
+    tab.hover(name)
+    pointed_at = foam_down_the_middle(tab)
+    tab.hover(css("h1"))
+    while not tab.is_focused(name) { tab.press("tab") }
+    expect foam_down_the_middle(tab) == pointed_at
+    tab.focus("Shapes")
+  }
+
+  tab.click("Reed")
+  tab.click("Close")
+  tab.hover(css("h1"))
+  expect foam_down_the_middle(tab) == whole
+}
+
+// How opaque the picture is at some points down its middle, once the next frame is painted.
+fn foam_down_the_middle(tab: BrowserTab) -> List<Int> {
+  wait(1s)
+  List.filled_by(22, i => color_at(tab, 380, 30 + i * 15).a)
 }
