@@ -1,4 +1,5 @@
 // The bowl's twelve places, and the pieces that may be about to fill one.
+import browser
 import ../rules/bowl { vocabulary_size }
 import ../rules/lessons { lessons_needed, max_love }
 import ../rules/noticing { Notion, unlike_notions }
@@ -24,6 +25,9 @@ pub view Vocabulary() {
   <Stirrings/>
 }
 
+// A click leaves the focus on a shape too, but unseen, and that shouldn't keep the foam dim.
+fn is_focus_showing() -> Bool { document.query_selector(":focus-visible") is not none }
+
 view Place(slot: Int) {
   shape = shelf.vocabulary.get(slot) else return
 
@@ -34,6 +38,8 @@ view Place(slot: Int) {
       on.click={stage.examine(slot)}
       on.pointerenter={stage.spotlight(slot)}
       on.pointerleave={stage.spotlight(none)}
+      on.focus={if is_focus_showing() { stage.spotlight(slot) }}
+      on.blur={stage.spotlight(none)}
     >
       <Glyph figure={shape.figure} slot={slot}/>
       <span class="name">{shape.name}</span>
