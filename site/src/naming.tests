@@ -36,3 +36,27 @@ test "a shape that's given another's name gets a number, and only one however of
     expect tab.value("Your name for it") == "Reed 2"
   }
 }
+
+test "a phone has room for the widest name, wherever a bowl's or a shape's is shown" {
+  set_time_limit(120s)
+  widest = "W".repeat(40)
+  tab = arrive()
+  tab.resize(360, 640)
+  rename_bowl(tab, widest)
+  feed_tracings(tab, "snail", 3)
+  tab.click("See where it came from")
+  tab.type("Your name for it", widest)
+  tab.press("enter")
+  expect fits(tab)
+  tab.click("Close")
+  expect fits(tab)
+  tab.click("Pour two together")
+  tab.type("Name the third bowl", widest)
+  expect fits(tab)
+  tab.click("Pour")
+  expect fits(tab)
+  pick_from_menu(tab, "Empty this bowl")
+  expect fits(tab)
+}
+
+fn fits(tab: BrowserTab) -> Bool { not tab.overflows_horizontally(css("html, dialog")) }
