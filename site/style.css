@@ -21,6 +21,10 @@
 }
 
 p { margin-block: 0; }
+
+/* These may hold a name that someone typed, with no space to break at. */
+p, h2, figcaption { overflow-wrap: anywhere; }
+
 body { background: var(--night); }
 
 .room {

@@ -2,7 +2,7 @@
 
 header { display: flex; gap: 1rem; align-items: center; justify-content: start; }
 header :global(.shape-glyph) { width: 4.5rem; }
-h2 { min-width: 0; font: 1.9rem var(--font-heading); overflow-wrap: anywhere; }
+h2 { min-width: 0; font: 1.9rem var(--font-heading); }
 
 .teachers { display: grid; grid-template-columns: repeat(3, minmax(0, 1fr)); gap: 0.75rem; margin: 0.9rem 0; padding: 0; list-style: none; }
 .teachers li { display: grid; align-content: start; margin: 0; font-size: 0.85rem; overflow-wrap: anywhere; }
