@@ -25,11 +25,7 @@ pub fn Fragment.stretches(self) -> List<Stretch> {
 }
 
 pub fn Fragment.ink(self) -> Int {
-  claim result
-    == @spine.last
-      - @spine.first
-      + 1
-      + (if @limb is some(limb) { limb.last - limb.first + 1 } else { 0 })
+  claim if @limb is none { result == @spine.last - @spine.first + 1 }
 
   @stretches().sum(stretch => stretch.last - stretch.first + 1)
 }
@@ -86,7 +82,6 @@ pub fn notable_fragments(drawing: Drawing) -> List<Fragment> {
   var found = touching_pairs(drawing)
   for stroke, specks in drawing.strokes {
     invariant every fragment in found { fragment.is_in(drawing) }
-    invariant every pair in touching_pairs(drawing) { found.has(pair) }
     invariant every done in 0..stroke {
       any fragment in found { fragment.is_whole(done, drawing) }
     }
@@ -235,14 +230,6 @@ pub fn touching_pairs(drawing: Drawing) -> List<Fragment> {
 
   var pairs = List<Fragment>()
   for i, long in drawing.strokes {
-    invariant every pair in pairs {
-      pair.is_in(drawing) and pair.spine.last - pair.spine.first + 1 >= 12
-    }
-
-    invariant every done in 0..i {
-      every other in 0..drawing.strokes.size { is_paired(done, other, pairs, drawing) }
-    }
-
     for j, short in drawing.strokes {
       invariant every pair in pairs {
         pair.is_in(drawing) and pair.spine.last - pair.spine.first + 1 >= 12

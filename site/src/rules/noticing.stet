@@ -210,6 +210,7 @@ fn new_fragments(memory: Memory, vocabulary: [Shape]) -> List<Fragment> {
     known.has(each) == is_known(each.figure(memory.drawing), vocabulary)
   }
 
+  // Only a whole stroke itself can account for it.
   prove every each in fragments {
     if each.is_whole(each.spine.stroke, memory.drawing) {
       known.any(familiar => accounts_for(familiar, each)) == known.has(each)
