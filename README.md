@@ -10,12 +10,24 @@ shape, so a sea that's raised on teapots gives everyone handles.
 It's written in Stet, whose pages are experimental, and has been tried only in Chromium. It needs
 Node 22.15 or later to run from here, and its tests need Chromium too.
 
+## Questions for the owner
+
+- **Should an unfed sketch outlast a reload?** It doesn't. Only what's been fed is saved.
+- **Should dreams appear while the page sits on the screen?** They don't. They turn up when the bowl
+  is next opened or fed, or its tab is come back to.
+- **Should a pentagon or a hexagon be learned?** The sea takes each for a Bubble, so it never learns
+  one, and patches its copy with other pieces. A stricter eye would learn careless rings too.
+- **Should outlines have more points?** A spring of eight coils, or a zigzag of eight teeth, is
+  learned, but so roughly that its copy still takes six pieces or more.
+- **Does the keyboard need a way to draw?** It can do all the rest, but can only trace stencils.
+
 ## Using it
 
 - **Draw** on the sheet, or trace a stencil, and press **Feed the sea**. The caption says which
   shapes the copy is made of, and how much of the drawing each explains.
-- **Shapes** has the vocabulary, and the pieces that have been seen once or twice. Point at a shape
-  to find it in the foam. Click it to see the drawings that taught it, or to rename it.
+- **Shapes** has the vocabulary, and up to four pieces of the latest drawing that aren't learned
+  yet. Point at a shape, or tab to it, to find it in the foam. Click it to see the drawings that
+  taught it, or to rename it.
 - **Drawings** copies an old drawing again, with what the sea knows today.
 - **Dreams** has what it dreamed while you were away.
 - **Pour two together** starts a third bowl. A first visit has a bowl that was raised on teapots, to
@@ -68,8 +80,12 @@ full, a new shape takes the place of the least loved.
   other drawings among the last 24, and the three don't blend into a shape that the sea knows. A
   piece that resembles a known shape isn't a sighting. Every whole stroke of 12 specks or more that
   resembles no shape is a new piece, unless the drawing has 32 pieces to attend to.
-- *Only tested:* that the tests of likeness agree with the eye, and which parts of strokes and pairs
-  of strokes are new pieces.
+- *Proved, of pairs:* the sea attends to any two strokes that come within 30 of each other, wherever
+  they meet, if the shorter has 12 specks and is at least a fifth of the longer. That's unless the
+  drawing has ten pairs, or 32 pieces, to attend to.
+- *Only tested:* that the tests of likeness agree with the eye, and that a pair is the same piece
+  however its strokes were drawn. So is which parts of strokes and which pairs count as new, and
+  that strokes which don't touch aren't a pair.
 
 **Each learned shape can be traced to the drawings that taught it.** A shape has no outline of its
 own. It keeps three drawings with a piece marked in each, and its outline is worked out from those.
@@ -91,11 +107,13 @@ own. It keeps three drawings with a piece marked in each, and its outline is wor
 
 - *Proved:* it has every learned shape of both, or one that the sea takes to look like it, unless
   it's full. Even then it has each parent's four best loved, apart from any that tie with a fifth.
-  Shapes keep their love, and no two of them look alike. It remembers every drawing that either
-  parent does, unless it has 24, and always each parent's latest twelve. None is there twice.
-- *Only tested:* what looks alike, that the parents take turns, and that the page pours the two
-  bowls that it names, even while another tab changes the shelf. If a chosen bowl is emptied, the
-  page asks for another, and pours nothing until one is picked.
+  Shapes keep their love, and no two of them look alike, whichever is compared with which. It
+  remembers every drawing that either parent does, unless it has 24, and always each parent's latest
+  twelve. None is there twice.
+- *Only tested:* what looks alike, that two shapes which one bowl learned apart stay apart, that the
+  parents take turns, and that the page pours the two bowls that it names, even while another tab
+  changes the shelf. If a chosen bowl is emptied, the page asks for another, and pours nothing until
+  one is picked.
 
 **A piece that was drawn open is learned open and whole,** whichever way the pen went. One rule says
 what counts as closed: each end of the piece comes back to the fifth of it at the other end, leaving
@@ -108,8 +126,16 @@ mouth is under that third is closed, and a careless loop with a wider gap is lef
 - *Only tested:* the rule itself, that an open shape runs from one end of its pieces to the other,
   and that the shapes in older bowls and bottles follow the rule too.
 
-It's also proved how many dreams a sea has while it's left alone, and that the function that
-empties a bowl is called only after a yes. That proof rests on Stet's experimental model of a page.
+**A name that's in use gets a number,** as in "Reed 2". Names that were saved twice by an older
+version stay until they're renamed.
+
+- *Proved:* a shape that's learned, poured or renamed has a name that no other in its bowl has.
+- *Only tested:* the same for the bowls on the shelf.
+
+It's also proved how many dreams a sea has when it's woken, and that feeding or renaming never
+shortens the time that it's owed dreams for. That the page wakes it is only tested. And it's proved
+that the function that empties a bowl is called only after a yes, which rests on Stet's experimental
+model of a page.
 
 The proofs are about calls that return, and don't rule out a panic. Distances and means are as
 floating point works them out. The rest is tested: the pen, what dreams look like, saving, two tabs
@@ -118,7 +144,8 @@ at once, and what the page and its canvas show.
 ## Where the brief was silent
 
 - A piece may overhang the drawing by less than half its length. That's where the handles come from.
-- A shape is a stroke, a part of one between corners, or two strokes that touch.
+- A shape is a stroke, a part of one between corners, or two strokes that touch or cross. A stroke
+  that's in a known pair starts no other, so a pot that has its handle isn't learned with its spout.
 - A stroke's outline has 32 points, so a long one loses some detail. The sharpest tips of a zigzag
   are blunted, and a spiral of five turns has corners.
 - An older bowl may have taken a wide gap for a closed loop. If that piece no longer lines up with
@@ -127,11 +154,12 @@ at once, and what the page and its canvas show.
   often it's fed. Each **Feed it again** still moves love, and can teach a shape that was already
   ripe, since a feeding teaches only one.
 - A drawing has at most 40 strokes, and about eleven sheet-widths of ink. In a crowded one, the sea
-  looks for new shapes among only the 32 largest pieces.
+  looks for new shapes among only the 32 largest pieces, of which up to ten are pairs.
 - It dreams once for each ten minutes since it was last fed or opened, up to four times, and keeps
   eight dreams. A dream fades when a shape in it is forgotten. Daydreams aren't kept.
 - Pouring leaves both parents as they were. A shape that both know is inherited once.
-- If two tabs change one bowl at the same instant, the later change wins.
+- If two tabs change one bowl at the same instant, the later change wins. If another tab makes the
+  sea forget a shape, that shape's dialog and news close.
 
 ## The code
 
