@@ -54,10 +54,11 @@ fn stock_shelf() {
 }
 
 // A feeding is a visit, so the sea first has any dreams that it's owed.
-pub fn feed(drawing: Drawing, seed: u32) -> Growth? {
+pub fn feed(drawing: Drawing) -> Growth? {
+  now = Clock.now()
   var fed = @bowl
-  _ = fed.wake(Clock.now(), seed)
-  growth = fed.feed(drawing, Clock.now())
+  _ = fed.wake(now, u32.wrap(now.ms()))
+  growth = fed.feed(drawing, now)
   @stored.set(@open_key, fed)
   growth
 }

@@ -153,7 +153,7 @@ fn wake() {
 pub fn feed() {
   drawing = desk.hand_over() else return
   is_repeat = shelf.bowl.memories.any(memory => memory.drawing == drawing)
-  growth = shelf.feed(drawing, new_seed())
+  growth = shelf.feed(drawing)
   show(:copy_of(drawing))
   if growth is some(grown) {
     @latest_news = :learned(tenant_of(grown.slot), grown.forgotten)
