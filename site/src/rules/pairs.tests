@@ -60,14 +60,15 @@ test "a ring with a line across it is one piece, though the line misses its very
 type Doodle = pot | snowman | cross | tee | letter_p | lollipop | sign | boxed_ring
 
 // Two strokes about the origin. In a tee, a P and a lollipop, they're about as long as each other.
+// A stem runs a little past where it meets, so that it still touches however the pen slips.
 fn Doodle.strokes(self) -> Strokes {
   match self {
     :pot => [circle(at(-50, 0), 200), arc(at(150, 0), 110, -0.29, 0.29)]
     :snowman => [circle(at(0, 120), 200), circle(at(0, -200), 120)]
     :cross => [[at(0, -300), at(0, 300)], [at(-180, -100), at(180, -100)]]
-    :tee => [[at(-250, -250), at(250, -250)], [at(0, -250), at(0, 250)]]
+    :tee => [[at(-250, -250), at(250, -250)], [at(0, -265), at(0, 235)]]
     :letter_p => [[at(0, -300), at(0, 300)], arc(at(0, -110), 190, -0.25, 0.25)]
-    :lollipop => [circle(at(0, -260), 80), [at(0, -180), at(0, 320)]]
+    :lollipop => [circle(at(0, -260), 80), [at(0, -195), at(0, 305)]]
     :sign => [circle(at(0, 0), 250), [at(-250, 0), at(250, 0)]]
     :boxed_ring => [square(-250, -250, 500), circle(at(0, 0), 250)]
   }
