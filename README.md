@@ -10,31 +10,24 @@ shape, so a sea that's raised on teapots gives everyone handles.
 It's written in Stet, whose pages are experimental, and has been tried only in Chromium. It needs
 Node 22.15 or later to run from here, and its tests need Chromium too.
 
-## Questions for the owner
-
-- **Should an unfed sketch outlast a reload?** It doesn't. Only what's been fed is saved.
-- **Should dreams appear while the page sits on the screen?** They don't. They turn up when the bowl
-  is next opened or fed, or its tab is come back to.
-- **Should a pentagon or a hexagon be learned?** The sea takes each for a Bubble, so it never learns
-  one, and patches its copy with other pieces. A stricter eye would learn careless rings too.
-- **Should outlines have more points?** A spring of eight coils, or a zigzag of eight teeth, is
-  learned, but so roughly that its copy still takes six pieces or more.
-- **Does the keyboard need a way to draw?** It can do all the rest, but can only trace stencils.
-
 ## Using it
 
 - **Draw** on the sheet, or trace a stencil, and press **Feed the sea**. The caption says which
   shapes the copy is made of, and how much of the drawing each explains.
 - **Shapes** has the vocabulary, and up to four pieces of the latest drawing that aren't learned
   yet. Point at a shape, or tab to it, to find it in the foam. Click it to see the drawings that
-  taught it, or to rename it.
+  taught it, to rename it, to **Keep it safe** or to **Let it go**.
 - **Drawings** copies an old drawing again, with what the sea knows today.
 - **Dreams** has what it dreamed while you were away.
+- **The deep** has the last nine shapes to sink. Click one to see its drawings, or to **Bring it
+  back**.
 - **Pour two together** starts a third bowl. A first visit has a bowl that was raised on teapots, to
   try this with.
 - The **⋯** menu fills, renames and empties bowls, and saves one as a file to swap with a friend.
 
-Bowls are kept in the browser, and nothing is sent anywhere.
+Bowls are kept in the browser, and nothing is sent anywhere. A bowl's marks and its deep are saved
+and bottled with it, and an older bowl or bottle opens with neither. A bottle with more than four
+kept shapes, or more than nine in the deep, is refused as damaged.
 
 ## The rules that it keeps
 
@@ -63,7 +56,9 @@ taking the placement that explains the most ink that's left. Ties go to the bett
   bubbles settle on their strands, and that the page paints the open bowl's copy.
 
 **The vocabulary never has more than 12 shapes.** The first three are never forgotten. Once it's
-full, a new shape takes the place of the least loved.
+full, a new shape takes the place of the least loved learned shape that isn't kept, or of the first
+listed among equals. That one's card says "next to go", though a feeding moves love first, and so
+may take another.
 
 - *Proved:* the limit, for every bowl, however it was fed or poured, and that its first three shapes
   are the Reed, the Swell and the Bubble that it was born with. A feeding adds at most one shape,
@@ -73,6 +68,20 @@ full, a new shape takes the place of the least loved.
   just the dreams that had it fade.
 - *Checked whenever a bowl is read* from storage or a file: the limit.
 - *Only tested:* that the first three are a line, a bend and a ring, and a new shape's first love.
+
+**A shape never leaves its bowl while it's kept, and no bowl keeps more than four.** A kept shape's
+love moves like any other's, and it gets no favor in copies or dreams. The first three can't be kept
+or let go.
+
+**A shape that's forgotten or let go sinks to the deep, and nothing is built from it there.** The
+deep has the last nine, newest first, and a tenth pushes the oldest out for good. Letting go asks
+first if it would do that. The shape's dreams fade for good. Every other dream looks as it did, and
+every other shape keeps its color.
+
+**A shape that's brought back has the same three drawings that taught it.** It's unkept, and has a
+new shape's love. In a full bowl it swaps with the next to go, and nothing is lost from the deep.
+It's refused if the sea knows a shape that looks like it. Keeping, letting go and bringing back
+aren't feedings.
 
 **A piece that keeps recurring is learned.**
 
@@ -103,7 +112,10 @@ own. It keeps three drawings with a piece marked in each, and its outline is wor
 - *Only tested:* that a piece's points are spread along all of it, and that the pieces are posed and
   their points paired so that the mean runs close to each.
 
-**A poured bowl inherits from both its parents.**
+**A poured bowl inherits from both its parents.** They take turns, and each gives its kept shapes
+and then its others, best loved first. A shape that both know counts as kept if either kept it, and
+the four best loved of those that count stay kept. Shapes that find no room start the new bowl's
+deep, best loved first. The parents' deeps aren't poured.
 
 - *Proved:* it has every learned shape of both, or one that the sea takes to look like it, unless
   it's full. Even then it has each parent's four best loved, apart from any that tie with a fifth.
@@ -160,6 +172,17 @@ at once, and what the page and its canvas show.
 - Pouring leaves both parents as they were. A shape that both know is inherited once.
 - If two tabs change one bowl at the same instant, the later change wins. If another tab makes the
   sea forget a shape, that shape's dialog and news close.
+
+## Limits
+
+- An unfed sketch doesn't outlast a reload. Only what's been fed is saved.
+- Dreams don't appear while the page sits on the screen. They turn up when the bowl is next opened
+  or fed, or its tab is come back to.
+- A pentagon or a hexagon isn't learned. The sea takes each for a Bubble, and patches its copy with
+  other pieces. A stricter eye would learn careless rings too.
+- A spring of eight coils, or a zigzag of eight teeth, is learned so roughly that its copy still
+  takes six pieces or more, since an outline has only 32 points.
+- The keyboard can't draw. It can trace stencils, and do all the rest.
 
 ## The code
 
