@@ -5,14 +5,19 @@ import ../rules/lessons { Learned }
 pub data Tint { hue: Int, saturation: Int, lightness: Int }
 
 const innate_hues = [205, 170, 250]
-const learned_hues = [38, 335, 110, 280, 12, 62, 192, 305, 225]
+
+// Hue alone can't tell pinks from purples in the foam, so those and their neighbors differ in
+// lightness too.
+const learned_hues = [38, 335, 110, 266, 10, 62, 192, 305, 215]
+const learned_lightnesses = [77, 77, 77, 67, 60, 77, 77, 58, 66]
 
 pub fn tint_of(slot: Int) -> Tint {
   if slot < innate_hues.size {
     return Tint { hue: innate_hues[slot], saturation: 70, lightness: 86 }
   }
 
-  Tint { hue: learned_hues[slot - innate_hues.size], saturation: 92, lightness: 77 }
+  i = slot - innate_hues.size
+  Tint { hue: learned_hues[i], saturation: 92, lightness: learned_lightnesses[i] }
 }
 
 pub fn Tint.css(self, opacity: F64) -> Text {
