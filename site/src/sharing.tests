@@ -1,16 +1,11 @@
 // What a tab shows when another changes the same bowl.
 import json
-import test_tabs { BrowserTab, css }
+import test_tabs { css }
 import ./rules/bowl { Bowl }
 import ./rules/samples { at, fed_on, hook, noon, raised_on, three_times, traced }
-import ./visitor { arrive, draw, names }
+import ./visitor { arrive, draw, names, save_elsewhere }
 
 with test_tabs
-
-// The page hears of this as it would of another tab's work.
-fn save_elsewhere(tab: BrowserTab, bowl: Bowl) {
-  tab.store_file("bowls/shared", json.encode(bowl).bytes)
-}
 
 test "a name that's typed for a shape never goes to the one that takes its place" {
   set_time_limit(120s)

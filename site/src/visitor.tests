@@ -1,10 +1,24 @@
 // What the page tests' visitor does.
+import json
 import test_tabs { BrowserTab, css, open_tab }
+import ./rules/bowl { Bowl }
 import ./rules/vector { Vector }
 
 pub fn arrive() -> BrowserTab {
   tab = open_tab("/")
   tab.set_frame_rate(2)
+  tab
+}
+
+// The page hears of this as it would of another tab's work.
+pub fn save_elsewhere(tab: BrowserTab, bowl: Bowl) {
+  tab.store_file("bowls/shared", json.encode(bowl).bytes)
+}
+
+pub fn arrive_at(bowl: Bowl) -> BrowserTab {
+  tab = arrive()
+  save_elsewhere(tab, bowl)
+  tab.click(bowl.name)
   tab
 }
 
@@ -32,6 +46,20 @@ pub fn news(tab: BrowserTab) -> Text { tab.texts(css(".news")).join("") }
 pub fn names(tab: BrowserTab) -> List<Text> { tab.texts(css(".places .name")) }
 pub fn bowls(tab: BrowserTab) -> List<Text> { tab.texts(css(".bowls button")) }
 pub fn open_bowl(tab: BrowserTab) -> Text { tab.texts(css(".bowls [aria-pressed=true]")).join("") }
+
+// The cards that have a mark, as in "A: kept".
+pub fn marks(tab: BrowserTab) -> List<Text> {
+  words = tab.texts(css(".places .mark"))
+  marked = tab.texts(css(".places button:has(.mark) .name"))
+  List.filled_by(marked.size, i => "{marked[i]}: {words[i]}")
+}
+
+// Presses a button in a shape's dialog, and closes that if it's still open.
+pub fn choose_for(tab: BrowserTab, shape: Str, button: Str) {
+  tab.click(shape)
+  tab.click(button)
+  if tab.is_visible("Close") { tab.click("Close") }
+}
 
 // How far apart a line's two ends are, in its picture's units. A shape by itself is 2 across.
 pub fn gap_in(tab: BrowserTab, polyline: Str) -> F64 {

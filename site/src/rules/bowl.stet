@@ -2,7 +2,7 @@
 import json { Json }
 import ./drawing { Drawing }
 import ./dreams { Dream, dream_up }
-import ./lessons { Learned, Love, Memory, has_own_name, max_love, names_in }
+import ./lessons { Learned, Love, Memory, has_own_name, kept_count, max_love, names_in }
 import ./mixing {
   are_all_unlike, has_favorites, is_among, is_heir, is_inherited, is_remembered, mixed_memories,
   mixed_shapes,
@@ -14,6 +14,7 @@ import ./shapes { Shape, innate_count, innate_shapes }
 
 pub const vocabulary_size = 12
 pub const max_memories = 24
+pub const max_kept = 4
 const max_learned = vocabulary_size - innate_count
 
 // A sea that's left alone dreams once in each of these spells.
@@ -37,14 +38,22 @@ pub type Bowl {
   pub readonly visited_at: Moment,
 }
   claim @learned.size <= max_learned
+  claim kept_count(@learned) <= max_kept
   claim @memories.size <= max_memories
   claim @dreams.size <= max_dreams
   claim every dream in @dreams { dream.fits(innate_count + @learned.size) }
+  // A shape never leaves its bowl while it's kept.
+  claim every method {
+    every shape in old @learned { not shape.is_kept or is_among(shape, @learned) }
+  }
 
 pub Bowl is Json
 
 // What a feeding did to the vocabulary.
 pub data Growth { slot: Int, forgotten: Text? }
+
+// Why a bowl won't do as it's asked.
+pub type Refusal = keeps_enough
 
 pub fn Bowl.new(name: Str, now: Moment) -> Bowl { Bowl { name, filled_at: now, visited_at: now } }
 
@@ -142,16 +151,21 @@ pub fn Bowl.feed(edit self, drawing: Drawing, now: Moment) -> Growth? {
   // It learns a shape if a new piece has turned up in three of those drawings, and not otherwise.
   claim (result is not none) == has_shape_to_teach(fed, @memories[1..], (old self).vocabulary())
 
-  // A shape that stays keeps its name, and its love follows how much of the drawing it explains.
+  // A shape that stays keeps its name and its mark. Kept or not, its love follows how much of the
+  // drawing it explains.
   claim every i, shape in old @learned {
     result?.slot == innate_count + i
-      or (@learned[i].name == shape.name and @learned[i].love == love_after(old self, i, drawing))
+      or (@learned[i].name == shape.name
+        and @learned[i].is_kept == shape.is_kept
+        and @learned[i].love == love_after(old self, i, drawing))
   }
 
-  // A new shape is given a name that no other had.
+  // A new shape isn't kept, and is given a name that no other had.
   claim every i, shape in @learned {
     if result?.slot == innate_count + i {
-      has_own_name(i, @learned) and every other in old @learned { other.name != shape.name }
+      not shape.is_kept
+        and has_own_name(i, @learned)
+        and every other in old @learned { other.name != shape.name }
     }
   }
 
@@ -160,13 +174,14 @@ pub fn Bowl.feed(edit self, drawing: Drawing, now: Moment) -> Growth? {
     growth.slot == innate_count + old @learned.size and growth.forgotten is none
   }
 
-  // Otherwise it takes a learned shape's, and no shape that stays is loved less than that one.
+  // Otherwise it takes the place of the least loved that isn't kept, or of the first among equals.
   claim if result is some(growth) and old @learned.size == max_learned {
     spec gone = growth.slot - innate_count
     0 <= gone < max_learned
       and growth.forgotten == (old @learned)[gone].name
+      and not (old @learned)[gone].is_kept
       and every i, shape in @learned {
-        i == gone or shape.love >= love_after(old self, gone, drawing)
+        i == gone or outlasts(shape, i, love_after(old self, gone, drawing), gone)
       }
   }
 
@@ -212,6 +227,7 @@ fn Bowl.admire(edit self, drawing: Drawing) {
   claim @learned.size == old @learned.size
   claim every i, shape in old @learned {
     @learned[i].name == shape.name
+      and @learned[i].is_kept == shape.is_kept
       and identical(@learned[i].lessons, shape.lessons)
       and @learned[i].love == love_after(old self, i, drawing)
   }
@@ -230,18 +246,57 @@ fn Bowl.remember(edit self, memory: Memory) {
   @memories.truncate(max_memories)
 }
 
-// In a full vocabulary, the new shape takes the place of the least loved, and the dreams of
-// that one fade with it.
+// The place of the shape that a full bowl would forget, if love stayed as it is.
+pub fn Bowl.next_to_go(self) -> Int? {
+  claim (result is none) == (@learned.size < max_learned)
+  claim if result is some(slot) {
+    spec gone = slot - innate_count
+    0 <= gone < max_learned
+      and not @learned[gone].is_kept
+      and every i, shape in @learned { i == gone or outlasts(shape, i, @learned[gone].love, gone) }
+  }
+
+  if @learned.size < max_learned { return none }
+  innate_count + (least_loved_unkept(@learned) else panic("a full bowl can't keep every shape"))
+}
+
+// The shape at this position stays longer than an unkept one with that love and position would.
+spec fn outlasts(shape: Learned, position: Int, other_love: Int, other_position: Int) -> Bool {
+  shape.is_kept
+    or shape.love > other_love
+    or (shape.love == other_love and position > other_position)
+}
+
+// In a full vocabulary, the new shape takes the place of the next to go, and the dreams of that one
+// fade with it.
 fn Bowl.learn(edit self, shape: Learned) -> Growth {
-  if @learned.size < max_learned {
+  require not shape.is_kept
+
+  slot = @next_to_go() else {
     @learned.push(shape)
     return Growth { slot: innate_count + @learned.size - 1, forgotten: none }
   }
 
-  position = least_loved(@learned)
-  @dreams.retain(dream => not dream.uses(innate_count + position))
-  forgotten = replace(edit @learned[position], shape)
-  Growth { slot: innate_count + position, forgotten: forgotten.name }
+  @dreams.retain(dream => not dream.uses(slot))
+  forgotten = replace(edit @learned[slot - innate_count], shape)
+  Growth { slot, forgotten: forgotten.name }
+}
+
+// Marks a learned shape as kept, or takes its mark away.
+pub fn Bowl.set_kept(edit self, slot: Int, is_kept: Bool) {
+  require innate_count <= slot < innate_count + @learned.size
+  spec position = slot - innate_count
+  spec shape = (old @learned)[position]
+  claim fails == (is_kept and not shape.is_kept and kept_count(old @learned) == 4)
+  claim if fails { identical(self, old self) }
+  claim identical(self, Bowl { ..old self, learned: @learned })
+  claim if succeeds {
+    @learned == (old @learned).with_item_at(position, Learned { ..shape, is_kept })
+  }
+
+  if @learned[slot - innate_count].is_kept == is_kept { return }
+  if is_kept and kept_count(@learned) == max_kept { fail Refusal.keeps_enough }
+  @learned[slot - innate_count].is_kept = is_kept
 }
 
 pub fn Bowl.rename(edit self, name: Str) {
@@ -293,14 +348,12 @@ pub fn Bowl.wake(edit self, now: Moment, seed: u32) -> Int {
   count
 }
 
-fn least_loved(shapes: [Learned]) -> Int {
-  require not shapes.is_empty()
-  claim 0 <= result < shapes.size
-  claim every shape in shapes { shapes[result].love <= shape.love }
-
-  var least = 0
+fn least_loved_unkept(shapes: [Learned]) -> Int? {
+  var least: Int? = none
   for i, shape in shapes {
-    if shape.love < shapes[least].love { least = i }
+    if shape.is_kept { continue }
+    if least is some(best) and shapes[best].love <= shape.love { continue }
+    least = i
   }
 
   least

@@ -24,10 +24,12 @@ pub fn Lesson.figure(self) -> Figure { @fragment.figure(@memory.drawing) }
 
 // A learned shape has no outline of its own. That's worked out from its lessons each time, so the
 // shape can't be parted from the drawings that taught it.
-pub data Learned { name: Text, lessons: List<Lesson>, love: Love }
+pub data Learned { name: Text, lessons: List<Lesson>, love: Love, is_kept: Bool = false }
   where lessons.size == lessons_needed and are_from_different_drawings(lessons)
 
 pub Learned is Json
+
+pub fn kept_count(learned: [Learned]) -> Int { learned.count(shape => shape.is_kept) }
 
 // The name in each place of a vocabulary that has learned these shapes.
 pub fn names_in(learned: [Learned]) -> List<Text> { innate_names + learned.map(each => each.name) }

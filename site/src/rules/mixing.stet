@@ -55,7 +55,7 @@ pub fn mixed_shapes(first: [Learned], second: [Learned], room: Size) -> List<Lea
     }
 
     if mixed.size < room and not mixed.any(other => are_alike(shape, other)) {
-      mixed.push(Learned { ..shape, name: numbered(shape.name, names_in(mixed)) })
+      mixed.push(Learned { ..shape, name: numbered(shape.name, names_in(mixed)), is_kept: false })
     }
   }
 

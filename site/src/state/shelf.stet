@@ -75,6 +75,10 @@ pub fn rename_shape(slot: Int, name: Str) {
   @stored.change(@open_key, each => each.rename_shape(slot, name))
 }
 
+pub fn set_kept(slot: Int, is_kept: Bool) {
+  _ = @stored.change(@open_key, each => each.set_kept(slot, is_kept))
+}
+
 pub fn bowl_at(key: Str) -> Bowl? { @stored.all.get(key) }
 pub fn open(key: Str) { @open_key = key }
 pub fn remove(key: Str) { @stored.remove(key) }

@@ -6,6 +6,7 @@ import ../rules/shapes { innate_count }
 import ../scene/colors { tint_of }
 import ../state/shelf
 import ../state/stage
+import ./fates { Keeping }
 import ./naming { NameField }
 import ./pictures { Glyph, Ink }
 
@@ -25,6 +26,7 @@ pub view Origins(slot: Int) {
       <p>"Every sea is born knowing this shape, and never forgets it. No drawing taught it."</p>
     } else {
       <Teachers learned={shelf.bowl.learned[slot - innate_count]} slot={slot}/>
+      <Keeping slot={slot}/>
     }
     <footer>
       if slot >= innate_count {

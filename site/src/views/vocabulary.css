@@ -5,6 +5,7 @@ li { margin: 0; }
 .vacant { border: 1px dashed var(--hairline); border-radius: 10px; }
 
 .places button {
+  position: relative;
   display: grid;
   grid-template-columns: minmax(0, 1fr);
   grid-template-rows: auto auto 0.9rem;
@@ -24,6 +25,10 @@ li { margin: 0; }
 
 .name { max-width: 100%; overflow: hidden; font: 0.85rem/1.4 var(--font-heading); text-overflow: ellipsis; white-space: nowrap; }
 small { color: var(--mist); font-size: 0.68rem; line-height: 1.2; }
+
+/* A mark sits on its card's top edge, so the cards stay still when it moves. */
+.mark { position: absolute; top: -0.4rem; padding: 0 0.3rem; border-radius: 0.5rem; background: #ffc2a8; color: var(--night); font-weight: 600; white-space: nowrap; }
+.mark.kept { background: #6fe3d4; }
 
 meter { width: 70%; height: 4px; border: 0; background: none; }
 meter::-webkit-meter-bar { height: 4px; border: 0; background: var(--hairline); }

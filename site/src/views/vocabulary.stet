@@ -30,11 +30,14 @@ fn is_focus_showing() -> Bool { document.query_selector(":focus-visible") is not
 
 view Place(slot: Int) {
   shape = shelf.vocabulary.get(slot) else return
+  is_kept = shelf.bowl.learned.get(slot - innate_count)?.is_kept == true
+  mark: Str? = if is_kept { "kept" } else if shelf.bowl.next_to_go() == slot { "next to go" } else { none }
 
   <li class.fresh={stage.news is :learned(learned, _) and learned.slot == slot}>
     <button
       class="plain"
       aria-label={shape.name}
+      aria-description={mark}
       on.click={stage.examine(slot)}
       on.pointerenter={stage.spotlight(slot)}
       on.pointerleave={stage.spotlight(none)}
@@ -48,6 +51,7 @@ view Place(slot: Int) {
       } else {
         <meter aria-label="Love for {shape.name}" max={max_love} value={shape.love}></meter>
       }
+      if mark is some(words) { <small class="mark" class.kept={is_kept}>{words}</small> }
     </button>
   </li>
 }
@@ -65,7 +69,7 @@ view Stirrings() {
   <p class="aside">
     if @notions.is_empty() { "Nothing just now. " }
     "A piece that turns up in {lessons_needed} different drawings becomes a shape, one at each feeding."
-    if shelf.vocabulary.size == vocabulary_size { " The least loved is then forgotten." }
+    if shelf.vocabulary.size == vocabulary_size { " The least loved that isn't kept is then forgotten." }
   </p>
 }
 

@@ -1,0 +1,77 @@
+// Shapes that go by letters and all look different, and bowls that are set up with them.
+import json
+import ./bowl { Bowl, Growth }
+import ./fitting { resembles }
+import ./fragments { Fragment, Stretch }
+import ./lessons { Learned, Lesson, Memory, names_in }
+import ./samples { at, drawing_of, memory_of, noon, three_times }
+import ./shapes { innate_shapes }
+import ./vector { Vector }
+
+pub const alphabet = "ABCDEFGHIJKLMNOPQRSTUVWXYZ"
+
+// Each letter's stroke runs through these keys of a telephone's keypad.
+const routes: List<Text> = [
+  "1379", "17593", "1793", "1371", "13971", "179", "183", "13972", "134679", "71935", "26849",
+  "13964", "47293", "1973", "31795", "74269", "14369", "7136", "1539", "28461", "174639", "8213",
+  "12895", "4183", "39184", "15273",
+]
+
+pub fn stroke_of(letter: Str) -> List<Vector> {
+  route = routes[alphabet.find(letter[0]) else panic("not a letter")]
+  route.bytes.map(key => at(200 + Int(key - '1') % 3 * 200, 200 + Int(key - '1') / 3 * 200))
+}
+
+// The shape that three drawings of the letter's stroke would teach. Its love is out of 100.
+pub fn letter(name: Str, love: Int = 50) -> Learned {
+  lessons = three_times(stroke_of(name)).reversed().map(stroke => {
+    memory = memory_of([stroke])
+    spine = Stretch { stroke: 0, first: 0, last: memory.drawing.ink() - 1 }
+    Lesson { memory, fragment: Fragment { spine } }
+  })
+
+  Learned { name, lessons, love: love * 10 }
+}
+
+// Their names have spaces between them.
+pub fn letters(names: Str) -> List<Learned> { names.words().list().map(name => letter(name)) }
+
+pub fn bowl_of(learned: [Learned], memories: [Memory] = []) -> Bowl {
+  json.decode<Bowl>(json.fill(`{"name":"Letters","filled_at":?,"visited_at":?,"learned":?,"memories":?}`, noon, noon, learned, memories))
+}
+
+pub fn names_of(shapes: [Learned]) -> Text { shapes.map(shape => shape.name).join(" ") }
+
+pub fn slot_of(bowl: Bowl, name: Str) -> Int {
+  names_in(bowl.learned).find_where(each => each == name) else panic("no shape has that name")
+}
+
+pub fn keep(edit bowl: Bowl, names: Str) {
+  for name in names.words() { bowl.set_kept(slot_of(bowl, name), true) }
+}
+
+// Feeds the letter's three drawings, and gives the new shape that letter for a name.
+pub fn teach(edit bowl: Bowl, name: Str) -> Growth {
+  for stroke in three_times(stroke_of(name)) {
+    if bowl.feed(drawing_of([stroke]), noon) is some(growth) {
+      bowl.rename_shape(growth.slot, name)
+      return growth
+    }
+  }
+
+  panic("three drawings teach a shape")
+}
+
+test "no two letters look alike, and none looks like a shape that a sea is born with" {
+  shapes = innate_shapes() + List.filled_by(26, i => letter(alphabet[i..i + 1]).shape())
+  var alike = List<Text>()
+  for one in shapes {
+    for other in shapes {
+      if one.name != other.name and resembles(one.figure, other.figure) {
+        alike.push("{one.name} {other.name}")
+      }
+    }
+  }
+
+  expect alike == []
+}
