@@ -1,7 +1,7 @@
 import test_tabs { css, role }
 import ./rules/letters { bowl_of, keep, letter, letters, stroke_of }
 import ./rules/samples { drawing_of, noon, three_times }
-import ./visitor { arrive, arrive_at, choose_for, draw, marks, names, news }
+import ./visitor { arrive, arrive_at, choose_for, draw, marks, names, news, sunken }
 
 with test_tabs
 
@@ -23,6 +23,7 @@ test "keeping the next to go moves that mark on, and a new shape takes the other
   expect not names(tab).has("B") and news(tab).contains("To make room, it forgot B.")
   expect marks(tab) == ["A: kept", "C: next to go"]
   expect tab.attribute(css("[aria-label='Love for A']"), "value") == "17"
+  expect sunken(tab) == "B"
 }
 
 test "a fifth shape can't be kept until another isn't, and the marks outlast a reload" {

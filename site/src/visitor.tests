@@ -54,6 +54,12 @@ pub fn marks(tab: BrowserTab) -> List<Text> {
   List.filled_by(marked.size, i => "{marked[i]}: {words[i]}")
 }
 
+// The names in the deep, which leaves that leaf of the notes open.
+pub fn sunken(tab: BrowserTab) -> Text {
+  tab.click("The deep")
+  tab.texts(css(".sunken .name")).join(" ")
+}
+
 // Presses a button in a shape's dialog, and closes that if it's still open.
 pub fn choose_for(tab: BrowserTab, shape: Str, button: Str) {
   tab.click(shape)

@@ -2,7 +2,7 @@
 import json { Json }
 import ./drawing { Drawing }
 import ./dreams { Dream, dream_up }
-import ./lessons { Learned, Love, Memory, has_own_name, kept_count, max_love, names_in }
+import ./lessons { Learned, Love, Memory, Sunken, has_own_name, kept_count, max_love, names_in }
 import ./mixing {
   are_all_unlike, has_favorites, is_among, is_heir, is_inherited, is_remembered, mixed_memories,
   mixed_shapes,
@@ -15,6 +15,7 @@ import ./shapes { Shape, innate_count, innate_shapes }
 pub const vocabulary_size = 12
 pub const max_memories = 24
 pub const max_kept = 4
+pub const max_sunken = 9
 const max_learned = vocabulary_size - innate_count
 
 // A sea that's left alone dreams once in each of these spells.
@@ -31,6 +32,8 @@ pub type Bowl {
   // The names of the bowls that it was poured from, if it was.
   pub readonly parents: List<Text> = [],
   pub readonly learned: List<Learned> = [],
+  // The last shapes to sink, newest first.
+  pub readonly deep: List<Sunken> = [],
   // The latest drawings, newest first.
   pub readonly memories: List<Memory> = [],
   // The latest dreams, newest first.
@@ -39,6 +42,7 @@ pub type Bowl {
 }
   claim @learned.size <= max_learned
   claim kept_count(@learned) <= max_kept
+  claim @deep.size <= max_sunken
   claim @memories.size <= max_memories
   claim @dreams.size <= max_dreams
   claim every dream in @dreams { dream.fits(innate_count + @learned.size) }
@@ -185,6 +189,13 @@ pub fn Bowl.feed(edit self, drawing: Drawing, now: Moment) -> Growth? {
       }
   }
 
+  // A forgotten shape sinks with its drawings, and nothing else changes the deep.
+  claim @deep == if result is some(growth) and old @learned.size == max_learned {
+    with_newest((old @learned)[growth.slot - innate_count], old @deep)
+  } else {
+    old @deep
+  }
+
   // The dreams of a forgotten shape fade, so none comes to show the new one. The others stay.
   claim if result is none { @dreams == old @dreams }
   claim if result is some(growth) {
@@ -195,6 +206,7 @@ pub fn Bowl.feed(edit self, drawing: Drawing, now: Moment) -> Growth? {
   claim identical(self, Bowl {
     ..old self,
     learned: @learned,
+    deep: @deep,
     memories: @memories,
     dreams: @dreams,
   })
@@ -267,8 +279,8 @@ spec fn outlasts(shape: Learned, position: Int, other_love: Int, other_position:
     or (shape.love == other_love and position > other_position)
 }
 
-// In a full vocabulary, the new shape takes the place of the next to go, and the dreams of that one
-// fade with it.
+// In a full vocabulary, the new shape takes the place of the next to go, which sinks. The dreams of
+// that one fade.
 fn Bowl.learn(edit self, shape: Learned) -> Growth {
   require not shape.is_kept
 
@@ -279,7 +291,18 @@ fn Bowl.learn(edit self, shape: Learned) -> Growth {
 
   @dreams.retain(dream => not dream.uses(slot))
   forgotten = replace(edit @learned[slot - innate_count], shape)
+  @sink(forgotten)
   Growth { slot, forgotten: forgotten.name }
+}
+
+fn Bowl.sink(edit self, shape: Learned) {
+  @deep.insert(0, shape.sunken())
+  @deep.truncate(max_sunken)
+}
+
+// The deep once this shape has sunk. A tenth pushes the oldest out.
+spec fn with_newest(shape: Learned, deep: [Sunken]) -> [Sunken] {
+  [shape.sunken()] + deep[..min(deep.size, 8)]
 }
 
 // Marks a learned shape as kept, or takes its mark away.

@@ -29,6 +29,18 @@ pub data Learned { name: Text, lessons: List<Lesson>, love: Love, is_kept: Bool 
 
 pub Learned is Json
 
+// A shape in the deep. It has no love and no mark, and isn't a Shape that anything can be built from.
+pub data Sunken { name: Text, lessons: List<Lesson> }
+  where lessons.size == lessons_needed and are_from_different_drawings(lessons)
+
+pub Sunken is Json
+
+pub fn Learned.sunken(self) -> Sunken {
+  claim result.name == @name and identical(result.lessons, @lessons)
+
+  Sunken { name: @name, lessons: @lessons }
+}
+
 pub fn kept_count(learned: [Learned]) -> Int { learned.count(shape => shape.is_kept) }
 
 // The name in each place of a vocabulary that has learned these shapes.

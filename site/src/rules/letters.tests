@@ -1,6 +1,7 @@
 // Shapes that go by letters and all look different, and bowls that are set up with them.
 import json
 import ./bowl { Bowl, Growth }
+import ./dreams { Dream }
 import ./fitting { resembles }
 import ./fragments { Fragment, Stretch }
 import ./lessons { Learned, Lesson, Memory, names_in }
@@ -36,10 +37,24 @@ pub fn letter(name: Str, love: Int = 50) -> Learned {
 // Their names have spaces between them.
 pub fn letters(names: Str) -> List<Learned> { names.words().list().map(name => letter(name)) }
 
-pub fn bowl_of(learned: [Learned], memories: [Memory] = []) -> Bowl {
-  json.decode<Bowl>(json.fill(`{"name":"Letters","filled_at":?,"visited_at":?,"learned":?,"memories":?}`, noon, noon, learned, memories))
+pub fn bowl_of(
+  learned: [Learned],
+  deep: [Learned] = [],
+  memories: [Memory] = [],
+  dreams: [Dream] = [],
+) -> Bowl {
+  json.decode<Bowl>(json.fill(
+    `{"name":"Letters","filled_at":?,"visited_at":?,"learned":?,"deep":?,"memories":?,"dreams":?}`,
+    noon,
+    noon,
+    learned,
+    deep.map(shape => shape.sunken()),
+    memories,
+    dreams,
+  ))
 }
 
+pub fn deep_of(bowl: Bowl) -> Text { bowl.deep.map(shape => shape.name).join(" ") }
 pub fn names_of(shapes: [Learned]) -> Text { shapes.map(shape => shape.name).join(" ") }
 
 pub fn slot_of(bowl: Bowl, name: Str) -> Int {

@@ -82,7 +82,7 @@ view News() {
       shape = shelf.vocabulary.get(learned.slot) else return
       <p class="news learned">
         "It has learned a new shape, {shape.name}."
-        if forgotten is some(name) { " To make room, it forgot {name}." }
+        if forgotten is some(name) { " To make room, it forgot {name}. That has sunk to the deep." }
         " "
         <button class="link" on.click={stage.examine(learned.slot)}>
           "See where it came from"

@@ -1,4 +1,4 @@
-// The scientist's notes on the open bowl: what it knows, remembers and has dreamed.
+// The scientist's notes on the open bowl: what it knows, remembers, has dreamed and has forgotten.
 import icons { Icon }
 import widgets/relative_time { RelativeTime }
 import widgets/tabs
@@ -8,6 +8,7 @@ import ../rules/lessons { Memory }
 import ../rules/sculpting { figure_at }
 import ../state/shelf
 import ../state/stage
+import ./deep { Deep }
 import ./pictures { Ink, Tinted }
 import ./vocabulary { Vocabulary }
 
@@ -15,6 +16,7 @@ table Leaf | title: Str {
   shapes   | "Shapes"
   drawings | "Drawings"
   dreams   | "Dreams"
+  deep     | "The deep"
 }
 
 pub view Notebook() {
@@ -35,6 +37,7 @@ pub view Notebook() {
         :shapes => <Vocabulary/>
         :drawings => <Drawings/>
         :dreams => <Dreams/>
+        :deep => <Deep key={shelf.open_key}/>
       }
     </tabs.Panel>
     if shelf.bowl.parents is [first, second] {

@@ -1,7 +1,7 @@
 // Where a shape came from: the drawings that taught it, with the piece that it took from each.
 import locale
 import widgets/dialog
-import ../rules/lessons { Learned, Lesson, max_love }
+import ../rules/lessons { Lesson, Sunken, figure_taught_by, max_love }
 import ../rules/shapes { innate_count }
 import ../scene/colors { tint_of }
 import ../state/shelf
@@ -9,6 +9,9 @@ import ../state/stage
 import ./fates { Keeping }
 import ./naming { NameField }
 import ./pictures { Glyph, Ink }
+
+// A sunken shape has no color of its own, so its pieces are marked in this one.
+const deep_hue = 200
 
 pub view Origins(slot: Int) {
   shape = shelf.vocabulary.get(slot) else return
@@ -25,7 +28,10 @@ pub view Origins(slot: Int) {
     if slot < innate_count {
       <p>"Every sea is born knowing this shape, and never forgets it. No drawing taught it."</p>
     } else {
-      <Teachers learned={shelf.bowl.learned[slot - innate_count]} slot={slot}/>
+      <Teachers lessons={shelf.bowl.learned[slot - innate_count].lessons} hue={tint_of(slot).hue}/>
+      <p class="aside">
+        "The sea's love for it is {shape.love * 100 / max_love} out of 100. That grows as the shape explains drawings, and fades when it doesn't."
+      </p>
       <Keeping slot={slot}/>
     }
     <footer>
@@ -41,22 +47,31 @@ pub view Origins(slot: Int) {
   </dialog.Dialog>
 }
 
-view Teachers(learned: Learned, slot: Int) {
-  <p>"These drawings taught it. The shape is a blend of the pieces that are marked."</p>
-  <ol class="teachers">
-    for i, lesson in learned.lessons.reversed() key i { <Teacher lesson={lesson} slot={slot}/> }
-  </ol>
-  <p class="aside">
-    "The sea's love for it is {learned.love * 100 / max_love} out of 100. That grows as the shape explains drawings, and fades when it doesn't."
-  </p>
+pub view SunkenOrigins(shape: Sunken, on.close) {
+  <dialog.Dialog class="origins" aria-label="Where {shape.name} came from" on.close={on.close()}>
+    <header>
+      <Glyph figure={figure_taught_by(shape.lessons)}/>
+      <h2>{shape.name}</h2>
+    </header>
+    <Teachers lessons={shape.lessons} hue={deep_hue}/>
+    <p class="aside">"It lies in the deep, and plays no part in copies or dreams."</p>
+    <footer><button type="button" autofocus on.click={on.close()}>"Close"</button></footer>
+  </dialog.Dialog>
 }
 
-view Teacher(lesson: Lesson, slot: Int) {
+view Teachers(lessons: [Lesson], hue: Int) {
+  <p>"These drawings taught it. The shape is a blend of the pieces that are marked."</p>
+  <ol class="teachers">
+    for i, lesson in lessons.reversed() key i { <Teacher lesson={lesson} hue={hue}/> }
+  </ol>
+}
+
+view Teacher(lesson: Lesson, hue: Int) {
   memory = lesson.memory
 
   <li>
     <svg viewBox="0 0 1000 1000" role="img" aria-label="A drawing, with one piece marked">
-      <g class="marked" style.color="hsl({tint_of(slot).hue} 95% 62%)">
+      <g class="marked" style.color="hsl({hue} 95% 62%)">
         for i, stretch in lesson.fragment.stretches() key i {
           <Ink specks={stretch.specks(memory.drawing)}/>
         }
