@@ -32,6 +32,8 @@ pub type Bowl {
   // The names of the bowls that it was poured from, if it was.
   pub readonly parents: List<Text> = [],
   pub readonly learned: List<Learned> = [],
+  // Which of the twelve colors each place has. A shape takes its color along when it moves.
+  pub readonly colors: List<Int> = [0, 1, 2, 3, 4, 5, 6, 7, 8, 9, 10, 11],
   // The last shapes to sink, newest first.
   pub readonly deep: List<Sunken> = [],
   // The latest drawings, newest first.
@@ -42,6 +44,9 @@ pub type Bowl {
 }
   claim @learned.size <= max_learned
   claim kept_count(@learned) <= max_kept
+  claim @colors.size == vocabulary_size and every i, color in @colors {
+    0 <= color < vocabulary_size and not @colors[..i].has(color)
+  }
   claim @deep.size <= max_sunken
   claim @memories.size <= max_memories
   claim @dreams.size <= max_dreams
@@ -57,7 +62,10 @@ pub Bowl is Json
 pub data Growth { slot: Int, forgotten: Text? }
 
 // Why a bowl won't do as it's asked.
-pub type Refusal = keeps_enough
+pub type Refusal = keeps_enough | is_kept
+
+// Letting a shape go would push this one out of the deep, and nobody has agreed to that.
+pub data WouldLose { oldest: Sunken }
 
 pub fn Bowl.new(name: Str, now: Moment) -> Bowl { Bowl { name, filled_at: now, visited_at: now } }
 
@@ -320,6 +328,56 @@ pub fn Bowl.set_kept(edit self, slot: Int, is_kept: Bool) {
   if @learned[slot - innate_count].is_kept == is_kept { return }
   if is_kept and kept_count(@learned) == max_kept { fail Refusal.keeps_enough }
   @learned[slot - innate_count].is_kept = is_kept
+}
+
+// Sinks a learned shape. If that would push another out of the deep, the caller has to name it.
+pub fn Bowl.let_go(edit self, slot: Int, may_lose: Sunken?) {
+  require innate_count <= slot < innate_count + @learned.size
+  spec position = slot - innate_count
+  spec shape = (old @learned)[position]
+  claim fails == (shape.is_kept or (old @deep.size == 9 and may_lose != (old @deep)[8]))
+  claim if fails { identical(self, old self) }
+  claim if succeeds {
+    @learned == (old @learned)[..position] + (old @learned)[position + 1..]
+      and @deep == with_newest(shape, old @deep)
+  }
+
+  // Nothing goes for good but what was named.
+  claim every sunken in old @deep { @deep.has(sunken) or may_lose == sunken }
+
+  // Every other shape keeps its color.
+  claim if succeeds {
+    every i in 0..innate_count + @learned.size {
+      @colors[i] == (old @colors)[if i < slot { i } else { i + 1 }]
+    }
+  }
+
+  // Its dreams fade, and the others follow their shapes.
+  claim if succeeds {
+    @dreams == (old @dreams).filter(dream => not dream.uses(slot)).map(dream => dream.without(slot))
+  }
+
+  // It isn't a feeding, or a visit.
+  claim identical(self, Bowl {
+    ..old self,
+    learned: @learned,
+    colors: @colors,
+    deep: @deep,
+    dreams: @dreams,
+  })
+
+  if @learned[slot - innate_count].is_kept { fail Refusal.is_kept }
+  if @deep.get(max_sunken - 1) is some(oldest) and may_lose != oldest {
+    fail WouldLose { oldest }
+  }
+
+  @dreams = @dreams.filter(dream => not dream.uses(slot)).map(dream => dream.without(slot))
+  gone = @learned.remove(slot - innate_count)
+
+  // Its color goes to the first free place, so it has that again if it comes straight back.
+  color = @colors.remove(slot)
+  @colors.insert(innate_count + @learned.size, color)
+  @sink(gone)
 }
 
 pub fn Bowl.rename(edit self, name: Str) {

@@ -20,6 +20,20 @@ pub Dream is Json
 pub fn Dream.uses(self, slot: Int) -> Bool { slot == @body or slot == @limb or slot == @trim }
 pub fn Dream.fits(self, size: Int) -> Bool { @body < size and @limb < size and @trim < size }
 
+// The same dream, once a shape that isn't in it has left, and the later ones have moved up a place.
+pub fn Dream.without(self, gone: Int) -> Dream {
+  require gone >= 0 and not @uses(gone)
+
+  Dream {
+    ..self,
+    body: moved_up(@body, gone),
+    limb: moved_up(@limb, gone),
+    trim: moved_up(@trim, gone),
+  }
+}
+
+fn moved_up(slot: Size, gone: Size) -> Size { if slot > gone { slot - 1 } else { slot } }
+
 // The better loved a shape is, the more often it's dreamed of.
 pub fn dream_up(vocabulary: [Shape], seed: u32, now: Moment) -> Dream {
   require vocabulary.size >= 2

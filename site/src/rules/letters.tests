@@ -65,6 +65,13 @@ pub fn keep(edit bowl: Bowl, names: Str) {
   for name in names.words() { bowl.set_kept(slot_of(bowl, name), true) }
 }
 
+pub fn let_go(edit bowl: Bowl, name: Str) { bowl.let_go(slot_of(bowl, name), none) }
+
+// A tree whose trunk, boughs and leaves are the shapes in these places.
+pub fn dream_of(body: Size, limb: Size, trim: Size) -> Dream {
+  Dream { form: :tree, body, limb, trim, seed: u32(body * 144 + limb * 12 + trim), dreamed_at: noon }
+}
+
 // Feeds the letter's three drawings, and gives the new shape that letter for a name.
 pub fn teach(edit bowl: Bowl, name: Str) -> Growth {
   for stroke in three_times(stroke_of(name)) {

@@ -1,8 +1,13 @@
 // How shapes sink to the deep, and come back from it.
 import json
-import ./bowl { Bowl }
-import ./letters { bowl_of, deep_of, letter, letters, stroke_of, teach }
+import ./bowl { Bowl, Refusal, WouldLose }
+import ./figure { Figure }
+import ./lessons { Sunken }
+import ./letters {
+  bowl_of, deep_of, dream_of, keep, let_go, letter, letters, names_of, slot_of, stroke_of, teach,
+}
 import ./samples { drawing_of, noon, three_times }
+import ./sculpting { figure_at }
 
 test "a forgotten shape sinks with its drawings, and a tenth pushes the oldest out" {
   learned = letters("A B") + [letter("C", 1), letter("D", 2)].list() + letters("E F G H I")
@@ -32,4 +37,50 @@ test "a saved bowl keeps its deep, and can't be read with a tenth there, or one 
   (shape, lesson) = (json.encode(bowl.deep[0]), json.encode(bowl.deep[0].lessons[0]))
   expect json.try_decode<Bowl>(text.replace(shape, "{shape},{shape}")) is none
   expect json.try_decode<Bowl>(text.replace(lesson + ",", "")) is none
+}
+
+// Each piece of a dream, in its place and with its color.
+fn picture_of(bowl: Bowl, dream: Int) -> List<(Figure, Int)> {
+  vocabulary = bowl.vocabulary()
+  bowl.dreams[dream].placements(vocabulary)
+    .map(each => (figure_at(vocabulary, each), bowl.colors[each.slot]))
+}
+
+test "letting a shape go fades its dreams, and another dream looks just as it did" {
+  var bowl = bowl_of(letters("A B C"), dreams: [dream_of(3, 0, 0), dream_of(4, 5, 1)])
+  before = picture_of(bowl, 1)
+  let_go(edit bowl, "A")
+  expect names_of(bowl.learned) == "B C" and deep_of(bowl) == "A"
+  expect bowl.dreams.size == 1 and picture_of(bowl, 0) == before
+
+  // The next shape has the place and the color that were freed.
+  expect bowl.colors[teach(edit bowl, "D").slot] == 3 and picture_of(bowl, 0) == before
+}
+
+test "a shape can't be let go while it's kept" {
+  var bowl = bowl_of(letters("A B"))
+  keep(edit bowl, "A")
+  expect let_go(edit bowl, "A") fails Refusal.is_kept
+  expect names_of(bowl.learned) == "A B" and deep_of(bowl) == ""
+}
+
+test "letting go pushes a shape out of the deep only if that very one is named" {
+  var bowl = bowl_of(letters("A B"), deep: letters("R S T U V W X Y"))
+  let_go(edit bowl, "A")
+  for wrong in [none, some(letter("X").sunken())] {
+    expect bowl.let_go(3, wrong) fails WouldLose { oldest: Sunken { name: "Y", .. } }
+  }
+
+  bowl.let_go(3, letter("Y").sunken())
+  expect bowl.learned == [] and deep_of(bowl) == "B A R S T U V W X"
+}
+
+test "a saved bowl keeps its colors, and can't be read if one is missing, doubled or unknown" {
+  var bowl = bowl_of(letters("A B C"))
+  let_go(edit bowl, "A")
+  text = json.encode(bowl)
+  expect json.try_decode<Bowl>(text)?.colors == some([0, 1, 2, 4, 5, 3, 6, 7, 8, 9, 10, 11])
+  for damage in ["10]", "10,10]", "10,12]", "10,-1]"] {
+    expect json.try_decode<Bowl>(text.replace("10,11]", damage)) is none
+  }
 }

@@ -1,5 +1,5 @@
-// Each place in the vocabulary has a color, on the canvas and in the lists alike. The innate shapes
-// are as pale as plain foam, so whatever the sea has learned stands out.
+// A bowl gives each of its shapes one of twelve colors, on the canvas and in the lists alike. The
+// innate shapes are as pale as plain foam, so whatever the sea has learned stands out.
 import ../rules/lessons { Learned }
 
 pub data Tint { hue: Int, saturation: Int, lightness: Int }
@@ -11,12 +11,12 @@ const innate_hues = [205, 170, 250]
 const learned_hues = [38, 335, 110, 266, 10, 62, 192, 305, 215]
 const learned_lightnesses = [77, 77, 77, 67, 60, 77, 77, 58, 66]
 
-pub fn tint_of(slot: Int) -> Tint {
-  if slot < innate_hues.size {
-    return Tint { hue: innate_hues[slot], saturation: 70, lightness: 86 }
+pub fn tint_of(color: Int) -> Tint {
+  if color < innate_hues.size {
+    return Tint { hue: innate_hues[color], saturation: 70, lightness: 86 }
   }
 
-  i = slot - innate_hues.size
+  i = color - innate_hues.size
   Tint { hue: learned_hues[i], saturation: 92, lightness: learned_lightnesses[i] }
 }
 

@@ -29,7 +29,7 @@ pub data Strand {
   starts_at: F64,
 }
 
-// Each part is its shape in its pose, and has that shape's place, which gives it its color.
+// Each part is its shape in its pose, and has that shape's place, by which it's given its color.
 pub fn parts_of(vocabulary: [Shape], placements: [Placement]) -> List<Part> {
   claim result.size == placements.size
   claim every i, placement in placements {

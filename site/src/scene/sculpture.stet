@@ -3,7 +3,7 @@ import browser
 import math { tau }
 import ../rules/vector { Vector }
 import ./brush { stroke, trace_ellipse, trace_path }
-import ./colors { Tint, tint_of }
+import ./colors { Tint }
 import ./foam { Breeze, Strand }
 import ./layout { surface, surface_radius }
 
@@ -29,9 +29,8 @@ pub fn bubble_sprite(tint: Tint) -> OffscreenCanvas {
 }
 
 // Everything about a strand but its bubbles: its stalk, its reflection and the light inside it.
-pub fn paint_frame(pen: CanvasRenderingContext2D, strand: Strand, age: F64, breeze: Breeze) {
-  tint = tint_of(strand.slot)
-  paint_stalk(pen, strand, age, breeze)
+pub fn paint_frame(pen: CanvasRenderingContext2D, strand: Strand, tint: Tint, age: F64, breeze: Breeze) {
+  paint_stalk(pen, strand, tint, age, breeze)
   count = (strand.grown(age) * F64(strand.path.size)).to_int_clamped(0, strand.path.size)
   path = strand.path[..count].map(point => breeze.moves(point))
   trace_path(pen, path)
@@ -53,10 +52,9 @@ fn reflected(point: Vector, time: F64) -> Vector {
 }
 
 // A stalk is a thread of water, which flares where it leaves the surface.
-fn paint_stalk(pen: CanvasRenderingContext2D, strand: Strand, age: F64, breeze: Breeze) {
+fn paint_stalk(pen: CanvasRenderingContext2D, strand: Strand, tint: Tint, age: F64, breeze: Breeze) {
   risen = (age - strand.starts_at).clamp(0.0, 1.0)
   if risen == 0.0 { return }
-  tint = tint_of(strand.slot)
   foot = strand.foot
   top = foot.toward(breeze.moves(strand.lowest), 1.0 - (1.0 - risen).powi(3))
   bend = foot.toward(top, 0.55).y

@@ -5,22 +5,22 @@ import ../rules/figure { Pose }
 import ../rules/shapes { Shape }
 import ../rules/vector { Vector, heading }
 import ./brush { glow, stroke, trace_ellipse, trace_path }
-import ./colors { tint_of }
+import ./colors { Tint, tint_of }
 import ./layout { bowl_depth, rim, rim_radius, surface, surface_radius }
 
 const outside = Vector { x: rim_radius.x, y: bowl_depth }
 
 // Everything that's behind the sculpture.
-pub fn paint_bowl(pen: CanvasRenderingContext2D, hue: Int, vocabulary: [Shape], time: F64) {
+pub fn paint_bowl(pen: CanvasRenderingContext2D, hue: Int, vocabulary: [Shape], colors: [Int], time: F64) {
   glow(pen, surface - Vector { y: 130.0 }, Vector { x: 358.0, y: 320.0 }, hue, 0.15)
   glow(pen, rim + Vector { y: bowl_depth + 2.0 }, Vector { x: 270.0, y: 24.0 }, hue, 0.5)
   trace_ellipse(pen, rim, rim_radius, from: pi)
   stroke(pen, "rgb(200 230 255 / 0.28)", 2.0)
-  paint_depths(pen, hue, vocabulary, time)
+  paint_depths(pen, hue, vocabulary, colors, time)
   paint_surface(pen, hue, time)
 }
 
-fn paint_depths(pen: CanvasRenderingContext2D, hue: Int, vocabulary: [Shape], time: F64) {
+fn paint_depths(pen: CanvasRenderingContext2D, hue: Int, vocabulary: [Shape], colors: [Int], time: F64) {
   water = pen.create_linear_gradient(0, surface.y, 0, rim.y + bowl_depth)
   water.add_color_stop(0, "hsl({hue} 72% 30%)")
   water.add_color_stop(0.55, "hsl({hue + 8} 70% 16%)")
@@ -44,7 +44,7 @@ fn paint_depths(pen: CanvasRenderingContext2D, hue: Int, vocabulary: [Shape], ti
     0.3,
   )
   paint_motes(pen, time)
-  for slot, shape in vocabulary { paint_swimmer(pen, shape, slot, vocabulary.size, time) }
+  for slot, shape in vocabulary { paint_swimmer(pen, shape, tint_of(colors[slot]), slot, vocabulary.size, time) }
   pen.restore()
 }
 
@@ -65,7 +65,7 @@ fn paint_motes(pen: CanvasRenderingContext2D, time: F64) {
 }
 
 // The vocabulary circles slowly under the surface. A shape is larger as it passes the front.
-fn paint_swimmer(pen: CanvasRenderingContext2D, shape: Shape, slot: Int, school: Int, time: F64) {
+fn paint_swimmer(pen: CanvasRenderingContext2D, shape: Shape, tint: Tint, slot: Int, school: Int, time: F64) {
   n = F64(slot)
   orbit = heading(tau * n / F64(school) + time * 0.11 + 0.8)
   center = surface
@@ -77,8 +77,8 @@ fn paint_swimmer(pen: CanvasRenderingContext2D, shape: Shape, slot: Int, school:
 
   for path in shape.figure.placed(pose).paths() {
     trace_path(pen, path)
-    stroke(pen, tint_of(slot).css(0.1), 6.0)
-    stroke(pen, tint_of(slot).css(0.5 + orbit.y * 0.3), 1.6)
+    stroke(pen, tint.css(0.1), 6.0)
+    stroke(pen, tint.css(0.5 + orbit.y * 0.3), 1.6)
   }
 }
 

@@ -16,6 +16,7 @@ pub live is_ready = @stored.all.has(@open_key)
 // An empty bowl stands in for the moment before the shelf has loaded.
 pub live bowl = @stored.all.get(@open_key) else Bowl("", Moment.epoch())
 pub live vocabulary = @bowl.vocabulary()
+pub live colors = @bowl.colors
 
 pub data Label { key key: Text, name: Text, hue: Int, filled_at: Moment }
 

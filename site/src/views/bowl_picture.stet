@@ -11,8 +11,9 @@ import ../scene/vessel
 import ../state/shelf
 import ../state/stage
 
-// A sculpture, and the time on the picture's clock when it began to rise.
-data Raising { strands: List<Strand> = [], began: F64 = 0.0 }
+// A sculpture, and the time on the picture's clock when it began to rise. It has the colors that the
+// places had then, since shapes may move before it has fallen.
+data Raising { strands: List<Strand> = [], colors: List<Int> = [], began: F64 = 0.0 }
 
 // Any sculpture is complete by this age, in seconds.
 const full_age = 60.0
@@ -25,11 +26,11 @@ var is_hand_near = false
 live hue = water_hue(shelf.bowl.learned)
 
 task raise {
-  restart on stage.parts, stage.act
+  restart on stage.parts, shelf.colors, stage.act
 
   // A bowl that's being poured has to fill before it can raise anything.
   delay = if stage.news is :poured(_, _) { streams.pour_seconds } else { 0.0 }
-  next = Raising { strands: whip_up(stage.parts), began: @breeze.time + delay }
+  next = Raising { strands: whip_up(stage.parts), colors: shelf.colors, began: @breeze.time + delay }
   @falling = replace(edit @standing, next)
   if delay > 0.0 { @falling = Raising {} }
 }
@@ -43,7 +44,7 @@ fn animate(canvas: HTMLCanvasElement) {
   pen.line_cap = :round
   pen.line_join = :round
 
-  sprites = List.filled_by(vocabulary_size, slot => sculpture.bubble_sprite(tint_of(slot)))
+  sprites = List.filled_by(vocabulary_size, color => sculpture.bubble_sprite(tint_of(color)))
   stillness = window.match_media("(prefers-reduced-motion: reduce)")
   var last_frame = await Window.next_frame()
   loop {
@@ -62,7 +63,7 @@ fn advance(seconds: F64) {
 
 fn paint(pen: CanvasRenderingContext2D, sprites: [OffscreenCanvas], age: F64) {
   pen.clear_rect(0, 0, layout.width, layout.height)
-  vessel.paint_bowl(pen, @hue, shelf.vocabulary, @breeze.time)
+  vessel.paint_bowl(pen, @hue, shelf.vocabulary, shelf.colors, @breeze.time)
   if age < 0.0 and stage.news is :poured(first_hue, second_hue) {
     streams.paint_streams(pen, first_hue, second_hue, age + streams.pour_seconds)
   }
@@ -70,15 +71,17 @@ fn paint(pen: CanvasRenderingContext2D, sprites: [OffscreenCanvas], age: F64) {
   if age < sculpture.fall_seconds {
     age_at_fall = @standing.began - @falling.began
     for strand in @falling.strands {
-      sculpture.paint_falling(pen, strand, sprites[strand.slot], age_at_fall, age, @breeze)
+      sprite = sprites[@falling.colors[strand.slot]]
+      sculpture.paint_falling(pen, strand, sprite, age_at_fall, age, @breeze)
     }
   }
 
   is_spotlit = @standing.strands.any(strand => stage.spotlit == strand.slot)
   for strand in @standing.strands {
     pen.global_alpha = if is_spotlit and stage.spotlit != strand.slot { 0.16 } else { 1.0 }
-    sculpture.paint_frame(pen, strand, age, @breeze)
-    sculpture.paint_bubbles(pen, strand, sprites[strand.slot], age, @breeze)
+    color = @standing.colors[strand.slot]
+    sculpture.paint_frame(pen, strand, tint_of(color), age, @breeze)
+    sculpture.paint_bubbles(pen, strand, sprites[color], age, @breeze)
   }
 
   pen.global_alpha = 1.0

@@ -62,7 +62,7 @@ view Ingredient(slot: Int, children: view()) {
   shape = shelf.vocabulary[slot]
 
   <li on.pointerenter={stage.spotlight(slot)} on.pointerleave={stage.spotlight(none)}>
-    <Glyph figure={shape.figure} slot={slot}/>
+    <Glyph figure={shape.figure} color={shelf.colors[slot]}/>
     {shape.name}
     children()
   </li>

@@ -31,6 +31,7 @@ view Refused(why: Refusal) {
   <p class="alert warning" role="alert">
     match why {
       :keeps_enough => "A bowl can keep only {max_kept} shapes safe. Stop keeping another one first."
+      :is_kept => "It can't be let go while it's kept safe."
     }
   </p>
 }

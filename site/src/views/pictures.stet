@@ -14,20 +14,20 @@ pub view Ink(specks: [Speck], ...polyline) {
   <polyline points={specks.map(speck => "{speck.x},{speck.y}").join(" ")} .../>
 }
 
-// A figure in the color of its shape's place in the vocabulary.
-pub view Tinted(figure: Figure, slot: Int) {
-  tint = tint_of(slot)
+// A figure in one of a bowl's twelve colors.
+pub view Tinted(figure: Figure, color: Int) {
+  tint = tint_of(color)
 
   <g style.color="hsl({tint.hue} {tint.saturation}% {tint.lightness}%)">
     <Lines paths={figure.paths()}/>
   </g>
 }
 
-// A shape by itself. One that has no place yet takes the text's color.
-pub view Glyph(figure: Figure, slot: Int? = none) {
+// A shape by itself. One that isn't in a vocabulary takes the text's color.
+pub view Glyph(figure: Figure, color: Int? = none) {
   <svg class="shape-glyph" viewBox="-1.2 -1.2 2.4 2.4" aria-hidden="true">
-    if slot is some(place) {
-      <Tinted figure={figure} slot={place}/>
+    if color is some(own) {
+      <Tinted figure={figure} color={own}/>
     } else {
       <Lines paths={figure.paths()}/>
     }

@@ -76,7 +76,7 @@ view Contents(bowl: Bowl) {
     <SmallBowl hue={water_hue(bowl.learned)}/>
     <div class="learned">
       for i, shape in bowl.learned key i {
-        <Glyph figure={shape.shape().figure} slot={innate_count + i}/>
+        <Glyph figure={shape.shape().figure} color={bowl.colors[innate_count + i]}/>
       }
     </div>
     <small>{bowl.learned.size.with_noun("learned shape", "learned shapes")}</small>

@@ -44,7 +44,7 @@ view Place(slot: Int) {
       on.focus={if is_focus_showing() { stage.spotlight(slot) }}
       on.blur={stage.spotlight(none)}
     >
-      <Glyph figure={shape.figure} slot={slot}/>
+      <Glyph figure={shape.figure} color={shelf.colors[slot]}/>
       <span class="name">{shape.name}</span>
       if slot < innate_count {
         <small>"born with"</small>
