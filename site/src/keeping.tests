@@ -1,7 +1,7 @@
 import test_tabs { css, role }
 import ./rules/letters { bowl_of, keep, letter, letters, stroke_of }
 import ./rules/samples { drawing_of, noon, three_times }
-import ./visitor { arrive, arrive_at, choose_for, draw, marks, names, news, sunken }
+import ./visitor { arrive, arrive_at, choose_for, draw, love_for, marks, names, news, sunken }
 
 with test_tabs
 
@@ -22,7 +22,7 @@ test "keeping the next to go moves that mark on, and a new shape takes the other
   tab.click("Feed the sea")
   expect not names(tab).has("B") and news(tab).contains("To make room, it forgot B.")
   expect marks(tab) == ["A: kept", "C: next to go"]
-  expect tab.attribute(css("[aria-label='Love for A']"), "value") == "17"
+  expect love_for(tab, "A") == "17"
   expect sunken(tab) == "B"
 }
 
@@ -36,6 +36,11 @@ test "a fifth shape can't be kept until another isn't, and the marks outlast a r
   expect tab.has_text(role(:alert), "A bowl can keep only 4 shapes safe.")
   tab.click("Close")
   expect marks(tab) == ["A: kept", "B: kept", "C: kept", "D: kept"]
+
+  tab.click("A")
+  tab.click("Let it go")
+  expect tab.has_text(role(:alert), "It can't be let go while it's kept safe.")
+  tab.click("Close")
 
   choose_for(tab, "A", "Stop keeping it")
   choose_for(tab, "E", "Keep it safe")

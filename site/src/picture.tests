@@ -1,5 +1,6 @@
 import test_tabs { BrowserTab, TestColor, css, wait }
-import ./visitor { arrive, draw, names, pick_from_menu }
+import ./rules/letters { bowl_of, letters }
+import ./visitor { arrive, arrive_at, choose_for, draw, names, pick_from_menu }
 
 with test_tabs
 
@@ -50,6 +51,22 @@ test "a learned shape's foam has its own color" {
     // A reed is pale blue, and the first shape that's learned is amber.
     foam = color_at(tab, 142, 300)
     expect foam.a > 90 and (foam.r > foam.b) == (x == 300)
+  }
+}
+
+test "a shape's foam keeps its color when an earlier shape is let go, and goes when it's let go" {
+  set_time_limit(120s)
+  tab = arrive_at(bowl_of(letters("A B F")))
+  tab.set_reduced_motion(true)
+  feed_an_l(tab)
+
+  // F is an L, and is green. It moves to the place of the pink shape, and then of the amber one.
+  for name in ["A", "B", "F"] {
+    choose_for(tab, name, "Let it go")
+    tab.hover(css("h1"))
+    wait(1s)
+    foam = color_at(tab, 142, 300)
+    expect foam.a > 90 and (foam.g > foam.r and foam.g > foam.b) == (name != "F")
   }
 }
 

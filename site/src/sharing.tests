@@ -1,9 +1,10 @@
 // What a tab shows when another changes the same bowl.
 import json
-import test_tabs { css }
+import test_tabs { css, role }
 import ./rules/bowl { Bowl }
+import ./rules/letters { bowl_of, keep, let_go, letters, slot_of }
 import ./rules/samples { at, fed_on, hook, noon, raised_on, three_times, traced }
-import ./visitor { arrive, draw, names, save_elsewhere }
+import ./visitor { arrive, arrive_at, draw, marks, names, save_elsewhere, sunken }
 
 with test_tabs
 
@@ -48,4 +49,53 @@ test "whatever the page says of a shape lasts as long as that shape does, and no
   save_elsewhere(tab, fed_on(three_times(hook(300, 700, 120))))
   expect names(tab).size == 4 and names(tab)[3] != "Elbow"
   expect Mention.all.filter(each => tab.count(css(each.selector)) > 0) == []
+}
+
+test "a dialog stays with its shape when another tab moves that up a place" {
+  var bowl = bowl_of(letters("A B C"))
+  tab = arrive_at(bowl)
+  tab.click("B")
+  let_go(edit bowl, "A")
+  save_elsewhere(tab, bowl)
+  tab.click("Keep it safe")
+  expect marks(tab) == ["B: kept"]
+  tab.click("Stop keeping it")
+  tab.click("Let it go")
+  expect names(tab)[3..] == ["C"] and sunken(tab) == "B A"
+}
+
+type Meddling = lets_it_go | keeps_it | lets_another_go
+
+test "a yes loses only the shape that was named, whatever another tab has done meanwhile" {
+  set_time_limit(120s)
+  var bowl = bowl_of(letters("A B C"), deep: letters("R S T U V W X Y Z"))
+  tab = arrive_at(bowl)
+  tab.click("B")
+  tab.click("Let it go")
+  expect tab.is_visible("Lose “Z” for good?")
+
+  match each(Meddling.all) {
+    :lets_it_go => {
+      bowl.let_go(slot_of(bowl, "B"), bowl.deep[8])
+      save_elsewhere(tab, bowl)
+      expect tab.count(css("dialog")) == 0
+      expect names(tab)[3..] == ["A", "C"] and sunken(tab) == "B R S T U V W X Y"
+    }
+    :keeps_it => {
+      keep(edit bowl, "B")
+      save_elsewhere(tab, bowl)
+      tab.click("Lose it")
+      expect tab.has_text(role(:alert), "It can't be let go while it's kept safe.")
+      tab.click("Close")
+      expect names(tab).size == 6 and sunken(tab) == "R S T U V W X Y Z"
+    }
+    :lets_another_go => {
+      bowl.let_go(slot_of(bowl, "A"), bowl.deep[8])
+      save_elsewhere(tab, bowl)
+      tab.click("Lose it")
+      expect tab.is_visible("Lose “Y” for good?") and names(tab)[3..] == ["B", "C"]
+      tab.click("Lose it")
+      expect names(tab)[3..] == ["C"] and sunken(tab) == "B A R S T U V W X"
+    }
+  }
 }

@@ -1,6 +1,8 @@
-import test_tabs { css }
-import ./rules/letters { bowl_of, letters }
-import ./visitor { arrive, arrive_at, gap_in, sunken }
+import test_tabs { BrowserTab, css, role }
+import ./rules/letters { bowl_of, dream_of, letters }
+import ./visitor {
+  arrive, arrive_at, choose_for, color_of, gap_in, headline, love_for, marks, names, news, sunken,
+}
 
 with test_tabs
 
@@ -26,4 +28,77 @@ test "a sunken shape shows its outline, and opens to the drawings that taught it
 
   tab.press("escape")
   expect tab.count(css("dialog")) == 0 and tab.is_focused("C")
+}
+
+test "letting the pot go takes the visitor's handle at once, and leaves the other shapes alone" {
+  tab = arrive()
+  tab.click("Raised on teapots")
+  others = ["Nauva", "Thalamo"]
+  before = others.map(name => (color_of(tab, name), love_for(tab, name)))
+  choose_for(tab, "Kessa", "Let it go")
+  expect tab.is_visible("Knows 5 of a possible 12")
+  expect news(tab) == "It has let Kessa sink to the deep."
+  expect others.map(name => (color_of(tab, name), love_for(tab, name))) == before
+  expect tab.texts(css(".ingredients li")) == ["Bubble ×3 56%", "Swell ×2 35%", "Reed ×1 8%"]
+
+  expect sunken(tab) == "Kessa"
+  tab.click("Kessa")
+  expect tab.texts(css(".fed-to")) == List<Text>.filled(3, "Fed to “Raised on teapots”")
+  expect tab.count(css(".whole polyline")) == 18
+}
+
+// The color and the line of each piece in the last dream's picture.
+fn last_dream(tab: BrowserTab) -> List<Text?> {
+  pieces = ".dreams li:last-child g"
+  List.filled_by(tab.count(css(pieces)), i => "{pieces}:nth-child({i + 1})").flat_map(piece => {
+    [tab.attribute(css(piece), "style"), tab.attribute(css("{piece} polyline"), "points")]
+  })
+}
+
+test "a dream that's on show fades with its shape, and otherwise stays just as it was" {
+  dreams = [dream_of(3, 0, 0), dream_of(4, 5, 1)]
+  tab = arrive_at(bowl_of(letters("A B C"), dreams: dreams, visited_at: Clock.now()))
+  tab.click("Dreams")
+  before = last_dream(tab)
+  is_of_a = each(true, false)
+  tab.click(css(".dreams li:nth-child({if is_of_a { 1 } else { 2 }}) button"))
+  tab.click("Shapes")
+  choose_for(tab, "A", "Let it go")
+  expect marks(tab) == []
+
+  tab.click("Dreams")
+  expect tab.count(css(".dreams li")) == 1 and last_dream(tab) == before and before.size == 22
+  expect headline(tab) == if is_of_a { "That dream has faded." } else { "It dreamed of a tree." }
+  expect tab.texts(css(".ingredients li")).join(" ") == if is_of_a { "" } else { "B C Swell" }
+  expect tab.count(css(".dreams [aria-pressed=true]")) == if is_of_a { 0 } else { 1 }
+}
+
+test "letting go asks first if that would push a shape out of the deep, and names that one" {
+  set_time_limit(120s)
+  tab = arrive_at(bowl_of(letters("A B Z D E F G H I"), deep: letters("C R S T U V W X Y")))
+  tab.click("D")
+  tab.click("Let it go")
+  expect tab.is_visible("Lose “Y” for good?")
+  tab.click("Cancel")
+  tab.click("Close")
+  expect names(tab).size == 12 and sunken(tab) == "C R S T U V W X Y"
+
+  tab.click("Shapes")
+  tab.click("D")
+  tab.click("Let it go")
+  tab.click("Lose it")
+  expect tab.count(css("dialog")) == 0 and tab.is_visible("Knows 11 of a possible 12")
+  expect sunken(tab) == "D C R S T U V W X"
+}
+
+test "the keyboard can let a shape go, and is then still in the notes" {
+  tab = arrive_at(bowl_of(letters("A B"), deep: letters("R S T U V W X Y Z")))
+  tab.press_in(each("A", "B"), "enter")
+  while not tab.is_focused("Let it go") { tab.press("shift+tab") }
+  tab.press("enter")
+  tab.press("escape")
+  expect tab.is_focused("Let it go")
+  tab.press("enter")
+  tab.press_in("Lose it", "enter")
+  expect names(tab).size == 4 and tab.is_focused(role(:tabpanel))
 }

@@ -60,6 +60,15 @@ pub fn sunken(tab: BrowserTab) -> Text {
   tab.texts(css(".sunken .name")).join(" ")
 }
 
+// The color of a shape's card.
+pub fn color_of(tab: BrowserTab, shape: Str) -> Text {
+  tab.attribute(css(".places [aria-label='{shape}'] g"), "style") else panic("no color")
+}
+
+pub fn love_for(tab: BrowserTab, shape: Str) -> Text {
+  tab.attribute(css("[aria-label='Love for {shape}']"), "value") else panic("no love")
+}
+
 // Presses a button in a shape's dialog, and closes that if it's still open.
 pub fn choose_for(tab: BrowserTab, shape: Str, button: Str) {
   tab.click(shape)

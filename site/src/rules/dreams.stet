@@ -32,6 +32,11 @@ pub fn Dream.without(self, gone: Int) -> Dream {
   }
 }
 
+// Whether they're one dream, though its shapes may have moved.
+pub fn Dream.is_same_as(self, other: Dream) -> Bool {
+  @seed == other.seed and @dreamed_at == other.dreamed_at
+}
+
 fn moved_up(slot: Size, gone: Size) -> Size { if slot > gone { slot - 1 } else { slot } }
 
 // The better loved a shape is, the more often it's dreamed of.

@@ -42,11 +42,12 @@ pub fn bowl_of(
   deep: [Learned] = [],
   memories: [Memory] = [],
   dreams: [Dream] = [],
+  visited_at: Moment = noon,
 ) -> Bowl {
   json.decode<Bowl>(json.fill(
     `{"name":"Letters","filled_at":?,"visited_at":?,"learned":?,"deep":?,"memories":?,"dreams":?}`,
     noon,
-    noon,
+    visited_at,
     learned,
     deep.map(shape => shape.sunken()),
     memories,

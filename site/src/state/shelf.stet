@@ -3,6 +3,7 @@ import page
 import storage
 import ../rules/bowl { Bowl, Growth }
 import ../rules/drawing { Drawing }
+import ../rules/lessons { Sunken }
 import ../rules/names { numbered }
 import ../rules/stencils { Stencil }
 import ../scene/colors { water_hue }
@@ -78,6 +79,10 @@ pub fn rename_shape(slot: Int, name: Str) {
 
 pub fn set_kept(slot: Int, is_kept: Bool) {
   _ = @stored.change(@open_key, each => each.set_kept(slot, is_kept))
+}
+
+pub fn let_go(slot: Int, may_lose: Sunken?) {
+  _ = @stored.change(@open_key, each => each.let_go(slot, may_lose))
 }
 
 pub fn bowl_at(key: Str) -> Bowl? { @stored.all.get(key) }

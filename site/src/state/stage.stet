@@ -5,7 +5,7 @@ import ../rules/bowl
 import ../rules/choosing { Piece, Placement }
 import ../rules/drawing { Drawing }
 import ../rules/dreams { Dream, dream_up }
-import ../rules/lessons { Lesson }
+import ../rules/lessons { Lesson, Sunken }
 import ../rules/sculpting { sculpt }
 import ../rules/shapes { innate_count }
 import ../scene/colors { water_hue }
@@ -18,18 +18,24 @@ const daydream_time = 9s
 // A daydream is made up while someone watches, and isn't kept.
 pub type Showing = daydream(seed: u32) | past_dream(Dream) | copy_of(Drawing)
 
-// A shape, by its place and what taught it, since another tab may give that place to a new one.
-pub data Tenant { slot: Int, lessons: List<Lesson> }
+// A shape, by its color and what taught it, since another tab may move it to another place, or give
+// its color to a new one.
+pub data Tenant { color: Int, lessons: List<Lesson> }
 
 fn tenant_of(slot: Int) -> Tenant {
-  Tenant { slot, lessons: shelf.bowl.learned.get(slot - innate_count)?.lessons else [] }
+  Tenant { color: shelf.colors[slot], lessons: shelf.bowl.learned.get(slot - innate_count)?.lessons else [] }
 }
 
-fn is_still_there(tenant: Tenant) -> Bool { tenant == tenant_of(tenant.slot) }
+// Where the shape is now, unless it has left the vocabulary.
+fn slot_of(tenant: Tenant) -> Int? {
+  slot = try shelf.colors.find(tenant.color)
+  if tenant_of(slot) == tenant { slot } else { none }
+}
 
 pub type News =
   | nothing
   | learned(shape: Tenant, forgotten: Text?)
+  | sank(Sunken)
   | seen_before
   | dreamed(count: Int)
   | poured(first_hue: Int, second_hue: Int)
@@ -38,8 +44,12 @@ pub var showing = Showing.daydream(0)
 var latest_news = News.nothing
 var just_poured: News? = none
 
+// The place of the shape that has just arrived.
+pub live fresh: Int? = if @latest_news is :learned(shape, _) { slot_of(shape) } else { none }
+
 pub live news: News = match @latest_news {
-  :learned(shape, _) if not is_still_there(shape) => :nothing
+  :learned(_, _) if @fresh is none => :nothing
+  :sank(shape) if not shelf.bowl.deep.has(shape) => :nothing
   else => @latest_news
 }
 
@@ -49,12 +59,7 @@ pub var act = 0
 var chosen: Tenant? = none
 
 // The shape whose origins are open, and the one that's picked out in the foam, by their places.
-pub live examined: Int? = if @chosen is some(shape) and is_still_there(shape) {
-  shape.slot
-} else {
-  none
-}
-
+pub live examined: Int? = if @chosen is some(shape) { slot_of(shape) } else { none }
 pub var spotlit: Int? = none
 
 pub live pieces: List<Piece> = match @showing {
@@ -64,7 +69,7 @@ pub live pieces: List<Piece> = match @showing {
 
 pub live dream: Dream? = match @showing {
   :daydream(seed) => dream_up(shelf.vocabulary, seed, Moment.epoch())
-  :past_dream(past) if shelf.bowl.dreams.has(past) => past
+  :past_dream(past) => shelf.bowl.dreams.first_where(each => each.is_same_as(past))
   else => none
 }
 
@@ -160,6 +165,22 @@ pub fn feed() {
   } else if is_repeat {
     @latest_news = :seen_before
   }
+}
+
+// Lets go of the shape that's being examined, wherever that is by now.
+pub fn let_go(may_lose: Sunken?) {
+  shelf.let_go(@examined else return, may_lose)
+  examine(none)
+  @latest_news = :sank(shelf.bowl.deep[0])
+  return_to_notes()
+}
+
+// A dialog gives the focus back to the card that opened it, but that shape's card has gone.
+action return_to_notes() {
+  restart if running
+
+  await next_draw()
+  Window.focus_match(".notebook [role=tabpanel]", 0)
 }
 
 pub fn pour(first_key: Str, second_key: Str, name: Str) {

@@ -78,13 +78,15 @@ view News() {
     :seen_before => <p class="news">
       "It has met this very drawing before, so that doesn't count as a new sighting."
     </p>
-    :learned(learned, forgotten) => {
-      shape = shelf.vocabulary.get(learned.slot) else return
+    :sank(shape) => <p class="news">"It has let {shape.name} sink to the deep."</p>
+    :learned(_, forgotten) => {
+      slot = stage.fresh else return
+      shape = shelf.vocabulary.get(slot) else return
       <p class="news learned">
         "It has learned a new shape, {shape.name}."
         if forgotten is some(name) { " To make room, it forgot {name}. That has sunk to the deep." }
         " "
-        <button class="link" on.click={stage.examine(learned.slot)}>
+        <button class="link" on.click={stage.examine(slot)}>
           "See where it came from"
         </button>
       </p>

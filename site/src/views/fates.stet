@@ -1,16 +1,40 @@
 // The say that a player has in what the sea forgets.
 import icons { Icon }
-import ../rules/bowl { Refusal, max_kept }
+import widgets/dialog
+import ../rules/bowl { Refusal, WouldLose, max_kept }
+import ../rules/lessons { Sunken }
 import ../rules/shapes { innate_count }
 import ../state/shelf
+import ../state/stage
 
 pub view Keeping(slot: Int) {
   var refusal: Refusal? = none
+  var at_risk: Sunken? = none
   live is_kept = shelf.bowl.learned.get(slot - innate_count)?.is_kept == true
 
   fn set_kept(is_wanted: Bool) {
     @refusal = none
     shelf.set_kept(slot, is_wanted) catch why { @refusal = why }
+  }
+
+  fn let_go(may_lose: Sunken?) {
+    @refusal = none
+    @at_risk = none
+    stage.let_go(may_lose) catch failure {
+      match failure {
+        Refusal(why) => @refusal = why
+        WouldLose(warning) => @at_risk = warning.oldest
+      }
+    }
+  }
+
+  // The question goes if another tab takes this shape away. It's asked again if, by the time of a
+  // yes, a different shape is the oldest.
+  task ask_first {
+    restart on @at_risk
+
+    oldest = @at_risk else return
+    if await agrees_to_lose(oldest) { let_go(oldest) } else { @at_risk = none }
   }
 
   if @is_kept {
@@ -23,8 +47,18 @@ pub view Keeping(slot: Int) {
       <Icon name={icons.anchor}/>
       if @is_kept { "Stop keeping it" } else { "Keep it safe" }
     </button>
+    <button type="button" on.click={let_go(none)}><Icon name={icons.arrow_down_to_line}/>"Let it go"</button>
   </p>
   if @refusal is some(why) { <Refused why={why}/> }
+}
+
+fn agrees_to_lose(oldest: Sunken) -> Bool {
+  await dialog.confirm(
+    "Lose “{oldest.name}” for good?",
+    detail: "The deep is full. Letting this shape go pushes out the oldest there, which can't be brought back.",
+    accept: "Lose it",
+    is_destructive: true,
+  )
 }
 
 view Refused(why: Refusal) {

@@ -91,7 +91,7 @@ view Dreamed(dream: Dream) {
   <li>
     <button
       class="plain"
-      aria-pressed={stage.showing == :past_dream(dream)}
+      aria-pressed={stage.dream == dream}
       on.click={stage.show(:past_dream(dream))}
     >
       <svg viewBox="0 0 1000 1000" role="img" aria-label="A {dream.form.name}">

@@ -33,7 +33,7 @@ view Place(slot: Int) {
   is_kept = shelf.bowl.learned.get(slot - innate_count)?.is_kept == true
   mark: Str? = if is_kept { "kept" } else if shelf.bowl.next_to_go() == slot { "next to go" } else { none }
 
-  <li class.fresh={stage.news is :learned(learned, _) and learned.slot == slot}>
+  <li class.fresh={stage.fresh == slot}>
     <button
       class="plain"
       aria-label={shape.name}
