@@ -2,9 +2,9 @@
 import json
 import test_tabs { css, role }
 import ./rules/bowl { Bowl }
-import ./rules/letters { bowl_of, keep, let_go, letters, slot_of }
+import ./rules/letters { bowl_of, bring_back, keep, let_go, letters, slot_of }
 import ./rules/samples { at, fed_on, hook, noon, raised_on, three_times, traced }
-import ./visitor { arrive, arrive_at, draw, marks, names, save_elsewhere, sunken }
+import ./visitor { arrive, arrive_at, choose_for, draw, marks, names, news, save_elsewhere, sunken }
 
 with test_tabs
 
@@ -98,4 +98,40 @@ test "a yes loses only the shape that was named, whatever another tab has done m
       expect names(tab)[3..] == ["C"] and sunken(tab) == "B A R S T U V W X"
     }
   }
+}
+
+test "a sunken shape's dialog stays with it, and closes for good if another tab brings it back" {
+  set_time_limit(120s)
+  var bowl = bowl_of(letters("A"), deep: letters("X Y Z"))
+  tab = arrive_at(bowl)
+  tab.click("The deep")
+  tab.click("Y")
+  _ = bring_back(edit bowl, "Y")
+  save_elsewhere(tab, bowl)
+  expect tab.count(css("dialog")) == 0
+  let_go(edit bowl, "Y")
+  save_elsewhere(tab, bowl)
+  expect tab.count(css("dialog")) == 0
+
+  tab.click("X")
+  let_go(edit bowl, "A")
+  save_elsewhere(tab, bowl)
+  tab.click("Bring it back")
+  expect sunken(tab) == "A Y Z"
+}
+
+test "a shape's dialog and news don't return when another tab sinks it and brings it back" {
+  set_time_limit(120s)
+  var bowl = bowl_of([], deep: letters("A"))
+  tab = arrive_at(bowl)
+  tab.click("The deep")
+  choose_for(tab, "A", "Bring it back")
+  tab.click("Shapes")
+  tab.click("A")
+  expect Mention.all.all(each => tab.has_text(css(each.selector), "A"))
+
+  save_elsewhere(tab, bowl)
+  _ = bring_back(edit bowl, "A")
+  save_elsewhere(tab, bowl)
+  expect names(tab).has("A") and Mention.all.filter(each => tab.count(css(each.selector)) > 0) == []
 }

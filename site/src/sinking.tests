@@ -1,7 +1,8 @@
-import test_tabs { BrowserTab, css, role }
-import ./rules/letters { bowl_of, dream_of, letters }
+import test_tabs { BrowserTab, css, role, wait }
+import ./rules/letters { bowl_of, dream_of, letter, letters }
 import ./visitor {
-  arrive, arrive_at, choose_for, color_of, gap_in, headline, love_for, marks, names, news, sunken,
+  arrive, arrive_at, choose_for, color_of, feed_tracings, gap_in, headline, love_for, marks, names,
+  news, sunken,
 }
 
 with test_tabs
@@ -47,6 +48,46 @@ test "letting the pot go takes the visitor's handle at once, and leaves the othe
   expect tab.count(css(".whole polyline")) == 18
 }
 
+test "the pot comes back after a reload, and the visitor has its handle again" {
+  set_time_limit(120s)
+  tab = arrive()
+  wait(1s)
+  tab.click("Raised on teapots")
+  before = tab.texts(css(".ingredients li"))
+  choose_for(tab, "Kessa", "Let it go")
+  tab.reload()
+  expect sunken(tab) == "Kessa"
+  tab.press_in("Kessa", "enter")
+  expect not tab.screen().contains("will sink")
+  tab.press("shift+tab")
+  tab.press("enter")
+  expect tab.is_focused(role(:tabpanel)) and news(tab) == "Kessa is back from the deep."
+  expect tab.texts(css(".ingredients li")) == before and before[0] == "Kessa ×3 56%"
+  expect sunken(tab) == ""
+  tab.click("Shapes")
+  expect tab.is_visible("Knows 6 of a possible 12") and love_for(tab, "Kessa") == "300"
+}
+
+test "the pot can't come back while the sea knows one that it has learned afresh" {
+  set_time_limit(120s)
+  tab = arrive()
+  tab.click("Raised on teapots")
+  choose_for(tab, "Kessa", "Let it go")
+  feed_tracings(tab, "teapot", 1)
+  [_, _, _, "Nauva", "Thalamo", fresh] = names(tab) else panic("it should learn one shape")
+  expect tab.count(css(".fresh polyline")) == 2 and sunken(tab) == "Kessa"
+  tab.click("Kessa")
+  tab.click("Bring it back")
+  expect tab.has_text(role(:alert), "while the sea knows “{fresh}”, which looks like it.")
+  tab.click("Close")
+
+  tab.click("Shapes")
+  choose_for(tab, fresh, "Let it go")
+  expect sunken(tab) == "{fresh} Kessa"
+  choose_for(tab, "Kessa", "Bring it back")
+  expect sunken(tab) == fresh
+}
+
 // The color and the line of each piece in the last dream's picture.
 fn last_dream(tab: BrowserTab) -> List<Text?> {
   pieces = ".dreams li:last-child g"
@@ -73,9 +114,18 @@ test "a dream that's on show fades with its shape, and otherwise stays just as i
   expect tab.count(css(".dreams [aria-pressed=true]")) == if is_of_a { 0 } else { 1 }
 }
 
-test "letting go asks first if that would push a shape out of the deep, and names that one" {
+test "a swap loses nothing from a full deep, and letting go asks first, naming what it would lose" {
   set_time_limit(120s)
-  tab = arrive_at(bowl_of(letters("A B Z D E F G H I"), deep: letters("C R S T U V W X Y")))
+  learned = letters("A B") + [letter("C", 1)].list() + letters("D E F G H I")
+  tab = arrive_at(bowl_of(learned, deep: letters("R S T U V W X Y Z")))
+  tab.click("The deep")
+  tab.click("Z")
+  expect tab.is_visible("The bowl is full, so “C” will sink if this one comes back.")
+  tab.click("Bring it back")
+  expect news(tab) == "Z is back from the deep. C has sunk in its place."
+  expect sunken(tab) == "C R S T U V W X Y"
+
+  tab.click("Shapes")
   tab.click("D")
   tab.click("Let it go")
   expect tab.is_visible("Lose “Y” for good?")

@@ -2,9 +2,9 @@
 import json { Json }
 import ./drawing { Drawing }
 import ./dreams { Dream, dream_up }
-import ./lessons { Learned, Love, Memory, Sunken, has_own_name, kept_count, max_love, names_in }
+import ./lessons { Learned, Love, Memory, Sunken, figure_taught_by, has_own_name, kept_count, max_love, names_in }
 import ./mixing {
-  are_all_unlike, has_favorites, is_among, is_heir, is_inherited, is_remembered, mixed_memories,
+  are_all_unlike, has_favorites, is_among, is_heir, is_inherited, is_remembered, look_alike, mixed_memories,
   mixed_shapes,
 }
 import ./names { coin_name, numbered }
@@ -58,11 +58,11 @@ pub type Bowl {
 
 pub Bowl is Json
 
-// What a feeding did to the vocabulary.
+// Where a shape has joined the vocabulary, and the name of any that sank to make room.
 pub data Growth { slot: Int, forgotten: Text? }
 
 // Why a bowl won't do as it's asked.
-pub type Refusal = keeps_enough | is_kept
+pub type Refusal = keeps_enough | is_kept | knows_one_like_it(name: Text)
 
 // Letting a shape go would push this one out of the deep, and nobody has agreed to that.
 pub data WouldLose { oldest: Sunken }
@@ -378,6 +378,59 @@ pub fn Bowl.let_go(edit self, slot: Int, may_lose: Sunken?) {
   color = @colors.remove(slot)
   @colors.insert(innate_count + @learned.size, color)
   @sink(gone)
+}
+
+// Moves the shape at this position in the deep into the vocabulary.
+pub fn Bowl.bring_back(edit self, depth: Int) -> Growth {
+  require 0 <= depth < @deep.size
+  spec risen = (old @deep)[depth]
+  spec others = (old @deep)[..depth] + (old @deep)[depth + 1..]
+  claim fails == any known in (old self).vocabulary() {
+    look_alike(figure_taught_by(risen.lessons), known.figure)
+  }
+
+  claim if fails { identical(self, old self) }
+
+  // It takes a free place. Otherwise it swaps with the next to go, and the deep loses nothing.
+  claim if succeeds {
+    if (old self).next_to_go() is some(slot) {
+      result == Growth { slot, forgotten: (old @learned)[slot - innate_count].name }
+        and @learned.size == old @learned.size
+        and @deep == [(old @learned)[slot - innate_count].sunken()] + others
+    } else {
+      result == Growth { slot: innate_count + old @learned.size, forgotten: none }
+        and @learned.size == old @learned.size + 1
+        and @deep == others
+    }
+  }
+
+  // It has its drawings, a new shape's love and no mark. Its name changes only if that's taken.
+  claim if succeeds {
+    spec shape = @learned[result.slot - innate_count]
+    shape.lessons == risen.lessons
+      and shape.love == 300
+      and not shape.is_kept
+      and has_own_name(result.slot - innate_count, @learned)
+      and (shape.name == risen.name or names_in(@learned).has(risen.name))
+  }
+
+  // The other shapes stay as they were, and so do their colors and their dreams.
+  claim if succeeds {
+    @dreams == (old @dreams).filter(dream => not dream.uses(result.slot))
+      and every i, shape in old @learned { result.slot == innate_count + i or @learned[i] == shape }
+  }
+
+  claim identical(self, Bowl { ..old self, learned: @learned, deep: @deep, dreams: @dreams })
+
+  figure = figure_taught_by(@deep[depth].lessons)
+  if @vocabulary().first_where(known => look_alike(figure, known.figure)) is some(twin) {
+    fail Refusal.knows_one_like_it(twin.name)
+  }
+
+  sunken = @deep.remove(depth)
+  growth = @learn(Learned { name: sunken.name, lessons: sunken.lessons, love: first_love })
+  @rename_shape(growth.slot, sunken.name)
+  growth
 }
 
 pub fn Bowl.rename(edit self, name: Str) {

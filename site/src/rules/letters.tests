@@ -68,6 +68,10 @@ pub fn keep(edit bowl: Bowl, names: Str) {
 
 pub fn let_go(edit bowl: Bowl, name: Str) { bowl.let_go(slot_of(bowl, name), none) }
 
+pub fn bring_back(edit bowl: Bowl, name: Str) -> Growth {
+  bowl.bring_back(bowl.deep.find_where(shape => shape.name == name) else panic("it hasn't sunk"))
+}
+
 // A tree whose trunk, boughs and leaves are the shapes in these places.
 pub fn dream_of(body: Size, limb: Size, trim: Size) -> Dream {
   Dream { form: :tree, body, limb, trim, seed: u32(body * 144 + limb * 12 + trim), dreamed_at: noon }

@@ -1,5 +1,6 @@
 // What a third bowl gets from the two that are poured into it.
 import ./drawing { Drawing }
+import ./figure { Figure }
 import ./fitting { resembles }
 import ./lessons { Learned, Memory, figure_taught_by, has_own_name, names_in }
 import ./names { numbered }
@@ -108,9 +109,10 @@ fn by_love(shapes: [Learned]) -> List<Learned> {
 
 // An open curve may resemble a loop that doesn't resemble it. One bowl can learn both of those, so
 // they're different shapes here too.
+pub fn look_alike(a: Figure, b: Figure) -> Bool { resembles(a, b) and resembles(b, a) }
+
 fn are_alike(a: Learned, b: Learned) -> Bool {
-  (one, other) = (figure_taught_by(a.lessons), figure_taught_by(b.lessons))
-  resembles(one, other) and resembles(other, one)
+  look_alike(figure_taught_by(a.lessons), figure_taught_by(b.lessons))
 }
 
 // Which of two shapes is poured first can't decide whether they're the same.

@@ -1,12 +1,13 @@
 // How shapes sink to the deep, and come back from it.
 import json
-import ./bowl { Bowl, Refusal, WouldLose }
+import ./bowl { Bowl, Growth, Refusal, WouldLose }
 import ./figure { Figure }
-import ./lessons { Sunken }
+import ./lessons { Learned, Sunken }
 import ./letters {
-  bowl_of, deep_of, dream_of, keep, let_go, letter, letters, names_of, slot_of, stroke_of, teach,
+  bowl_of, bring_back, deep_of, dream_of, keep, let_go, letter, letters, names_of, slot_of,
+  stroke_of, teach,
 }
-import ./samples { drawing_of, noon, three_times }
+import ./samples { drawing_of, noon, raised_on, three_times, traced }
 import ./sculpting { figure_at }
 
 test "a forgotten shape sinks with its drawings, and a tenth pushes the oldest out" {
@@ -83,4 +84,48 @@ test "a saved bowl keeps its colors, and can't be read if one is missing, double
   for damage in ["10]", "10,10]", "10,12]", "10,-1]"] {
     expect json.try_decode<Bowl>(text.replace("10,11]", damage)) is none
   }
+}
+
+test "a shape comes back with its drawings and a new shape's love, but not its name or its dreams" {
+  var bowl = bowl_of(letters("A B C"), dreams: [dream_of(3, 0, 0), dream_of(4, 5, 1)])
+  before = picture_of(bowl, 1)
+  let_go(edit bowl, "A")
+  bowl.rename_shape(slot_of(bowl, "B"), "A")
+  expect bring_back(edit bowl, "A") == Growth { slot: 5, forgotten: none }
+  expect bowl.learned[2] == Learned { ..letter("A", 30), name: "A 2" } and bowl.deep == []
+  expect bowl.dreams.size == 1 and picture_of(bowl, 0) == before
+}
+
+test "in a full bowl, a shape swaps with the next to go, whose name is then free" {
+  learned = letters("A B") + [letter("C", 1)].list() + letters("D E F G H I")
+  dreams = [dream_of(5, 0, 0), dream_of(4, 6, 1)]
+  var bowl = bowl_of(learned, deep: letters("R S T U V W X Y Z"), dreams: dreams)
+  name = each("C", "Z")
+  bowl.rename_shape(5, name)
+  expect bring_back(edit bowl, "Z") == Growth { slot: 5, forgotten: name }
+  expect names_of(bowl.learned) == "A B Z D E F G H I" and bowl.dreams == dreams[1..]
+  expect deep_of(bowl) == "{name} R S T U V W X Y"
+}
+
+test "a pot that was let go is learned afresh, and can come back only once that one has gone" {
+  var bowl = raised_on([:teapot], 6)
+  _ = bowl.feed(traced(:visitor, 6), noon)
+  pot = bowl.learned[0]
+  let_go(edit bowl, pot.name)
+  teapot = traced(:teapot, each(100..112))
+  growth = bowl.feed(teapot, noon) else panic("it remembers other teapots")
+  fresh = bowl.learned[growth.slot - 3]
+  expect fresh.shape().figure.limb is not none and fresh.lessons[0].memory.drawing == teapot
+  expect bowl.deep == [pot.sunken()]
+
+  expect bowl.bring_back(0) fails Refusal.knows_one_like_it(_)
+  let_go(edit bowl, fresh.name)
+  slot = bowl.bring_back(1).slot
+  expect bowl.learned[slot - 3].lessons == pot.lessons
+}
+
+test "a shape is refused even if the one that looks like it is next to go" {
+  twin = Learned { ..letter("Z", 1), name: "Twin" }
+  var bowl = bowl_of(letters("A B C D E F G H") + [twin], deep: letters("Z"))
+  expect bowl.bring_back(0) fails Refusal.knows_one_like_it("Twin")
 }

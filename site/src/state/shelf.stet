@@ -85,6 +85,13 @@ pub fn let_go(slot: Int, may_lose: Sunken?) {
   _ = @stored.change(@open_key, each => each.let_go(slot, may_lose))
 }
 
+pub fn bring_back(depth: Int) -> Growth {
+  var changed = @bowl
+  growth = changed.bring_back(depth)
+  @stored.set(@open_key, changed)
+  growth
+}
+
 pub fn bowl_at(key: Str) -> Bowl? { @stored.all.get(key) }
 pub fn open(key: Str) { @open_key = key }
 pub fn remove(key: Str) { @stored.remove(key) }

@@ -35,6 +35,7 @@ fn slot_of(tenant: Tenant) -> Int? {
 pub type News =
   | nothing
   | learned(shape: Tenant, forgotten: Text?)
+  | returned(shape: Tenant, forgotten: Text?)
   | sank(Sunken)
   | seen_before
   | dreamed(count: Int)
@@ -45,10 +46,13 @@ var latest_news = News.nothing
 var just_poured: News? = none
 
 // The place of the shape that has just arrived.
-pub live fresh: Int? = if @latest_news is :learned(shape, _) { slot_of(shape) } else { none }
+pub live fresh: Int? = match @latest_news {
+  :learned(shape, _) | :returned(shape, _) => slot_of(shape)
+  else => none
+}
 
 pub live news: News = match @latest_news {
-  :learned(_, _) if @fresh is none => :nothing
+  :learned(_, _) | :returned(_, _) if @fresh is none => :nothing
   :sank(shape) if not shelf.bowl.deep.has(shape) => :nothing
   else => @latest_news
 }
@@ -61,6 +65,14 @@ var chosen: Tenant? = none
 // The shape whose origins are open, and the one that's picked out in the foam, by their places.
 pub live examined: Int? = if @chosen is some(shape) { slot_of(shape) } else { none }
 pub var spotlit: Int? = none
+
+// Once a shape has moved on, its dialog and its news don't come back if it does.
+task drop_what_has_lapsed {
+  restart on @examined, @news
+
+  if @examined is none { @chosen = none }
+  if @news is :nothing { @latest_news = :nothing }
+}
 
 pub live pieces: List<Piece> = match @showing {
   :copy_of(drawing) => sculpt(shelf.vocabulary, drawing)
@@ -172,6 +184,12 @@ pub fn let_go(may_lose: Sunken?) {
   shelf.let_go(@examined else return, may_lose)
   examine(none)
   @latest_news = :sank(shelf.bowl.deep[0])
+  return_to_notes()
+}
+
+pub fn bring_back(shape: Sunken) {
+  growth = shelf.bring_back(shelf.bowl.deep.find(shape) else return)
+  @latest_news = :returned(tenant_of(growth.slot), growth.forgotten)
   return_to_notes()
 }
 

@@ -79,6 +79,13 @@ view News() {
       "It has met this very drawing before, so that doesn't count as a new sighting."
     </p>
     :sank(shape) => <p class="news">"It has let {shape.name} sink to the deep."</p>
+    :returned(_, forgotten) => {
+      shape = shelf.vocabulary.get(stage.fresh else return) else return
+      <p class="news learned">
+        "{shape.name} is back from the deep."
+        if forgotten is some(name) { " {name} has sunk in its place." }
+      </p>
+    }
     :learned(_, forgotten) => {
       slot = stage.fresh else return
       shape = shelf.vocabulary.get(slot) else return

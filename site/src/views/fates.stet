@@ -61,11 +61,29 @@ fn agrees_to_lose(oldest: Sunken) -> Bool {
   )
 }
 
+pub view BringingBack(shape: Sunken) {
+  var refusal: Refusal? = none
+
+  if shelf.bowl.next_to_go() is some(slot) {
+    <p class="aside">
+      "The bowl is full, so “{shelf.vocabulary[slot].name}” will sink if this one comes back."
+    </p>
+  }
+  <p class="row">
+    <button type="button" on.click={stage.bring_back(shape) catch why { @refusal = why }}>
+      <Icon name={icons.arrow_up_from_line}/>
+      "Bring it back"
+    </button>
+  </p>
+  if @refusal is some(why) { <Refused why={why}/> }
+}
+
 view Refused(why: Refusal) {
   <p class="alert warning" role="alert">
     match why {
       :keeps_enough => "A bowl can keep only {max_kept} shapes safe. Stop keeping another one first."
       :is_kept => "It can't be let go while it's kept safe."
+      :knows_one_like_it(name) => "It can't come back while the sea knows “{name}”, which looks like it."
     }
   </p>
 }

@@ -6,7 +6,7 @@ import ../rules/shapes { innate_count }
 import ../scene/colors { tint_of }
 import ../state/shelf
 import ../state/stage
-import ./fates { Keeping }
+import ./fates { BringingBack, Keeping }
 import ./naming { NameField }
 import ./pictures { Glyph, Ink }
 
@@ -55,6 +55,7 @@ pub view SunkenOrigins(shape: Sunken, on.close) {
     </header>
     <Teachers lessons={shape.lessons} hue={deep_hue}/>
     <p class="aside">"It lies in the deep, and plays no part in copies or dreams."</p>
+    <BringingBack shape={shape}/>
     <footer><button type="button" autofocus on.click={on.close()}>"Close"</button></footer>
   </dialog.Dialog>
 }
