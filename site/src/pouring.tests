@@ -1,5 +1,9 @@
+import json
 import test_tabs { BrowserTab, css, wait }
-import ./visitor { arrive, bowls, feed_tracings, names, news, open_bowl, pick_from_menu }
+import ./rules/letters { two_full_parents }
+import ./visitor {
+  arrive, arrive_at, bowls, feed_tracings, marks, names, news, open_bowl, pick_from_menu, sunken,
+}
 
 with test_tabs
 
@@ -26,6 +30,26 @@ test "a third bowl knows the shapes of both, traces them to their bowls, and tak
   tab.click("Close")
   tab.click("Your bowl")
   expect names(tab) == snails and news(tab) == ""
+}
+
+test "a third bowl shows the marks and the deep that it was poured, and its parents keep theirs" {
+  set_time_limit(120s)
+  (first, second) = two_full_parents()
+  tab = arrive_at(first)
+  tab.store_file("bowls/second", json.encode(second).bytes)
+  tab.click("Pour two together")
+  tab.type("Second bowl", second.name)
+  tab.click("Pour")
+  expect names(tab)[3..].join(" ") == "A7 B8 A8 B9 A9 B1 A1 B2 A2"
+  expect marks(tab) == ["A7: kept", "B8: kept", "A8: kept", "B9: kept", "A9: next to go"]
+  expect sunken(tab) == "B3 A3 B4 A4 B5 A5 B6 A6 B7"
+
+  tab.click(second.name)
+  expect sunken(tab) == "Z"
+  tab.click(first.name)
+  expect sunken(tab) == "Y"
+  tab.click("Shapes")
+  expect marks(tab) == ["A6: next to go", "A7: kept", "A8: kept", "A9: kept"]
 }
 
 test "a bowl can't be poured into itself, and Cancel pours nothing" {

@@ -2,9 +2,9 @@
 import json { Json }
 import ./drawing { Drawing }
 import ./dreams { Dream, dream_up }
-import ./lessons { Learned, Love, Memory, Sunken, figure_taught_by, has_own_name, kept_count, max_love, names_in }
+import ./lessons { Learned, Love, Memory, Sunken, figure_taught_by, has_own_name, kept_count, max_kept, max_love, names_in }
 import ./mixing {
-  are_all_unlike, has_favorites, is_among, is_heir, is_inherited, is_remembered, look_alike, mixed_memories,
+  are_all_unlike, has_favorites, has_inherited_marks, is_among, is_heir, is_inherited, is_remembered, look_alike, mixed_memories,
   mixed_shapes,
 }
 import ./names { coin_name, numbered }
@@ -14,7 +14,6 @@ import ./shapes { Shape, innate_count, innate_shapes }
 
 pub const vocabulary_size = 12
 pub const max_memories = 24
-pub const max_kept = 4
 pub const max_sunken = 9
 const max_learned = vocabulary_size - innate_count
 
@@ -83,11 +82,12 @@ pub fn pour(first: Bowl, second: Bowl, name: Str, now: Moment) -> Bowl {
   claim are_all_unlike(result.learned)
   claim every i in 0..result.learned.size { has_own_name(i, result.learned) }
 
-  // A shape is left out only if the third bowl is full, and never one of a parent's four favorites.
+  // A shape is left out only if the third bowl is full, and never one of a parent's first four.
   claim result.learned.size == max_learned
     or every shape in first.learned + second.learned { is_inherited(shape, result.learned) }
   claim has_favorites(result.learned, first.learned, 4)
   claim has_favorites(result.learned, second.learned, 4)
+  claim has_inherited_marks(result.learned, first.learned + second.learned)
 
   claim every memory in result.memories {
     first.memories.has(memory) or second.memories.has(memory)
@@ -112,11 +112,13 @@ pub fn pour(first: Bowl, second: Bowl, name: Str, now: Moment) -> Bowl {
 
   claim result.parents == [first.name, second.name]
 
+  mixture = mixed_shapes(first.learned, second.learned, max_learned)
   Bowl {
     name,
     filled_at: now,
     parents: [first.name, second.name],
-    learned: mixed_shapes(first.learned, second.learned, max_learned),
+    learned: mixture.shapes,
+    deep: mixture.left_over.map(shape => shape.sunken()),
     memories: mixed_memories(first.memories, second.memories, max_memories),
     visited_at: now,
   }

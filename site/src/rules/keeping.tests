@@ -1,7 +1,7 @@
 // Which shapes a bowl keeps, and which is next to go.
 import json
 import ./bowl { Bowl, Refusal }
-import ./letters { bowl_of, keep, letter, letters, names_of, slot_of, stroke_of, teach }
+import ./letters { bowl_of, keep, kept_in, letter, letters, names_of, slot_of, stroke_of, teach }
 import ./samples { drawing_of, noon }
 
 test "a bowl keeps four, and a fifth only once one of those isn't kept" {
@@ -10,7 +10,7 @@ test "a bowl keeps four, and a fifth only once one of those isn't kept" {
   expect bowl.set_kept(slot_of(bowl, "E"), true) fails Refusal.keeps_enough
   bowl.set_kept(slot_of(bowl, "A"), false)
   keep(edit bowl, "E")
-  expect names_of(bowl.learned.filter(shape => shape.is_kept)) == "B C D E"
+  expect kept_in(bowl) == "B C D E"
 }
 
 test "kept shapes stay, however many new ones are learned" {

@@ -9,6 +9,9 @@ import ./shapes { Shape, innate_names }
 // A piece becomes a shape once it has been seen in this many different drawings.
 pub const lessons_needed = 3
 
+// How many shapes a bowl may keep safe.
+pub const max_kept = 4
+
 pub const max_love = 1000
 pub type Love = Int where 0 <= it <= max_love
 

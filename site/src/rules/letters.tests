@@ -58,6 +58,25 @@ pub fn bowl_of(
 pub fn deep_of(bowl: Bowl) -> Text { bowl.deep.map(shape => shape.name).join(" ") }
 pub fn names_of(shapes: [Learned]) -> Text { shapes.map(shape => shape.name).join(" ") }
 
+pub fn kept_in(bowl: Bowl) -> Text { names_of(bowl.learned.filter(shape => shape.is_kept)) }
+
+// One has A1 to A9, with loves from 90 down to 10, and keeps its last three. The other has B1 to
+// B9, with loves from 95 down to 15, and keeps its last two. Each has a shape in its deep.
+pub fn two_full_parents() -> (Bowl, Bowl) {
+  var first = bowl_of(numbered_letters("A", 0, 90), deep: letters("Y"))
+  var second = bowl_of(numbered_letters("B", 9, 95), deep: letters("Z"))
+  keep(edit first, "A7 A8 A9")
+  keep(edit second, "B8 B9")
+  second.rename("More letters")
+  (first, second)
+}
+
+fn numbered_letters(prefix: Str, start: Int, top_love: Int) -> List<Learned> {
+  List.filled_by(9, i => {
+    Learned { ..letter(alphabet[start + i..start + i + 1], top_love - 10 * i), name: "{prefix}{i + 1}" }
+  })
+}
+
 pub fn slot_of(bowl: Bowl, name: Str) -> Int {
   names_in(bowl.learned).find_where(each => each == name) else panic("no shape has that name")
 }

@@ -2,7 +2,7 @@
 import ./drawing { Drawing }
 import ./figure { Figure }
 import ./fitting { resembles }
-import ./lessons { Learned, Memory, figure_taught_by, has_own_name, names_in }
+import ./lessons { Learned, Memory, figure_taught_by, has_own_name, kept_count, max_kept, names_in }
 import ./names { numbered }
 
 pub spec fn is_among(shape: Learned, shapes: [Learned]) -> Bool {
@@ -19,13 +19,48 @@ pub spec fn is_inherited(shape: Learned, mixed: [Learned]) -> Bool {
   any heir in mixed { is_heir(heir, shape) or are_alike(shape, heir) }
 }
 
-// It has the parent's best-loved shapes, up to this many. One that ties for last place may be out.
+// It has the first shapes that the parent gives, up to this many. One that ties for last may be
+// out.
 pub spec fn has_favorites(mixed: [Learned], parent: [Learned], count: Int) -> Bool {
   every shape in parent { is_inherited(shape, mixed) or rank(shape, parent) > count }
 }
 
+// A parent gives its kept shapes and then its others, best loved first.
 spec fn rank(shape: Learned, shapes: [Learned]) -> Int {
-  shapes.count(other => other.love >= shape.love)
+  shapes.count(other => if other.is_kept == shape.is_kept {
+    other.love >= shape.love
+  } else {
+    other.is_kept
+  })
+}
+
+// A parent kept this shape, or one that looks like it.
+pub spec fn counts_as_kept(heir: Learned, parents: [Learned]) -> Bool {
+  any shape in parents {
+    shape.is_kept and (is_heir(heir, shape) or are_alike(shape, heir))
+  }
+}
+
+// Just the shapes that count as kept are marked, or else the four best loved of them, with ties to
+// the one that's listed first.
+pub spec fn has_inherited_marks(mixed: [Learned], parents: [Learned]) -> Bool {
+  kept_count(mixed) <= 4 and every i, heir in mixed {
+    if heir.is_kept {
+      counts_as_kept(heir, parents)
+    } else {
+      not counts_as_kept(heir, parents) or is_outdone(i, mixed)
+    }
+  }
+}
+
+spec fn is_outdone(position: Int, shapes: [Learned]) -> Bool {
+  require 0 <= position < shapes.size
+
+  kept_count(shapes) >= 4 and every i, other in shapes {
+    not other.is_kept
+      or other.love > shapes[position].love
+      or (other.love == shapes[position].love and i < position)
+  }
 }
 
 pub spec fn are_all_unlike(shapes: [Learned]) -> Bool {
@@ -34,33 +69,72 @@ pub spec fn are_all_unlike(shapes: [Learned]) -> Bool {
   }
 }
 
-// The bowls take turns to give their best-loved shapes, until there's no more room. A shape that
-// both know is given once.
-pub fn mixed_shapes(first: [Learned], second: [Learned], room: Size) -> List<Learned> {
-  claim result.size <= room
-  claim every shape in result { is_among(shape, first) or is_among(shape, second) }
-  claim every heir in result {
+// The shapes that found room, and those that didn't, best loved first.
+pub data Mixture { shapes: List<Learned>, left_over: List<Learned> }
+
+// The bowls take turns to give their shapes. One that both know is given once.
+pub fn mixed_shapes(first: [Learned], second: [Learned], room: Size) -> Mixture {
+  spec mixed = result.shapes
+  spec left_over = result.left_over
+  claim mixed.size <= room and mixed.size + left_over.size <= first.size + second.size
+  claim left_over.is_empty() or mixed.size == room
+  claim every heir in mixed + left_over {
     any shape in first + second { is_heir(heir, shape) }
   }
 
-  claim result.size == room or every shape in first + second { is_inherited(shape, result) }
-  claim has_favorites(result, first, room / 2) and has_favorites(result, second, room / 2)
-  claim are_all_unlike(result)
-  claim every i in 0..result.size { has_own_name(i, result) }
-
-  var mixed = List<Learned>()
-  turns = alternating(by_love(first), by_love(second))
-  for at, shape in turns {
-    invariant every i in 0..at {
-      (mixed.size == room and i >= room) or is_inherited(turns[i], mixed)
-    }
-
-    if mixed.size < room and not mixed.any(other => are_alike(shape, other)) {
-      mixed.push(Learned { ..shape, name: numbered(shape.name, names_in(mixed)), is_kept: false })
-    }
+  claim every shape in first + second {
+    is_inherited(shape, mixed) or is_inherited(shape, left_over)
   }
 
-  mixed
+  claim has_favorites(mixed, first, room / 2) and has_favorites(mixed, second, room / 2)
+  claim are_all_unlike(mixed)
+  claim every i in 0..mixed.size { has_own_name(i, mixed) }
+  claim has_inherited_marks(mixed, first + second)
+  claim every i in 1..left_over.size { left_over[i - 1].love >= left_over[i].love }
+
+  given = once_each(alternating(in_giving_order(first), in_giving_order(second)))
+  count = min(given.size, room)
+  kept = (first + second).filter(shape => shape.is_kept)
+  var shapes = List<Learned>()
+  for heir in given[..count] {
+    is_kept = kept.any(
+      shape => (shape.lessons == heir.lessons and shape.love == heir.love) or are_alike(shape, heir)
+    )
+    shapes.push(Learned { ..heir, name: numbered(heir.name, names_in(shapes)), is_kept })
+  }
+
+  Mixture {
+    shapes: with_marks_to_limit(shapes),
+    left_over: given[count..].sorted_by(shape => -shape.love),
+  }
+}
+
+// Leaves out each shape that looks like an earlier one.
+fn once_each(turns: [Learned]) -> List<Learned> {
+  claim result.size <= turns.size and are_all_unlike(result)
+  claim every shape in result { turns.has(shape) }
+  claim every i, shape in turns { is_inherited(shape, result[..min(i + 1, result.size)]) }
+
+  var given = List<Learned>()
+  for shape in turns {
+    if not given.any(other => are_alike(shape, other)) { given.push(shape) }
+  }
+
+  given
+}
+
+// While too many are kept, the least loved loses its mark, or the last listed of equals.
+fn with_marks_to_limit(take shapes: List<Learned>) -> List<Learned> {
+  while kept_count(shapes) > max_kept {
+    var least = shapes.find_where(shape => shape.is_kept) else panic("some are kept")
+    for i, shape in shapes {
+      if shape.is_kept and shape.love <= shapes[least].love { least = i }
+    }
+
+    shapes[least].is_kept = false
+  }
+
+  shapes
 }
 
 // The latest drawings of each bowl, newest first. A drawing that both remember is given once.
@@ -95,11 +169,11 @@ pub spec fn is_remembered(drawing: Drawing, memories: [Memory]) -> Bool {
   any memory in memories { memory.drawing == drawing }
 }
 
-fn by_love(shapes: [Learned]) -> List<Learned> {
+fn in_giving_order(shapes: [Learned]) -> List<Learned> {
   claim is_permutation(result, shapes)
   claim every turn, shape in result { rank(shape, shapes) > turn }
 
-  sorted = shapes.sorted_by(shape => -shape.love)
+  sorted = shapes.sorted_by(shape => (not shape.is_kept, -shape.love))
   prove every turn, shape in sorted { rank(shape, sorted) > turn } by {
     prove rank(shape, sorted[..turn + 1]) == turn + 1
   }

@@ -1,5 +1,6 @@
 import ./bowl { Bowl, pour }
 import ./figure { spread_along }
+import ./letters { bowl_of, deep_of, keep, kept_in, letter, letters, names_of, two_full_parents }
 import ./samples { at, fed_on, noon, raised_on, square, three_times, traced }
 
 fn names(shapes: [Learned]) -> List<Text> { shapes.map(shape => shape.name) }
@@ -15,7 +16,7 @@ test "a poured bowl has the shapes of both, which still name their own drawings"
 test "with too little room, each bowl gives its favorites" {
   (tea, fish) = (raised_on([:teapot], 6).learned, raised_on([:fish], 6).learned)
   favorites = [tea, fish].map(shapes => shapes.max_by(shape => shape.love)?.name)
-  expect mixed_shapes(tea, fish, 2).map(shape => some(shape.name)) == favorites
+  expect mixed_shapes(tea, fish, 2).shapes.map(shape => some(shape.name)) == favorites
 }
 
 test "two full bowls make one full bowl" {
@@ -75,4 +76,43 @@ test "different shapes that share a name are told apart" {
   tea.rename_shape(3, "Pet")
   snails.rename_shape(3, "Pet")
   expect names(pour(tea, snails, "Third", noon).learned) == ["Pet", "Pet 2"]
+}
+
+test "each parent gives its kept shapes first, four stay kept, and the rest start the deep" {
+  (first, second) = two_full_parents()
+  third = pour(first, second, "Third", noon)
+  expect names_of(third.learned) == "A7 B8 A8 B9 A9 B1 A1 B2 A2"
+  expect kept_in(third) == "A7 B8 A8 B9" and third.next_to_go() == 7
+  expect deep_of(third) == "B3 A3 B4 A4 B5 A5 B6 A6 B7"
+  expect third.deep[1].lessons == first.learned[2].lessons
+}
+
+test "a shape that both know counts as kept if either kept it, whichever gives it first" {
+  var others = fed_on(three_times([at(700, 100), at(400, 100), at(400, 400)]))
+  others.set_kept(3, true)
+  ells = bowl_of(letters("F A"))
+  expect kept_in(pour(ells, others, "Third", noon)) == "F"
+  expect kept_in(pour(others, ells, "Third", noon)) == others.learned[0].name
+  expect pour(ells, others, "Third", noon).learned.size == 2
+}
+
+test "of kept shapes that are loved alike, the first listed stay kept" {
+  var first = bowl_of(letters("A B C")), second = bowl_of(letters("D E F"))
+  keep(edit first, "A B C")
+  keep(edit second, "D E F")
+  expect kept_in(pour(first, second, "Third", noon)) == "A D B E"
+}
+
+test "a shape that both know sinks only once, and not at all if it found room" {
+  first = bowl_of(letters("A B C D E F G H I"))
+  second = bowl_of(letters("J K L M N A I O") + [letter("P", 40)])
+  third = pour(first, second, "Third", noon)
+  expect names_of(third.learned) == "A J B K C L D M E" and deep_of(third) == "N F G I H O P"
+}
+
+test "the deep starts with the best loved, whoever's turn it was, and their names are left alone" {
+  first = bowl_of(letters("A B C D E") + [letter("F", 10), letter("G", 5)])
+  var second = bowl_of(letters("J K L M N O"))
+  second.rename_shape(8, "A")
+  expect deep_of(pour(first, second, "Third", noon)) == "N A F G"
 }

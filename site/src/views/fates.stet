@@ -1,8 +1,8 @@
 // The say that a player has in what the sea forgets.
 import icons { Icon }
 import widgets/dialog
-import ../rules/bowl { Refusal, WouldLose, max_kept }
-import ../rules/lessons { Sunken }
+import ../rules/bowl { Refusal, WouldLose }
+import ../rules/lessons { Sunken, max_kept }
 import ../rules/shapes { innate_count }
 import ../state/shelf
 import ../state/stage

@@ -32,7 +32,7 @@ pub view Pouring(on.close) {
   <dialog.Dialog class="pouring" aria-label="Pour two bowls together" on.close={on.close()}>
     <h2>"Pour two bowls together"</h2>
     <p class="aside">
-      "A ladle from each starts a third. They take turns to give their best-loved shapes until it's full, and lose nothing themselves."
+      "A ladle from each starts a third. They take turns to give their kept shapes and then their best loved, and lose nothing themselves. Any that find no room start its deep."
     </p>
     <form on.submit={submit()}>
       <div class="parents">
