@@ -115,9 +115,13 @@ fn once_each(turns: [Learned]) -> List<Learned> {
   claim every shape in result { turns.has(shape) }
   claim every i, shape in turns { is_inherited(shape, result[..min(i + 1, result.size)]) }
 
-  var given = List<Learned>()
+  var given = List<Learned>(), figures = List<Figure>()
   for shape in turns {
-    if not given.any(other => are_alike(shape, other)) { given.push(shape) }
+    figure = figure_taught_by(shape.lessons)
+    if not figures.any(other => look_alike(figure, other)) {
+      given.push(shape)
+      figures.push(figure)
+    }
   }
 
   given
