@@ -1,13 +1,26 @@
+import json
 import test_tabs { BrowserTab, css, open_tab, role, wait }
-import ./visitor { arrive, bowls, feed_tracings, gap_in, names, open_bowl, pick_from_menu }
+import ./rules/bowl { Bowl, pour }
+import ./rules/letters { two_full_parents }
+import ./rules/samples { noon }
+import ./visitor {
+  arrive, arrive_at, bowls, feed_tracings, gap_in, marks, names, open_bowl, pick_from_menu, sunken,
+}
 
 with test_tabs
 
 // An earlier version of the page bottled this bowl, after it had been fed three spirals.
 const bottle_of_spirals: [u8] = embed "bottles/spirals.sea.json"
 
+// This one was bottled before shapes could be kept or sink. It has two shapes and three dreams.
+const bottle_of_dreams: [u8] = embed "bottles/dreamer.sea.json"
+
 fn bottle_of_teapots(tab: BrowserTab) -> Text {
   tab.click("Raised on teapots")
+  bottle_open_bowl(tab)
+}
+
+fn bottle_open_bowl(tab: BrowserTab) -> Text {
   pick_from_menu(tab, "Swap bowls with a friend")
   tab.click("Bottle this bowl")
   tab.click("Close")
@@ -68,4 +81,47 @@ test "a saved bowl that can't be read is reported, and the others still open" {
   tab.store_file("bowls/broken", `{"name":`.bytes)
   tab.reload()
   expect tab.has_text(role(:alert), "1 saved bowl couldn't be read") and bowls(tab).size == 2
+}
+
+test "marks and the deep travel in a bottle, which is refused if it has too many of either" {
+  set_time_limit(120s)
+  (first, second) = two_full_parents()
+  third = pour(first, second, "Third", noon)
+  tab = arrive_at(third)
+  bottle = bottle_open_bowl(tab)
+  expect json.decode<Bowl>(bottle).deep == third.deep
+  uncork(tab, bottle)
+  expect open_bowl(tab) == "Third 2"
+  expect marks(tab) == ["A7: kept", "B8: kept", "A8: kept", "B9: kept", "A9: next to go"]
+  expect sunken(tab) == "B3 A3 B4 A4 B5 A5 B6 A6 B7"
+  tab.click("B7")
+  expect tab.count(css(".teachers li")) == 3
+  tab.click("Close")
+
+  five_kept = bottle.replace(`"love":100,"is_kept":false`, `"love":100,"is_kept":true`)
+  ten_sunken = bottle.replace(`"deep":[`, `"deep":[` + json.encode(first.deep[0]) + ",")
+  for damaged in [five_kept, ten_sunken] {
+    uncork(tab, damaged)
+    expect tab.has_text(role(:alert), "It's damaged, or isn't a bottle.")
+    tab.click("Close")
+  }
+
+  expect bowls(tab).size == 4
+}
+
+test "an older bottle or saved bowl has its shapes and dreams, nothing kept and an empty deep" {
+  tab = arrive()
+  if each(true, false) {
+    uncork(tab, bottle_of_dreams.utf8_lossy())
+  } else {
+    tab.store_file("bowls/old", bottle_of_dreams)
+    tab.click("Doodles")
+  }
+
+  expect names(tab)[3..] == ["Bruva", "Corath"] and marks(tab) == [] and sunken(tab) == ""
+
+  // It has had four more since it was bottled.
+  tab.click("Dreams")
+  expect tab.count(css(".dreams li")) == 7
+  expect tab.attribute(css(".dreams li:last-child svg"), "aria-label") == "A flower"
 }

@@ -1,5 +1,7 @@
 import test_tabs { BrowserTab, css }
-import ./visitor { arrive, bowls, feed_tracings, names, pick_from_menu }
+import ./rules/lessons { Learned }
+import ./rules/letters { bowl_of, letters }
+import ./visitor { arrive, arrive_at, bowls, feed_tracings, marks, names, news, pick_from_menu }
 
 with test_tabs
 
@@ -57,6 +59,28 @@ test "a phone has room for the widest name, wherever a bowl's or a shape's is sh
   expect fits(tab)
   pick_from_menu(tab, "Empty this bowl")
   expect fits(tab)
+}
+
+test "a phone has room for the marks, the deep and their dialogs, with the widest names" {
+  set_time_limit(120s)
+  wide = letters("A B C D E F G H I R S T U V W X Y Z")
+    .map(shape => { Learned { ..shape, name: shape.name + "W".repeat(39) } })
+
+  tab = arrive_at(bowl_of(wide[..9], deep: wide[9..]))
+  tab.resize(360, 640)
+  tab.click(wide[0].name)
+  tab.click("Let it go")
+  expect fits(tab)
+  tab.click("Cancel")
+  tab.click("Keep it safe")
+  expect fits(tab)
+  tab.click("Close")
+  expect marks(tab).size == 2 and fits(tab)
+  tab.click("The deep")
+  tab.click(wide[17].name)
+  expect fits(tab)
+  tab.click("Bring it back")
+  expect news(tab).ends_with("has sunk in its place.") and fits(tab)
 }
 
 fn fits(tab: BrowserTab) -> Bool { not tab.overflows_horizontally(css("html, dialog")) }
