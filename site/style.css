@@ -64,7 +64,7 @@ body { background: var(--night); }
 
 dialog h2 { font: 1.5rem var(--font-heading); }
 
-section h2 {
+section h2:not(dialog *) {
   color: var(--mist);
   font: 600 0.72rem var(--font-sans);
   letter-spacing: 0.12em;

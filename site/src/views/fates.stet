@@ -1,4 +1,5 @@
 // The say that a player has in what the sea forgets.
+import browser
 import icons { Icon }
 import widgets/dialog
 import ../rules/bowl { Refusal, WouldLose }
@@ -78,8 +79,9 @@ pub view BringingBack(shape: Sunken) {
   if @refusal is some(why) { <Refused why={why}/> }
 }
 
+// On a phone the dialog scrolls, and this may be past its edge.
 view Refused(why: Refusal) {
-  <p class="alert warning" role="alert">
+  <p class="alert warning" role="alert" on.mount={element.scroll_into_view(block: :nearest)}>
     match why {
       :keeps_enough => "A bowl can keep only {max_kept} shapes safe. Stop keeping another one first."
       :is_kept => "It can't be let go while it's kept safe."

@@ -1,7 +1,7 @@
 ul { display: grid; grid-template-columns: repeat(4, minmax(0, 1fr)); gap: 0.4rem; margin: 0.6rem 0 0; padding: 0; list-style: none; }
 li { margin: 0; }
 
-.places { grid-auto-rows: 1fr; margin-bottom: 1.4rem; }
+.places { grid-auto-rows: 1fr; row-gap: 0.75rem; margin-bottom: 1.4rem; }
 .vacant { border: 1px dashed var(--hairline); border-radius: 10px; }
 
 .places button {
