@@ -37,7 +37,9 @@ pub fn Dream.is_same_as(self, other: Dream) -> Bool {
   @seed == other.seed and @dreamed_at == other.dreamed_at
 }
 
-fn moved_up(slot: Size, gone: Size) -> Size { if slot > gone { slot - 1 } else { slot } }
+fn moved_up(slot: Size, gone: Size) -> Size {
+  if slot > gone { slot - 1 } else { slot }
+}
 
 // The better loved a shape is, the more often it's dreamed of.
 pub fn dream_up(vocabulary: [Shape], seed: u32, now: Moment) -> Dream {

@@ -32,7 +32,8 @@ pub data Learned { name: Text, lessons: List<Lesson>, love: Love, is_kept: Bool 
 
 pub Learned is Json
 
-// A shape in the deep. It has no love and no mark, and isn't a Shape that anything can be built from.
+// A shape in the deep. It has no love and no mark, and isn't a Shape that anything can be built
+// from.
 pub data Sunken { name: Text, lessons: List<Lesson> }
   where lessons.size == lessons_needed and are_from_different_drawings(lessons)
 

@@ -44,15 +44,17 @@ pub fn bowl_of(
   dreams: [Dream] = [],
   visited_at: Moment = noon,
 ) -> Bowl {
-  json.decode<Bowl>(json.fill(
-    `{"name":"Letters","filled_at":?,"visited_at":?,"learned":?,"deep":?,"memories":?,"dreams":?}`,
-    noon,
-    visited_at,
-    learned,
-    deep.map(shape => shape.sunken()),
-    memories,
-    dreams,
-  ))
+  json.decode<Bowl>(
+    json.fill(
+      `{"name":"Letters","filled_at":?,"visited_at":?,"learned":?,"deep":?,"memories":?,"dreams":?}`,
+      noon,
+      visited_at,
+      learned,
+      deep.map(shape => shape.sunken()),
+      memories,
+      dreams,
+    )
+  )
 }
 
 pub fn deep_of(bowl: Bowl) -> Text { bowl.deep.map(shape => shape.name).join(" ") }
@@ -73,7 +75,10 @@ pub fn two_full_parents() -> (Bowl, Bowl) {
 
 fn numbered_letters(prefix: Str, start: Int, top_love: Int) -> List<Learned> {
   List.filled_by(9, i => {
-    Learned { ..letter(alphabet[start + i..start + i + 1], top_love - 10 * i), name: "{prefix}{i + 1}" }
+    Learned {
+      ..letter(alphabet[start + i..start + i + 1], top_love - 10 * i),
+      name: "{prefix}{i + 1}",
+    }
   })
 }
 
@@ -93,7 +98,14 @@ pub fn bring_back(edit bowl: Bowl, name: Str) -> Growth {
 
 // A tree whose trunk, boughs and leaves are the shapes in these places.
 pub fn dream_of(body: Size, limb: Size, trim: Size) -> Dream {
-  Dream { form: :tree, body, limb, trim, seed: u32(body * 144 + limb * 12 + trim), dreamed_at: noon }
+  Dream {
+    form: :tree,
+    body,
+    limb,
+    trim,
+    seed: u32(body * 144 + limb * 12 + trim),
+    dreamed_at: noon,
+  }
 }
 
 // Feeds the letter's three drawings, and gives the new shape that letter for a name.

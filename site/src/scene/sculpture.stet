@@ -29,7 +29,13 @@ pub fn bubble_sprite(tint: Tint) -> OffscreenCanvas {
 }
 
 // Everything about a strand but its bubbles: its stalk, its reflection and the light inside it.
-pub fn paint_frame(pen: CanvasRenderingContext2D, strand: Strand, tint: Tint, age: F64, breeze: Breeze) {
+pub fn paint_frame(
+  pen: CanvasRenderingContext2D,
+  strand: Strand,
+  tint: Tint,
+  age: F64,
+  breeze: Breeze,
+) {
   paint_stalk(pen, strand, tint, age, breeze)
   count = (strand.grown(age) * F64(strand.path.size)).to_int_clamped(0, strand.path.size)
   path = strand.path[..count].map(point => breeze.moves(point))
@@ -52,7 +58,13 @@ fn reflected(point: Vector, time: F64) -> Vector {
 }
 
 // A stalk is a thread of water, which flares where it leaves the surface.
-fn paint_stalk(pen: CanvasRenderingContext2D, strand: Strand, tint: Tint, age: F64, breeze: Breeze) {
+fn paint_stalk(
+  pen: CanvasRenderingContext2D,
+  strand: Strand,
+  tint: Tint,
+  age: F64,
+  breeze: Breeze,
+) {
   risen = (age - strand.starts_at).clamp(0.0, 1.0)
   if risen == 0.0 { return }
   foot = strand.foot

@@ -11,7 +11,13 @@ import ./layout { bowl_depth, rim, rim_radius, surface, surface_radius }
 const outside = Vector { x: rim_radius.x, y: bowl_depth }
 
 // Everything that's behind the sculpture.
-pub fn paint_bowl(pen: CanvasRenderingContext2D, hue: Int, vocabulary: [Shape], colors: [Int], time: F64) {
+pub fn paint_bowl(
+  pen: CanvasRenderingContext2D,
+  hue: Int,
+  vocabulary: [Shape],
+  colors: [Int],
+  time: F64,
+) {
   glow(pen, surface - Vector { y: 130.0 }, Vector { x: 358.0, y: 320.0 }, hue, 0.15)
   glow(pen, rim + Vector { y: bowl_depth + 2.0 }, Vector { x: 270.0, y: 24.0 }, hue, 0.5)
   trace_ellipse(pen, rim, rim_radius, from: pi)
@@ -20,7 +26,13 @@ pub fn paint_bowl(pen: CanvasRenderingContext2D, hue: Int, vocabulary: [Shape], 
   paint_surface(pen, hue, time)
 }
 
-fn paint_depths(pen: CanvasRenderingContext2D, hue: Int, vocabulary: [Shape], colors: [Int], time: F64) {
+fn paint_depths(
+  pen: CanvasRenderingContext2D,
+  hue: Int,
+  vocabulary: [Shape],
+  colors: [Int],
+  time: F64,
+) {
   water = pen.create_linear_gradient(0, surface.y, 0, rim.y + bowl_depth)
   water.add_color_stop(0, "hsl({hue} 72% 30%)")
   water.add_color_stop(0.55, "hsl({hue + 8} 70% 16%)")
@@ -44,7 +56,10 @@ fn paint_depths(pen: CanvasRenderingContext2D, hue: Int, vocabulary: [Shape], co
     0.3,
   )
   paint_motes(pen, time)
-  for slot, shape in vocabulary { paint_swimmer(pen, shape, tint_of(colors[slot]), slot, vocabulary.size, time) }
+  for slot, shape in vocabulary {
+    paint_swimmer(pen, shape, tint_of(colors[slot]), slot, vocabulary.size, time)
+  }
+
   pen.restore()
 }
 
@@ -65,7 +80,14 @@ fn paint_motes(pen: CanvasRenderingContext2D, time: F64) {
 }
 
 // The vocabulary circles slowly under the surface. A shape is larger as it passes the front.
-fn paint_swimmer(pen: CanvasRenderingContext2D, shape: Shape, tint: Tint, slot: Int, school: Int, time: F64) {
+fn paint_swimmer(
+  pen: CanvasRenderingContext2D,
+  shape: Shape,
+  tint: Tint,
+  slot: Int,
+  school: Int,
+  time: F64,
+) {
   n = F64(slot)
   orbit = heading(tau * n / F64(school) + time * 0.11 + 0.8)
   center = surface

@@ -23,7 +23,10 @@ pub type Showing = daydream(seed: u32) | past_dream(Dream) | copy_of(Drawing)
 pub data Tenant { color: Int, lessons: List<Lesson> }
 
 fn tenant_of(slot: Int) -> Tenant {
-  Tenant { color: shelf.colors[slot], lessons: shelf.bowl.learned.get(slot - innate_count)?.lessons else [] }
+  Tenant {
+    color: shelf.colors[slot],
+    lessons: shelf.bowl.learned.get(slot - innate_count)?.lessons else [],
+  }
 }
 
 // Where the shape is now, unless it has left the vocabulary.

@@ -11,8 +11,8 @@ import ../scene/vessel
 import ../state/shelf
 import ../state/stage
 
-// A sculpture, and the time on the picture's clock when it began to rise. It has the colors that the
-// places had then, since shapes may move before it has fallen.
+// A sculpture, and the time on the picture's clock when it began to rise. It has the colors that
+// the places had then, since shapes may move before it has fallen.
 data Raising { strands: List<Strand> = [], colors: List<Int> = [], began: F64 = 0.0 }
 
 // Any sculpture is complete by this age, in seconds.
@@ -30,7 +30,12 @@ task raise {
 
   // A bowl that's being poured has to fill before it can raise anything.
   delay = if stage.news is :poured(_, _) { streams.pour_seconds } else { 0.0 }
-  next = Raising { strands: whip_up(stage.parts), colors: shelf.colors, began: @breeze.time + delay }
+  next = Raising {
+    strands: whip_up(stage.parts),
+    colors: shelf.colors,
+    began: @breeze.time + delay,
+  }
+
   @falling = replace(edit @standing, next)
   if delay > 0.0 { @falling = Raising {} }
 }

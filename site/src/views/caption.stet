@@ -91,11 +91,11 @@ view News() {
       shape = shelf.vocabulary.get(slot) else return
       <p class="news learned">
         "It has learned a new shape, {shape.name}."
-        if forgotten is some(name) { " To make room, it forgot {name}. That has sunk to the deep." }
+        if forgotten is some(name) {
+          " To make room, it forgot {name}. That has sunk to the deep."
+        }
         " "
-        <button class="link" on.click={stage.examine(slot)}>
-          "See where it came from"
-        </button>
+        <button class="link" on.click={stage.examine(slot)}>"See where it came from"</button>
       </p>
     }
   }

@@ -48,7 +48,9 @@ pub view Keeping(slot: Int) {
       <Icon name={icons.anchor}/>
       if @is_kept { "Stop keeping it" } else { "Keep it safe" }
     </button>
-    <button type="button" on.click={let_go(none)}><Icon name={icons.arrow_down_to_line}/>"Let it go"</button>
+    <button type="button" on.click={let_go(none)}>
+      <Icon name={icons.arrow_down_to_line}/>"Let it go"
+    </button>
   </p>
   if @refusal is some(why) { <Refused why={why}/> }
 }
@@ -85,7 +87,9 @@ view Refused(why: Refusal) {
     match why {
       :keeps_enough => "A bowl can keep only {max_kept} shapes safe. Stop keeping another one first."
       :is_kept => "It can't be let go while it's kept safe."
-      :knows_one_like_it(name) => "It can't come back while the sea knows “{name}”, which looks like it."
+      :knows_one_like_it(
+        name
+      ) => "It can't come back while the sea knows “{name}”, which looks like it."
     }
   </p>
 }

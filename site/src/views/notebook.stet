@@ -96,7 +96,10 @@ view Dreamed(dream: Dream) {
     >
       <svg viewBox="0 0 1000 1000" role="img" aria-label="A {dream.form.name}">
         for i, placement in dream.placements(shelf.vocabulary) key i {
-          <Tinted figure={figure_at(shelf.vocabulary, placement)} color={shelf.colors[placement.slot]}/>
+          <Tinted
+            figure={figure_at(shelf.vocabulary, placement)}
+            color={shelf.colors[placement.slot]}
+          />
         }
       </svg>
       <small><RelativeTime at={dream.dreamed_at} is_past={true}/></small>

@@ -28,7 +28,10 @@ pub view Origins(slot: Int) {
     if slot < innate_count {
       <p>"Every sea is born knowing this shape, and never forgets it. No drawing taught it."</p>
     } else {
-      <Teachers lessons={shelf.bowl.learned[slot - innate_count].lessons} hue={tint_of(shelf.colors[slot]).hue}/>
+      <Teachers
+        lessons={shelf.bowl.learned[slot - innate_count].lessons}
+        hue={tint_of(shelf.colors[slot]).hue}
+      />
       <p class="aside">
         "The sea's love for it is {shape.love * 100 / max_love} out of 100. That grows as the shape explains drawings, and fades when it doesn't."
       </p>

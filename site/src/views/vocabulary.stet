@@ -31,7 +31,13 @@ fn is_focus_showing() -> Bool { document.query_selector(":focus-visible") is not
 view Place(slot: Int) {
   shape = shelf.vocabulary.get(slot) else return
   is_kept = shelf.bowl.learned.get(slot - innate_count)?.is_kept == true
-  mark: Str? = if is_kept { "kept" } else if shelf.bowl.next_to_go() == slot { "next to go" } else { none }
+  mark: Str? = if is_kept {
+    "kept"
+  } else if shelf.bowl.next_to_go() == slot {
+    "next to go"
+  } else {
+    none
+  }
 
   <li class.fresh={stage.fresh == slot}>
     <button
@@ -69,7 +75,9 @@ view Stirrings() {
   <p class="aside">
     if @notions.is_empty() { "Nothing just now. " }
     "A piece that turns up in {lessons_needed} different drawings becomes a shape, one at each feeding."
-    if shelf.vocabulary.size == vocabulary_size { " The least loved that isn't kept is then forgotten." }
+    if shelf.vocabulary.size == vocabulary_size {
+      " The least loved that isn't kept is then forgotten."
+    }
   </p>
 }
 
