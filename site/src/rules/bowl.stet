@@ -2,10 +2,13 @@
 import json { Json }
 import ./drawing { Drawing }
 import ./dreams { Dream, dream_up }
-import ./lessons { Learned, Love, Memory, Sunken, figure_taught_by, has_own_name, kept_count, max_kept, max_love, names_in }
+import ./lessons {
+  Learned, Love, Memory, Sunken, figure_taught_by, has_own_name, kept_count, max_kept, max_love,
+  names_in,
+}
 import ./mixing {
-  are_all_unlike, has_favorites, has_inherited_marks, is_among, is_heir, is_inherited, is_remembered, look_alike, mixed_memories,
-  mixed_shapes,
+  are_all_unlike, has_favorites, has_inherited_marks, is_among, is_heir, is_inherited,
+  is_remembered, look_alike, mixed_memories, mixed_shapes,
 }
 import ./names { coin_name, numbered }
 import ./noticing { Notion, has_shape_to_teach, is_traceable, notions_in }
@@ -43,9 +46,9 @@ pub type Bowl {
 }
   claim @learned.size <= max_learned
   claim kept_count(@learned) <= max_kept
-  claim @colors.size == vocabulary_size and every i, color in @colors {
-    0 <= color < vocabulary_size and not @colors[..i].has(color)
-  }
+  // allow(slow-guard): the loop runs only if there are just twelve.
+  claim @colors.size == vocabulary_size
+    and every i, color in @colors { 0 <= color < vocabulary_size and not @colors[..i].has(color) }
   claim @deep.size <= max_sunken
   claim @memories.size <= max_memories
   claim @dreams.size <= max_dreams
@@ -87,7 +90,26 @@ pub fn pour(first: Bowl, second: Bowl, name: Str, now: Moment) -> Bowl {
     or every shape in first.learned + second.learned { is_inherited(shape, result.learned) }
   claim has_favorites(result.learned, first.learned, 4)
   claim has_favorites(result.learned, second.learned, 4)
+
+  // No kept shape is left out, and four at most stay marked.
+  claim every shape in first.learned + second.learned {
+    not shape.is_kept or is_inherited(shape, result.learned)
+  }
+
   claim has_inherited_marks(result.learned, first.learned + second.learned)
+
+  // Its deep has the shapes that found no room, and nothing from the parents' deeps.
+  claim result.deep.is_empty() or result.learned.size == max_learned
+  claim every sunken in result.deep {
+    any shape in first.learned + second.learned { sunken.lessons == shape.lessons }
+  }
+
+  claim every shape in first.learned + second.learned {
+    is_inherited(shape, result.learned) or any sunken in result.deep {
+      sunken.lessons == shape.lessons
+        or look_alike(figure_taught_by(shape.lessons), figure_taught_by(sunken.lessons))
+    }
+  }
 
   claim every memory in result.memories {
     first.memories.has(memory) or second.memories.has(memory)
@@ -200,11 +222,12 @@ pub fn Bowl.feed(edit self, drawing: Drawing, now: Moment) -> Growth? {
   }
 
   // A forgotten shape sinks with its drawings, and nothing else changes the deep.
-  claim @deep == if result is some(growth) and old @learned.size == max_learned {
-    with_newest((old @learned)[growth.slot - innate_count], old @deep)
-  } else {
-    old @deep
-  }
+  claim @deep
+    == if result is some(growth) and old @learned.size == max_learned {
+      with_newest((old @learned)[growth.slot - innate_count], old @deep)
+    } else {
+      old @deep
+    }
 
   // The dreams of a forgotten shape fade, so none comes to show the new one. The others stay.
   claim if result is none { @dreams == old @dreams }
@@ -359,6 +382,11 @@ pub fn Bowl.let_go(edit self, slot: Int, may_lose: Sunken?) {
     @dreams == (old @dreams).filter(dream => not dream.uses(slot)).map(dream => dream.without(slot))
   }
 
+  // No dream comes to show another shape, or another color.
+  claim every dream in @dreams {
+    any was in old @dreams { looks_the_same(dream, self, was, old self) }
+  }
+
   // It isn't a feeding, or a visit.
   claim identical(self, Bowl {
     ..old self,
@@ -369,9 +397,7 @@ pub fn Bowl.let_go(edit self, slot: Int, may_lose: Sunken?) {
   })
 
   if @learned[slot - innate_count].is_kept { fail Refusal.is_kept }
-  if @deep.get(max_sunken - 1) is some(oldest) and may_lose != oldest {
-    fail WouldLose { oldest }
-  }
+  if @deep.get(max_sunken - 1) is some(oldest) and may_lose != oldest { fail WouldLose { oldest } }
 
   @dreams = @dreams.filter(dream => not dream.uses(slot)).map(dream => dream.without(slot))
   gone = @learned.remove(slot - innate_count)
@@ -380,6 +406,24 @@ pub fn Bowl.let_go(edit self, slot: Int, may_lose: Sunken?) {
   color = @colors.remove(slot)
   @colors.insert(innate_count + @learned.size, color)
   @sink(gone)
+}
+
+spec fn looks_the_same(dream: Dream, bowl: Bowl, was: Dream, earlier: Bowl) -> Bool {
+  dream.form == was.form
+    and dream.seed == was.seed
+    and dream.dreamed_at == was.dreamed_at
+    and is_same_shape(dream.body, bowl, was.body, earlier)
+    and is_same_shape(dream.limb, bowl, was.limb, earlier)
+    and is_same_shape(dream.trim, bowl, was.trim, earlier)
+}
+
+spec fn is_same_shape(slot: Int, bowl: Bowl, was: Int, earlier: Bowl) -> Bool {
+  bowl.colors.get(slot) == earlier.colors.get(was)
+    and if was < innate_count {
+      slot == was
+    } else {
+      bowl.learned.get(slot - innate_count) == earlier.learned.get(was - innate_count)
+    }
 }
 
 // Moves the shape at this position in the deep into the vocabulary.
@@ -463,7 +507,7 @@ pub fn Bowl.rename_shape(edit self, slot: Int, name: Str) {
 
 // Begins a visit, and returns how many dreams the sea has had since the last one.
 pub fn Bowl.wake(edit self, now: Moment, seed: u32) -> Int {
-  claim @learned == old @learned and @memories == old @memories
+  claim identical(self, Bowl { ..old self, dreams: @dreams, visited_at: now })
 
   // It dreams once for each ten minutes, up to four times, and the oldest dreams make room.
   claim result == ((now - old @visited_at).ms() / 600_000).clamp(0, 4) and @visited_at == now

@@ -92,20 +92,38 @@ pub fn mixed_shapes(first: [Learned], second: [Learned], room: Size) -> Mixture 
   claim has_inherited_marks(mixed, first + second)
   claim every i in 1..left_over.size { left_over[i - 1].love >= left_over[i].love }
 
-  given = once_each(alternating(in_giving_order(first), in_giving_order(second)))
+  turns = alternating(in_giving_order(first), in_giving_order(second))
+  given = once_each(turns)
   count = min(given.size, room)
-  kept = (first + second).filter(shape => shape.is_kept)
-  var shapes = List<Learned>()
-  for heir in given[..count] {
-    is_kept = kept.any(
-      shape => (shape.lessons == heir.lessons and shape.love == heir.love) or are_alike(shape, heir)
-    )
-    shapes.push(Learned { ..heir, name: numbered(heir.name, names_in(shapes)), is_kept })
+  shapes = with_marks_to_limit(heirs_of(given[..count], first + second))
+  rest = given[count..].sorted_by(shape => -shape.love)
+  prove every i, heir in shapes {
+    identical(heir.lessons, given[i].lessons) and heir.love == given[i].love
   }
 
-  Mixture {
-    shapes: with_marks_to_limit(shapes),
-    left_over: given[count..].sorted_by(shape => -shape.love),
+  prove every j, later in shapes {
+    every i in 0..j { not are_alike(later, shapes[i]) }
+  } by {
+    prove not are_alike(given[j], given[i])
+  }
+
+  prove every j in count..given.size {
+    any heir in rest { identical(heir, given[j]) }
+  }
+
+  prove every turn, shape in turns {
+    is_inherited(shape, shapes) or (turn >= room and is_inherited(shape, rest))
+  } by {
+    prove is_given_by(turn, shape, given)
+  }
+
+  Mixture { shapes, left_over: rest }
+}
+
+// The shape, or one that looks like it, is listed at this position or before.
+spec fn is_given_by(last: Int, shape: Learned, given: [Learned]) -> Bool {
+  any i, heir in given {
+    i <= last and (is_heir(heir, shape) or are_alike(shape, heir))
   }
 }
 
@@ -113,32 +131,102 @@ pub fn mixed_shapes(first: [Learned], second: [Learned], room: Size) -> Mixture 
 fn once_each(turns: [Learned]) -> List<Learned> {
   claim result.size <= turns.size and are_all_unlike(result)
   claim every shape in result { turns.has(shape) }
-  claim every i, shape in turns { is_inherited(shape, result[..min(i + 1, result.size)]) }
+  claim every i, shape in turns { is_given_by(i, shape, result) }
 
   var given = List<Learned>(), figures = List<Figure>()
-  for shape in turns {
+  for at, shape in turns {
+    invariant figures.size == given.size <= at
+    invariant every i, each in given { identical(figures[i], figure_taught_by(each.lessons)) }
+    invariant are_all_unlike(given)
+    invariant every i in 0..at { is_given_by(i, turns[i], given) }
+
     figure = figure_taught_by(shape.lessons)
-    if not figures.any(other => look_alike(figure, other)) {
-      given.push(shape)
-      figures.push(figure)
+    if figures.find_where(other => look_alike(figure, other)) is some(twin) {
+      prove identical(figures[twin], figure_taught_by(given[twin].lessons))
+      prove identical(figure, figure_taught_by(shape.lessons))
+      prove look_alike(figure, figures[twin])
+      prove look_alike(figure, figure_taught_by(given[twin].lessons))
+      continue
     }
+
+    given.push(shape)
+    figures.push(figure)
   }
 
   given
 }
 
-// While too many are kept, the least loved loses its mark, or the last listed of equals.
-fn with_marks_to_limit(take shapes: List<Learned>) -> List<Learned> {
-  while kept_count(shapes) > max_kept {
-    var least = shapes.find_where(shape => shape.is_kept) else panic("some are kept")
-    for i, shape in shapes {
-      if shape.is_kept and shape.love <= shapes[least].love { least = i }
-    }
+// Gives each shape a name of its own, and a mark if it counts as kept.
+fn heirs_of(given: [Learned], parents: [Learned]) -> List<Learned> {
+  claim result.size == given.size
+  claim every i, heir in result {
+    identical(heir.lessons, given[i].lessons) and heir.love == given[i].love
+  }
 
+  claim every i in 0..result.size { has_own_name(i, result) }
+  claim every i, heir in result { heir.is_kept == counts_as_kept(given[i], parents) }
+
+  var heirs = List<Learned>()
+  for shape in given {
+    figure = figure_taught_by(shape.lessons)
+    is_kept = parents.any(other => {
+      is_itself = other.lessons == shape.lessons and other.love == shape.love
+      other.is_kept and (is_itself or look_alike(figure_taught_by(other.lessons), figure))
+    })
+
+    heirs.push(Learned { ..shape, name: numbered(shape.name, names_in(heirs)), is_kept })
+  }
+
+  heirs
+}
+
+// While too many are kept, the least loved loses its mark, or the last listed of equals.
+fn with_marks_to_limit(heirs: [Learned]) -> List<Learned> {
+  claim kept_count(result) <= 4 and has_lost_only_marks(result, heirs)
+
+  var shapes = heirs.list()
+  while kept_count(shapes) > max_kept {
+    invariant has_lost_only_marks(shapes, heirs)
+
+    least = least_loved_kept(shapes) else panic("some are kept")
     shapes[least].is_kept = false
   }
 
   shapes
+}
+
+spec fn has_lost_only_marks(shapes: [Learned], heirs: [Learned]) -> Bool {
+  shapes.size == heirs.size and every i, shape in shapes {
+    identical(shape, Learned { ..heirs[i], is_kept: shape.is_kept })
+      and (shape.is_kept == heirs[i].is_kept or (heirs[i].is_kept and is_outdone(i, shapes)))
+  }
+}
+
+spec fn is_last_of_least_loved(least: Int, shapes: [Learned]) -> Bool {
+  0 <= least < shapes.size and shapes[least].is_kept and every i, other in shapes {
+    not other.is_kept
+      or other.love > shapes[least].love
+      or (other.love == shapes[least].love and i <= least)
+  }
+}
+
+fn least_loved_kept(shapes: [Learned]) -> Int? {
+  claim if result is some(least) { is_last_of_least_loved(least, shapes) }
+
+  var least: Int? = none
+  for i, shape in shapes {
+    invariant if least is some(best) {
+      is_last_of_least_loved(best, shapes[..i])
+    } else {
+      every other in shapes[..i] { not other.is_kept }
+    }
+
+    if not shape.is_kept { continue }
+    if least is some(best) and shapes[best].love < shape.love { continue }
+    least = i
+  }
+
+  least
 }
 
 // The latest drawings of each bowl, newest first. A drawing that both remember is given once.
@@ -189,7 +277,7 @@ fn in_giving_order(shapes: [Learned]) -> List<Learned> {
 // they're different shapes here too.
 pub fn look_alike(a: Figure, b: Figure) -> Bool { resembles(a, b) and resembles(b, a) }
 
-fn are_alike(a: Learned, b: Learned) -> Bool {
+spec fn are_alike(a: Learned, b: Learned) -> Bool {
   look_alike(figure_taught_by(a.lessons), figure_taught_by(b.lessons))
 }
 
