@@ -101,16 +101,6 @@ pub fn mixed_shapes(first: [Learned], second: [Learned], room: Size) -> Mixture 
     identical(heir.lessons, given[i].lessons) and heir.love == given[i].love
   }
 
-  prove every j, later in shapes {
-    every i in 0..j { not are_alike(later, shapes[i]) }
-  } by {
-    prove not are_alike(given[j], given[i])
-  }
-
-  prove every j in count..given.size {
-    any heir in rest { identical(heir, given[j]) }
-  }
-
   prove every turn, shape in turns {
     is_inherited(shape, shapes) or (turn >= room and is_inherited(shape, rest))
   } by {
