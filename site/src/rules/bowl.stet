@@ -7,8 +7,8 @@ import ./lessons {
   names_in,
 }
 import ./mixing {
-  are_all_unlike, has_favorites, has_inherited_marks, is_among, is_heir, is_inherited,
-  is_remembered, look_alike, mixed_memories, mixed_shapes,
+  are_all_unlike, has_favorites, has_inherited_marks, has_kept_shapes, is_among, is_heir,
+  is_inherited, is_remembered, look_alike, mixed_memories, mixed_shapes,
 }
 import ./names { coin_name, numbered }
 import ./noticing { Notion, has_shape_to_teach, is_traceable, notions_in }
@@ -92,10 +92,8 @@ pub fn pour(first: Bowl, second: Bowl, name: Str, now: Moment) -> Bowl {
   claim has_favorites(result.learned, second.learned, 4)
 
   // No kept shape is left out, and four at most stay marked.
-  claim every shape in first.learned + second.learned {
-    not shape.is_kept or is_inherited(shape, result.learned)
-  }
-
+  claim has_kept_shapes(result.learned, first.learned)
+  claim has_kept_shapes(result.learned, second.learned)
   claim has_inherited_marks(result.learned, first.learned + second.learned)
 
   // Its deep has the shapes that found no room, and nothing from the parents' deeps.
@@ -222,12 +220,10 @@ pub fn Bowl.feed(edit self, drawing: Drawing, now: Moment) -> Growth? {
   }
 
   // A forgotten shape sinks with its drawings, and nothing else changes the deep.
-  claim @deep
-    == if result is some(growth) and old @learned.size == max_learned {
-      with_newest((old @learned)[growth.slot - innate_count], old @deep)
-    } else {
-      old @deep
-    }
+  claim if result is none or old @learned.size < max_learned { @deep == old @deep }
+  claim if result is some(growth) and old @learned.size == max_learned {
+    @deep == with_newest((old @learned)[growth.slot - innate_count], old @deep)
+  }
 
   // The dreams of a forgotten shape fade, so none comes to show the new one. The others stay.
   claim if result is none { @dreams == old @dreams }
@@ -329,6 +325,8 @@ fn Bowl.learn(edit self, shape: Learned) -> Growth {
 }
 
 fn Bowl.sink(edit self, shape: Learned) {
+  claim @deep == with_newest(shape, old @deep)
+
   @deep.insert(0, shape.sunken())
   @deep.truncate(max_sunken)
 }

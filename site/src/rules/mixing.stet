@@ -25,6 +25,10 @@ pub spec fn has_favorites(mixed: [Learned], parent: [Learned], count: Int) -> Bo
   every shape in parent { is_inherited(shape, mixed) or rank(shape, parent) > count }
 }
 
+pub spec fn has_kept_shapes(mixed: [Learned], parent: [Learned]) -> Bool {
+  every shape in parent { not shape.is_kept or is_inherited(shape, mixed) }
+}
+
 // A parent gives its kept shapes and then its others, best loved first.
 spec fn rank(shape: Learned, shapes: [Learned]) -> Int {
   shapes.count(other => if other.is_kept == shape.is_kept {
@@ -87,6 +91,8 @@ pub fn mixed_shapes(first: [Learned], second: [Learned], room: Size) -> Mixture 
   }
 
   claim has_favorites(mixed, first, room / 2) and has_favorites(mixed, second, room / 2)
+  claim kept_count(first) > room / 2 or has_kept_shapes(mixed, first)
+  claim kept_count(second) > room / 2 or has_kept_shapes(mixed, second)
   claim are_all_unlike(mixed)
   claim every i in 0..mixed.size { has_own_name(i, mixed) }
   claim has_inherited_marks(mixed, first + second)

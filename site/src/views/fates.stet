@@ -87,9 +87,9 @@ view Refused(why: Refusal) {
     match why {
       :keeps_enough => "A bowl can keep only {max_kept} shapes safe. Stop keeping another one first."
       :is_kept => "It can't be let go while it's kept safe."
-      :knows_one_like_it(
-        name
-      ) => "It can't come back while the sea knows “{name}”, which looks like it."
+      :knows_one_like_it(name) => {
+        "It can't come back while the sea knows “{name}”, which looks like it."
+      }
     }
   </p>
 }
