@@ -1,5 +1,6 @@
 import test_tabs { css, open_blank_tab }
-import ./visitor { arrive, feed_tracings, headline, pick_from_menu }
+import ./rules/letters { bowl_of, letters }
+import ./visitor { arrive, arrive_at, feed_tracings, headline, pick_from_menu }
 
 with test_tabs
 
@@ -7,6 +8,16 @@ test "clicking about at random breaks nothing" {
   set_time_limit(180s)
   tab = arrive()
   tab.run_random_steps(80)
+}
+
+test "nor does it in a full bowl with a full deep" {
+  set_time_limit(180s)
+  tab = arrive_at(bowl_of(letters("A B C D E F G H I"), deep: letters("R S T U V W X Y Z")))
+  tab.click("A")
+  tab.run_random_steps(20)
+  tab.reload()
+  tab.click("The deep")
+  tab.run_random_steps(20)
 }
 
 test "the page fits a phone, and a feeding brings the bowl into sight" {
