@@ -64,24 +64,47 @@ may take another.
   are the Reed, the Swell and the Bubble that it was born with. A feeding adds at most one shape,
   under a name that isn't in use, and forgets one only if the vocabulary is full. Each feeding first
   moves every learned shape's love an eighth of the way to the share of the drawing that it
-  explains. The shape that goes is then loved no more than any older learned one that stays, and
-  just the dreams that had it fade.
+  explains. The shape that goes is then the least loved of the older learned ones that aren't kept,
+  or the first of equals, and just the dreams that had it fade. The next to go is picked by the same
+  rule, and only in a full bowl.
 - *Checked whenever a bowl is read* from storage or a file: the limit.
-- *Only tested:* that the first three are a line, a bend and a ring, and a new shape's first love.
+- *Only tested:* that the first three are a line, a bend and a ring, a new shape's first love, and
+  that the mark is on the right card.
 
 **A shape never leaves its bowl while it's kept, and no bowl keeps more than four.** A kept shape's
 love moves like any other's, and it gets no favor in copies or dreams. The first three can't be kept
 or let go.
+
+- *Proved:* both, for everything that can be done to a bowl, short of emptying it. Keeping is refused
+  only for a fifth shape, and changes nothing but that mark. A feeding moves a kept shape's love by
+  the usual rule, and the shapes that copies and dreams are made from carry no marks.
+- *Checked whenever a bowl is read:* the limit.
+- *Only tested:* that the page offers neither choice for the first three.
 
 **A shape that's forgotten or let go sinks to the deep, and nothing is built from it there.** The
 deep has the last nine, newest first, and a tenth pushes the oldest out for good. Letting go asks
 first if it would do that. The shape's dreams fade for good. Every other dream looks as it did, and
 every other shape keeps its color.
 
+- *Proved:* the limit and the order, and that a shape sinks with its name and its three drawings.
+  The vocabulary is made of the first three shapes and the learned ones alone. Letting go takes out
+  just that shape, and is refused only if it's kept, or if the shape that the deep would lose hasn't
+  been named. The other shapes keep their love, marks and colors. Just the dreams that had it fade,
+  and the rest have the same form, seed, shapes and colors.
+- *Proved, of the page:* letting go pushes a shape out of the deep only after a yes.
+- *Checked whenever a bowl is read:* the limit, and that each sunken shape has three drawings.
+- *Only tested:* that the question names the shape that's lost, that the page paints each shape in
+  its color, and that it acts on the shape that was chosen, even while another tab moves shapes.
+
 **A shape that's brought back has the same three drawings that taught it.** It's unkept, and has a
 new shape's love. In a full bowl it swaps with the next to go, and nothing is lost from the deep.
 It's refused if the sea knows a shape that looks like it. Keeping, letting go and bringing back
 aren't feedings.
+
+- *Proved:* all of that, and that it's refused for no other reason. None of the three changes another
+  shape's love, what the sea remembers, or the dreams that it's owed.
+- *Only tested:* what looks alike, and that the page names the shape that will sink, or the one
+  that's in the way.
 
 **A piece that keeps recurring is learned.**
 
@@ -118,14 +141,17 @@ the four best loved of those that count stay kept. Shapes that find no room star
 deep, best loved first. The parents' deeps aren't poured.
 
 - *Proved:* it has every learned shape of both, or one that the sea takes to look like it, unless
-  it's full. Even then it has each parent's four best loved, apart from any that tie with a fifth.
-  Shapes keep their love, and no two of them look alike, whichever is compared with which. It
-  remembers every drawing that either parent does, unless it has 24, and always each parent's latest
-  twelve. None is there twice.
+  it's full. Even then it has every kept shape, and each parent's first four in that order, apart
+  from any that tie with a fifth. Shapes keep their love, and no two of them look alike, whichever
+  is compared with which. It remembers every drawing that either parent does, unless it has 24, and
+  always each parent's latest twelve. None is there twice.
+- *Proved, of the marks and the deep:* just the shapes that count as kept are marked, or else the
+  four best loved of them, with ties to the first listed. Each shape that found no room is in the
+  deep, or one like it is, and every shape there has the drawings of one that a parent knows.
 - *Only tested:* what looks alike, that two shapes which one bowl learned apart stay apart, that the
-  parents take turns, and that the page pours the two bowls that it names, even while another tab
-  changes the shelf. If a chosen bowl is emptied, the page asks for another, and pours nothing until
-  one is picked.
+  parents take turns, the deep's order, and that it repeats no shape. So is that the page pours the
+  two bowls that it names, even while another tab changes the shelf. If a chosen bowl is emptied,
+  the page asks for another, and pours nothing until one is picked.
 
 **A piece that was drawn open is learned open and whole,** whichever way the pen went. One rule says
 what counts as closed: each end of the piece comes back to the fifth of it at the other end, leaving
@@ -141,13 +167,14 @@ mouth is under that third is closed, and a careless loop with a wider gap is lef
 **A name that's in use gets a number,** as in "Reed 2". Names that were saved twice by an older
 version stay until they're renamed.
 
-- *Proved:* a shape that's learned, poured or renamed has a name that no other in its bowl has.
+- *Proved:* a shape that's learned, poured, renamed or brought back has a name that no other in its
+  vocabulary has. Names in the deep don't count as in use.
 - *Only tested:* the same for the bowls on the shelf.
 
 It's also proved how many dreams a sea has when it's woken, and that feeding or renaming never
 shortens the time that it's owed dreams for. That the page wakes it is only tested. And it's proved
-that the function that empties a bowl is called only after a yes, which rests on Stet's experimental
-model of a page.
+that the function that empties a bowl is called only after a yes. That, and the yes before letting
+go, rest on Stet's experimental model of a page.
 
 The proofs are about calls that return, and don't rule out a panic. Distances and means are as
 floating point works them out. The rest is tested: the pen, what dreams look like, saving, two tabs
@@ -168,10 +195,19 @@ at once, and what the page and its canvas show.
 - A drawing has at most 40 strokes, and about eleven sheet-widths of ink. In a crowded one, the sea
   looks for new shapes among only the 32 largest pieces, of which up to ten are pairs.
 - It dreams once for each ten minutes since it was last fed or opened, up to four times, and keeps
-  eight dreams. A dream fades when a shape in it is forgotten. Daydreams aren't kept.
-- Pouring leaves both parents as they were. A shape that both know is inherited once.
-- If two tabs change one bowl at the same instant, the later change wins. If another tab makes the
-  sea forget a shape, that shape's dialog and news close.
+  eight dreams. Daydreams aren't kept, and the one on show is dreamed afresh if the vocabulary
+  changes.
+- When a shape is let go, the later ones move up the list. One that's learned or brought back is
+  listed last, in the color that was last freed, or else takes the place and color of the one that
+  sinks for it. A sunken shape has no color, and can't be renamed.
+- A shape can't come back if it looks like any that the sea knows, even the next to go or one of the
+  first three. It needs no number if its name belongs to the shape that it swaps with.
+- Pouring leaves both parents as they were. A shape that both know is inherited once, with the name,
+  love and drawings of whichever gives it first. Shapes that are loved alike sink in the order that
+  they were given.
+- If two tabs change one bowl at the same instant, the later change wins. If another tab sinks a
+  shape or brings it back, that shape's dialog and news close. If it changes which shape a yes would
+  lose, the page asks again.
 
 ## Limits
 

@@ -7,7 +7,7 @@ import widgets/dialog
 import ../rules/bowl { Bowl }
 import ../state/shelf
 
-// The fullest possible bowl takes about a megabyte and a half.
+// The fullest possible bowl takes about 1.3 megabytes.
 const largest_file = 4_000_000
 
 fn download() {
