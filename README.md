@@ -75,9 +75,9 @@ may take another.
 love moves like any other's, and it gets no favor in copies or dreams. The first three can't be kept
 or let go.
 
-- *Proved:* both, for everything that can be done to a bowl, short of emptying it. Keeping is refused
-  only for a fifth shape, and changes nothing but that mark. A feeding moves a kept shape's love by
-  the usual rule, and the shapes that copies and dreams are made from carry no marks.
+- *Proved:* both, for everything that can be done to a bowl, short of emptying it. Keeping is
+  refused only for a fifth shape, and changes nothing but that mark. A feeding moves a kept shape's
+  love by the usual rule, and the shapes that copies and dreams are made from carry no marks.
 - *Checked whenever a bowl is read:* the limit.
 - *Only tested:* that the page offers neither choice for the first three.
 
@@ -101,8 +101,8 @@ new shape's love. In a full bowl it swaps with the next to go, and nothing is lo
 It's refused if the sea knows a shape that looks like it. Keeping, letting go and bringing back
 aren't feedings.
 
-- *Proved:* all of that, and that it's refused for no other reason. None of the three changes another
-  shape's love, what the sea remembers, or the dreams that it's owed.
+- *Proved:* all of that, and that it's refused for no other reason. None of the three changes
+  another shape's love, what the sea remembers, or the dreams that it's owed.
 - *Only tested:* what looks alike, and that the page names the shape that will sink, or the one
   that's in the way.
 
