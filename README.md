@@ -10,6 +10,13 @@ shape, so a sea that's raised on teapots gives everyone handles.
 It's written in Stet, whose pages are experimental, and has been tried only in Chromium. It needs
 Node 22.15 or later to run from here, and its tests need Chromium too.
 
+## An open question
+
+**Should a drawing that taught a shape ever be rubbed out?** A rubbed-out drawing has to be nowhere
+in its bowl, and a shape has to keep the three drawings that taught it, even in the deep. Both can't
+hold, so for now the page refuses, and names the shapes. The other way would be to destroy those
+shapes too, with a question of its own.
+
 ## Using it
 
 - **Draw** on the sheet, or trace a stencil, and press **Feed the sea**. The caption says which
@@ -17,7 +24,8 @@ Node 22.15 or later to run from here, and its tests need Chromium too.
 - **Shapes** has the vocabulary, and up to four pieces of the latest drawing that aren't learned
   yet. Point at a shape, or tab to it, to find it in the foam. Click it to see the drawings that
   taught it, to rename it, to **Keep it safe** or to **Let it go**.
-- **Drawings** copies an old drawing again, with what the sea knows today.
+- **Drawings** copies an old drawing again, with what the sea knows today. **Rub it out** takes the
+  one that's picked out of the bowl for good, so that it isn't in the next bottle. It asks first.
 - **Dreams** has what it dreamed while you were away.
 - **The deep** has the last nine shapes to sink. Click one to see its drawings, or to **Bring it
   back**.
@@ -135,6 +143,16 @@ own. It keeps three drawings with a piece marked in each, and its outline is wor
 - *Only tested:* that a piece's points are spread along all of it, and that the pieces are posed and
   their points paired so that the mean runs close to each.
 
+**A drawing that's rubbed out is nowhere in its bowl, or in a bottle made from it, until it's fed
+again.** Only the one that was picked goes, and only after a yes. The others keep their order and
+dates, and no older one returns. It's no longer a sighting, and feeding it later is a first meeting.
+If its copy was on show, the latest drawing that's left is copied, or the sea daydreams. Rubbing out
+isn't a feeding, and leaves the sheet, other bowls and older bottles alone.
+
+**A drawing can't be rubbed out while a shape that it taught is in the bowl,** even in the deep. To
+give such a bowl away without it, let those shapes go, pour the bowl with a new one, which leaves
+the deep behind, and rub the drawing out of the third.
+
 **A poured bowl inherits from both its parents.** They take turns, and each gives its kept shapes
 and then its others, best loved first. A shape that both know counts as kept if either kept it, and
 the four best loved of those that count stay kept. Shapes that find no room start the new bowl's
@@ -208,6 +226,14 @@ at once, and what the page and its canvas show.
 - If two tabs change one bowl at the same instant, the later change wins. If another tab sinks a
   shape or brings it back, that shape's dialog and news close. If it changes which shape a yes would
   lose, the page asks again.
+- The drawing that's picked is the one whose copy is on show. A bowl that was never fed also says
+  that it remembers no drawings.
+- The news says that a drawing is rubbed out only once that's saved, and warns if it can't be. The
+  news goes if the drawing comes back, by another tab's feeding or its save at the same instant.
+- A yes rubs nothing out if the drawing has gone or taught a shape meanwhile, and the page says so.
+  If another tab empties the bowl, the question goes.
+- Every tab stops showing the copy of a drawing that's rubbed out. It does the same for one that
+  another tab has pushed out of the last 24, since it can't always tell which happened.
 
 ## Limits
 
