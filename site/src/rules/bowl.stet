@@ -3,7 +3,7 @@ import json { Json }
 import ./drawing { Drawing }
 import ./dreams { Dream, dream_up }
 import ./lessons {
-  Learned, Love, Memory, Sunken, figure_taught_by, has_own_name, kept_count, max_kept, max_love,
+  Learned, Lesson, Love, Memory, Sunken, figure_taught_by, has_own_name, kept_count, max_kept, max_love,
   names_in,
 }
 import ./mixing {
@@ -65,6 +65,9 @@ pub data Growth { slot: Int, forgotten: Text? }
 
 // Why a bowl won't do as it's asked.
 pub type Refusal = keeps_enough | is_kept | knows_one_like_it(name: Text)
+
+// Why a drawing can't be rubbed out. It may have taught shapes that the sea knows, or sunken ones.
+pub type Indelible = has_gone | has_taught(known: List<Text>, sunken: List<Text>)
 
 // Letting a shape go would push this one out of the deep, and nobody has agreed to that.
 pub data WouldLose { oldest: Sunken }
@@ -285,6 +288,27 @@ fn Bowl.remember(edit self, memory: Memory) {
   @memories.retain(other => other.drawing != memory.drawing)
   @memories.insert(0, memory)
   @memories.truncate(max_memories)
+}
+
+pub fn Bowl.remembers(self, drawing: Drawing) -> Bool {
+  @memories.any(memory => memory.drawing == drawing)
+}
+
+// A shape can't be parted from the drawings that taught it, so those have to stay while it does.
+pub fn Bowl.check_can_rub_out(self, drawing: Drawing) {
+  known = @learned.filter(shape => comes_from(shape.lessons, drawing)).map(shape => shape.name)
+  sunken = @deep.filter(shape => comes_from(shape.lessons, drawing)).map(shape => shape.name)
+  if not known.is_empty() or not sunken.is_empty() { fail Indelible.has_taught(known, sunken) }
+  if not @remembers(drawing) { fail Indelible.has_gone }
+}
+
+fn comes_from(lessons: [Lesson], drawing: Drawing) -> Bool {
+  lessons.any(lesson => lesson.memory.drawing == drawing)
+}
+
+pub fn Bowl.rub_out(edit self, drawing: Drawing) {
+  @check_can_rub_out(drawing)
+  @memories.retain(memory => memory.drawing != drawing)
 }
 
 // The place of the shape that a full bowl would forget, if love stayed as it is.
