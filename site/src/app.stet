@@ -19,6 +19,9 @@ claim before shelf.remove(_) { dialog.confirm returned true }
 // So does a shape that's pushed out of the deep by letting another go.
 claim before shelf.let_go(_, may_lose) { may_lose is none or dialog.confirm returned true }
 
+// And so does a drawing that's rubbed out.
+claim before shelf.rub_out(_) { dialog.confirm returned true }
+
 type Shortcut = undo
 
 const commands = [shortcuts.Command { id: Shortcut.undo, label: "Undo", keys: "mod+z" }]

@@ -103,7 +103,7 @@ test "a feeding counts as a visit" {
 test "an old drawing is copied with today's shapes, and that doesn't feed it" {
   tab = arrive()
   tab.click("Drawings")
-  expect tab.is_visible("This sea hasn't been fed yet.")
+  expect tab.is_visible("This sea remembers no drawings.")
   feed_tracings(tab, "snail", 1)
   expect tab.has_text(css(".ingredients"), "Swell")
   feed_tracings(tab, "snail", 3)

@@ -87,6 +87,26 @@ fn read_point(word: Str) -> Vector {
   Vector { x, y }
 }
 
+// Each remembered drawing, newest first, by its first stroke. That leaves their leaf open.
+pub fn drawings(tab: BrowserTab) -> List<Text> {
+  tab.click("Drawings")
+  List.filled_by(tab.count(css(".drawings li")), i => {
+    stroke = css(".drawings li:nth-child({i + 1}) polyline:first-child")
+    tab.attribute(stroke, "points") else panic("no stroke")
+  })
+}
+
+pub fn ask_to_rub_out(tab: BrowserTab, number: Int) {
+  tab.click("Drawings")
+  tab.click("Copy drawing {number} again")
+  tab.click("Rub it out")
+}
+
+pub fn rub_out(tab: BrowserTab, number: Int) {
+  ask_to_rub_out(tab, number)
+  tab.click("Yes, rub it out")
+}
+
 pub fn pick_from_menu(tab: BrowserTab, item: Str) {
   tab.click("More about bowls")
   tab.click(item)

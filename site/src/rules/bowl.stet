@@ -3,8 +3,8 @@ import json { Json }
 import ./drawing { Drawing }
 import ./dreams { Dream, dream_up }
 import ./lessons {
-  Learned, Lesson, Love, Memory, Sunken, figure_taught_by, has_own_name, kept_count, max_kept, max_love,
-  names_in,
+  Learned, Lesson, Love, Memory, Sunken, figure_taught_by, has_own_name, kept_count, max_kept,
+  max_love, names_in,
 }
 import ./mixing {
   are_all_unlike, has_favorites, has_inherited_marks, has_kept_shapes, is_among, is_heir,

@@ -92,6 +92,8 @@ pub fn bring_back(depth: Int) -> Growth {
   growth
 }
 
+pub fn rub_out(drawing: Drawing) { _ = @stored.change(@open_key, each => each.rub_out(drawing)) }
+
 pub fn bowl_at(key: Str) -> Bowl? { @stored.all.get(key) }
 pub fn open(key: Str) { @open_key = key }
 pub fn remove(key: Str) { @stored.remove(key) }

@@ -40,6 +40,7 @@ pub type News =
   | learned(shape: Tenant, forgotten: Text?)
   | returned(shape: Tenant, forgotten: Text?)
   | sank(Sunken)
+  | rubbed_out(Drawing)
   | seen_before
   | dreamed(count: Int)
   | poured(first_hue: Int, second_hue: Int)
@@ -57,6 +58,7 @@ pub live fresh: Int? = match @latest_news {
 pub live news: News = match @latest_news {
   :learned(_, _) | :returned(_, _) if @fresh is none => :nothing
   :sank(shape) if not shelf.bowl.deep.has(shape) => :nothing
+  :rubbed_out(drawing) if shelf.bowl.remembers(drawing) => :nothing
   else => @latest_news
 }
 
@@ -146,7 +148,13 @@ fn greet() {
   if @just_poured.take() is some(pouring) {
     show(:daydream(new_seed()))
     @latest_news = pouring
-  } else if shelf.bowl.memories is [latest, ..] {
+  } else {
+    raise_latest()
+  }
+}
+
+fn raise_latest() {
+  if shelf.bowl.memories is [latest, ..] {
     raise(:copy_of(latest.drawing))
   } else {
     raise(:daydream(new_seed()))
@@ -194,6 +202,22 @@ pub fn bring_back(shape: Sunken) {
   growth = shelf.bring_back(shelf.bowl.deep.find(shape) else return)
   @latest_news = :returned(tenant_of(growth.slot), growth.forgotten)
   return_to_notes()
+}
+
+pub fn rub_out(drawing: Drawing) {
+  shelf.rub_out(drawing)
+  if @showing == :copy_of(drawing) { raise_latest() }
+  @latest_news = :rubbed_out(drawing)
+  show_news()
+}
+
+// The focus stays in the notes, but mustn't scroll a narrow screen away from the caption.
+action show_news() {
+  restart if running
+
+  await next_draw()
+  document.element(".notebook [role=tabpanel]").focus(prevent_scroll: true)
+  bring_into_sight()
 }
 
 // A dialog gives the focus back to the card that opened it, but that shape's card has gone.

@@ -78,6 +78,7 @@ view News() {
     :seen_before => <p class="news">
       "It has met this very drawing before, so that doesn't count as a new sighting."
     </p>
+    :rubbed_out(_) => <p class="news">"The drawing has been rubbed out."</p>
     :sank(shape) => <p class="news">"It has let {shape.name} sink to the deep."</p>
     :returned(_, forgotten) => {
       shape = shelf.vocabulary.get(stage.fresh else return) else return

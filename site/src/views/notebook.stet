@@ -10,6 +10,7 @@ import ../state/shelf
 import ../state/stage
 import ./deep { Deep }
 import ./pictures { Ink, Tinted }
+import ./rubbing { RubbingOut }
 import ./vocabulary { Vocabulary }
 
 table Leaf | title: Str {
@@ -48,15 +49,15 @@ pub view Notebook() {
 
 view Drawings() {
   if shelf.bowl.memories.is_empty() {
-    <p class="aside">"This sea hasn't been fed yet."</p>
-    return
+    <p class="aside">"This sea remembers no drawings."</p>
+  } else {
+    <h2>"Remembers {shelf.bowl.memories.size} of a possible {max_memories}"</h2>
+    <ul class="drawings">
+      for i, memory in shelf.bowl.memories key i { <Remembered memory={memory} number={i + 1}/> }
+    </ul>
+    <p class="aside">"Pick one to see how the sea would copy it today. That doesn't feed it."</p>
   }
-
-  <h2>"Remembers {shelf.bowl.memories.size} of a possible {max_memories}"</h2>
-  <ul class="drawings">
-    for i, memory in shelf.bowl.memories key i { <Remembered memory={memory} number={i + 1}/> }
-  </ul>
-  <p class="aside">"Pick one to see how the sea would copy it today. That doesn't feed it."</p>
+  <RubbingOut key={shelf.open_key}/>
 }
 
 view Remembered(memory: Memory, number: Int) {

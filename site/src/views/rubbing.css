@@ -1,0 +1,1 @@
+.rub, .alert { margin-top: 0.9rem; }

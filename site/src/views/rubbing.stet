@@ -1,0 +1,64 @@
+// Rubs out the drawing that's picked, which is the one whose copy is on show.
+import browser
+import icons { Icon }
+import widgets/dialog
+import ../rules/bowl { Indelible }
+import ../rules/drawing { Drawing }
+import ../state/shelf
+import ../state/stage
+
+pub view RubbingOut() {
+  var refusal: Indelible? = none
+
+  // Another tab may change the bowl while this asks, so the bowl checks again after a yes.
+  action rub_out(drawing: Drawing) {
+    skip if running
+
+    @refusal = none
+    {
+      shelf.bowl.check_can_rub_out(drawing)
+      if await agrees_to_rub_out() { stage.rub_out(drawing) }
+    } catch why {
+      @refusal = why
+    }
+  }
+
+  task drop_old_refusal {
+    restart on stage.act
+
+    @refusal = none
+  }
+
+  if not shelf.bowl.memories.is_empty() {
+    <button
+      class="rub"
+      disabled={stage.showing is not :copy_of(_)}
+      on.click={if stage.showing is :copy_of(drawing) { rub_out(drawing) }}
+    >
+      <Icon name={icons.eraser}/>
+      "Rub it out"
+    </button>
+  }
+  if @refusal is some(why) { <Refused why={why}/> }
+}
+
+fn agrees_to_rub_out() -> Bool {
+  await dialog.confirm(
+    "Rub out the drawing that you picked?",
+    detail: "This bowl forgets it for good, and that can't be undone. Other bowls, and bottles that were already made, stay as they are.",
+    accept: "Yes, rub it out",
+    is_destructive: true,
+  )
+}
+
+view Refused(why: Indelible) {
+  <p class="alert warning" role="alert" on.mount={element.scroll_into_view(block: :nearest)}>
+    match why {
+      :has_gone => "That drawing had already gone, so nothing was rubbed out."
+      :has_taught(known, sunken) => {
+        shapes = known.map(name => "“{name}”") + sunken.map(name => "“{name}” (in the deep)")
+        "It can't be rubbed out, since a shape keeps the drawings that taught it. This one taught {shapes.join(", ")}."
+      }
+    }
+  </p>
+}
