@@ -1,5 +1,6 @@
 import test_tabs { BrowserTab, css, wait }
-import ./visitor { arrive, feed_tracings, headline, news }
+import ./rules/bowl { Bowl }
+import ./visitor { arrive, feed_tracings, headline, news, save_elsewhere }
 
 with test_tabs
 
@@ -132,4 +133,14 @@ fn colors_in(tab: BrowserTab, items: Str, inside: Str = "") -> Set<Text> {
   Set.of(List.filled_by(tab.count(css(items)), i => {
     tab.attribute(css("{items}:nth-child({i + 1}){inside}"), "style") else panic("no color")
   }))
+}
+
+test "a bowl that's opened shows its new dream, though another bowl's copy was on show" {
+  set_time_limit(120s)
+  tab = arrive()
+  feed_tracings(tab, "cat", 1)
+  save_elsewhere(tab, Bowl("Sleeper", Clock.now() - 25m))
+  tab.click("Sleeper")
+  expect headline(tab).starts_with("It dreamed of a")
+  expect news(tab) == "While it was left alone, it had 2 dreams."
 }

@@ -3,8 +3,11 @@ import json
 import test_tabs { css, role }
 import ./rules/bowl { Bowl }
 import ./rules/letters { bowl_of, bring_back, keep, let_go, letters, slot_of }
-import ./rules/samples { at, fed_on, hook, noon, raised_on, three_times, traced }
-import ./visitor { arrive, arrive_at, choose_for, draw, marks, names, news, save_elsewhere, sunken }
+import ./rules/samples { at, drawing_of, fed_on, hook, noon, raised_on, three_times, traced }
+import ./visitor {
+  arrive, arrive_at, ask_to_rub_out, choose_for, draw, drawings, feed_tracings, marks, names, news,
+  open_bowl, rub_out, save_elsewhere, sunken,
+}
 
 with test_tabs
 
@@ -134,4 +137,77 @@ test "a shape's dialog and news don't return when another tab sinks it and bring
   _ = bring_back(edit bowl, "A")
   save_elsewhere(tab, bowl)
   expect names(tab).has("A") and Mention.all.filter(each => tab.count(css(each.selector)) > 0) == []
+}
+
+test "a yes rubs out the drawing that was picked, though another tab has fed the bowl meanwhile" {
+  set_time_limit(120s)
+  (first, second) = (arrive(), arrive())
+  for stencil in ["cat", "boat"] { feed_tracings(first, stencil, 1) }
+  ask_to_rub_out(first, 2)
+  feed_tracings(second, "snail", 1)
+  [snail, boat, _] = drawings(second) else panic("it has been fed three")
+  first.click("Yes, rub it out")
+  expect drawings(first) == [snail, boat] and drawings(second) == [snail, boat]
+}
+
+test "a yes rubs nothing out if the drawing has gone meanwhile" {
+  set_time_limit(120s)
+  lines = List.filled_by(25, i => [at(100, 20 * i), at(200, 20 * i)].list())
+  count = each(1, 2, 24)
+  var bowl = fed_on(lines[..count])
+  tab = arrive_at(bowl)
+  ask_to_rub_out(tab, count)
+  if count == 24 { bowl = fed_on(lines) } else { bowl.rub_out(drawing_of([lines[0]])) }
+  save_elsewhere(tab, bowl)
+  tab.click("Yes, rub it out")
+  expect tab.has_text(role(:alert), "That drawing had already gone") and news(tab) == ""
+  expect drawings(tab).size == bowl.memories.size
+}
+
+test "a yes rubs nothing out if the drawing has taught a shape meanwhile" {
+  set_time_limit(120s)
+  hooks = three_times(hook(300, 700, 120))
+  tab = arrive_at(fed_on(hooks[..2]))
+  ask_to_rub_out(tab, 2)
+  save_elsewhere(tab, fed_on(hooks))
+  tab.click("Yes, rub it out")
+  expect tab.has_text(role(:alert), "This one taught “{fed_on(hooks).learned[0].name}”.")
+  expect drawings(tab).size == 3 and news(tab) == ""
+}
+
+test "the question goes with its bowl, though the next to open has the same drawing" {
+  set_time_limit(120s)
+  tab = arrive()
+  feed_tracings(tab, "cat", 1)
+  save_elsewhere(tab, Bowl("Spare", noon))
+  tab.click("Spare")
+  tab.click("Feed it again")
+  ask_to_rub_out(tab, 1)
+  tab.store_file("bowls/shared", none)
+  expect open_bowl(tab) == "Your bowl" and tab.count(css("dialog")) == 0
+  expect drawings(tab).size == 1
+}
+
+test "another tab stops showing a rubbed-out drawing, and the news goes if it feeds that again" {
+  set_time_limit(120s)
+  (first, second) = (arrive(), arrive())
+  draw(first, [(100, 200), (800, 200)])
+  first.click("Feed the sea")
+  feed_tracings(second, "cat", 1)
+  rub_out(first, 1)
+  expect second.texts(css(".ingredients li")) == ["Reed ×1 100%"] and news(second) == ""
+
+  expect news(first) == "The drawing has been rubbed out."
+  second.click("Feed it again")
+  expect news(first) == "" and drawings(first).size == 2
+}
+
+test "another tab's copy stays on show when a different drawing is rubbed out" {
+  set_time_limit(120s)
+  (first, second) = (arrive(), arrive())
+  draw(second, [(100, 200), (800, 200)])
+  second.click("Feed the sea")
+  feed_tracings(first, "cat", 2)
+  rub_out(first, 1)
+  expect second.texts(css(".ingredients li")) == ["Reed ×1 100%"]
 }

@@ -161,6 +161,13 @@ fn raise_latest() {
   }
 }
 
+// Another tab may rub out the drawing whose copy is on show here.
+task drop_copy_of_lost_drawing {
+  run while @showing is :copy_of(drawing) and not shelf.bowl.remembers(drawing)
+
+  raise_latest()
+}
+
 fn return_to_tab() {
   loop {
     await Window.wait_for(["visibilitychange"])

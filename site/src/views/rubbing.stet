@@ -9,18 +9,26 @@ import ../state/stage
 
 pub view RubbingOut() {
   var refusal: Indelible? = none
+  var at_risk: Drawing? = none
 
-  // Another tab may change the bowl while this asks, so the bowl checks again after a yes.
-  action rub_out(drawing: Drawing) {
-    skip if running
-
+  fn ask_about(drawing: Drawing) {
     @refusal = none
-    {
-      shelf.bowl.check_can_rub_out(drawing)
-      if await agrees_to_rub_out() { stage.rub_out(drawing) }
-    } catch why {
+    shelf.bowl.check_can_rub_out(drawing) catch why {
       @refusal = why
+      return
     }
+
+    @at_risk = drawing
+  }
+
+  // The question goes if another tab empties the bowl. One may change it in other ways meanwhile,
+  // so the bowl checks again after a yes.
+  task ask_first {
+    restart on @at_risk
+
+    drawing = @at_risk else return
+    if await agrees_to_rub_out() { stage.rub_out(drawing) catch why { @refusal = why } }
+    @at_risk = none
   }
 
   task drop_old_refusal {
@@ -33,7 +41,7 @@ pub view RubbingOut() {
     <button
       class="rub"
       disabled={stage.showing is not :copy_of(_)}
-      on.click={if stage.showing is :copy_of(drawing) { rub_out(drawing) }}
+      on.click={if stage.showing is :copy_of(drawing) { ask_about(drawing) }}
     >
       <Icon name={icons.eraser}/>
       "Rub it out"
