@@ -13,6 +13,8 @@ live stored = storage.records<Bowl>("bowls")
 pub var open_key = ""
 pub live damaged_count = @stored.unreadable.size
 pub live is_ready = @stored.all.has(@open_key)
+pub live is_saved = @stored.is_saved
+pub live has_failed_to_save = @stored.has_failed
 
 // An empty bowl stands in for the moment before the shelf has loaded.
 pub live bowl = @stored.all.get(@open_key) else Bowl("", Moment.epoch())

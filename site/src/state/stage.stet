@@ -40,6 +40,7 @@ pub type News =
   | learned(shape: Tenant, forgotten: Text?)
   | returned(shape: Tenant, forgotten: Text?)
   | sank(Sunken)
+  | rubbing_out(Drawing)
   | rubbed_out(Drawing)
   | seen_before
   | dreamed(count: Int)
@@ -58,7 +59,7 @@ pub live fresh: Int? = match @latest_news {
 pub live news: News = match @latest_news {
   :learned(_, _) | :returned(_, _) if @fresh is none => :nothing
   :sank(shape) if not shelf.bowl.deep.has(shape) => :nothing
-  :rubbed_out(drawing) if shelf.bowl.remembers(drawing) => :nothing
+  :rubbing_out(drawing) | :rubbed_out(drawing) if shelf.bowl.remembers(drawing) => :nothing
   else => @latest_news
 }
 
@@ -214,8 +215,15 @@ pub fn bring_back(shape: Sunken) {
 pub fn rub_out(drawing: Drawing) {
   shelf.rub_out(drawing)
   if @showing == :copy_of(drawing) { raise_latest() }
-  @latest_news = :rubbed_out(drawing)
+  @latest_news = :rubbing_out(drawing)
   show_news()
+}
+
+// A reload would bring the drawing back until the bowl is saved, so only then is it rubbed out.
+task finish_rubbing_out {
+  run while @latest_news is :rubbing_out(_) and shelf.is_saved
+
+  if @latest_news is :rubbing_out(drawing) { @latest_news = :rubbed_out(drawing) }
 }
 
 // The focus stays in the notes, but mustn't scroll a narrow screen away from the caption.

@@ -78,6 +78,9 @@ view News() {
     :seen_before => <p class="news">
       "It has met this very drawing before, so that doesn't count as a new sighting."
     </p>
+    :rubbing_out(_) => if shelf.has_failed_to_save {
+      <p class="news">"That couldn't be saved, so the drawing may be back after a reload."</p>
+    }
     :rubbed_out(_) => <p class="news">"The drawing has been rubbed out."</p>
     :sank(shape) => <p class="news">"It has let {shape.name} sink to the deep."</p>
     :returned(_, forgotten) => {
