@@ -4,7 +4,8 @@ import ./rules/bowl { Bowl, pour }
 import ./rules/letters { two_full_parents }
 import ./rules/samples { noon }
 import ./visitor {
-  arrive, arrive_at, bowls, feed_tracings, gap_in, marks, names, open_bowl, pick_from_menu, sunken,
+  arrive, arrive_at, bowls, drawings, feed_tracings, gap_in, marks, names, open_bowl,
+  pick_from_menu, rub_out, sunken,
 }
 
 with test_tabs
@@ -24,7 +25,7 @@ fn bottle_open_bowl(tab: BrowserTab) -> Text {
   pick_from_menu(tab, "Swap bowls with a friend")
   tab.click("Bottle this bowl")
   tab.click("Close")
-  tab.downloads()[0].text()
+  (tab.downloads().last() else panic("nothing was bottled")).text()
 }
 
 fn uncork(tab: BrowserTab, text: Str) {
@@ -124,4 +125,21 @@ test "an older bottle or saved bowl has its shapes and dreams, nothing kept and 
   tab.click("Dreams")
   expect tab.count(css(".dreams li")) == 7
   expect tab.attribute(css(".dreams li:last-child svg"), "aria-label") == "A flower"
+}
+
+test "a rubbed-out drawing is nowhere in a new bottle, and is still in an earlier one" {
+  set_time_limit(120s)
+  tab = arrive()
+  before = bottle_of_teapots(tab)
+  rub_out(tab, 1)
+  after = bottle_open_bowl(tab)
+  for stroke in json.decode<Bowl>(before).memories[0].drawing.strokes {
+    specks = stroke.map(speck => json.fill(`{"x":?,"y":?}`, Int(speck.x), Int(speck.y))).join(",")
+    expect before.contains(specks) and not after.contains(specks)
+  }
+
+  for (bottle, count) in [(before, 7), (after, 6)] {
+    uncork(tab, bottle)
+    expect drawings(tab).size == count
+  }
 }

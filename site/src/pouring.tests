@@ -2,7 +2,8 @@ import json
 import test_tabs { BrowserTab, css, wait }
 import ./rules/letters { two_full_parents }
 import ./visitor {
-  arrive, arrive_at, bowls, feed_tracings, marks, names, news, open_bowl, pick_from_menu, sunken,
+  arrive, arrive_at, bowls, drawings, feed_tracings, marks, names, news, open_bowl, pick_from_menu,
+  rub_out, sunken,
 }
 
 with test_tabs
@@ -149,4 +150,30 @@ test "with only one bowl, there's nothing to pour it with" {
   empty(tab, "Raised on teapots")
   tab.click("Pour two together")
   expect named_in(tab, "Second bowl") == "Choose a bowl" and tab.is_disabled("Pour")
+}
+
+test "a drawing that's been rubbed out isn't poured" {
+  set_time_limit(120s)
+  tab = arrive()
+  tab.click("Raised on teapots")
+  teapots = drawings(tab)[1..].list()
+  rub_out(tab, 1)
+  tab.click("Pour two together")
+  tab.click("Pour")
+  expect tab.is_visible("Poured from “Raised on teapots” and “Your bowl”.")
+  expect drawings(tab) == teapots and teapots.size == 6
+}
+
+test "rubbing a drawing out of a third bowl leaves it in the bowl that was fed it" {
+  set_time_limit(120s)
+  tab = arrive()
+  feed_tracings(tab, "cat", 1)
+  cat = drawings(tab)[0]
+  tab.click("Pour two together")
+  tab.click("Pour")
+  expect drawings(tab).size == 8 and drawings(tab)[0] == cat
+  rub_out(tab, 1)
+  expect drawings(tab).size == 7 and not drawings(tab).has(cat)
+  tab.click("Your bowl")
+  expect drawings(tab) == [cat] and news(tab) == ""
 }
