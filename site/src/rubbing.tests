@@ -6,7 +6,7 @@ import ./visitor {
 
 with test_tabs
 
-const rubbed_out = "The drawing has been rubbed out."
+const rubbed_out = "The drawing that you picked has been rubbed out."
 
 fn picked(tab: BrowserTab) -> Text? {
   tab.attribute(css(".drawings [aria-pressed=true]"), "aria-label")

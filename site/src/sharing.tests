@@ -197,7 +197,7 @@ test "another tab stops showing a rubbed-out drawing, and the news goes if it fe
   rub_out(first, 1)
   expect second.texts(css(".ingredients li")) == ["Reed ×1 100%"] and news(second) == ""
 
-  expect news(first) == "The drawing has been rubbed out."
+  expect news(first) == "The drawing that you picked has been rubbed out."
   second.click("Feed it again")
   expect news(first) == "" and drawings(first).size == 2
 }

@@ -78,10 +78,14 @@ view News() {
     :seen_before => <p class="news">
       "It has met this very drawing before, so that doesn't count as a new sighting."
     </p>
-    :rubbing_out(_) => if shelf.has_failed_to_save {
-      <p class="news">"That couldn't be saved, so the drawing may be back after a reload."</p>
-    }
-    :rubbed_out(_) => <p class="news">"The drawing has been rubbed out."</p>
+    :rubbing_out(_) => <p class="news">
+      if shelf.has_failed_to_save {
+        "That couldn't be saved, so the drawing may be back after a reload."
+      } else {
+        "Rubbing it out…"
+      }
+    </p>
+    :rubbed_out(_) => <p class="news">"The drawing that you picked has been rubbed out."</p>
     :sank(shape) => <p class="news">"It has let {shape.name} sink to the deep."</p>
     :returned(_, forgotten) => {
       shape = shelf.vocabulary.get(stage.fresh else return) else return

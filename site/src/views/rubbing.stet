@@ -66,6 +66,7 @@ view Refused(why: Indelible) {
       :has_taught(known, sunken) => {
         shapes = known.map(name => "“{name}”") + sunken.map(name => "“{name}” (in the deep)")
         "It can't be rubbed out, since a shape keeps the drawings that taught it. This one taught {shapes.join(", ")}."
+        " To be rid of it, pour this bowl with a new one while all that it taught is in the deep, and rub it out of the third."
       }
     }
   </p>
