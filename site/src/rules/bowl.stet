@@ -11,7 +11,7 @@ import ./mixing {
   is_inherited, is_remembered, look_alike, mixed_memories, mixed_shapes,
 }
 import ./names { coin_name, numbered }
-import ./noticing { Notion, has_shape_to_teach, is_traceable, notions_in }
+import ./noticing { Notion, has_lesson_from, has_shape_to_teach, is_traceable, notions_in }
 import ./sculpting { sculpt }
 import ./shapes { Shape, innate_count, innate_shapes }
 
@@ -57,8 +57,23 @@ pub type Bowl {
   claim every method {
     every shape in old @learned { not shape.is_kept or is_among(shape, @learned) }
   }
+  // Only a feeding puts a drawing in a bowl, so one that's rubbed out stays out. The other three
+  // are private steps, which are handed what they add.
+  claim every method except [feed, remember, learn, sink] {
+    every drawing: Drawing { not holds(self, drawing) or holds(old self, drawing) }
+  }
 
 pub Bowl is Json
+
+// The drawing is somewhere in the bowl, and so would be in its bottle.
+spec fn holds(bowl: Bowl, drawing: Drawing) -> Bool {
+  is_remembered(drawing, bowl.memories) or has_taught(drawing, bowl)
+}
+
+spec fn has_taught(drawing: Drawing, bowl: Bowl) -> Bool {
+  (any shape in bowl.learned { has_lesson_from(shape.lessons, drawing) })
+    or any shape in bowl.deep { has_lesson_from(shape.lessons, drawing) }
+}
 
 // Where a shape has joined the vocabulary, and the name of any that sank to make room.
 pub data Growth { slot: Int, forgotten: Text? }
@@ -133,6 +148,10 @@ pub fn pour(first: Bowl, second: Bowl, name: Str, now: Moment) -> Bowl {
     not is_remembered(memory.drawing, result.memories[..i])
   }
 
+  claim every drawing: Drawing {
+    not holds(result, drawing) or holds(first, drawing) or holds(second, drawing)
+  }
+
   claim result.parents == [first.name, second.name]
 
   mixture = mixed_shapes(first.learned, second.learned, max_learned)
@@ -181,6 +200,11 @@ pub fn Bowl.feed(edit self, drawing: Drawing, now: Moment) -> Growth? {
 
   claim @learned.size == min(old @learned.size + (if result is none { 0 } else { 1 }), max_learned)
   claim every memory in @memories { memory == fed or (old @memories).has(memory) }
+
+  // No other drawing gets into the bowl, so none that was rubbed out returns.
+  claim every other: Drawing {
+    other == drawing or not holds(self, other) or holds(old self, other)
+  }
 
   // The drawing becomes the newest of the last 24, and is there once however often it's fed.
   claim @memories == [fed] + earlier[..min(earlier.size, 23)]
@@ -307,6 +331,21 @@ fn comes_from(lessons: [Lesson], drawing: Drawing) -> Bool {
 }
 
 pub fn Bowl.rub_out(edit self, drawing: Drawing) {
+  claim fails == (has_taught(drawing, old self) or not is_remembered(drawing, old @memories))
+  claim if fails { identical(self, old self) }
+
+  // It's nowhere in the bowl, and no other drawing is lost.
+  claim if succeeds { not holds(self, drawing) }
+  claim every memory in old @memories { memory.drawing == drawing or @memories.has(memory) }
+
+  // The others keep their order and their dates, and none fills the gap.
+  claim if succeeds {
+    @memories == (old @memories).filter(memory => memory.drawing != drawing)
+  }
+
+  // It isn't a feeding, or a visit.
+  claim identical(self, Bowl { ..old self, memories: @memories })
+
   @check_can_rub_out(drawing)
   @memories.retain(memory => memory.drawing != drawing)
 }

@@ -29,7 +29,7 @@ pub proof fn leaves_no_piece_out(shape: Learned, newest: Memory, earlier: [Memor
   claim if shape.shape() returns taught { is_mean_of(taught.figure, shape.lessons) }
 }
 
-spec fn has_lesson_from(lessons: [Lesson], drawing: Drawing) -> Bool {
+pub spec fn has_lesson_from(lessons: [Lesson], drawing: Drawing) -> Bool {
   any lesson in lessons { lesson.memory.drawing == drawing }
 }
 

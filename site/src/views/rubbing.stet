@@ -27,7 +27,10 @@ pub view RubbingOut() {
     restart on @at_risk
 
     drawing = @at_risk else return
-    if await agrees_to_rub_out() { stage.rub_out(drawing) catch why { @refusal = why } }
+    if await agrees_to_rub_out() {
+      stage.rub_out(drawing) catch why { @refusal = why }
+    }
+
     @at_risk = none
   }
 
