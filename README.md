@@ -149,9 +149,22 @@ dates, and no older one returns. It's no longer a sighting, and feeding it later
 If its copy was on show, the latest drawing that's left is copied, or the sea daydreams. Rubbing out
 isn't a feeding, and leaves the sheet, other bowls and older bottles alone.
 
+- *Proved:* the drawing is then neither among those that the bowl remembers, nor among those that
+  taught its shapes or its sunken ones. Nothing but feeding that very drawing puts it back, and a
+  poured bowl has no drawing that its parents lack. The others keep their order and dates, and
+  nothing else in the bowl changes, such as love or the dreams that it's owed.
+- *Proved, of the page:* it rubs a drawing out only after a yes.
+- *Only tested:* that a yes means the drawing and the bowl that were picked, even while another tab
+  changes them, and that the news waits for the save. So are the bottle's file, what's stirring,
+  what's on show, and that the sheet and other bowls are left alone.
+
 **A drawing can't be rubbed out while a shape that it taught is in the bowl,** even in the deep. To
 give such a bowl away without it, let those shapes go, pour the bowl with a new one, which leaves
 the deep behind, and rub the drawing out of the third.
+
+- *Proved:* rubbing out is refused just for such a drawing, or for one that the bowl doesn't
+  remember, and a refusal changes nothing.
+- *Only tested:* that the page names those shapes.
 
 **A poured bowl inherits from both its parents.** They take turns, and each gives its kept shapes
 and then its others, best loved first. A shape that both know counts as kept if either kept it, and
@@ -192,7 +205,7 @@ version stay until they're renamed.
 It's also proved how many dreams a sea has when it's woken, and that feeding or renaming never
 shortens the time that it's owed dreams for. That the page wakes it is only tested. And it's proved
 that the function that empties a bowl is called only after a yes. That, and the yes before letting
-go, rest on Stet's experimental model of a page.
+go or rubbing out, rest on Stet's experimental model of a page.
 
 The proofs are about calls that return, and don't rule out a panic. Distances and means are as
 floating point works them out. The rest is tested: the pen, what dreams look like, saving, two tabs
@@ -244,6 +257,8 @@ at once, and what the page and its canvas show.
   other pieces. A stricter eye would learn careless rings too.
 - A spring of eight coils, or a zigzag of eight teeth, is learned so roughly that its copy still
   takes six pieces or more, since an outline has only 32 points.
+- Rubbing out takes just one drawing. Another that has some of the same strokes, as when more was
+  added to the sheet after an Undo, has to be rubbed out too.
 - The keyboard can't draw. It can trace stencils, and do all the rest.
 
 ## The code
