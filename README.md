@@ -39,6 +39,13 @@ kept shapes, or more than nine in the deep, is refused as damaged.
 
 ## The rules that it keeps
 
+**Saving isn't proved.** The proofs say what each action does to the bowl that a tab has. A tab with
+an old copy can still save that over newer work, which can lose a kept shape or bring back a
+rubbed-out drawing. Today the browser's Back button can do that (bug 1 in REVIEWS.md).
+
+Below, distances are on a sheet that's 1000 wide, and ink is counted in *specks*, which the pen lays
+12 apart. A shape's *love* is a running average of how much of each drawing it explains.
+
 **Every copy is built solely from that bowl's shapes, chosen by how much of the drawing they
 explain.** A piece is only a place in the vocabulary and a pose, which can move, turn, resize or
 mirror a shape but can't bend it. The sea lays each shape along stretches of the drawing, and keeps
@@ -52,9 +59,8 @@ taking the placement that explains the most ink that's left. Ties go to the bett
 - *Proved, of the offers:* every shape is tried on each whole stroke, and on each other part that
   the sea picks out, though a pair of strokes only takes a shape that has two curves. Every fit that
   the sea measures as close is offered.
-- *Proved, of the ink:* a piece is credited only with specks that are within 22 of its posed shape,
-  on a sheet that's 1000 wide. No speck is counted twice, so a copy never explains more ink than the
-  drawing has.
+- *Proved, of the ink:* a piece is credited only with specks that are within 22 of its posed shape.
+  No speck is counted twice, so a copy never explains more ink than the drawing has.
 - *Proved, of the foam:* the figure that's raised for a piece is its shape, with every point moved
   by the piece's pose. The sculpture has a strand along each curve of those figures and no others,
   and is stood over the bowl all in one piece. The same holds for a dream.
@@ -83,23 +89,22 @@ may take another.
 love moves like any other's, and it gets no favor in copies or dreams. The first three can't be kept
 or let go.
 
-- *Proved:* both, for everything that can be done to a bowl, short of emptying it. Keeping is
-  refused only for a fifth shape, and changes nothing but that mark. A feeding moves a kept shape's
-  love by the usual rule, and the shapes that copies and dreams are made from carry no marks.
+- *Proved:* no action on a bowl, short of emptying it, takes out a kept shape or keeps a fifth.
+  Keeping is refused only for a fifth shape, and changes nothing but that shape's mark. A feeding
+  moves a kept shape's love by the usual rule, and copies and dreams can't tell that it's kept.
 - *Checked whenever a bowl is read:* the limit.
 - *Only tested:* that the page offers neither choice for the first three.
 
 **A shape that's forgotten or let go sinks to the deep, and nothing is built from it there.** The
 deep has the last nine, newest first, and a tenth pushes the oldest out for good. Letting go asks
-first if it would do that. The shape's dreams fade for good. Every other dream looks as it did, and
-every other shape keeps its color.
+first if it would do that, but a feeding doesn't. The shape's dreams fade for good. Every other
+dream looks as it did, and every other shape keeps its color.
 
 - *Proved:* the limit and the order, and that a shape sinks with its name and its three drawings.
   The vocabulary is made of the first three shapes and the learned ones alone. Letting go takes out
-  just that shape, and is refused only if it's kept, or if the shape that the deep would lose hasn't
-  been named. The other shapes keep their love, marks and colors. Just the dreams that had it fade,
-  and the rest have the same form, seed, shapes and colors.
-- *Proved, of the page:* letting go pushes a shape out of the deep only after a yes.
+  just that shape. It's refused only if the shape is kept, or if it would push another out of the
+  deep and that loss hasn't been agreed to. The other shapes keep their love, marks and colors. Just
+  the dreams that had it fade, and the rest have the same form, shapes and colors.
 - *Checked whenever a bowl is read:* the limit, and that each sunken shape has three drawings.
 - *Only tested:* that the question names the shape that's lost, that the page paints each shape in
   its color, and that it acts on the shape that was chosen, even while another tab moves shapes.
@@ -109,8 +114,9 @@ new shape's love. In a full bowl it swaps with the next to go, and nothing is lo
 It's refused if the sea knows a shape that looks like it. Keeping, letting go and bringing back
 aren't feedings.
 
-- *Proved:* all of that, and that it's refused for no other reason. None of the three changes
-  another shape's love, what the sea remembers, or the dreams that it's owed.
+- *Proved:* all of that, and that it's refused for no other reason. Keeping, letting go and bringing
+  back don't change the love of the shapes that stay, the drawings that the sea remembers, or how
+  many dreams it will have had when it next wakes.
 - *Only tested:* what looks alike, and that the page names the shape that will sink, or the one
   that's in the way.
 
@@ -153,7 +159,6 @@ isn't a feeding, and leaves the sheet, other bowls and older bottles alone.
   taught its shapes or its sunken ones. Nothing but feeding that very drawing puts it back, and a
   poured bowl has no drawing that its parents lack. The others keep their order and dates, and
   nothing else in the bowl changes, such as love or the dreams that it's owed.
-- *Proved, of the page:* it rubs a drawing out only after a yes.
 - *Only tested:* that a yes means the drawing and the bowl that were picked, even while another tab
   changes them, and that the news waits for the save. So are the bottle's file, what's stirring,
   what's on show, and that the sheet and other bowls are left alone.
@@ -169,20 +174,23 @@ the deep behind, and rub the drawing out of the third.
 **A poured bowl inherits from both its parents.** They take turns, and each gives its kept shapes
 and then its others, best loved first. A shape that both know counts as kept if either kept it, and
 the four best loved of those that count stay kept. Shapes that find no room start the new bowl's
-deep, best loved first. The parents' deeps aren't poured.
+deep, best loved first. The parents' deeps aren't poured. Two shapes that one bowl learned apart
+should stay apart, but today a shape that looks like both can replace them (bug 2 in REVIEWS.md).
 
-- *Proved:* it has every learned shape of both, or one that the sea takes to look like it, unless
-  it's full. Even then it has every kept shape, and each parent's first four in that order, apart
-  from any that tie with a fifth. Shapes keep their love, and no two of them look alike, whichever
-  is compared with which. It remembers every drawing that either parent does, unless it has 24, and
-  always each parent's latest twelve. None is there twice.
+- *Proved, of the shapes:* every learned shape of both parents is inherited, unless the new bowl is
+  full. Even then, every kept shape is, and so are the first four that each parent gives, apart from
+  any that tie with its fifth. But "inherited" means only that the bowl has that shape *or one that
+  looks like it*, so even a kept shape may give way to a look-alike with other drawings. Each shape
+  has the love that it had in its parent, and no two learned shapes look alike.
+- *Proved, of the drawings:* it remembers every drawing that either parent does, unless it has 24,
+  and always each parent's latest twelve. None is there twice.
 - *Proved, of the marks and the deep:* just the shapes that count as kept are marked, or else the
   four best loved of them, with ties to the first listed. Each shape that found no room is in the
   deep, or one like it is, and every shape there has the drawings of one that a parent knows.
-- *Only tested:* what looks alike, that two shapes which one bowl learned apart stay apart, that the
-  parents take turns, the deep's order, and that it repeats no shape. So is that the page pours the
-  two bowls that it names, even while another tab changes the shelf. If a chosen bowl is emptied,
-  the page asks for another, and pours nothing until one is picked.
+- *Only tested:* what looks alike, that pouring with a new bowl merges no shapes, that the parents
+  take turns, the deep's order, and that it repeats no shape. So is that the page pours the two
+  bowls that it names, even while another tab changes the shelf. If a chosen bowl is emptied, the
+  page asks for another, and pours nothing until one is picked.
 
 **A piece that was drawn open is learned open and whole,** whichever way the pen went. One rule says
 what counts as closed: each end of the piece comes back to the fifth of it at the other end, leaving
@@ -202,10 +210,18 @@ version stay until they're renamed.
   vocabulary has. Names in the deep don't count as in use.
 - *Only tested:* the same for the bowls on the shelf.
 
-It's also proved how many dreams a sea has when it's woken, and that feeding or renaming never
-shortens the time that it's owed dreams for. That the page wakes it is only tested. And it's proved
-that the function that empties a bowl is called only after a yes. That, and the yes before letting
-go or rubbing out, rest on Stet's experimental model of a page.
+**A sea dreams once for each ten minutes that it's left alone,** up to four times. Opening it,
+feeding it or coming back to its tab wakes it, and starts the ten minutes afresh.
+
+- *Proved:* how many dreams it has when it's woken, and that nothing but waking restarts its clock.
+- *Only tested:* that the page wakes it, and does so before a feeding, so that no dream is lost.
+
+**The page asks first** before it empties a bowl, rubs out a drawing, or lets a shape go that would
+push another out of the deep.
+
+- *Proved:* the page's function for each of those does it only after a yes. That rests on Stet's
+  experimental model of a page.
+- *Only tested:* that the yes was to the right question, about the right bowl, drawing or shape.
 
 The proofs are about calls that return, and don't rule out a panic. Distances and means are as
 floating point works them out. The rest is tested: the pen, what dreams look like, saving, two tabs
