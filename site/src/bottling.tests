@@ -4,8 +4,8 @@ import ./rules/bowl { Bowl, pour }
 import ./rules/letters { two_full_parents }
 import ./rules/samples { noon }
 import ./visitor {
-  arrive, arrive_at, bowls, drawings, feed_tracings, gap_in, marks, names, open_bowl,
-  pick_from_menu, rub_out, sunken,
+  arrive, arrive_at, bottle_open_bowl, bowls, drawings, feed_tracings, gap_in, marks, names,
+  open_bowl, pick_from_menu, rub_out, sunken,
 }
 
 with test_tabs
@@ -19,13 +19,6 @@ const bottle_of_dreams: [u8] = embed "bottles/dreamer.sea.json"
 fn bottle_of_teapots(tab: BrowserTab) -> Text {
   tab.click("Raised on teapots")
   bottle_open_bowl(tab)
-}
-
-fn bottle_open_bowl(tab: BrowserTab) -> Text {
-  pick_from_menu(tab, "Swap bowls with a friend")
-  tab.click("Bottle this bowl")
-  tab.click("Close")
-  (tab.downloads().last() else panic("nothing was bottled")).text()
 }
 
 fn uncork(tab: BrowserTab, text: Str) {

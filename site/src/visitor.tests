@@ -111,3 +111,10 @@ pub fn pick_from_menu(tab: BrowserTab, item: Str) {
   tab.click("More about bowls")
   tab.click(item)
 }
+
+pub fn bottle_open_bowl(tab: BrowserTab) -> Text {
+  pick_from_menu(tab, "Swap bowls with a friend")
+  tab.click("Bottle this bowl")
+  tab.click("Close")
+  (tab.downloads().last() else panic("nothing was bottled")).text()
+}
