@@ -1,9 +1,12 @@
 // What becomes of saved work when another tab has an older copy of the bowl.
 import json
-import test_tabs { css, wait }
+import test_tabs { BrowserTab, css, wait }
 import ./rules/bowl { Bowl }
+import ./rules/letters { bowl_of, letters }
+import ./rules/samples { at, memory_of }
 import ./visitor {
-  arrive, bottle_open_bowl, choose_for, drawings, feed_tracings, marks, names, rub_out,
+  arrive, arrive_at, bottle_open_bowl, bowls, choose_for, draw, drawings, feed_tracings, marks,
+  names, news, open_bowl, pick_from_menu, rub_out, save_elsewhere, sunken,
 }
 
 with test_tabs
@@ -14,6 +17,7 @@ const lost =
 test "a tab that looked at a bowl, or fed it, while storage was full undoes nothing later" {
   set_time_limit(180s)
   first = arrive()
+  first.set_reduced_motion(true)
   for stencil in ["cat", "boat"] { feed_tracings(first, stencil, 1) }
   [boat, _] = drawings(first) else panic("it has been fed two")
   first.set_storage_full(true)
@@ -26,6 +30,7 @@ test "a tab that looked at a bowl, or fed it, while storage was full undoes noth
 
   // A fish that was waiting has either been saved by now, or is about to be lost.
   second = arrive()
+  second.set_reduced_motion(true)
   has_saved_fish = drawings(second).size == 3
   rub_out(second, if has_saved_fish { 3 } else { 2 })
   feed_tracings(second, "snail", 4)
@@ -52,4 +57,104 @@ test "a tab that looked at a bowl, or fed it, while storage was full undoes noth
       tab.reload()
     }
   }
+}
+
+// All that a player can do to a bowl, and all that another tab can do while that waits to be saved.
+type Deed = looks | feeds | renames | renames_a_shape | keeps | lets_go | brings_back | rubs_out
+type Meanwhile = nothing | looks | changes_it | empties_it
+
+fn carry_out(tab: BrowserTab, deed: Deed) {
+  match deed {
+    :looks => for bowl in ["Your bowl", "Letters"] { tab.click(bowl) }
+    :feeds => {
+      draw(tab, [(100, 800), (800, 800)])
+      tab.click("Feed the sea")
+    }
+    :renames => {
+      pick_from_menu(tab, "Rename this bowl")
+      tab.type("This bowl's name", "Puddle")
+      tab.press("enter")
+    }
+    :renames_a_shape => {
+      tab.click("A")
+      tab.type("Your name for it", "Mine")
+      tab.press("escape")
+    }
+    :keeps => choose_for(tab, "A", "Keep it safe")
+    :lets_go => choose_for(tab, "A", "Let it go")
+    :brings_back => {
+      tab.click("The deep")
+      choose_for(tab, "Z", "Bring it back")
+    }
+    :rubs_out => rub_out(tab, 1)
+  }
+}
+
+fn contents(tab: BrowserTab) -> List<Text> {
+  tab.click("Shapes")
+  [open_bowl(tab)].list() + names(tab) + marks(tab) + [sunken(tab)].list() + drawings(tab)
+}
+
+test "saved work always stands, and a change that had to wait is saved, or is said to be lost" {
+  set_time_limit(180s)
+  (deed, meanwhile) = (each(Deed.all), each(Meanwhile.all))
+  line = memory_of([[at(100, 100), at(800, 100)]])
+  tab = arrive_at(bowl_of(letters("A"), deep: letters("Z"), memories: [line]))
+  tab.set_reduced_motion(true)
+  tab.set_storage_full(true)
+  carry_out(tab, deed)
+  wanted = contents(tab)
+  tab.hide()
+  tab.set_storage_full(false)
+
+  theirs = bowl_of(letters("B C"))
+  match meanwhile {
+    :nothing => {}
+    :looks => {
+      other = arrive()
+      other.click("Letters")
+      other.close()
+    }
+    :changes_it => save_elsewhere(tab, theirs)
+    :empties_it => tab.store_file("bowls/shared", none)
+  }
+
+  wait(6s)
+  tab.show()
+  wait(2s)
+  is_overtaken = meanwhile is :changes_it | :empties_it
+  expect tab.has_text(css("body"), "were lost") == (is_overtaken and deed != :looks)
+  expect not tab.has_text(css("body"), "couldn't be saved")
+
+  saved = tab.stored_file("bowls/shared").map(file => json.decode<Bowl>(file.text()))
+  match meanwhile {
+    :nothing | :looks => {
+      tab.reload()
+      tab.click(wanted[0])
+      expect contents(tab) == wanted
+    }
+    :changes_it => {
+      expect saved?.learned == theirs.learned and saved?.memories == theirs.memories
+      expect contents(tab) == ["Letters", "Reed", "Swell", "Bubble", "B", "C", ""]
+    }
+    :empties_it => expect saved is none and bowls(tab) == ["Raised on teapots", "Your bowl"]
+  }
+}
+
+// However briefly a look held an old copy, writing that could undo another tab's save.
+test "looking at a bowl never writes it, and its dreams are kept all the same" {
+  set_time_limit(120s)
+  bowl = bowl_of(letters("A B"), visited_at: Clock.now())
+  tab = arrive_at(bowl)
+  tab.set_reduced_motion(true)
+  tab.hide()
+  wait(25m)
+  tab.show()
+  wait(2s)
+  expect news(tab) == "While it was left alone, it had 2 dreams."
+  dreams = json.decode<Bowl>(bottle_open_bowl(tab)).dreams
+  for name in ["Your bowl", "Letters"] { tab.click(name) }
+  tab.reload()
+  expect json.decode<Bowl>(bottle_open_bowl(tab)).dreams == dreams and dreams.size == 2
+  expect tab.stored_file("bowls/shared")?.text() == json.encode(bowl)
 }
