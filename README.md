@@ -39,12 +39,19 @@ kept shapes, or more than nine in the deep, is refused as damaged.
 
 ## The rules that it keeps
 
-**Saving isn't proved.** The proofs say what each action does to the bowl that a tab has. A tab with
-an old copy can still save that over newer work, which can lose a kept shape or bring back a
-rubbed-out drawing. Today the browser's Back button can do that (bug 1 in REVIEWS.md).
-
 Below, distances are on a sheet that's 1000 wide, and ink is counted in *specks*, which the pen lays
 12 apart. A shape's *love* is a running average of how much of each drawing it explains.
+
+**What's been saved is never undone by a tab with an older copy of the bowl.** Looking at a bowl
+doesn't write it, since visits and their dreams are saved apart from it. A real change is written
+only over the copy that it was made from. One that can't be saved waits, and is tried every five
+seconds. If another tab changes or empties that bowl meanwhile, the saved work stands, the waiting
+change is dropped, and the page says so. Two real changes within a second may still race.
+
+- *Proved:* one function writes bowls, and only after it has read that bowl's file again. That rests
+  on Stet's experimental model of a page. The other proofs are about the copy that a tab has.
+- *Only tested:* what it does with what it read, and all the rest, with full storage, Back, a frozen
+  tab, and two tabs at once.
 
 **Every copy is built solely from that bowl's shapes, chosen by how much of the drawing they
 explain.** A piece is only a place in the vocabulary and a pose, which can move, turn, resize or
@@ -213,8 +220,9 @@ version stay until they're renamed.
 **A sea dreams once for each ten minutes that it's left alone,** up to four times. Opening it,
 feeding it or coming back to its tab wakes it, and starts the ten minutes afresh.
 
-- *Proved:* how many dreams it has when it's woken, and that nothing but waking restarts its clock.
-- *Only tested:* that the page wakes it, and does so before a feeding, so that no dream is lost.
+- *Proved:* how many dreams it has when it's woken, and that nothing but a visit restarts its clock.
+- *Only tested:* that the page wakes it, and does so before a feeding, so that no dream is lost. So
+  is that visits which were saved apart from the bowl give it just the dreams that waking would.
 
 **The page asks first** before it empties a bowl, rubs out a drawing, or lets a shape go that would
 push another out of the deep.
@@ -224,8 +232,8 @@ push another out of the deep.
 - *Only tested:* that the yes was to the right question, about the right bowl, drawing or shape.
 
 The proofs are about calls that return, and don't rule out a panic. Distances and means are as
-floating point works them out. The rest is tested: the pen, what dreams look like, saving, two tabs
-at once, and what the page and its canvas show.
+floating point works them out. The rest is tested: the pen, what dreams look like, and what the
+page and its canvas show.
 
 ## Where the brief was silent
 
@@ -252,9 +260,9 @@ at once, and what the page and its canvas show.
 - Pouring leaves both parents as they were. A shape that both know is inherited once, with the name,
   love and drawings of whichever gives it first. Shapes that are loved alike sink in the order that
   they were given.
-- If two tabs change one bowl at the same instant, the later change wins. If another tab sinks a
-  shape or brings it back, that shape's dialog and news close. If it changes which shape a yes would
-  lose, the page asks again.
+- A visit that can't be saved gets no warning, and the sea is then still owed its dreams.
+- If another tab sinks a shape or brings it back, that shape's dialog and news close. If it changes
+  which shape a yes would lose, the page asks again.
 - The drawing that's picked is the one whose copy is on show. A bowl that was never fed also says
   that it remembers no drawings.
 - The news says that a drawing is rubbed out only once that's saved, and warns if it can't be. The
@@ -281,8 +289,10 @@ at once, and what the page and its canvas show.
 
 In site/src, rules/ has the sea itself, with no vars or views. Start at rules/bowl.stet. state/ has
 what the page knows, scene/ paints the canvas, and views/ has the markup. The page tests are beside
-app.stet.
+app.stet. test/old_tabs.mjs tries Back and frozen tabs in Chromium, under `stet test --scripts`.
 
 It uses Stet's look, dialogs, menus, tabs, tooltips, shortcuts, icons, relative times, undo and file
-button. It leaves out toasts, since news belongs in the caption, beside the foam that it's about. It
-leaves out the upload queue, since a bottle is read on the spot and never sent.
+button. It uses toasts only for trouble with saving, since news belongs in the caption, beside the
+foam that it's about. It leaves out `storage.records`, which saves a change that has waited over
+whatever is there by then. It leaves out the upload queue, since a bottle is read on the spot and
+never sent.

@@ -1,6 +1,6 @@
 #!/usr/bin/env node
 // A tab that comes Back, or was frozen, has missed what other tabs saved. Page tests can't do
-// either, so this drives the built site in Chromium.
+// either, or have two tabs act at once, so this drives the built site in Chromium.
 import assert from "node:assert/strict"
 import { spawn } from "node:child_process"
 import { once } from "node:events"
@@ -76,8 +76,8 @@ async function openTab(browserContextId) {
   return tab
 }
 
-// Each of these puts a tab away, and gives a function that returns to it.
-const absences = {
+// What the first tab does while the second works. Each gives a function that ends it.
+const pastimes = {
   async "goes to another page and comes Back"(tab) {
     await tab.run(`window.isSamePage = true; location.href = "/elsewhere"`)
     await tab.until(`location.pathname === "/elsewhere"`)
@@ -89,6 +89,15 @@ const absences = {
   async "is frozen as it's hidden"(tab) {
     await tab.send("Page.setWebLifecycleState", { state: "frozen" })
     return () => tab.send("Page.setWebLifecycleState", { state: "active" })
+  },
+  async "looks at one bowl after another"(tab) {
+    let isLooking = true
+    const looks = (async () => {
+      while (isLooking) {
+        for (const child of ["first", "last"]) await tab.run(`document.querySelector(".bowls > :${child}-child").click()`)
+      }
+    })()
+    return () => { isLooking = false; return looks }
   },
 }
 
@@ -104,17 +113,18 @@ const errands = {
 }
 
 try {
-  for (const [absence, leave] of Object.entries(absences)) {
+  for (const [pastime, begin] of Object.entries(pastimes)) {
     for (const [errand, work] of Object.entries(errands)) {
-      console.log(`One tab ${absence}, while another ${errand}.`)
+      console.log(`One tab ${pastime}, while another ${errand}.`)
       const { browserContextId } = await send("Target.createBrowserContext")
       const first = await openTab(browserContextId)
       await first.click("Trace a cat", "Feed the sea", "Trace a boat", "Feed the sea")
       await first.untilSaved()
       const before = await first.contents()
-      const comeBack = await leave(first)
+      const end = await begin(first)
 
       const second = await openTab(browserContextId)
+      await second.click("Your bowl")
       await work(second)
       await sleep(1500)
       await second.untilSaved()
@@ -122,13 +132,13 @@ try {
       assert.notDeepEqual(saved, before)
 
       await first.send("Page.bringToFront")
-      await comeBack()
+      await end()
       await first.send("Emulation.setFocusEmulationEnabled", { enabled: true })
       await sleep(2500)
       await first.until(`!document.hidden`)
-      for (const tab of [first, second, await openTab(browserContextId)]) {
-        assert.deepEqual(await tab.contents(), saved)
-      }
+      const third = await openTab(browserContextId)
+      await third.click(saved.bowls.at(-1))
+      for (const tab of [first, second, third]) assert.deepEqual(await tab.contents(), saved)
 
       await send("Target.disposeBrowserContext", { browserContextId })
     }

@@ -2,10 +2,12 @@
 // the bowl, and views/ has the rest of what shows.
 import widgets/dialog
 import widgets/shortcuts
+import widgets/toasts
 import widgets/tooltips
 import ./state/desk
 import ./state/shelf
 import ./state/stage
+import ./state/storeroom
 import ./views/bowl_picture
 import ./views/caption
 import ./views/notebook
@@ -21,6 +23,9 @@ claim before shelf.let_go(_, may_lose) { may_lose is none or dialog.confirm retu
 
 // And so does a drawing that's rubbed out.
 claim before shelf.rub_out(_) { dialog.confirm returned true }
+
+// Nothing goes around the check for what other tabs have saved.
+claim never uses Storage.set_file except [storeroom.save]
 
 type Shortcut = undo
 
@@ -40,9 +45,9 @@ view Page() {
       </hgroup>
       if shelf.is_ready { <shelf_bar.ShelfBar/> }
     </header>
-    if shelf.damaged_count > 0 {
+    if storeroom.damaged_count > 0 {
       <p class="alert warning" role="alert">
-        "{shelf.damaged_count.with_noun("saved bowl", "saved bowls")} couldn't be read. Nothing has been erased."
+        "{storeroom.damaged_count.with_noun("saved bowl", "saved bowls")} couldn't be read. Nothing has been erased."
       </p>
     }
     if shelf.is_ready {
@@ -54,6 +59,7 @@ view Page() {
       if stage.examined is some(slot) { <origins.Origins slot={slot}/> }
     }
     <dialog.ConfirmDialog/>
+    <toasts.ToastList/>
     <tooltips.Tooltips/>
   </div>
 }

@@ -11,6 +11,8 @@ import ./visitor {
 
 with test_tabs
 
+const unsaved = "Your changes couldn't be saved on this device."
+
 const lost =
   "Your unsaved changes to “Your bowl” were lost, because another tab changed that bowl first."
 
@@ -124,7 +126,7 @@ test "saved work always stands, and a change that had to wait is saved, or is sa
   wait(2s)
   is_overtaken = meanwhile is :changes_it | :empties_it
   expect tab.has_text(css("body"), "were lost") == (is_overtaken and deed != :looks)
-  expect not tab.has_text(css("body"), "couldn't be saved")
+  expect not tab.has_text(css("body"), unsaved)
 
   saved = tab.stored_file("bowls/shared").map(file => json.decode<Bowl>(file.text()))
   match meanwhile {
@@ -157,4 +159,43 @@ test "looking at a bowl never writes it, and its dreams are kept all the same" {
   tab.reload()
   expect json.decode<Bowl>(bottle_open_bowl(tab)).dreams == dreams and dreams.size == 2
   expect tab.stored_file("bowls/shared")?.text() == json.encode(bowl)
+}
+
+test "a change that's waiting can be tried again, and the browser asks before it's left behind" {
+  set_time_limit(120s)
+  tab = arrive()
+  tab.set_storage_full(true)
+  tab.click("Raised on teapots")
+  tab.click("Your bowl")
+  expect not tab.has_text(css("body"), unsaved)
+  feed_tracings(tab, "fish", 1)
+  tab.click("Try again")
+  expect tab.has_text(css("body"), unsaved)
+
+  tab.set_storage_full(false)
+  tries_again = each(true, false)
+  if tries_again { tab.click("Try again") }
+  tab.reload()
+  expect tab.browser_messages().has("Leave site?") != tries_again
+  tab.click("Your bowl")
+  expect drawings(tab).size == if tries_again { 1 } else { 0 }
+}
+
+test "a rubbing out that's lost isn't reported, though its drawing is now only in a shape" {
+  set_time_limit(120s)
+  tab = arrive_at(bowl_of([], memories: [letters("A")[0].lessons[0].memory]))
+  tab.set_storage_full(true)
+  rub_out(tab, 1)
+  tab.set_storage_full(false)
+  save_elsewhere(tab, bowl_of(letters("A")))
+  expect tab.has_text(css("body"), "were lost") and news(tab) == ""
+}
+
+test "a bowl whose last visit is dated in the future dreams from when it's opened" {
+  set_time_limit(120s)
+  tab = arrive_at(bowl_of([], visited_at: Clock.now() + 1000h))
+  tab.hide()
+  wait(11m)
+  tab.show()
+  expect news(tab) == "While it was left alone, it had 1 dream."
 }

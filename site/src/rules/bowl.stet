@@ -14,16 +14,12 @@ import ./names { coin_name, numbered }
 import ./noticing { Notion, has_lesson_from, has_shape_to_teach, is_traceable, notions_in }
 import ./sculpting { sculpt }
 import ./shapes { Shape, innate_count, innate_shapes }
+import ./visits { Visits, dreams_owed, max_dreams }
 
 pub const vocabulary_size = 12
 pub const max_memories = 24
 pub const max_sunken = 9
 const max_learned = vocabulary_size - innate_count
-
-// A sea that's left alone dreams once in each of these spells.
-const dream_spell = 10m
-const max_dreams_a_night = 4
-const max_dreams = 8
 
 // A new shape starts with some love, which gives it time to prove useful.
 const first_love = 300
@@ -63,7 +59,7 @@ pub type Bowl {
     every drawing: Drawing { not holds(self, drawing) or holds(old self, drawing) }
   }
 
-pub Bowl is Json
+pub Bowl is Json { is_saved = true }
 
 // The drawing is somewhere in the bowl, and so would be in its bottle.
 spec fn holds(bowl: Bowl, drawing: Drawing) -> Bool {
@@ -576,7 +572,7 @@ pub fn Bowl.wake(edit self, now: Moment, seed: u32) -> Int {
   claim every i in result..@dreams.size { @dreams[i] == (old @dreams)[i - result] }
 
   away = now - @visited_at
-  count = (away.ms() / dream_spell.ms()).clamp(0, max_dreams_a_night)
+  count = dreams_owed(away)
   vocabulary = @vocabulary()
   var dreams = copy @dreams
   for i in 1..=count {
@@ -587,6 +583,18 @@ pub fn Bowl.wake(edit self, now: Moment, seed: u32) -> Int {
   @dreams = dreams
   @visited_at = now
   count
+}
+
+// Has the dreams of visits that were kept apart from it.
+pub fn Bowl.catch_up(edit self, visits: Visits) {
+  claim identical(self, Bowl { ..old self, dreams: @dreams, visited_at: visits.latest })
+
+  for absence in visits.absences {
+    @visited_at = absence.from
+    _ = @wake(absence.until, absence.seed)
+  }
+
+  @visited_at = visits.latest
 }
 
 fn least_loved_unkept(shapes: [Learned]) -> Int? {

@@ -6,25 +6,25 @@ import ../rules/drawing { Drawing }
 import ../rules/lessons { Sunken }
 import ../rules/names { numbered }
 import ../rules/stencils { Stencil }
+import ../rules/visits { Visits }
 import ../scene/colors { water_hue }
+import ./storeroom
 
-live stored = storage.records<Bowl>("bowls")
+// A visit that can't be saved loses nothing, since the sea is still owed its dreams.
+live visits = storage.slot("visits", List<Visits>(), shows_notice: false)
 
 pub var open_key = ""
-pub live damaged_count = @stored.unreadable.size
-pub live is_ready = @stored.all.has(@open_key)
-pub live is_saved = @stored.is_saved
-pub live has_failed_to_save = @stored.has_failed
+pub live is_ready = storeroom.all.has(@open_key)
 
 // An empty bowl stands in for the moment before the shelf has loaded.
-pub live bowl = @stored.all.get(@open_key) else Bowl("", Moment.epoch())
+pub live bowl = with_visits(@open_key) else Bowl("", Moment.epoch())
 pub live vocabulary = @bowl.vocabulary()
 pub live colors = @bowl.colors
 
 pub data Label { key key: Text, name: Text, hue: Int, filled_at: Moment }
 
 // Every bowl, the oldest first.
-pub live labels = @stored.all
+pub live labels = storeroom.all
   .map((key, each) => Label {
     key,
     name: each.name,
@@ -37,12 +37,25 @@ pub live labels = @stored.all
 // the same instant, can break it.
 tested claim Set.of(@labels.map(label => label.name)).size == @labels.size
 
+fn visits_to(key: Str, bowl: Bowl, all: [Visits]) -> Visits {
+  since = bowl.visited_at
+  all.first_where(each => each.bowl_key == key and each.since == since)
+    else Visits { bowl_key: key, since, latest: since }
+}
+
+fn with_visits(key: Str) -> Bowl? {
+  var saved = try storeroom.all.get(key)
+  saved.catch_up(visits_to(key, saved, @visits.value))
+  saved
+}
+
 // This runs when the page loads, and again if the open bowl is emptied, here or in another tab.
 task open_a_bowl {
-  run while not @stored.is_loading and not @is_ready
+  run while not storeroom.is_loading and not @is_ready
 
-  if @stored.all.is_empty() { stock_shelf() }
-  @open_key = @stored.all.map((key, each) => (each.visited_at, key)).max()?.1 else ""
+  if storeroom.all.is_empty() { stock_shelf() }
+  last_visits = storeroom.all.map((key, each) => (visits_to(key, each, @visits.value).latest, key))
+  @open_key = last_visits.max()?.1 else ""
 }
 
 // A first visit finds a young sea, and an older one that shows what a diet can do.
@@ -53,57 +66,68 @@ fn stock_shelf() {
     _ = elder.feed(stencil.trace(seed).drawing() else continue, now - 1s)
   }
 
-  @stored.set(page.uuid(), elder)
-  @stored.set(page.uuid(), Bowl("Your bowl", now))
+  storeroom.set(page.uuid(), elder)
+  storeroom.set(page.uuid(), Bowl("Your bowl", now))
+}
+
+// Every change to the open bowl is made here, and takes its visits along.
+fn change<R: Owned, E>(make_change: fn(edit Bowl) -> R fails E) -> R fails E {
+  var changed = @bowl
+  outcome = make_change(edit changed)
+  storeroom.set(@open_key, changed)
+  outcome
 }
 
 // A feeding is a visit, so the sea first has any dreams that it's owed.
 pub fn feed(drawing: Drawing) -> Growth? {
   now = Clock.now()
-  var fed = @bowl
-  _ = fed.wake(now, u32.wrap(now.ms()))
-  growth = fed.feed(drawing, now)
-  @stored.set(@open_key, fed)
-  growth
+  change((edit bowl) => {
+    _ = bowl.wake(now, u32.wrap(now.ms()))
+    bowl.feed(drawing, now)
+  })
 }
 
 // Returns how many dreams the open bowl has had since it was last visited.
 pub fn wake(seed: u32) -> Int {
-  var woken = @bowl
-  count = woken.wake(Clock.now(), seed)
-  @stored.set(@open_key, woken)
-  count
+  (key, now, is_saved) = (copy @open_key, Clock.now(), storeroom.is_saved)
+  saved = storeroom.all.get(key) else return 0
+  @visits.change(all => {
+    var own = visits_to(key, saved, all)
+    count = own.add(now, seed)
+
+    // Visits to an earlier copy are of no more use once this one is saved.
+    all.retain(other => {
+      is_replaced = other.since == own.since or (other.since < own.since and is_saved)
+      other.bowl_key != key or not is_replaced
+    })
+
+    all.push(own)
+    count
+  })
 }
 
-pub fn rename_shape(slot: Int, name: Str) {
-  @stored.change(@open_key, each => each.rename_shape(slot, name))
-}
+pub fn rename_shape(slot: Int, name: Str) { change(bowl => bowl.rename_shape(slot, name)) }
 
-pub fn set_kept(slot: Int, is_kept: Bool) {
-  _ = @stored.change(@open_key, each => each.set_kept(slot, is_kept))
-}
+pub fn set_kept(slot: Int, is_kept: Bool) { change(bowl => bowl.set_kept(slot, is_kept)) }
 
-pub fn let_go(slot: Int, may_lose: Sunken?) {
-  _ = @stored.change(@open_key, each => each.let_go(slot, may_lose))
-}
+pub fn let_go(slot: Int, may_lose: Sunken?) { change(bowl => bowl.let_go(slot, may_lose)) }
 
-pub fn bring_back(depth: Int) -> Growth {
-  var changed = @bowl
-  growth = changed.bring_back(depth)
-  @stored.set(@open_key, changed)
-  growth
-}
+pub fn bring_back(depth: Int) -> Growth { change(bowl => bowl.bring_back(depth)) }
 
-pub fn rub_out(drawing: Drawing) { _ = @stored.change(@open_key, each => each.rub_out(drawing)) }
+pub fn rub_out(drawing: Drawing) { change(bowl => bowl.rub_out(drawing)) }
 
-pub fn bowl_at(key: Str) -> Bowl? { @stored.all.get(key) }
+pub fn bowl_at(key: Str) -> Bowl? { storeroom.all.get(key) }
 pub fn open(key: Str) { @open_key = key }
-pub fn remove(key: Str) { @stored.remove(key) }
+
+pub fn remove(key: Str) {
+  storeroom.set(key, none)
+  @visits.change(all => all.retain(each => each.bowl_key != key))
+}
 
 pub fn rename(wanted: Str) {
   others = @labels.filter(label => label.key != @open_key)
   name = numbered(wanted, others.map(label => label.name))
-  @stored.change(@open_key, each => each.rename(name))
+  change(bowl => bowl.rename(name))
 }
 
 pub fn fill_new() { add(Bowl("New bowl", Clock.now())) }
@@ -112,7 +136,7 @@ pub fn fill_new() { add(Bowl("New bowl", Clock.now())) }
 pub fn add(take bowl: Bowl) {
   bowl.rename(unused_name(bowl.name))
   key = page.uuid()
-  @stored.set(key, bowl)
+  storeroom.set(key, bowl)
   @open_key = key
 }
 

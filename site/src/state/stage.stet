@@ -12,6 +12,7 @@ import ../scene/colors { water_hue }
 import ../scene/foam { parts_of }
 import ./desk
 import ./shelf
+import ./storeroom
 
 const daydream_time = 9s
 
@@ -138,7 +139,6 @@ task visit {
   examine(none)
   greet()
   loop {
-    // allow(stops-itself): waking a bowl saves it, and never takes it off the shelf.
     wake()
     await return_to_tab()
   }
@@ -172,11 +172,11 @@ task drop_copy_of_lost_drawing {
 fn return_to_tab() {
   loop {
     await Window.wait_for(["visibilitychange"])
-
-    // A tab that has slept needs a moment to read what others have saved, or it would save over it.
-    await sleep(1s)
-    if not document.hidden { return }
+    if not document.hidden { break }
   }
+
+  // A tab that has slept may have an old copy of the bowl, which is owed other dreams.
+  await storeroom.read_again()
 }
 
 fn wake() {
@@ -219,9 +219,16 @@ pub fn rub_out(drawing: Drawing) {
   show_news()
 }
 
+// The news may be of a change that has been lost.
+task drop_news_after_loss {
+  restart on storeroom.losses
+
+  @latest_news = :nothing
+}
+
 // A reload would bring the drawing back until the bowl is saved, so only then is it rubbed out.
 task finish_rubbing_out {
-  run while @latest_news is :rubbing_out(_) and shelf.is_saved
+  run while @latest_news is :rubbing_out(_) and storeroom.is_saved
 
   if @latest_news is :rubbing_out(drawing) { @latest_news = :rubbed_out(drawing) }
 }

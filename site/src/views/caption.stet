@@ -5,6 +5,7 @@ import ../rules/sculpting { percent_of }
 import ../rules/tally { shares_of }
 import ../state/shelf
 import ../state/stage
+import ../state/storeroom
 import ./pictures { Glyph }
 
 pub view Caption() {
@@ -79,7 +80,7 @@ view News() {
       "It has met this very drawing before, so that doesn't count as a new sighting."
     </p>
     :rubbing_out(_) => <p class="news">
-      if shelf.has_failed_to_save {
+      if storeroom.has_failed {
         "That couldn't be saved, so the drawing may be back after a reload."
       } else {
         "Rubbing it out…"
