@@ -1,7 +1,7 @@
 import ./bowl { Bowl, pour }
 import ./figure { spread_along }
 import ./letters { bowl_of, deep_of, keep, kept_in, letter, letters, names_of, two_full_parents }
-import ./samples { at, fed_on, noon, raised_on, square, three_times, traced }
+import ./samples { at, box, fed_on, noon, raised_on, square, three_times, traced }
 
 fn names(shapes: [Learned]) -> List<Text> { shapes.map(shape => shape.name) }
 
@@ -115,4 +115,22 @@ test "the deep starts with the best loved, whoever's turn it was, and their name
   var second = bowl_of(letters("J K L M N O"))
   second.rename_shape(8, "A")
   expect deep_of(pour(first, second, "Third", noon)) == "N A F G"
+}
+
+test "a box that looks like both a square and a flat box gives way to them, in either order" {
+  var apart = fed_on(three_times(box(400)) + three_times(box(260)))
+  if each(true, false) { keep(edit apart, names_of(apart.learned)) }
+  between = fed_on(three_times(box(330)))
+  expect apart.learned.size == 2 and between.learned.size == 1
+  for third in [pour(apart, between, "Third", noon), pour(between, apart, "Third", noon)] {
+    expect Set.of(third.learned) == Set.of(apart.learned) and third.deep.is_empty()
+  }
+}
+
+test "two bowls that each learned a square give one, from the first" {
+  (first, strokes) = (fed_on(three_times(box(400))), three_times(box(400)))
+  var second = fed_on(if each(true, false) { strokes } else { strokes.reversed() })
+  second.rename_shape(3, "Other")
+  expect pour(first, second, "Third", noon).learned == first.learned
+  expect pour(second, first, "Third", noon).learned == second.learned
 }

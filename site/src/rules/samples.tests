@@ -86,3 +86,8 @@ pub fn fed_on(strokes: [List<Vector>]) -> Bowl {
 pub fn three_times(stroke: [Vector]) -> List<List<Vector>> {
   List.filled_by(3, i => stroke.map(point => point + at(50 * i, 0)))
 }
+
+// A box that's 400 wide, drawn clockwise from its top left corner at (200, 200).
+pub fn box(height: Int) -> List<Vector> {
+  [at(200, 200), at(600, 200), at(600, 200 + height), at(200, 200 + height), at(200, 200)]
+}
