@@ -8,7 +8,7 @@ import ./lessons {
 }
 import ./mixing {
   are_all_unlike, has_favorites, has_inherited_marks, has_kept_shapes, is_among, is_heir,
-  is_inherited, is_remembered, look_alike, mixed_memories, mixed_shapes,
+  is_inherited, is_remembered, look_alike, mixed_memories, mixed_shapes, stands_for_just,
 }
 import ./names { coin_name, numbered }
 import ./noticing { Notion, has_lesson_from, has_shape_to_teach, is_traceable, notions_in }
@@ -99,6 +99,9 @@ pub fn pour(first: Bowl, second: Bowl, name: Str, now: Moment) -> Bowl {
   claim are_all_unlike(result.learned)
   claim every i in 0..result.learned.size { has_own_name(i, result.learned) }
 
+  // It never makes one shape out of two that one bowl has apart.
+  claim has_an_heir_for_each(result, first.learned) and has_an_heir_for_each(result, second.learned)
+
   // A shape is left out only if the third bowl is full, and never one of a parent's first four.
   claim result.learned.size == max_learned
     or every shape in first.learned + second.learned { is_inherited(shape, result.learned) }
@@ -159,6 +162,13 @@ pub fn pour(first: Bowl, second: Bowl, name: Str, now: Moment) -> Bowl {
     deep: mixture.left_over.map(shape => shape.sunken()),
     memories: mixed_memories(first.memories, second.memories, max_memories),
     visited_at: now,
+  }
+}
+
+spec fn has_an_heir_for_each(third: Bowl, parent: [Learned]) -> Bool {
+  every shape in parent {
+    (any heir in third.learned { stands_for_just(heir.lessons, shape, parent) })
+      or any heir in third.deep { stands_for_just(heir.lessons, shape, parent) }
   }
 }
 

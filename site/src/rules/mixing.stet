@@ -2,7 +2,9 @@
 import ./drawing { Drawing }
 import ./figure { Figure }
 import ./fitting { resembles }
-import ./lessons { Learned, Memory, figure_taught_by, has_own_name, kept_count, max_kept, names_in }
+import ./lessons {
+  Learned, Lesson, Memory, figure_taught_by, has_own_name, kept_count, max_kept, names_in,
+}
 import ./names { numbered }
 
 pub spec fn is_among(shape: Learned, shapes: [Learned]) -> Bool {
@@ -17,6 +19,18 @@ pub spec fn is_heir(heir: Learned, shape: Learned) -> Bool {
 // The shape was given, or else one that looks like it.
 pub spec fn is_inherited(shape: Learned, mixed: [Learned]) -> Bool {
   any heir in mixed { is_heir(heir, shape) or are_alike(shape, heir) }
+}
+
+// The same drawings taught the two shapes, or else they look alike.
+spec fn are_kin(a: [Lesson], b: [Lesson]) -> Bool {
+  a == b or look_alike(figure_taught_by(a), figure_taught_by(b))
+}
+
+// The heir is this shape of the parent's, or else looks like it and like none of the others.
+pub spec fn stands_for_just(heir: [Lesson], shape: Learned, parent: [Learned]) -> Bool {
+  heir == shape.lessons or every other in parent {
+    are_kin(other.lessons, heir) == (other.lessons == shape.lessons)
+  }
 }
 
 // It has the first shapes that the parent gives, up to this many. One that ties for last may be
