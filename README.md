@@ -181,23 +181,29 @@ the deep behind, and rub the drawing out of the third.
 **A poured bowl inherits from both its parents.** They take turns, and each gives its kept shapes
 and then its others, best loved first. A shape that both know counts as kept if either kept it, and
 the four best loved of those that count stay kept. Shapes that find no room start the new bowl's
-deep, best loved first. The parents' deeps aren't poured. Two shapes that one bowl learned apart
-should stay apart, but today a shape that looks like both can replace them (bug 2 in REVIEWS.md).
+deep, best loved first. The parents' deeps aren't poured.
 
-- *Proved, of the shapes:* every learned shape of both parents is inherited, unless the new bowl is
-  full. Even then, every kept shape is, and so are the first four that each parent gives, apart from
-  any that tie with its fifth. But "inherited" means only that the bowl has that shape *or one that
-  looks like it*, so even a kept shape may give way to a look-alike with other drawings. Each shape
-  has the love that it had in its parent, and no two learned shapes look alike.
+**Pouring never makes one shape out of two that one bowl learned apart.** A shape gives way to its
+look-alikes in the other bowl, unless one of them also looks like another shape in its own. If two
+would give way to each other, the one that's given first stays. So a box in between gives way to a
+square and a flat box, and hands them its mark if it was kept. In any worse tangle the look-alikes
+all stay, side by side, with their own marks. The very same shape is never there twice.
+
+- *Proved, of the shapes:* every learned shape of both parents is in the new bowl or its deep, or
+  else one is that looks like it and like no other shape of that parent. It's in the deep only if
+  the new bowl is full, and never if it was kept, or is among the first four that its parent gives,
+  apart from any that tie with the fifth. But even a kept shape may give way to a look-alike with
+  other drawings. Each shape has the love that it had in its parent. The vocabulary has no shape
+  twice, and never both of two that look only like each other.
 - *Proved, of the drawings:* it remembers every drawing that either parent does, unless it has 24,
   and always each parent's latest twelve. None is there twice.
 - *Proved, of the marks and the deep:* just the shapes that count as kept are marked, or else the
   four best loved of them, with ties to the first listed. Each shape that found no room is in the
   deep, or one like it is, and every shape there has the drawings of one that a parent knows.
-- *Only tested:* what looks alike, that pouring with a new bowl merges no shapes, that the parents
-  take turns, the deep's order, and that it repeats no shape. So is that the page pours the two
-  bowls that it names, even while another tab changes the shelf. If a chosen bowl is emptied, the
-  page asks for another, and pours nothing until one is picked.
+- *Only tested:* what looks alike, which shape gives way and that none does in a tangle, that the
+  parents take turns, the deep's order, and that it repeats no shape. So is that the page pours the
+  two bowls that it names, even while another tab changes the shelf. If a chosen bowl is emptied,
+  the page asks for another, and pours nothing until one is picked.
 
 **A piece that was drawn open is learned open and whole,** whichever way the pen went. One rule says
 what counts as closed: each end of the piece comes back to the fifth of it at the other end, leaving
@@ -258,8 +264,8 @@ page and its canvas show.
 - A shape can't come back if it looks like any that the sea knows, even the next to go or one of the
   first three. It needs no number if its name belongs to the shape that it swaps with.
 - Pouring leaves both parents as they were. A shape that both know is inherited once, with the name,
-  love and drawings of whichever gives it first. Shapes that are loved alike sink in the order that
-  they were given.
+  love and drawings of whichever gives it first. One that gives way to several gives its turn to the
+  first of them. Shapes that are loved alike sink in the order that they were given.
 - A visit that can't be saved gets no warning, and the sea is then still owed its dreams.
 - If another tab sinks a shape or brings it back, that shape's dialog and news close. If it changes
   which shape a yes would lose, the page asks again.

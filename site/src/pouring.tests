@@ -1,6 +1,7 @@
 import json
 import test_tabs { BrowserTab, css, wait }
 import ./rules/letters { two_full_parents }
+import ./rules/samples { box, fed_on, three_times }
 import ./visitor {
   arrive, arrive_at, bowls, drawings, feed_tracings, marks, names, news, open_bowl, pick_from_menu,
   rub_out, sunken,
@@ -176,4 +177,18 @@ test "rubbing a drawing out of a third bowl leaves it in the bowl that was fed i
   expect drawings(tab).size == 7 and not drawings(tab).has(cat)
   tab.click("Your bowl")
   expect drawings(tab) == [cat] and news(tab) == ""
+}
+
+test "a square and a flat box both stay kept, though a box in between is poured first" {
+  set_time_limit(120s)
+  var apart = fed_on(three_times(box(400)) + three_times(box(260)))
+  for slot in [3, 4] { apart.set_kept(slot, true) }
+  apart.rename("Apart")
+  tab = arrive_at(fed_on(three_times(box(330))))
+  tab.store_file("bowls/second", json.encode(apart).bytes)
+  tab.click("Pour two together")
+  tab.type("Second bowl", "Apart")
+  tab.click("Pour")
+  expect marks(tab).sorted() == apart.learned.map(shape => "{shape.name}: kept").sorted()
+  expect names(tab).size == 5 and sunken(tab) == ""
 }

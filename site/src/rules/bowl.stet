@@ -7,8 +7,9 @@ import ./lessons {
   max_love, names_in,
 }
 import ./mixing {
-  are_all_unlike, has_favorites, has_inherited_marks, has_kept_shapes, is_among, is_heir,
-  is_inherited, is_remembered, look_alike, mixed_memories, mixed_shapes, stands_for_just,
+  are_all_different, has_favorites, has_inherited_marks, has_kept_shapes, has_no_pair_twice,
+  has_own_heir, is_among, is_heir, is_inherited, is_remembered, look_alike, mixed_memories,
+  mixed_shapes, stands_for_just,
 }
 import ./names { coin_name, numbered }
 import ./noticing { Notion, has_lesson_from, has_shape_to_teach, is_traceable, notions_in }
@@ -91,12 +92,13 @@ pub fn pour(first: Bowl, second: Bowl, name: Str, now: Moment) -> Bowl {
     is_among(shape, first.learned) or is_among(shape, second.learned)
   }
 
-  // Each comes with its love, and no two look alike.
+  // Each comes with its love, and a shape that both know comes once.
   claim every heir in result.learned {
     any shape in first.learned + second.learned { is_heir(heir, shape) }
   }
 
-  claim are_all_unlike(result.learned)
+  claim are_all_different(result.learned)
+  claim has_no_pair_twice(result.learned, first.learned, second.learned)
   claim every i in 0..result.learned.size { has_own_name(i, result.learned) }
 
   // It never makes one shape out of two that one bowl has apart.
@@ -111,7 +113,7 @@ pub fn pour(first: Bowl, second: Bowl, name: Str, now: Moment) -> Bowl {
   // No kept shape is left out, and four at most stay marked.
   claim has_kept_shapes(result.learned, first.learned)
   claim has_kept_shapes(result.learned, second.learned)
-  claim has_inherited_marks(result.learned, first.learned + second.learned)
+  claim has_inherited_marks(result.learned, first.learned, second.learned)
 
   // Its deep has the shapes that found no room, and nothing from the parents' deeps.
   claim result.deep.is_empty() or result.learned.size == max_learned
@@ -154,12 +156,14 @@ pub fn pour(first: Bowl, second: Bowl, name: Str, now: Moment) -> Bowl {
   claim result.parents == [first.name, second.name]
 
   mixture = mixed_shapes(first.learned, second.learned, max_learned)
+  deep = mixture.left_over.map(shape => shape.sunken())
+  prove every i, shape in mixture.left_over { identical(deep[i].lessons, shape.lessons) }
   Bowl {
     name,
     filled_at: now,
     parents: [first.name, second.name],
     learned: mixture.shapes,
-    deep: mixture.left_over.map(shape => shape.sunken()),
+    deep,
     memories: mixed_memories(first.memories, second.memories, max_memories),
     visited_at: now,
   }
@@ -167,7 +171,7 @@ pub fn pour(first: Bowl, second: Bowl, name: Str, now: Moment) -> Bowl {
 
 spec fn has_an_heir_for_each(third: Bowl, parent: [Learned]) -> Bool {
   every shape in parent {
-    (any heir in third.learned { stands_for_just(heir.lessons, shape, parent) })
+    has_own_heir(shape, parent, third.learned)
       or any heir in third.deep { stands_for_just(heir.lessons, shape, parent) }
   }
 }

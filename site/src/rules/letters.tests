@@ -24,8 +24,10 @@ pub fn stroke_of(letter: Str) -> List<Vector> {
 }
 
 // The shape that three drawings of the letter's stroke would teach. Its love is out of 100.
-pub fn letter(name: Str, love: Int = 50) -> Learned {
-  lessons = three_times(stroke_of(name)).reversed().map(stroke => {
+pub fn letter(name: Str, love: Int = 50) -> Learned { shape_along(stroke_of(name), name, love) }
+
+pub fn shape_along(path: [Vector], name: Str, love: Int = 50) -> Learned {
+  lessons = three_times(path).reversed().map(stroke => {
     memory = memory_of([stroke])
     spine = Stretch { stroke: 0, first: 0, last: memory.drawing.ink() - 1 }
     Lesson { memory, fragment: Fragment { spine } }

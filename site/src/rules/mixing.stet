@@ -18,7 +18,7 @@ pub spec fn is_heir(heir: Learned, shape: Learned) -> Bool {
 
 // The shape was given, or else one that looks like it.
 pub spec fn is_inherited(shape: Learned, mixed: [Learned]) -> Bool {
-  any heir in mixed { is_heir(heir, shape) or are_alike(shape, heir) }
+  any heir in mixed { are_kin(shape.lessons, heir.lessons) }
 }
 
 // The same drawings taught the two shapes, or else they look alike.
@@ -33,14 +33,20 @@ pub spec fn stands_for_just(heir: [Lesson], shape: Learned, parent: [Learned]) -
   }
 }
 
+pub spec fn has_own_heir(shape: Learned, parent: [Learned], mixed: [Learned]) -> Bool {
+  any heir in mixed { stands_for_just(heir.lessons, shape, parent) }
+}
+
 // It has the first shapes that the parent gives, up to this many. One that ties for last may be
 // out.
 pub spec fn has_favorites(mixed: [Learned], parent: [Learned], count: Int) -> Bool {
-  every shape in parent { is_inherited(shape, mixed) or rank(shape, parent) > count }
+  every shape in parent {
+    has_own_heir(shape, parent, mixed) or rank(shape, parent) > count
+  }
 }
 
 pub spec fn has_kept_shapes(mixed: [Learned], parent: [Learned]) -> Bool {
-  every shape in parent { not shape.is_kept or is_inherited(shape, mixed) }
+  every shape in parent { not shape.is_kept or has_own_heir(shape, parent, mixed) }
 }
 
 // A parent gives its kept shapes and then its others, best loved first.
@@ -52,21 +58,38 @@ spec fn rank(shape: Learned, shapes: [Learned]) -> Int {
   })
 }
 
-// A parent kept this shape, or one that looks like it.
-pub spec fn counts_as_kept(heir: Learned, parents: [Learned]) -> Bool {
-  any shape in parents {
-    shape.is_kept and (is_heir(heir, shape) or are_alike(shape, heir))
+// A shape is merged with its look-alikes in the other bowl, unless one of them also looks like
+// another in its own. If the other bowl has that very shape, it needs no look-alike.
+spec fn is_merged(shape: Learned, own: [Learned], other: [Learned]) -> Bool {
+  not is_among(shape, other) and every twin in other {
+    not are_kin(shape.lessons, twin.lessons) or stands_for_just(twin.lessons, shape, own)
   }
+}
+
+// This parent kept the shape, or one that's merged with it.
+spec fn is_kept_by(own: [Learned], heir: [Lesson], other: [Learned]) -> Bool {
+  any shape in own { shape.is_kept and passes_to(heir, shape, own, other) }
+}
+
+spec fn passes_to(heir: [Lesson], shape: Learned, own: [Learned], other: [Learned]) -> Bool {
+  shape.lessons == heir
+    or (is_merged(shape, own, other) and any twin in other {
+      twin.lessons == heir and are_kin(shape.lessons, twin.lessons)
+    })
+}
+
+spec fn counts_as_kept(heir: [Lesson], first: [Learned], second: [Learned]) -> Bool {
+  is_kept_by(first, heir, second) or is_kept_by(second, heir, first)
 }
 
 // Just the shapes that count as kept are marked, or else the four best loved of them, with ties to
 // the one that's listed first.
-pub spec fn has_inherited_marks(mixed: [Learned], parents: [Learned]) -> Bool {
+pub spec fn has_inherited_marks(mixed: [Learned], first: [Learned], second: [Learned]) -> Bool {
   kept_count(mixed) <= 4 and every i, heir in mixed {
     if heir.is_kept {
-      counts_as_kept(heir, parents)
+      counts_as_kept(heir.lessons, first, second)
     } else {
-      not counts_as_kept(heir, parents) or is_outdone(i, mixed)
+      not counts_as_kept(heir.lessons, first, second) or is_outdone(i, mixed)
     }
   }
 }
@@ -81,9 +104,22 @@ spec fn is_outdone(position: Int, shapes: [Learned]) -> Bool {
   }
 }
 
-pub spec fn are_all_unlike(shapes: [Learned]) -> Bool {
-  every later, shape in shapes {
-    every earlier in shapes[..later] { not are_alike(shape, earlier) }
+pub spec fn are_all_different(shapes: [Learned]) -> Bool {
+  every later, shape in shapes { not is_among(shape, shapes[..later]) }
+}
+
+// Two shapes that look only like each other are one shape, which both bowls know.
+spec fn are_a_pair(a: Learned, b: Learned, first: [Learned], second: [Learned]) -> Bool {
+  a.lessons != b.lessons
+    and stands_for_just(a.lessons, b, second)
+    and stands_for_just(b.lessons, a, first)
+}
+
+pub spec fn has_no_pair_twice(mixed: [Learned], first: [Learned], second: [Learned]) -> Bool {
+  every a in first {
+    every b in second {
+      not (are_a_pair(a, b, first, second) and is_among(a, mixed) and is_among(b, mixed))
+    }
   }
 }
 
@@ -104,86 +140,322 @@ pub fn mixed_shapes(first: [Learned], second: [Learned], room: Size) -> Mixture 
     is_inherited(shape, mixed) or is_inherited(shape, left_over)
   }
 
+  claim every shape in first {
+    has_own_heir(shape, first, mixed) or has_own_heir(shape, first, left_over)
+  }
+
+  claim every shape in second {
+    has_own_heir(shape, second, mixed) or has_own_heir(shape, second, left_over)
+  }
+
   claim has_favorites(mixed, first, room / 2) and has_favorites(mixed, second, room / 2)
   claim kept_count(first) > room / 2 or has_kept_shapes(mixed, first)
   claim kept_count(second) > room / 2 or has_kept_shapes(mixed, second)
-  claim are_all_unlike(mixed)
+  claim are_all_different(mixed) and has_no_pair_twice(mixed, first, second)
   claim every i in 0..mixed.size { has_own_name(i, mixed) }
-  claim has_inherited_marks(mixed, first + second)
+  claim has_inherited_marks(mixed, first, second)
   claim every i in 1..left_over.size { left_over[i - 1].love >= left_over[i].love }
 
-  turns = alternating(in_giving_order(first), in_giving_order(second))
+  (firsts, seconds) = (turns_of(first, second), turns_of(second, first))
+  turns = alternating(firsts, seconds)
   given = once_each(turns)
   count = min(given.size, room)
-  shapes = with_marks_to_limit(heirs_of(given[..count], first + second))
+  shapes = with_marks_to_limit(heirs_of(given[..count], turns))
   rest = given[count..].sorted_by(shape => -shape.love)
   prove every i, heir in shapes {
     identical(heir.lessons, given[i].lessons) and heir.love == given[i].love
   }
 
-  prove every turn, shape in turns {
-    is_inherited(shape, shapes) or (turn >= room and is_inherited(shape, rest))
+  prove every turn in turns {
+    is_turn_of(turn, first, second) or is_turn_of(turn, second, first)
+  }
+
+  prove every heir in given { first.has(heir) or second.has(heir) }
+  prove every i, turn in turns {
+    is_met_in(turn, shapes) or (i >= room and is_met_in(turn, rest))
   } by {
-    prove is_given_by(turn, shape, given)
+    prove is_met_by_then(i, turn, given)
+  }
+
+  proof gives_each_shape(firsts, first, second, shapes, rest, room / 2)
+  proof gives_each_shape(seconds, second, first, shapes, rest, room / 2)
+  prove every a in first {
+    every b in second {
+      not (are_a_pair(a, b, first, second) and is_among(a, given) and is_among(b, given))
+    }
+  } by {
+    gives_one_of(a, b, first, second, turns, given)
+  }
+
+  prove every heir in shapes { is_among(heir, given) }
+  prove every heir in shapes {
+    has_kept_turn(heir.lessons, turns) == counts_as_kept(heir.lessons, first, second)
+  } by {
+    marks_by_turns(heir.lessons, firsts, first, second)
+    marks_by_turns(heir.lessons, seconds, second, first)
+    prove has_kept_turn(heir.lessons, turns)
+      == (has_kept_turn(heir.lessons, firsts) or has_kept_turn(heir.lessons, seconds))
   }
 
   Mixture { shapes, left_over: rest }
 }
 
-// The shape, or one that looks like it, is listed at this position or before.
-spec fn is_given_by(last: Int, shape: Learned, given: [Learned]) -> Bool {
-  any i, heir in given {
-    i <= last and (is_heir(heir, shape) or are_alike(shape, heir))
+// A bowl's turn to give a shape, and the shapes of the other bowl that it's merged with.
+data Turn { shape: Learned, matches: List<Learned> }
+
+fn Turn.is_met_by(self, heir: [Lesson]) -> Bool {
+  @shape.lessons == heir or @matches.any(twin => twin.lessons == heir)
+}
+
+// A shape can't stand for several, so it gives way to them.
+fn Turn.gift(self) -> Learned {
+  if @matches.size > 1 { @matches[0] } else { @shape }
+}
+
+// Working out a shape's figure is slow, so it's done once.
+type Outlined { shape: Learned, figure: Figure }
+  claim identical(@figure, figure_taught_by(@shape.lessons))
+
+fn outlined(shapes: [Learned]) -> List<Outlined> {
+  claim result.size == shapes.size and every i, each in result { each.shape == shapes[i] }
+
+  shapes.map(shape => Outlined { shape, figure: figure_taught_by(shape.lessons) })
+}
+
+fn Outlined.is_kin_of(self, other: Outlined) -> Bool {
+  claim result == are_kin(@shape.lessons, other.shape.lessons)
+
+  @shape.lessons == other.shape.lessons or look_alike(@figure, other.figure)
+}
+
+fn turns_of(own: [Learned], other: [Learned]) -> List<Turn> {
+  claim result.size == own.size and are_turns_of(result, own, other)
+
+  (ours, theirs) = (outlined(in_giving_order(own)), outlined(in_giving_order(other)))
+  prove has_just(ours, own) and has_just(theirs, other)
+  var turns = List<Turn>()
+  for at, one in ours {
+    invariant turns.size == at
+    invariant every i, turn in turns {
+      turn.shape == ours[i].shape and is_turn_of(turn, own, other)
+    }
+
+    twins = theirs.filter(each => one.is_kin_of(each))
+    is_shared = twins.any(twin => twin.shape.lessons == one.shape.lessons)
+    is_tangled = twins.any(twin => {
+      ours.any(rival => rival.shape.lessons != one.shape.lessons and rival.is_kin_of(twin))
+    })
+
+    prove is_tangled == any twin in twins { has_rival(one, twin, ours) }
+    prove are_twins(twins, one.shape, other)
+    proof merges_unless_tangled(one, twins, ours, own, other)
+    matches = if is_shared or is_tangled { [] } else { twins.map(twin => twin.shape) }
+    turn = Turn { shape: one.shape, matches }
+    prove is_turn_of(turn, own, other)
+    turns.push(turn)
+  }
+
+  turns
+}
+
+// The twin also looks like another shape of this one's bowl.
+spec fn has_rival(one: Outlined, twin: Outlined, ours: [Outlined]) -> Bool {
+  any rival in ours {
+    rival.shape.lessons != one.shape.lessons and are_kin(rival.shape.lessons, twin.shape.lessons)
   }
 }
 
-// Leaves out each shape that looks like an earlier one.
-fn once_each(turns: [Learned]) -> List<Learned> {
-  claim result.size <= turns.size and are_all_unlike(result)
-  claim every shape in result { turns.has(shape) }
-  claim every i, shape in turns { is_given_by(i, shape, result) }
-
-  var given = List<Learned>(), figures = List<Figure>()
-  for at, shape in turns {
-    invariant figures.size == given.size <= at
-    invariant every i, each in given { identical(figures[i], figure_taught_by(each.lessons)) }
-    invariant are_all_unlike(given)
-    invariant every i in 0..at { is_given_by(i, turns[i], given) }
-
-    figure = figure_taught_by(shape.lessons)
-    if figures.find_where(other => look_alike(figure, other)) is some(twin) {
-      prove identical(figures[twin], figure_taught_by(given[twin].lessons))
-      prove identical(figure, figure_taught_by(shape.lessons))
-      prove look_alike(figure, figures[twin])
-      prove look_alike(figure, figure_taught_by(given[twin].lessons))
-      continue
+spec fn are_twins(twins: [Outlined], shape: Learned, other: [Learned]) -> Bool {
+  (every twin in twins {
+    other.has(twin.shape) and are_kin(shape.lessons, twin.shape.lessons)
+  })
+    and every each in other {
+      not are_kin(shape.lessons, each.lessons) or any twin in twins { twin.shape == each }
     }
+}
 
-    given.push(shape)
-    figures.push(figure)
+proof fn merges_unless_tangled(
+  one: Outlined,
+  twins: [Outlined],
+  ours: [Outlined],
+  own: [Learned],
+  other: [Learned],
+) {
+  require has_just(ours, own) and are_twins(twins, one.shape, other)
+  claim is_merged(one.shape, own, other) == every twin in twins {
+    twin.shape.lessons != one.shape.lessons and not has_rival(one, twin, ours)
+  }
+
+  prove every twin in twins {
+    twin.shape.lessons == one.shape.lessons
+      or has_rival(one, twin, ours) != stands_for_just(twin.shape.lessons, one.shape, own)
+  }
+}
+
+spec fn has_just(outlines: [Outlined], shapes: [Learned]) -> Bool {
+  (every each in outlines { shapes.has(each.shape) }) and every shape in shapes {
+    any each in outlines { each.shape == shape }
+  }
+}
+
+spec fn is_turn_of(turn: Turn, own: [Learned], other: [Learned]) -> Bool {
+  own.has(turn.shape)
+    and if is_merged(turn.shape, own, other) {
+      (every twin in turn.matches {
+        other.has(twin) and are_kin(turn.shape.lessons, twin.lessons)
+      })
+        and every twin in other {
+          not are_kin(turn.shape.lessons, twin.lessons) or turn.matches.has(twin)
+        }
+    } else {
+      turn.matches.is_empty()
+    }
+}
+
+spec fn are_turns_of(turns: [Turn], own: [Learned], other: [Learned]) -> Bool {
+  (every i, turn in turns { is_turn_of(turn, own, other) and rank(turn.shape, own) > i })
+    and every shape in own {
+      any turn in turns { turn.shape == shape }
+    }
+}
+
+spec fn is_met_in(turn: Turn, heirs: [Learned]) -> Bool {
+  any heir in heirs { turn.is_met_by(heir.lessons) }
+}
+
+spec fn is_met_by_then(last: Int, turn: Turn, given: [Learned]) -> Bool {
+  any i, heir in given { i <= last and turn.is_met_by(heir.lessons) }
+}
+
+spec fn comes_from_turns(given: [Learned], turns: [Turn]) -> Bool {
+  every later, heir in given {
+    any turn in turns { turn.gift() == heir and not is_met_in(turn, given[..later]) }
+  }
+}
+
+// A turn gives nothing if its shape, or one that it's merged with, has been given.
+fn once_each(turns: [Turn]) -> List<Learned> {
+  claim result.size <= turns.size and are_all_different(result) and comes_from_turns(result, turns)
+  claim every i, turn in turns { is_met_by_then(i, turn, result) }
+
+  var given = List<Learned>()
+  for turn in turns {
+    if not given.any(heir => turn.is_met_by(heir.lessons)) { given.push(turn.gift()) }
   }
 
   given
 }
 
-// Gives each shape a name of its own, and a mark if it counts as kept.
-fn heirs_of(given: [Learned], parents: [Learned]) -> List<Learned> {
+proof fn gives_each_shape(
+  turns: [Turn],
+  own: [Learned],
+  other: [Learned],
+  mixed: [Learned],
+  left_over: [Learned],
+  count: Int,
+) {
+  require are_turns_of(turns, own, other)
+  require every i, turn in turns {
+    is_met_in(turn, mixed) or (i >= count and is_met_in(turn, left_over))
+  }
+
+  claim every shape in own { is_inherited(shape, mixed) or is_inherited(shape, left_over) }
+  claim every shape in own {
+    has_own_heir(shape, own, mixed) or has_own_heir(shape, own, left_over)
+  }
+
+  claim has_favorites(mixed, own, count)
+  claim kept_count(own) > count or has_kept_shapes(mixed, own)
+
+  prove every turn in turns {
+    every heir in mixed + left_over {
+      if turn.is_met_by(heir.lessons) {
+        are_kin(turn.shape.lessons, heir.lessons) and stands_for_just(heir.lessons, turn.shape, own)
+      }
+    }
+  }
+}
+
+// Whichever turn gives one of a pair would be met by the other.
+proof fn meets_both(turn: Turn, a: Learned, b: Learned, own: [Learned], other: [Learned]) {
+  require own.has(a) and other.has(b) and are_a_pair(a, b, own, other)
+  require is_turn_of(turn, own, other)
+  claim if turn.gift().lessons == a.lessons or turn.gift().lessons == b.lessons {
+    turn.is_met_by(a.lessons) and turn.is_met_by(b.lessons)
+  }
+
+  prove not is_among(a, other) and not is_among(b, own)
+  prove every twin in other {
+    are_kin(a.lessons, twin.lessons) == are_kin(twin.lessons, a.lessons)
+  }
+
+  prove is_merged(a, own, other)
+  prove if turn.gift().lessons == a.lessons or turn.gift().lessons == b.lessons {
+    turn.shape.lessons == a.lessons
+  }
+}
+
+proof fn gives_one_of(
+  a: Learned,
+  b: Learned,
+  first: [Learned],
+  second: [Learned],
+  turns: [Turn],
+  given: [Learned],
+) {
+  require first.has(a) and second.has(b) and comes_from_turns(given, turns)
+  require every turn in turns {
+    is_turn_of(turn, first, second) or is_turn_of(turn, second, first)
+  }
+
+  claim not (are_a_pair(a, b, first, second) and is_among(a, given) and is_among(b, given))
+
+  if not are_a_pair(a, b, first, second) { return }
+  prove every turn in turns {
+    if turn.gift().lessons == a.lessons or turn.gift().lessons == b.lessons {
+      turn.is_met_by(a.lessons) and turn.is_met_by(b.lessons)
+    }
+  } by {
+    if is_turn_of(turn, first, second) {
+      meets_both(turn, a, b, first, second)
+    } else {
+      meets_both(turn, b, a, second, first)
+    }
+  }
+
+  prove every i, heir in given {
+    if heir.lessons == a.lessons or heir.lessons == b.lessons {
+      not is_among(a, given[..i]) and not is_among(b, given[..i])
+    }
+  }
+}
+
+spec fn has_kept_turn(heir: [Lesson], turns: [Turn]) -> Bool {
+  any turn in turns { turn.shape.is_kept and turn.is_met_by(heir) }
+}
+
+proof fn marks_by_turns(heir: [Lesson], turns: [Turn], own: [Learned], other: [Learned]) {
+  require are_turns_of(turns, own, other)
+  claim has_kept_turn(heir, turns) == is_kept_by(own, heir, other)
+
+  prove every turn in turns {
+    turn.is_met_by(heir) == passes_to(heir, turn.shape, own, other)
+  }
+}
+
+// Gives each shape a name of its own, and a mark if it stands for one that was kept.
+fn heirs_of(given: [Learned], turns: [Turn]) -> List<Learned> {
   claim result.size == given.size
   claim every i, heir in result {
     identical(heir.lessons, given[i].lessons) and heir.love == given[i].love
   }
 
   claim every i in 0..result.size { has_own_name(i, result) }
-  claim every i, heir in result { heir.is_kept == counts_as_kept(given[i], parents) }
+  claim every i, heir in result { heir.is_kept == has_kept_turn(given[i].lessons, turns) }
 
   var heirs = List<Learned>()
   for shape in given {
-    figure = figure_taught_by(shape.lessons)
-    is_kept = parents.any(other => {
-      is_itself = other.lessons == shape.lessons and other.love == shape.love
-      other.is_kept and (is_itself or look_alike(figure_taught_by(other.lessons), figure))
-    })
-
+    is_kept = turns.any(turn => turn.shape.is_kept and turn.is_met_by(shape.lessons))
     heirs.push(Learned { ..shape, name: numbered(shape.name, names_in(heirs)), is_kept })
   }
 

@@ -1,6 +1,8 @@
 import ./bowl { Bowl, pour }
 import ./figure { spread_along }
-import ./letters { bowl_of, deep_of, keep, kept_in, letter, letters, names_of, two_full_parents }
+import ./letters {
+  bowl_of, deep_of, keep, kept_in, letter, letters, names_of, shape_along, two_full_parents,
+}
 import ./samples { at, box, fed_on, noon, raised_on, square, three_times, traced }
 
 fn names(shapes: [Learned]) -> List<Text> { shapes.map(shape => shape.name) }
@@ -133,4 +135,72 @@ test "two bowls that each learned a square give one, from the first" {
   second.rename_shape(3, "Other")
   expect pour(first, second, "Third", noon).learned == first.learned
   expect pour(second, first, "Third", noon).learned == second.learned
+}
+
+// Each of these boxes looks like the one before it and the one after, and like no other.
+const box_heights = [400, 330, 260, 200, 155]
+
+// Its name is its place among those, after a letter. Each letter has different drawings.
+fn box_shape(name: Str) -> Learned {
+  shift = at(0, Int(name[0] - 'a') * 10)
+  shape_along(box(box_heights[Int(name[1] - '0')]).map(point => point + shift), name)
+}
+
+fn boxes(labels: Str) -> List<Learned> { labels.words().list().map(name => box_shape(name)) }
+fn bowl_of_boxes(labels: Str) -> Bowl { bowl_of(boxes(labels)) }
+
+test "each box looks like just its neighbors" {
+  figures = boxes("a0 a1 a2 a3 a4 b0 b1 b2 b3 b4").map(each => each.shape().figure)
+  for i, one in figures {
+    for j, other in figures {
+      expect look_alike(one, other) == ((i % 5 - j % 5).abs() <= 1)
+    }
+  }
+}
+
+fn poured_boxes(first: Str, second: Str, kept: Str) -> (Text, Text) {
+  var bowl = bowl_of_boxes(first)
+  keep(edit bowl, kept)
+  third = pour(bowl, bowl_of_boxes(second), "Third", noon)
+  (names_of(third.learned), kept_in(third))
+}
+
+test poured_boxes {
+  // A kept shape that gives way hands on its mark.
+  "a1", "b0 b2", "a1"          => ("b0 b2", "b0 b2")
+  "a0 a2", "b1", "a2"          => ("a2 a0", "a2")
+  // In a tangle, each stays with its own mark, and a pair beside the tangle is still one shape.
+  "a0 a2", "b1 b3", "a2"       => ("a2 b1 a0 b3", "a2")
+  "a0 a1 a4", "b0 b1 b4", ""   => ("a0 b0 a1 b1 a4", "")
+  // Look-alikes that are side by side stay so, and no shape is there twice.
+  "a0 b1 a2 b3", "", "b1"      => ("b1 a0 a2 b3", "b1")
+  "a0 a2", "a2 b1 a0 b3", "a0" => ("a0 a2 b1 b3", "a0")
+}
+
+type BoxSet = Int where 0 <= it < 32
+
+test "however boxes are tangled, just those that the rule names give way" (a: BoxSet, b: BoxSet) {
+  sets = [a, b].map(bits => List.filled_by(5, i => i).filter(i => (bits >> i) & 1 == 1))
+  labels = [sets[0].map(i => "a{i}"), sets[1].map(i => "b{i}")]
+  var wanted = Set<Text>()
+  for side, own in sets {
+    other = sets[1 - side]
+    for turn, one in own {
+      twins = other.filter(twin => (twin - one).abs() <= 1)
+      is_tangled = twins.any(twin => own.count(rival => (rival - twin).abs() <= 1) > 1)
+      is_first = twins is [twin] and other.count(each => each < twin) >= turn + side
+      if twins.is_empty() or is_tangled or is_first { wanted.add(labels[side][turn]) }
+    }
+  }
+
+  third = pour(bowl_of_boxes(labels[0].join(" ")), bowl_of_boxes(labels[1].join(" ")), "", noon)
+  expect Set.of(names(third.learned) + third.deep.map(shape => shape.name)) == wanted
+}
+
+test "a kept shape that gives way has an heir in a full bowl, though its look-alikes come last" {
+  var second = bowl_of(boxes("b1") + letters("J K L M N O P Q"))
+  keep(edit second, "b1")
+  third = pour(bowl_of(letters("A B C D F G H") + boxes("a0 a2")), second, "", noon)
+  expect names_of(third.learned) == "A a0 B J C K D L F" and kept_in(third) == "a0"
+  expect third.deep.any(shape => shape.name == "a2")
 }
