@@ -193,8 +193,6 @@ pub fn mixed_shapes(first: [Learned], second: [Learned], room: Size) -> Mixture 
   } by {
     marks_by_turns(heir.lessons, firsts, first, second)
     marks_by_turns(heir.lessons, seconds, second, first)
-    prove has_kept_turn(heir.lessons, turns)
-      == (has_kept_turn(heir.lessons, firsts) or has_kept_turn(heir.lessons, seconds))
   }
 
   Mixture { shapes, left_over: rest }
@@ -389,7 +387,6 @@ proof fn meets_both(turn: Turn, a: Learned, b: Learned, own: [Learned], other: [
     are_kin(a.lessons, twin.lessons) == are_kin(twin.lessons, a.lessons)
   }
 
-  prove is_merged(a, own, other)
   prove if turn.gift().lessons == a.lessons or turn.gift().lessons == b.lessons {
     turn.shape.lessons == a.lessons
   }
@@ -416,16 +413,11 @@ proof fn gives_one_of(
       turn.is_met_by(a.lessons) and turn.is_met_by(b.lessons)
     }
   } by {
+    // It's the same for either bowl's turn.
     if is_turn_of(turn, first, second) {
       meets_both(turn, a, b, first, second)
     } else {
       meets_both(turn, b, a, second, first)
-    }
-  }
-
-  prove every i, heir in given {
-    if heir.lessons == a.lessons or heir.lessons == b.lessons {
-      not is_among(a, given[..i]) and not is_among(b, given[..i])
     }
   }
 }
