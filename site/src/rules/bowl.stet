@@ -72,8 +72,9 @@ spec fn has_taught(drawing: Drawing, bowl: Bowl) -> Bool {
     or any shape in bowl.deep { has_lesson_from(shape.lessons, drawing) }
 }
 
-// Where a shape has joined the vocabulary, and the name of any that sank to make room.
-pub data Growth { slot: Int, forgotten: Text? }
+// Where a shape has joined the vocabulary, the name of any that sank to make room, and the name of
+// any that this pushed out of the deep.
+pub data Growth { slot: Int, forgotten: Text?, lost: Text? = none }
 
 // Why a bowl won't do as it's asked.
 pub type Refusal = keeps_enough | is_kept | knows_one_like_it(name: Text)
@@ -260,6 +261,16 @@ pub fn Bowl.feed(edit self, drawing: Drawing, now: Moment) -> Growth? {
   claim if result is none or old @learned.size < max_learned { @deep == old @deep }
   claim if result is some(growth) and old @learned.size == max_learned {
     @deep == with_newest((old @learned)[growth.slot - innate_count], old @deep)
+  }
+
+  // No shape leaves the deep unless it's reported lost, and nothing else is reported lost.
+  claim if result?.lost is some(name) {
+    @deep.size == old @deep.size
+      and name == (old @deep).last()?.name
+      and @deep[1..] == (old @deep)[..@deep.size - 1]
+      and result?.forgotten == @deep[0].name
+  } else {
+    every sunken in old @deep { @deep.has(sunken) }
   }
 
   // The dreams of a forgotten shape fade, so none comes to show the new one. The others stay.
