@@ -104,17 +104,20 @@ or let go.
 
 **A shape that's forgotten or let go sinks to the deep, and nothing is built from it there.** The
 deep has the last nine, newest first, and a tenth pushes the oldest out for good. Letting go asks
-first if it would do that, but a feeding doesn't. The shape's dreams fade for good. Every other
-dream looks as it did, and every other shape keeps its color.
+first if it would do that. A feeding doesn't ask, but its news names the shape that's lost. A sunken
+shape's dreams fade for good. Every other dream looks as it did, and every other shape keeps its
+color.
 
 - *Proved:* the limit and the order, and that a shape sinks with its name and its three drawings.
   The vocabulary is made of the first three shapes and the learned ones alone. Letting go takes out
   just that shape. It's refused only if the shape is kept, or if it would push another out of the
   deep and that loss hasn't been agreed to. The other shapes keep their love, marks and colors. Just
-  the dreams that had it fade, and the rest have the same form, shapes and colors.
+  the dreams that had it fade, and the rest have the same form, shapes and colors. A feeding reports
+  the shape that it pushes out of the deep, by name, and reports no other as lost.
 - *Checked whenever a bowl is read:* the limit, and that each sunken shape has three drawings.
-- *Only tested:* that the question names the shape that's lost, that the page paints each shape in
-  its color, and that it acts on the shape that was chosen, even while another tab moves shapes.
+- *Only tested:* that the question or the news names the shape that's lost, that the page paints
+  each shape in its color, and that it acts on the shape that was chosen, even while another tab
+  moves shapes.
 
 **A shape that's brought back has the same three drawings that taught it.** It's unkept, and has a
 new shape's love. In a full bowl it swaps with the next to go, and nothing is lost from the deep.

@@ -404,8 +404,9 @@ fn Bowl.learn(edit self, shape: Learned) -> Growth {
 
   @dreams.retain(dream => not dream.uses(slot))
   forgotten = replace(edit @learned[slot - innate_count], shape)
+  lost = @deep.get(max_sunken - 1).map(oldest => copy oldest.name)
   @sink(forgotten)
-  Growth { slot, forgotten: forgotten.name }
+  Growth { slot, forgotten: forgotten.name, lost }
 }
 
 fn Bowl.sink(edit self, shape: Learned) {

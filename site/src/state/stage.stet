@@ -38,7 +38,7 @@ fn slot_of(tenant: Tenant) -> Int? {
 
 pub type News =
   | nothing
-  | learned(shape: Tenant, forgotten: Text?)
+  | learned(shape: Tenant, forgotten: Text?, lost: Text?)
   | returned(shape: Tenant, forgotten: Text?)
   | sank(Sunken)
   | rubbing_out(Drawing)
@@ -53,12 +53,12 @@ var just_poured: News? = none
 
 // The place of the shape that has just arrived.
 pub live fresh: Int? = match @latest_news {
-  :learned(shape, _) | :returned(shape, _) => slot_of(shape)
+  :learned(shape, _, _) | :returned(shape, _) => slot_of(shape)
   else => none
 }
 
 pub live news: News = match @latest_news {
-  :learned(_, _) | :returned(_, _) if @fresh is none => :nothing
+  :learned(_, _, _) | :returned(_, _) if @fresh is none => :nothing
   :sank(shape) if not shelf.bowl.deep.has(shape) => :nothing
   :rubbing_out(drawing) | :rubbed_out(drawing) if shelf.bowl.remembers(drawing) => :nothing
   else => @latest_news
@@ -192,7 +192,7 @@ pub fn feed() {
   growth = shelf.feed(drawing)
   show(:copy_of(drawing))
   if growth is some(grown) {
-    @latest_news = :learned(tenant_of(grown.slot), grown.forgotten)
+    @latest_news = :learned(tenant_of(grown.slot), grown.forgotten, grown.lost)
   } else if is_repeat {
     @latest_news = :seen_before
   }

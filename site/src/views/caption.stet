@@ -95,7 +95,7 @@ view News() {
         if forgotten is some(name) { " {name} has sunk in its place." }
       </p>
     }
-    :learned(_, forgotten) => {
+    :learned(_, forgotten, lost) => {
       slot = stage.fresh else return
       shape = shelf.vocabulary.get(slot) else return
       <p class="news learned">
@@ -103,6 +103,7 @@ view News() {
         if forgotten is some(name) {
           " To make room, it forgot {name}. That has sunk to the deep."
         }
+        if lost is some(name) { " {name}, the oldest there, is lost for good." }
         " "
         <button class="link" on.click={stage.examine(slot)}>"See where it came from"</button>
       </p>
