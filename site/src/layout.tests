@@ -33,3 +33,14 @@ test "a small phone held sideways shows the sheet with its buttons, and inks und
   expect (ink.y - paper.y - paper.height * 0.75).abs() < 4.0
   expect (ink.width - paper.width * 0.5).abs() < 8.0
 }
+
+// These sizes are on both sides of each width at which the layout changes.
+test "the sheet and its buttons fit every other screen too" {
+  set_time_limit(180s)
+  tab = arrive()
+  for width in [320, 390, 479, 480, 568, 672, 673, 844, 1056, 1057, 1360, 1920] {
+    for height in [280, 320, 390, 480, 600, 850] {
+      if width >= 400 or height >= 480 { expect_sheet_fits(tab, width, height) }
+    }
+  }
+}
