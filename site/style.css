@@ -97,11 +97,16 @@ dialog > * + p { margin-top: 1rem; }
 
 @media (max-width: 42rem) {
   .room { padding-top: 0.75rem; }
-  .room > main { grid-template-columns: minmax(0, 1fr); row-gap: 0.75rem; }
-  .room > main > .notebook { margin-top: 1rem; }
   .masthead { gap: 0.5rem; margin-bottom: 0.25rem; }
   .masthead h1 { font-size: 1.4rem; }
   .masthead > nav { width: 100%; }
+  .stage canvas { width: min(100%, 60dvh); }
+}
+
+/* A phone that's held sideways keeps the bowl beside the sheet. */
+@media (max-width: 30rem), (max-width: 42rem) and (orientation: portrait) {
+  .room > main { grid-template-columns: minmax(0, 1fr); row-gap: 0.75rem; }
+  .room > main > .notebook { margin-top: 1rem; }
   .stage { order: -1; }
   .stage canvas { width: min(100%, 40dvh); }
 }

@@ -1,4 +1,5 @@
-.desk { display: grid; gap: 0.75rem; }
+/* The sheet is square, and leaves room for its buttons in the window. */
+.desk { display: grid; gap: 0.75rem; width: min(100%, 100svh - 4rem); margin-inline: auto; }
 .desk h2 { margin-top: 0.75rem; }
 
 .paper {
