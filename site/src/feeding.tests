@@ -1,4 +1,4 @@
-import test_tabs { css }
+import test_tabs { css, wait }
 import ./visitor { arrive, draw, feed_tracings, headline, names, news }
 
 with test_tabs
@@ -71,4 +71,23 @@ test "after a reload, the sea raises its last copy again" {
   before = tab.texts(css(".ingredients li"))
   tab.reload()
   expect tab.texts(css(".ingredients li")) == before and before.size >= 3
+}
+
+test "a double click feeds a cat once, and it can be fed again two seconds later" {
+  tab = arrive()
+  tab.click("Trace a cat")
+  tab.double_click("Feed the sea")
+  expect headline(tab).starts_with("A copy in") and news(tab) == ""
+  wait(2s)
+  tab.click("Feed it again")
+  expect news(tab).starts_with("It has met this very drawing before")
+}
+
+test "a double click on the third snail teaches one shape, which the news names" {
+  tab = arrive()
+  feed_tracings(tab, "snail", 2)
+  tab.click("Trace a snail")
+  tab.double_click("Feed the sea")
+  expect names(tab).size == 4
+  expect news(tab).starts_with("It has learned a new shape, {names(tab)[3]}.")
 }
