@@ -233,6 +233,12 @@ feeding it or coming back to its tab wakes it, and starts the ten minutes afresh
 - *Only tested:* that the page wakes it, and does so before a feeding, so that no dream is lost. So
   is that visits which were saved apart from the bowl give it just the dreams that waking would.
 
+**A double click or tap feeds once.** **Feed it again** ignores the second half of a double click,
+and any other press within half a second of feeding that drawing to that bowl. A different drawing
+or bowl is never ignored. In that half second, a second tap on the same spot leaves no ink, should
+the sheet have scrolled under it. A double click also keeps a shape, or stops keeping it, just once.
+All of this is only tested.
+
 **The page asks first** before it empties a bowl, rubs out a drawing, or lets a shape go that would
 push another out of the deep.
 

@@ -39,6 +39,7 @@ test "the third snail teaches a shape, but the same snail three times doesn't" {
   tab = arrive()
   feed_tracings(tab, "snail", 1)
   for _ in 0..3 {
+    wait(1s)
     tab.click("Feed it again")
     expect news(tab).starts_with("It has met this very drawing before")
   }
@@ -58,6 +59,7 @@ test "feeding a drawing again can teach its second shape, and moves love" {
   }
 
   expect names(tab).size == 4 and tab.texts(css(".notions .ripe")) == ["seen 3 of 3"]
+  wait(1s)
   tab.click("Feed it again")
   expect names(tab).size == 5 and news(tab).starts_with("It has learned a new shape")
 

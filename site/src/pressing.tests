@@ -62,8 +62,8 @@ test "another drawing, or another bowl, is fed however soon" {
 test "a second tap draws nothing, though the first has scrolled the sheet under the finger" {
   set_time_limit(120s)
   tab = arrive_with_a_line()
-  tab.resize(360, 640)
-  tab.scroll_by(css(".masthead"), 0.0, 300.0)
+  tab.resize(667, 375)
+  tab.scroll_by(css(".masthead"), 0.0, 190.0)
   button = tab.bounding_box(feed)
   tab.tap(feed)
   paper = tab.bounding_box(sheet)

@@ -71,6 +71,7 @@ test "with its only drawing rubbed out the sea daydreams, and then meets that dr
   expect headline(tab).starts_with("The sea is daydreaming") and news(tab) == rubbed_out
   expect tab.is_visible("This sea remembers no drawings.") and not tab.is_visible("Rub it out")
   expect sightings(tab) == [] and tab.count(css("#sheet polyline")) == strokes
+  wait(1s)
   tab.click("Feed it again")
   expect drawings(tab).size == 1 and news(tab) == ""
 }

@@ -1,6 +1,6 @@
 // What a tab shows when another changes the same bowl.
 import json
-import test_tabs { css, role }
+import test_tabs { css, role, wait }
 import ./rules/bowl { Bowl }
 import ./rules/letters { bowl_of, bring_back, keep, let_go, letters, slot_of }
 import ./rules/samples { at, drawing_of, fed_on, hook, noon, raised_on, three_times, traced }
@@ -198,6 +198,7 @@ test "another tab stops showing a rubbed-out drawing, and the news goes if it fe
   expect second.texts(css(".ingredients li")) == ["Reed ×1 100%"] and news(second) == ""
 
   expect news(first) == "The drawing that you picked has been rubbed out."
+  wait(1s)
   second.click("Feed it again")
   expect news(first) == "" and drawings(first).size == 2
 }

@@ -44,7 +44,8 @@ pub view Keeping(slot: Int) {
     <p class="aside">"It's next to go, when the sea needs room for another shape."</p>
   }
   <p class="row">
-    <button type="button" on.click={set_kept(not @is_kept)}>
+    // The second half of a double click would undo the first.
+    <button type="button" on.click={if event.click_count <= 1 { set_kept(not @is_kept) }}>
       <Icon name={icons.anchor}/>
       if @is_kept { "Stop keeping it" } else { "Keep it safe" }
     </button>

@@ -4,6 +4,7 @@ import ../rules/drawing { max_specks, sheet_size }
 import ../rules/stencils { Stencil }
 import ../rules/vector { Vector }
 import ../state/desk
+import ../state/shelf
 import ../state/stage
 import ./pictures { Ink, Lines }
 
@@ -11,11 +12,46 @@ fn point_of(event: PointerEvent) -> Vector {
   Vector { x: event.x / event.width, y: event.y / event.height } * F64(sheet_size)
 }
 
+// The two halves of a double click or tap are this close, in time and in pixels.
+const double_press_time = 500ms
+const double_press_reach = 40.0
+
+data Press { bowl_key: Text, spot: Vector }
+
+// The press that has just fed the sea, for as long as another could be its second half.
+var feeding_press: Press? = none
+
+fn spot_of(event: PointerEvent) -> Vector { Vector { x: event.client_x, y: event.client_y } }
+
+fn press_feed(event: PointerEvent) {
+  is_second_half = event.click_count > 1 or @feeding_press?.bowl_key == shelf.open_key
+  if is_second_half and desk.last_fed is not none { return }
+  stage.feed()
+  remember(Press { bowl_key: shelf.open_key, spot: spot_of(event) })
+}
+
+// The time starts once the copy is made, since a second press has to wait for that.
+action remember(press: Press) {
+  restart if running
+
+  @feeding_press = press
+  await next_draw()
+  await sleep(double_press_time)
+  @feeding_press = none
+}
+
+// A feeding may scroll the sheet under the finger, where a second tap would start a new drawing.
+fn press_sheet(event: PointerEvent) {
+  is_second_half =
+    @feeding_press is some(press) and press.spot.distance_to(spot_of(event)) < double_press_reach
+  if event.button == 0 and not is_second_half { desk.press(event.id, point_of(event)) }
+}
+
 pub view Desk() {
   <section class="desk" aria-label="Your drawing">
     <Sheet/>
     <div class="desk-buttons">
-      <button class="primary" disabled={desk.is_empty} on.click={stage.feed()}>
+      <button class="primary" disabled={desk.is_empty} on.click={press_feed(event)}>
         if desk.last_fed is none { "Feed the sea" } else { "Feed it again" }
       </button>
       <button
@@ -60,7 +96,7 @@ view Sheet() {
       viewBox="0 0 {sheet_size} {sheet_size}"
       role="img"
       aria-label="A sheet to draw on"
-      on.pointerdown={if event.button == 0 { desk.press(event.id, point_of(event)) }}
+      on.pointerdown={press_sheet(event)}
       on.pointermove={desk.drag(event.id, point_of(event))}
       on.pointerup={desk.release(event.id)}
       on.pointercancel={desk.release(event.id)}
