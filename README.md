@@ -10,13 +10,6 @@ shape, so a sea that's raised on teapots gives everyone handles.
 It's written in Stet, whose pages are experimental, and has been tried only in Chromium. It needs
 Node 22.15 or later to run from here, and its tests need Chromium too.
 
-## An open question
-
-**Should a drawing that taught a shape ever be rubbed out?** A rubbed-out drawing has to be nowhere
-in its bowl, and a shape has to keep the three drawings that taught it, even in the deep. Both can't
-hold, so for now the page refuses, and names the shapes. The other way would be to destroy those
-shapes too, with a question of its own.
-
 ## Using it
 
 - **Draw** on the sheet, or trace a stencil, and press **Feed the sea**. The caption says which
@@ -278,6 +271,8 @@ page and its canvas show.
 - A visit that can't be saved gets no warning, and the sea is then still owed its dreams.
 - If another tab sinks a shape or brings it back, that shape's dialog and news close. If it changes
   which shape a yes would lose, the page asks again.
+- The sheet is never too tall to show with its buttons. On a phone that's held sideways, the bowl is
+  beside it.
 - The drawing that's picked is the one whose copy is on show. A bowl that was never fed also says
   that it remembers no drawings.
 - The news says that a drawing is rubbed out only once that's saved, and warns if it can't be. The
@@ -298,6 +293,12 @@ page and its canvas show.
   takes six pieces or more, since an outline has only 32 points.
 - Rubbing out takes just one drawing. Another that has some of the same strokes, as when more was
   added to the sheet after an Undo, has to be rubbed out too.
+- On a varied diet, a full bowl changes its unkept shapes quickly.
+- A bottle holds the drawings that taught its shapes, even those that Drawings no longer lists, and
+  the names that the bowl had then.
+- A retraced line or ring may be learned as a new shape, and a tiny drawing may get no copy.
+- A first visit in two windows at once may fill the shelf twice.
+- A phone's shelf cuts long names short.
 - The keyboard can't draw. It can trace stencils, and do all the rest.
 
 ## The code
