@@ -170,6 +170,11 @@ test "a change that's waiting can be tried again, and the browser asks before it
   expect not tab.has_text(css("body"), unsaved)
   feed_tracings(tab, "fish", 1)
   tab.click("Try again")
+  wait(1s)
+  tab.click("Dismiss")
+  wait(1s)
+  expect not tab.has_text(css("body"), unsaved)
+  feed_tracings(tab, "cat", 1)
   expect tab.has_text(css("body"), unsaved)
 
   tab.set_storage_full(false)
@@ -178,7 +183,7 @@ test "a change that's waiting can be tried again, and the browser asks before it
   tab.reload()
   expect tab.browser_messages().has("Leave site?") != tries_again
   tab.click("Your bowl")
-  expect drawings(tab).size == if tries_again { 1 } else { 0 }
+  expect drawings(tab).size == if tries_again { 2 } else { 0 }
 }
 
 test "a rubbing out that's lost isn't reported, though its drawing is now only in a shape" {

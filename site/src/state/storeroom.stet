@@ -135,8 +135,10 @@ task keep_trying {
   }
 }
 
+// If the warning is dismissed, the next change brings it back.
 task warn_of_failure {
   run while @has_failed
+  restart on @all
 
   warning = "Your changes couldn't be saved on this device."
   while await toasts.show_with_button(warning, "Try again", kind: :error, duration: 0s) {
