@@ -10,15 +10,16 @@ import { tmpdir } from "node:os"
 import { extname, join } from "node:path"
 import { setTimeout as sleep } from "node:timers/promises"
 
-const { SITE, PORT, CHROME, CHROME_PATH } = process.env
-const home = `http://127.0.0.1:${PORT}/`
+const { SITE, CHROME, CHROME_PATH } = process.env
 const types = { ".js": "text/javascript", ".css": "text/css", ".svg": "image/svg+xml" }
 
 const server = createServer((request, response) => {
   const path = join(SITE, request.url === "/" ? "index.html" : request.url)
   response.setHeader("content-type", types[extname(path)] ?? "text/html")
   response.end(existsSync(path) ? readFileSync(path) : "<p>Elsewhere</p>")
-}).listen(PORT, "127.0.0.1")
+}).listen(0, "127.0.0.1")
+await once(server, "listening")
+const home = `http://127.0.0.1:${server.address().port}/`
 
 const profile = mkdtempSync(join(tmpdir(), "old-tabs-"))
 const chromium = spawn(
@@ -27,6 +28,7 @@ const chromium = spawn(
   { stdio: ["ignore", "ignore", "ignore", "pipe", "pipe"], timeout: 300_000 },
 )
 
+const exited = once(chromium, "exit")
 const replies = new Map()
 let unread = ""
 chromium.stdio[4].setEncoding("utf8").on("data", text => {
@@ -38,7 +40,8 @@ chromium.stdio[4].setEncoding("utf8").on("data", text => {
 function send(method, params = {}, sessionId = undefined) {
   const id = replies.size + 1
   chromium.stdio[3].write(JSON.stringify({ id, method, params, sessionId }) + "\0")
-  return new Promise(resolve => replies.set(id, message => resolve(message.result)))
+  const reply = new Promise(resolve => replies.set(id, message => resolve(message.result)))
+  return Promise.race([reply, exited.then(() => assert.fail(`Chromium ended during ${method}`))])
 }
 
 async function openTab(browserContextId) {
@@ -145,7 +148,7 @@ try {
   }
 } finally {
   server.close()
-  send("Browser.close")
-  await once(chromium, "exit")
+  chromium.kill()
+  await exited
   rmSync(profile, { recursive: true, force: true, maxRetries: 5 })
 }
