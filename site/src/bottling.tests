@@ -1,11 +1,11 @@
 import json
-import test_tabs { BrowserTab, css, open_tab, role, wait }
+import test_tabs { BrowserTab, css, role }
 import ./rules/bowl { Bowl, pour }
 import ./rules/letters { two_full_parents }
 import ./rules/samples { noon }
 import ./visitor {
-  arrive, arrive_at, bottle_open_bowl, bowls, drawings, feed_tracings, gap_in, marks, names,
-  open_bowl, pick_from_menu, rub_out, sunken,
+  arrive, arrive_at, bottle_open_bowl, bowls, drawings, gap_in, marks, names, open_bowl,
+  pick_from_menu, rub_out, sunken,
 }
 
 with test_tabs

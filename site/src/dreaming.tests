@@ -1,17 +1,10 @@
 import test_tabs { BrowserTab, css, wait }
 import ./rules/bowl { Bowl }
-import ./visitor { arrive, feed_tracings, headline, news, save_elsewhere }
+import ./visitor { arrive, feed_tracings, headline, leave_for, news, save_elsewhere }
 
 with test_tabs
 
 const daydreaming = "The sea is daydreaming. Feed it a drawing to wake it."
-
-fn leave_for(tab: BrowserTab, time: Duration) {
-  tab.hide()
-  wait(time)
-  tab.show()
-  wait(2s)
-}
 
 test "a young sea daydreams until it's fed, and keeps none of that" {
   tab = arrive()
@@ -66,9 +59,7 @@ test "it dreams while the page is closed, and a reload doesn't repeat that" {
 test "a sea that's fed the moment that someone is back still has the night's dreams" {
   tab = arrive()
   feed_tracings(tab, "fish", 1)
-  tab.hide()
-  wait(8h)
-  tab.show()
+  leave_for(tab, 8h, pause: 0s)
   tab.click("Feed it again")
   wait(2s)
   tab.click("Dreams")
@@ -90,9 +81,7 @@ test "a sea that's left on the screen for ten minutes, and then fed, has had a d
 test "a feeding counts as a visit" {
   tab = arrive()
   for _ in 0..2 {
-    tab.hide()
-    wait(6m)
-    tab.show()
+    leave_for(tab, 6m, pause: 0s)
     feed_tracings(tab, "fish", 1)
   }
 

@@ -1,25 +1,23 @@
 import test_tabs { css, role }
-import ./rules/letters { bowl_of, keep, letter, letters, stroke_of }
-import ./rules/samples { drawing_of, noon, three_times }
-import ./visitor { arrive, arrive_at, choose_for, draw, love_for, marks, names, news, sunken }
+import ./rules/letters { bowl_of, keep, letter, letters, seen_twice }
+import ./visitor {
+  arrive, arrive_at, choose_for, feed_letter, love_for, marks, names, news, sunken,
+}
 
 with test_tabs
 
 test "keeping the next to go moves that mark on, and a new shape takes the other's place" {
   set_time_limit(120s)
 
-  // It has seen J twice, and A, B and C explain none of that.
-  var seen = bowl_of([])
-  for stroke in three_times(stroke_of("J"))[1..] { _ = seen.feed(drawing_of([stroke]), noon) }
+  // A, B and C explain none of a J.
   shapes = [letter("A", 2), letter("B", 5), letter("C", 5)].list() + letters("D E F G H I")
-  tab = arrive_at(bowl_of(shapes, memories: seen.memories))
+  tab = arrive_at(bowl_of(shapes, memories: seen_twice("J")))
   expect marks(tab) == ["A: next to go"]
   choose_for(tab, "A", "Keep it safe")
   expect marks(tab) == ["A: kept", "B: next to go"]
   expect tab.attribute("B", "aria-description") == "next to go"
 
-  draw(tab, stroke_of("J").map(at => (at.x.to_int_clamped(), at.y.to_int_clamped())))
-  tab.click("Feed the sea")
+  feed_letter(tab, "J")
   expect not names(tab).has("B") and news(tab).contains("To make room, it forgot B.")
   expect marks(tab) == ["A: kept", "C: next to go"]
   expect love_for(tab, "A") == "17"

@@ -1,12 +1,10 @@
-import test_tabs { BrowserTab, css, wait }
-import ./visitor { arrive, draw, feed_tracings, gap_in, names }
+import test_tabs { BrowserTab, css }
+import ./visitor { arrive, draw, feed_stroke, feed_tracings, gap_in, leave_for, names, sightings }
 
 with test_tabs
 
-fn sightings(tab: BrowserTab) -> List<Text> { tab.texts(css(".notions li")) }
-
 // An L whose top is at this x, and a line that's far from it.
-fn feed_an_l(tab: BrowserTab, x: Int) {
+fn feed_an_l_and_a_line(tab: BrowserTab, x: Int) {
   draw(tab, [(x, 100), (x, 340), (x + 240, 340)])
   draw(tab, [(100, 800), (900, 800)])
   tab.click("Feed the sea")
@@ -20,11 +18,11 @@ test "a piece is counted up to three, and then takes a place in the vocabulary" 
   tab = arrive()
   expect names(tab) == ["Reed", "Swell", "Bubble"] and tab.count(css(".vacant")) == 9
   expect sightings(tab).is_empty()
-  feed_an_l(tab, 100)
+  feed_an_l_and_a_line(tab, 100)
   expect sightings(tab) == ["seen 1 of 3"]
-  feed_an_l(tab, 200)
+  feed_an_l_and_a_line(tab, 200)
   expect sightings(tab) == ["seen 2 of 3"]
-  feed_an_l(tab, 300)
+  feed_an_l_and_a_line(tab, 300)
   expect sightings(tab).is_empty() and names(tab).size == 4
   expect tab.is_visible("Knows 4 of a possible 12")
 
@@ -35,8 +33,7 @@ test "a piece is counted up to three, and then takes a place in the vocabulary" 
 test "a tall U is open among the stirrings, on its card and in dreams" {
   tab = arrive()
   for x in [300, 350, 400] {
-    draw(tab, [(x, 200), (x, 800), (x + 160, 800), (x + 160, 200)])
-    tab.click("Feed the sea")
+    feed_stroke(tab, [(x, 200), (x, 800), (x + 160, 800), (x + 160, 200)])
 
     // Its mouth is 160 wide, and it's 600 tall.
     glyph = if x < 400 { ".notions li:first-child" } else { ".places li:nth-child(4)" }
@@ -46,19 +43,16 @@ test "a tall U is open among the stirrings, on its card and in dreams" {
   expect tab.texts(css(".ingredients li")) == ["{names(tab)[3]} ×1 100%"]
 
   amber = tab.attribute(css(".places li:nth-child(4) g"), "style") else panic("no color")
-  tab.hide()
-  wait(10m)
-  tab.show()
-  wait(2s)
+  leave_for(tab, 10m)
   tab.click("Dreams")
   expect gap_in(tab, ".dreams g:nth-child(1 of [style='{amber}']) polyline") > 10.0
 }
 
 test "a shape shows the three drawings that taught it, and marks its piece in each" {
   tab = arrive()
-  feed_an_l(tab, 100)
+  feed_an_l_and_a_line(tab, 100)
   feed_tracings(tab, "visitor", 1)
-  for x in [200, 300] { feed_an_l(tab, x) }
+  for x in [200, 300] { feed_an_l_and_a_line(tab, x) }
   tab.click("See where it came from")
   expect tab.texts(css(".fed-to")) == List<Text>.filled(3, "Fed to “Your bowl”")
   expect tab.count(css(".whole polyline")) == 6

@@ -1,15 +1,11 @@
 import test_tabs { BrowserTab, css }
 import ./rules/lessons { Learned }
 import ./rules/letters { bowl_of, letters }
-import ./visitor { arrive, arrive_at, bowls, feed_tracings, marks, names, news, pick_from_menu }
+import ./visitor {
+  arrive, arrive_at, bowls, feed_tracings, marks, names, news, pick_from_menu, rename_bowl,
+}
 
 with test_tabs
-
-fn rename_bowl(tab: BrowserTab, name: Str) {
-  pick_from_menu(tab, "Rename this bowl")
-  tab.type("This bowl's name", name)
-  tab.press("enter")
-}
 
 test "a bowl that's given another's name gets a number, so the two can be told apart" {
   tab = arrive()

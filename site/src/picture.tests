@@ -1,6 +1,6 @@
 import test_tabs { BrowserTab, TestColor, css, wait }
 import ./rules/letters { bowl_of, letters }
-import ./visitor { arrive, arrive_at, choose_for, draw, names, pick_from_menu }
+import ./visitor { arrive, arrive_at, choose_for, draw, feed_stroke, names, pick_from_menu }
 
 with test_tabs
 
@@ -17,9 +17,8 @@ fn has_foam(tab: BrowserTab, x: Int, y: Int) -> Bool {
 
 // The L's specks span 396 by 398. It's enlarged by a tenth, so it runs down x = 142 and along y
 // = 473.
-fn feed_an_l(tab: BrowserTab) {
-  draw(tab, [(200, 200), (200, 600), (600, 600)])
-  tab.click("Feed the sea")
+fn feed_an_l(tab: BrowserTab, x: Int = 200) {
+  feed_stroke(tab, [(x, 200), (x, 600), (x + 400, 600)])
 }
 
 test "the foam rises into the drawing's shape, the right way round" {
@@ -35,8 +34,7 @@ test "the last copy falls when the next is fed" {
   tab = arrive()
   feed_an_l(tab)
   wait(5s)
-  draw(tab, [(100, 500), (700, 500)])
-  tab.click("Feed the sea")
+  feed_stroke(tab, [(100, 500), (700, 500)])
   wait(5s)
   expect has_foam(tab, 360, 418) and not has_foam(tab, 142, 100)
 }
@@ -44,8 +42,7 @@ test "the last copy falls when the next is fed" {
 test "a learned shape's foam has its own color" {
   tab = arrive()
   for x in [200, 250, 300] {
-    draw(tab, [(x, 200), (x, 600), (x + 400, 600)])
-    tab.click("Feed the sea")
+    feed_an_l(tab, x: x)
     wait(5s)
 
     // A reed is pale blue, and the first shape that's learned is amber.
@@ -74,10 +71,7 @@ test "the foam is made of the open bowl's shapes, and changes when another is op
   set_time_limit(120s)
   tab = arrive()
   tab.set_reduced_motion(true)
-  for x in [200, 250, 300] {
-    draw(tab, [(x, 200), (x, 600), (x + 400, 600)])
-    tab.click("Feed the sea")
-  }
+  for x in [200, 250, 300] { feed_an_l(tab, x: x) }
 
   pick_from_menu(tab, "Fill a new bowl")
   tab.click("Feed it again")
@@ -95,8 +89,7 @@ test "the foam is made of the open bowl's shapes, and changes when another is op
 test "a learned U's foam has no lid" {
   tab = arrive()
   for x in [300, 350, 400] {
-    draw(tab, [(x, 200), (x, 800), (x + 160, 800), (x + 160, 200)])
-    tab.click("Feed the sea")
+    feed_stroke(tab, [(x, 200), (x, 800), (x + 160, 800), (x + 160, 200)])
   }
 
   wait(5s)

@@ -3,8 +3,8 @@ import test_tabs { BrowserTab, css, wait }
 import ./rules/letters { two_full_parents }
 import ./rules/samples { box, fed_on, three_times }
 import ./visitor {
-  arrive, arrive_at, bowls, drawings, feed_tracings, marks, names, news, open_bowl, pick_from_menu,
-  rub_out, sunken,
+  arrive, arrive_at, bowls, drawings, empty, feed_tracings, marks, names, news, open_bowl,
+  pick_from_menu, rename_bowl, rub_out, sunken,
 }
 
 with test_tabs
@@ -88,12 +88,6 @@ fn named_in(tab: BrowserTab, select: Str) -> Text {
   tab.texts(css("[aria-label='{select}'] option[value='{tab.value(select)}']")).join("")
 }
 
-fn empty(tab: BrowserTab, bowl: Str) {
-  tab.click(bowl)
-  pick_from_menu(tab, "Empty this bowl")
-  tab.click("Empty it")
-}
-
 test "when a chosen bowl is emptied, no other takes its place until one is picked" {
   set_time_limit(120s)
   (first, second) = (arrive(), arrive())
@@ -134,9 +128,7 @@ test "the bowls that are named are the ones poured, though another tab changes t
 
   // The chosen bowl learns another shape and gets a new name, and the one before it goes.
   feed_tracings(second, "snail", 1)
-  pick_from_menu(second, "Rename this bowl")
-  second.type("This bowl's name", "Snails")
-  second.press("enter")
+  rename_bowl(second, "Snails")
   snails = names(second)
   empty(second, "Raised on teapots")
 

@@ -1,7 +1,7 @@
 import test_tabs { BrowserTab, css, role, wait }
 import ./visitor {
   arrive, ask_to_rub_out, choose_for, drawings, feed_tracings, headline, love_for, names, news,
-  pick_from_menu, rub_out,
+  rename_bowl, rub_out, sightings,
 }
 
 with test_tabs
@@ -15,11 +15,6 @@ fn picked(tab: BrowserTab) -> Text? {
 fn loves(tab: BrowserTab) -> List<Text> {
   tab.click("Shapes")
   ["Kessa", "Nauva", "Thalamo"].map(name => love_for(tab, name))
-}
-
-fn sightings(tab: BrowserTab) -> List<Text> {
-  tab.click("Shapes")
-  Set.of(tab.texts(css(".notions small"))).keys()
 }
 
 test "the visitor is rubbed out only after a yes, and the teapots and their shapes stay" {
@@ -50,11 +45,12 @@ test "a fish that's rubbed out stops stirring, so it takes a fourth to teach a s
   set_time_limit(120s)
   tab = arrive()
   feed_tracings(tab, "fish", 2)
-  expect sightings(tab) == ["seen 2 of 3"]
+  expect Set.of(sightings(tab)).keys() == ["seen 2 of 3"]
   (second, before) = (tab.texts(css("figcaption li")), drawings(tab))
   rub_out(tab, 2)
   expect drawings(tab) == before[..1] and picked(tab) == "Copy drawing 1 again"
-  expect sightings(tab) == ["seen 1 of 3"] and tab.texts(css("figcaption li")) == second
+  expect Set.of(sightings(tab)).keys() == ["seen 1 of 3"]
+    and tab.texts(css("figcaption li")) == second
   feed_tracings(tab, "fish", 1)
   expect names(tab).size == 3 and news(tab) == ""
   feed_tracings(tab, "fish", 1)
@@ -66,7 +62,7 @@ test "with its only drawing rubbed out the sea daydreams, and then meets that dr
   tab = arrive()
   feed_tracings(tab, "cat", 1)
   strokes = tab.count(css("#sheet polyline"))
-  expect sightings(tab) == ["seen 1 of 3"]
+  expect Set.of(sightings(tab)).keys() == ["seen 1 of 3"]
   rub_out(tab, 1)
   expect headline(tab).starts_with("The sea is daydreaming") and news(tab) == rubbed_out
   expect tab.is_visible("This sea remembers no drawings.") and not tab.is_visible("Rub it out")
@@ -128,9 +124,7 @@ test "the news doesn't say that a drawing is rubbed out while it's still in the 
   tab.set_storage_full(false)
   is_saved_later = each(true, false)
   if is_saved_later {
-    pick_from_menu(tab, "Rename this bowl")
-    tab.type("This bowl's name", "Puddle")
-    tab.press("enter")
+    rename_bowl(tab, "Puddle")
     expect news(tab) == rubbed_out
   }
 

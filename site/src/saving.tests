@@ -5,8 +5,8 @@ import ./rules/bowl { Bowl }
 import ./rules/letters { bowl_of, letters }
 import ./rules/samples { at, memory_of }
 import ./visitor {
-  arrive, arrive_at, bottle_open_bowl, bowls, choose_for, draw, drawings, feed_tracings, marks,
-  names, news, open_bowl, pick_from_menu, rub_out, save_elsewhere, sunken,
+  arrive, arrive_at, bottle_open_bowl, bowls, choose_for, drawings, feed_stroke, feed_tracings,
+  leave_for, marks, names, news, open_bowl, rename_bowl, rub_out, save_elsewhere, sunken,
 }
 
 with test_tabs
@@ -68,15 +68,8 @@ type Meanwhile = nothing | looks | changes_it | empties_it
 fn carry_out(tab: BrowserTab, deed: Deed) {
   match deed {
     :looks => for bowl in ["Your bowl", "Letters"] { tab.click(bowl) }
-    :feeds => {
-      draw(tab, [(100, 800), (800, 800)])
-      tab.click("Feed the sea")
-    }
-    :renames => {
-      pick_from_menu(tab, "Rename this bowl")
-      tab.type("This bowl's name", "Puddle")
-      tab.press("enter")
-    }
+    :feeds => feed_stroke(tab, [(100, 800), (800, 800)])
+    :renames => rename_bowl(tab, "Puddle")
     :renames_a_shape => {
       tab.click("A")
       tab.type("Your name for it", "Mine")
@@ -149,10 +142,7 @@ test "looking at a bowl never writes it, and its dreams are kept all the same" {
   bowl = bowl_of(letters("A B"), visited_at: Clock.now())
   tab = arrive_at(bowl)
   tab.set_reduced_motion(true)
-  tab.hide()
-  wait(25m)
-  tab.show()
-  wait(2s)
+  leave_for(tab, 25m)
   expect news(tab) == "While it was left alone, it had 2 dreams."
   dreams = json.decode<Bowl>(bottle_open_bowl(tab)).dreams
   for name in ["Your bowl", "Letters"] { tab.click(name) }
@@ -199,8 +189,6 @@ test "a rubbing out that's lost isn't reported, though its drawing is now only i
 test "a bowl whose last visit is dated in the future dreams from when it's opened" {
   set_time_limit(120s)
   tab = arrive_at(bowl_of([], visited_at: Clock.now() + 1000h))
-  tab.hide()
-  wait(11m)
-  tab.show()
+  leave_for(tab, 11m, pause: 0s)
   expect news(tab) == "While it was left alone, it had 1 dream."
 }

@@ -5,8 +5,8 @@ import ./rules/bowl { Bowl }
 import ./rules/letters { bowl_of, bring_back, keep, let_go, letters, slot_of }
 import ./rules/samples { at, drawing_of, fed_on, hook, noon, raised_on, three_times, traced }
 import ./visitor {
-  arrive, arrive_at, ask_to_rub_out, choose_for, draw, drawings, feed_tracings, marks, names, news,
-  open_bowl, rub_out, save_elsewhere, sunken,
+  arrive, arrive_at, ask_to_rub_out, choose_for, drawings, feed_stroke, feed_tracings, marks, names,
+  news, open_bowl, rub_out, save_elsewhere, sunken,
 }
 
 with test_tabs
@@ -39,8 +39,7 @@ test "whatever the page says of a shape lasts as long as that shape does, and no
   tab = arrive()
   save_elsewhere(tab, fed_on(three_times([at(200, 200), at(200, 500), at(500, 500)])[..2]))
   tab.click("Doodles")
-  draw(tab, [(400, 200), (400, 500), (700, 500)])
-  tab.click("Feed the sea")
+  feed_stroke(tab, [(400, 200), (400, 500), (700, 500)])
   tab.click("See where it came from")
 
   var bowl = json.decode<Bowl>((tab.stored_file("bowls/shared") else panic("it's saved")).text())
@@ -191,8 +190,7 @@ test "the question goes with its bowl, though the next to open has the same draw
 test "another tab stops showing a rubbed-out drawing, and the news goes if it feeds that again" {
   set_time_limit(120s)
   (first, second) = (arrive(), arrive())
-  draw(first, [(100, 200), (800, 200)])
-  first.click("Feed the sea")
+  feed_stroke(first, [(100, 200), (800, 200)])
   feed_tracings(second, "cat", 1)
   rub_out(first, 1)
   expect second.texts(css(".ingredients li")) == ["Reed ×1 100%"] and news(second) == ""
@@ -206,8 +204,7 @@ test "another tab stops showing a rubbed-out drawing, and the news goes if it fe
 test "another tab's copy stays on show when a different drawing is rubbed out" {
   set_time_limit(120s)
   (first, second) = (arrive(), arrive())
-  draw(second, [(100, 200), (800, 200)])
-  second.click("Feed the sea")
+  feed_stroke(second, [(100, 200), (800, 200)])
   feed_tracings(first, "cat", 2)
   rub_out(first, 1)
   expect second.texts(css(".ingredients li")) == ["Reed ×1 100%"]

@@ -1,5 +1,7 @@
 import test_tabs { css, wait }
-import ./visitor { arrive, bowls, feed_tracings, headline, names, open_bowl, pick_from_menu }
+import ./visitor {
+  arrive, bowls, empty, feed_tracings, headline, names, open_bowl, pick_from_menu, rename_bowl,
+}
 
 with test_tabs
 
@@ -32,9 +34,7 @@ test "new bowls get different names, and the last one visited is open after a re
 
   wait(1s)
   tab.click("New bowl")
-  pick_from_menu(tab, "Rename this bowl")
-  tab.type("This bowl's name", "Puddle")
-  tab.press("enter")
+  rename_bowl(tab, "Puddle")
   expect tab.count(css("dialog")) == 0
   tab.reload()
   expect bowls(tab) == ["Raised on teapots", "Your bowl", "Puddle", "New bowl 2"]
@@ -46,8 +46,7 @@ test "emptying a bowl asks first, and the last bowl can't be emptied" {
   pick_from_menu(tab, "Empty this bowl")
   tab.press("escape")
   expect bowls(tab).size == 2
-  pick_from_menu(tab, "Empty this bowl")
-  tab.click("Empty it")
+  empty(tab, "Your bowl")
   expect bowls(tab) == ["Raised on teapots"] and headline(tab).starts_with("A copy in")
   tab.click("More about bowls")
   expect tab.is_disabled("Empty this bowl")
@@ -65,9 +64,7 @@ test "a tab moves on when another empties the bowl whose shape it's examining" {
   (first, second) = (arrive(), arrive())
   first.click("Raised on teapots")
   first.click(names(first)[3])
-  second.click("Raised on teapots")
-  pick_from_menu(second, "Empty this bowl")
-  second.click("Empty it")
+  empty(second, "Raised on teapots")
   expect open_bowl(first) == "Your bowl" and first.count(css("dialog")) == 0
 }
 

@@ -1,9 +1,8 @@
 import test_tabs { BrowserTab, css, role, wait }
-import ./rules/letters { bowl_of, dream_of, letter, letters, stroke_of }
-import ./rules/samples { drawing_of, noon, three_times }
+import ./rules/letters { bowl_of, dream_of, letter, letters, seen_twice }
 import ./visitor {
-  arrive, arrive_at, choose_for, color_of, draw, feed_tracings, gap_in, headline, love_for, marks,
-  names, news, sunken,
+  arrive, arrive_at, choose_for, color_of, feed_letter, feed_tracings, gap_in, headline, love_for,
+  marks, names, news, sunken,
 }
 
 with test_tabs
@@ -156,14 +155,11 @@ test "the keyboard can let a shape go, and is then still in the notes" {
 
 test "the news names the shape that a feeding pushes out of the deep, if there is one" {
   set_time_limit(120s)
-  var seen = bowl_of([])
-  for stroke in three_times(stroke_of("J"))[1..] { _ = seen.feed(drawing_of([stroke]), noon) }
   (deep, loss) =
     each(("R S T U V W X Y", ""), ("R S T U V W X Y Z", " Z, the oldest there, is lost for good."))
   shapes = [letter("A", 2)].list() + letters("B C D E F G H I")
-  tab = arrive_at(bowl_of(shapes, deep: letters(deep), memories: seen.memories))
-  draw(tab, stroke_of("J").map(at => (at.x.to_int_clamped(), at.y.to_int_clamped())))
-  tab.click("Feed the sea")
+  tab = arrive_at(bowl_of(shapes, deep: letters(deep), memories: seen_twice("J")))
+  feed_letter(tab, "J")
   growth = "It has learned a new shape, {names(tab)[3]}. To make room, it forgot A."
   expect news(tab) == "{growth} That has sunk to the deep.{loss} See where it came from"
   expect sunken(tab) == "A R S T U V W X Y"

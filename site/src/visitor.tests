@@ -1,6 +1,7 @@
 // What the page tests' visitor does.
 import json
-import test_tabs { BrowserTab, css, open_tab }
+import test_tabs { BrowserTab, css, open_tab, wait }
+import ./rules/letters { stroke_of }
 import ./rules/bowl { Bowl }
 import ./rules/vector { Vector }
 
@@ -22,6 +23,14 @@ pub fn arrive_at(bowl: Bowl) -> BrowserTab {
   tab
 }
 
+// Hides the tab for this long, comes back to it, and pauses before doing anything else.
+pub fn leave_for(tab: BrowserTab, time: Duration, pause: Duration = 2s) {
+  tab.hide()
+  wait(time)
+  tab.show()
+  wait(pause)
+}
+
 pub const sheet: Text = css("#sheet")
 
 // Drags the pen through these points of the sheet, which is 1000 wide.
@@ -32,6 +41,15 @@ pub fn draw(tab: BrowserTab, points: [(Int, Int)]) {
   }
 
   tab.pointer_up()
+}
+
+pub fn feed_stroke(tab: BrowserTab, points: [(Int, Int)]) {
+  draw(tab, points)
+  tab.click("Feed the sea")
+}
+
+pub fn feed_letter(tab: BrowserTab, letter: Str) {
+  feed_stroke(tab, stroke_of(letter).map(at => (at.x.to_int_clamped(), at.y.to_int_clamped())))
 }
 
 pub fn feed_tracings(tab: BrowserTab, stencil: Str, count: Int) {
@@ -46,6 +64,13 @@ pub fn news(tab: BrowserTab) -> Text { tab.texts(css(".news")).join("") }
 pub fn names(tab: BrowserTab) -> List<Text> { tab.texts(css(".places .name")) }
 pub fn bowls(tab: BrowserTab) -> List<Text> { tab.texts(css(".bowls button")) }
 pub fn open_bowl(tab: BrowserTab) -> Text { tab.texts(css(".bowls [aria-pressed=true]")).join("") }
+
+// How often each piece that's stirring has been seen, as in "seen 2 of 3". That leaves their leaf
+// of the notes open.
+pub fn sightings(tab: BrowserTab) -> List<Text> {
+  tab.click("Shapes")
+  tab.texts(css(".notions li"))
+}
 
 // The cards that have a mark, as in "A: kept".
 pub fn marks(tab: BrowserTab) -> List<Text> {
@@ -110,6 +135,18 @@ pub fn rub_out(tab: BrowserTab, number: Int) {
 pub fn pick_from_menu(tab: BrowserTab, item: Str) {
   tab.click("More about bowls")
   tab.click(item)
+}
+
+pub fn rename_bowl(tab: BrowserTab, name: Str) {
+  pick_from_menu(tab, "Rename this bowl")
+  tab.type("This bowl's name", name)
+  tab.press("enter")
+}
+
+pub fn empty(tab: BrowserTab, bowl: Str) {
+  tab.click(bowl)
+  pick_from_menu(tab, "Empty this bowl")
+  tab.click("Empty it")
 }
 
 pub fn bottle_open_bowl(tab: BrowserTab) -> Text {

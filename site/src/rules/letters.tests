@@ -110,6 +110,13 @@ pub fn dream_of(body: Size, limb: Size, trim: Size) -> Dream {
   }
 }
 
+// What a bowl remembers after two drawings of the letter, so that a third teaches it.
+pub fn seen_twice(name: Str) -> List<Memory> {
+  var bowl = bowl_of([])
+  for stroke in three_times(stroke_of(name))[1..] { _ = bowl.feed(drawing_of([stroke]), noon) }
+  bowl.memories
+}
+
 // Feeds the letter's three drawings, and gives the new shape that letter for a name.
 pub fn teach(edit bowl: Bowl, name: Str) -> Growth {
   for stroke in three_times(stroke_of(name)) {
