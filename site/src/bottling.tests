@@ -70,6 +70,18 @@ test "a bottle that's cut short, or whose lesson points outside its drawing, is 
   expect bowls(tab).size == 2
 }
 
+test "a bottle may have 4,000,000 bytes, but no more" {
+  set_time_limit(120s)
+  tab = arrive()
+  bottle = bottle_of_teapots(tab)
+  uncork(tab, bottle + " ".repeat(4_000_001 - bottle.size))
+  expect tab.has_text(role(:alert), "It's damaged, or isn't a bottle.")
+  tab.click("Close")
+  expect bowls(tab).size == 2
+  uncork(tab, bottle + " ".repeat(4_000_000 - bottle.size))
+  expect open_bowl(tab) == "Raised on teapots 2"
+}
+
 test "a saved bowl that can't be read is reported, and the others still open" {
   tab = arrive()
   tab.store_file("bowls/broken", `{"name":`.bytes)

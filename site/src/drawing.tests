@@ -3,6 +3,8 @@ import ./visitor { arrive, draw, sheet }
 
 with test_tabs
 
+const out_of_ink = "That's all the ink that the sea can take in at once."
+
 fn strokes(tab: BrowserTab) -> Int { tab.count(css("#sheet polyline")) }
 
 test "a stroke lands where the pen went" {
@@ -52,10 +54,20 @@ test "a second finger doesn't disturb the first" {
 
 test "the page says when the ink has run out, and Undo gives it back" {
   tab = arrive()
-  notice = "That's all the ink that the sea can take in at once."
   draw(tab, List.filled_by(16, i => (50 + i % 2 * 900, 50 + i * 50)))
   draw(tab, [(500, 950), (600, 950)])
-  expect tab.is_visible(notice) and strokes(tab) == 1
+  expect tab.is_visible(out_of_ink) and strokes(tab) == 1
   tab.click("Undo")
-  expect not tab.is_visible(notice) and strokes(tab) == 0
+  expect not tab.is_visible(out_of_ink) and strokes(tab) == 0
+}
+
+test "a right click leaves no ink, and the sheet takes 40 dots but no more" {
+  set_time_limit(120s)
+  tab = arrive()
+  tab.right_click(sheet)
+  expect strokes(tab) == 0 and tab.is_disabled("Feed the sea")
+  for i in 0..41 { draw(tab, [(100 + i % 7 * 120, 100 + i / 7 * 120)]) }
+  expect strokes(tab) == 40 and tab.is_visible(out_of_ink)
+  tab.click("Undo")
+  expect strokes(tab) == 39 and not tab.is_visible(out_of_ink)
 }

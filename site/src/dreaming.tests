@@ -1,6 +1,8 @@
 import test_tabs { BrowserTab, css, wait }
 import ./rules/bowl { Bowl }
-import ./visitor { arrive, feed_tracings, headline, leave_for, news, save_elsewhere }
+import ./visitor {
+  arrive, choose_for, feed_tracings, headline, leave_for, marks, news, save_elsewhere,
+}
 
 with test_tabs
 
@@ -54,6 +56,30 @@ test "it dreams while the page is closed, and a reload doesn't repeat that" {
   tab.reload()
   tab.click("Dreams")
   expect news(tab) == "" and tab.count(css(".dreams li")) == 4
+}
+
+test "a change takes a visit's dreams along, and a reload doesn't repeat them" {
+  set_time_limit(120s)
+  tab = arrive()
+  wait(1s)
+  tab.click("Raised on teapots")
+  leave_for(tab, 25m)
+  expect news(tab) == "While it was left alone, it had 2 dreams."
+  before = dream_pictures(tab)
+  tab.click("Shapes")
+  choose_for(tab, "Kessa", "Keep it safe")
+  tab.reload()
+  expect marks(tab) == ["Kessa: kept"] and news(tab) == ""
+  expect dream_pictures(tab) == before and before.size == 2
+}
+
+// Each dream, newest first, by its first line. That leaves their leaf of the notes open.
+fn dream_pictures(tab: BrowserTab) -> List<Text> {
+  tab.click("Dreams")
+  List.filled_by(tab.count(css(".dreams li")), i => {
+    line = css(".dreams li:nth-child({i + 1}) g:first-child polyline:first-child")
+    tab.attribute(line, "points") else panic("no line")
+  })
 }
 
 test "a sea that's fed the moment that someone is back still has the night's dreams" {

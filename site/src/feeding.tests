@@ -1,5 +1,5 @@
 import test_tabs { css, wait }
-import ./visitor { arrive, draw, feed_tracings, headline, names, news }
+import ./visitor { arrive, draw, feed_stroke, feed_tracings, headline, names, news }
 
 with test_tabs
 
@@ -92,4 +92,13 @@ test "a double click on the third snail teaches one shape, which the news names"
   tab.double_click("Feed the sea")
   expect names(tab).size == 4
   expect news(tab).starts_with("It has learned a new shape, {names(tab)[3]}.")
+}
+
+test "a tiny triangle gets no copy, but is remembered" {
+  tab = arrive()
+  feed_stroke(tab, [(500, 500), (540, 500), (520, 465), (500, 500)])
+  expect headline(tab) == "None of its shapes explains any of that drawing."
+  expect tab.texts(css(".ingredients li")) == []
+  tab.click("Drawings")
+  expect tab.is_visible("Remembers 1 of a possible 24")
 }

@@ -2,7 +2,8 @@ import test_tabs { BrowserTab, css }
 import ./rules/lessons { Learned }
 import ./rules/letters { bowl_of, letters }
 import ./visitor {
-  arrive, arrive_at, bowls, feed_tracings, marks, names, news, pick_from_menu, rename_bowl,
+  arrive, arrive_at, bowls, feed_tracings, marks, names, news, open_bowl, pick_from_menu,
+  rename_bowl,
 }
 
 with test_tabs
@@ -21,6 +22,21 @@ test "a poured bowl that's given a parent's name gets a number" {
   tab.type("Name the third bowl", "Your bowl")
   tab.click("Pour")
   expect bowls(tab).sorted() == ["Raised on teapots", "Your bowl", "Your bowl 2"]
+}
+
+test "a bowl's name is trimmed, and a blank one isn't used" {
+  set_time_limit(120s)
+  tab = arrive()
+  rename_bowl(tab, "   ")
+  expect open_bowl(tab) == "Your bowl"
+  rename_bowl(tab, "  Puddle ")
+  expect open_bowl(tab) == "Puddle"
+
+  tab.click("Pour two together")
+  tab.type("Name the third bowl", "   ")
+  tab.click("Pour")
+  expect open_bowl(tab) == "Mixed waters"
+  expect tab.is_visible("Poured from “Puddle” and “Raised on teapots”.")
 }
 
 test "a shape that's given another's name gets a number, and only one however often it's asked" {

@@ -54,6 +54,21 @@ test "a third bowl shows the marks and the deep that it was poured, and its pare
   expect marks(tab) == ["A6: next to go", "A7: kept", "A8: kept", "A9: kept"]
 }
 
+test "a third bowl outlasts its parent, and still names it and its drawings" {
+  set_time_limit(120s)
+  tab = arrive()
+  tab.click("Pour two together")
+  tab.click("Pour")
+  empty(tab, "Raised on teapots")
+  tab.reload()
+  expect bowls(tab).sorted() == ["Mixed waters", "Your bowl"]
+  tab.click("Mixed waters")
+  expect names(tab)[3..] == ["Kessa", "Thalamo", "Nauva"]
+  expect tab.is_visible("Poured from “Your bowl” and “Raised on teapots”.")
+  tab.click("Kessa")
+  expect tab.texts(css(".fed-to")) == List<Text>.filled(3, "Fed to “Raised on teapots”")
+}
+
 test "a bowl can't be poured into itself, and Cancel pours nothing" {
   tab = arrive()
   tab.click("Pour two together")

@@ -74,3 +74,19 @@ test "with storage full, the sea still copies, and the page says that it couldn'
   feed_tracings(tab, "fish", 1)
   expect headline(tab).starts_with("A copy in") and tab.screen().contains("save")
 }
+
+test "damaged bowls are counted and left as they are, while the good ones are fed and saved" {
+  set_time_limit(120s)
+  tab = arrive()
+  warning = "2 saved bowls couldn't be read. Nothing has been erased."
+  damaged = [("bowls/words", "nonsense"), ("bowls/list", "[]")]
+  for (path, text) in damaged { tab.store_file(path, text.bytes) }
+  tab.reload()
+  expect tab.is_visible(warning)
+
+  feed_tracings(tab, "cat", 1)
+  tab.reload()
+  expect tab.is_visible(warning) and headline(tab).starts_with("A copy in")
+  expect bowls(tab) == ["Raised on teapots", "Your bowl"]
+  for (path, text) in damaged { expect tab.stored_file(path)?.text() == text }
+}
