@@ -8,7 +8,7 @@ import ./lessons {
 }
 import ./mixing {
   are_all_different, has_favorites, has_inherited_marks, has_kept_shapes, has_no_pair_twice,
-  has_own_heir, is_among, is_heir, is_inherited, is_remembered, look_alike, mixed_memories,
+  has_own_heir, is_among, is_heir, is_remembered, look_alike, mixed_memories,
   mixed_shapes, stands_for_just,
 }
 import ./names { coin_name, numbered }
@@ -89,11 +89,7 @@ pub fn Bowl.new(name: Str, now: Moment) -> Bowl { Bowl { name, filled_at: now, v
 
 // Starts a third bowl with a ladle from each of two others, which stay as they were.
 pub fn pour(first: Bowl, second: Bowl, name: Str, now: Moment) -> Bowl {
-  claim every shape in result.learned {
-    is_among(shape, first.learned) or is_among(shape, second.learned)
-  }
-
-  // Each comes with its love, and a shape that both know comes once.
+  // Each shape is a parent's, and comes with its love. One that both know comes once.
   claim every heir in result.learned {
     any shape in first.learned + second.learned { is_heir(heir, shape) }
   }
@@ -102,12 +98,10 @@ pub fn pour(first: Bowl, second: Bowl, name: Str, now: Moment) -> Bowl {
   claim has_no_pair_twice(result.learned, first.learned, second.learned)
   claim every i in 0..result.learned.size { has_own_name(i, result.learned) }
 
-  // It never makes one shape out of two that one bowl has apart.
+  // Every shape has an heir, and no heir stands for two that one bowl has apart.
   claim has_an_heir_for_each(result, first.learned) and has_an_heir_for_each(result, second.learned)
 
-  // A shape is left out only if the third bowl is full, and never one of a parent's first four.
-  claim result.learned.size == max_learned
-    or every shape in first.learned + second.learned { is_inherited(shape, result.learned) }
+  // None of a parent's first four is left out.
   claim has_favorites(result.learned, first.learned, 4)
   claim has_favorites(result.learned, second.learned, 4)
 
@@ -122,18 +116,11 @@ pub fn pour(first: Bowl, second: Bowl, name: Str, now: Moment) -> Bowl {
     any shape in first.learned + second.learned { sunken.lessons == shape.lessons }
   }
 
-  claim every shape in first.learned + second.learned {
-    is_inherited(shape, result.learned) or any sunken in result.deep {
-      sunken.lessons == shape.lessons
-        or look_alike(figure_taught_by(shape.lessons), figure_taught_by(sunken.lessons))
-    }
-  }
-
   claim every memory in result.memories {
     first.memories.has(memory) or second.memories.has(memory)
   }
 
-  // It's the same for drawings, of which each parent gives at least its latest twelve.
+  // A drawing is left out only for lack of room, and never one of a parent's latest twelve.
   claim result.memories.size == 24 or every memory in first.memories + second.memories {
     is_remembered(memory.drawing, result.memories)
   }

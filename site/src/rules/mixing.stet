@@ -16,11 +16,6 @@ pub spec fn is_heir(heir: Learned, shape: Learned) -> Bool {
   heir.lessons == shape.lessons and heir.love == shape.love
 }
 
-// The shape was given, or else one that looks like it.
-pub spec fn is_inherited(shape: Learned, mixed: [Learned]) -> Bool {
-  any heir in mixed { are_kin(shape.lessons, heir.lessons) }
-}
-
 // The same drawings taught the two shapes, or else they look alike.
 spec fn are_kin(a: [Lesson], b: [Lesson]) -> Bool {
   a == b or look_alike(figure_taught_by(a), figure_taught_by(b))
@@ -134,10 +129,6 @@ pub fn mixed_shapes(first: [Learned], second: [Learned], room: Size) -> Mixture 
   claim left_over.is_empty() or mixed.size == room
   claim every heir in mixed + left_over {
     any shape in first + second { is_heir(heir, shape) }
-  }
-
-  claim every shape in first + second {
-    is_inherited(shape, mixed) or is_inherited(shape, left_over)
   }
 
   claim every shape in first {
@@ -357,7 +348,6 @@ proof fn gives_each_shape(
     is_met_in(turn, mixed) or (i >= count and is_met_in(turn, left_over))
   }
 
-  claim every shape in own { is_inherited(shape, mixed) or is_inherited(shape, left_over) }
   claim every shape in own {
     has_own_heir(shape, own, mixed) or has_own_heir(shape, own, left_over)
   }
@@ -367,9 +357,7 @@ proof fn gives_each_shape(
 
   prove every turn in turns {
     every heir in mixed + left_over {
-      if turn.is_met_by(heir.lessons) {
-        are_kin(turn.shape.lessons, heir.lessons) and stands_for_just(heir.lessons, turn.shape, own)
-      }
+      if turn.is_met_by(heir.lessons) { stands_for_just(heir.lessons, turn.shape, own) }
     }
   }
 }

@@ -16,7 +16,8 @@ const least_alignment = 0.77
 // A worse fit than this isn't offered.
 const worst_misfit = 0.2
 
-// The offer is credited only with specks that its shape passes near, and with each of them once.
+// The offer's shape is in the vocabulary. It's credited only with specks that the shape passes
+// near, and with each of them once.
 spec fn is_honest(offer: Offer, vocabulary: [Shape], drawing: Drawing) -> Bool {
   offer.placement.slot < vocabulary.size
     and is_increasing(offer.specks)
@@ -40,7 +41,6 @@ spec fn is_near(point: Vector, path: [Vector]) -> Bool {
 spec fn is_within_22(step: Vector) -> Bool { step.x * step.x + step.y * step.y <= 22.0 * 22.0 }
 
 pub fn sculpt(vocabulary: [Shape], drawing: Drawing) -> List<Piece> {
-  claim every piece in result { piece.offer.placement.slot < vocabulary.size }
   claim every piece in result { is_honest(piece.offer, vocabulary, drawing) }
   claim identical(result, choose(offers_for(vocabulary, drawing)))
 
@@ -99,7 +99,6 @@ spec fn love_for(offer: Offer, vocabulary: [Shape]) -> Int {
 
 // The best-loved shapes come first, and then the closest fits, since that's how ties are broken.
 fn offers_for(vocabulary: [Shape], drawing: Drawing) -> List<Offer> {
-  claim every offer in result { offer.placement.slot < vocabulary.size }
   claim every offer in result { is_honest(offer, vocabulary, drawing) }
   claim every slot in 0..vocabulary.size {
     every target in targets_in(drawing) {
