@@ -2,13 +2,11 @@
 import json { Json }
 import ./drawing { Drawing }
 import ./dreams { Dream, dream_up }
-import ./lessons {
-  Learned, Lesson, Love, Memory, Sunken, figure_taught_by, has_own_name, kept_count, max_kept,
-  max_love, names_in,
-}
+import ./fitting { look_alike }
+import ./lessons { Learned, Lesson, Love, Memory, Sunken, figure_taught_by, has_own_name, is_among, is_remembered, kept_count, max_kept, max_love, names_in }
 import ./mixing {
   are_all_different, has_favorites, has_inherited_marks, has_kept_shapes, has_no_pair_twice,
-  has_own_heir, is_among, is_heir, is_remembered, look_alike, mixed_memories,
+  has_own_heir, is_heir, mixed_memories,
   mixed_shapes, stands_for_just,
 }
 import ./names { coin_name, numbered }
@@ -539,8 +537,8 @@ pub fn Bowl.bring_back(edit self, depth: Int) -> Growth {
   claim identical(self, Bowl { ..old self, learned: @learned, deep: @deep, dreams: @dreams })
 
   figure = figure_taught_by(@deep[depth].lessons)
-  if @vocabulary().first_where(known => look_alike(figure, known.figure)) is some(twin) {
-    fail Refusal.knows_one_like_it(twin.name)
+  if @vocabulary().first_where(known => look_alike(figure, known.figure)) is some(shape) {
+    fail Refusal.knows_one_like_it(shape.name)
   }
 
   sunken = @deep.remove(depth)

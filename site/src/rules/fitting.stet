@@ -171,6 +171,17 @@ fn least_squares(source: [Vector], target: [Vector], is_mirrored: Bool) -> (Pose
 // Whether two figures are the same shape, at any size or angle, or in a mirror.
 pub fn resembles(a: Figure, b: Figure) -> Bool { difference(a, b) < same_shape }
 
+// An open curve may resemble a loop that doesn't resemble it. One bowl can learn both of those, so
+// two shapes look alike only if each resembles the other.
+pub fn look_alike(a: Figure, b: Figure) -> Bool { resembles(a, b) and resembles(b, a) }
+
+// So which of two shapes is poured first can't decide whether they're the same.
+pub proof fn likeness_is_mutual(a: Figure, b: Figure) {
+  claim if look_alike(a, b) returns one_way and look_alike(b, a) returns other_way {
+    one_way == other_way
+  }
+}
+
 pub fn recalls(a: Figure, b: Figure) -> Bool { difference(a, b) < same_idea }
 
 // A large spine would hide what its limb is like, so the limbs are compared by themselves too.

@@ -19,6 +19,10 @@ pub type Love = Int where 0 <= it <= max_love
 pub data Memory { drawing: Drawing, fed_at: Moment, bowl_name: Text }
 pub Memory is Json
 
+pub spec fn is_remembered(drawing: Drawing, memories: [Memory]) -> Bool {
+  any memory in memories { memory.drawing == drawing }
+}
+
 // A particular piece of a particular drawing.
 pub data Lesson { memory: Memory, fragment: Fragment } where fragment.is_in(memory.drawing)
 pub Lesson is Json
@@ -43,6 +47,11 @@ pub fn Learned.sunken(self) -> Sunken {
   claim result.name == @name and identical(result.lessons, @lessons)
 
   Sunken { name: @name, lessons: @lessons }
+}
+
+// A shape is known by its lessons, whatever it's called and however it's loved.
+pub spec fn is_among(shape: Learned, shapes: [Learned]) -> Bool {
+  any other in shapes { other.lessons == shape.lessons }
 }
 
 pub fn kept_count(learned: [Learned]) -> Int { learned.count(shape => shape.is_kept) }

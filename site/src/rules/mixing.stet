@@ -1,15 +1,11 @@
 // What a third bowl gets from the two that are poured into it.
-import ./drawing { Drawing }
 import ./figure { Figure }
-import ./fitting { resembles }
+import ./fitting { look_alike }
 import ./lessons {
-  Learned, Lesson, Memory, figure_taught_by, has_own_name, kept_count, max_kept, names_in,
+  Learned, Lesson, Memory, figure_taught_by, has_own_name, is_among, is_remembered, kept_count,
+  max_kept, names_in,
 }
 import ./names { numbered }
-
-pub spec fn is_among(shape: Learned, shapes: [Learned]) -> Bool {
-  any other in shapes { other.lessons == shape.lessons }
-}
 
 // The same shape with the same love, whatever it's called.
 pub spec fn is_heir(heir: Learned, shape: Learned) -> Bool {
@@ -17,14 +13,14 @@ pub spec fn is_heir(heir: Learned, shape: Learned) -> Bool {
 }
 
 // The same drawings taught the two shapes, or else they look alike.
-spec fn are_kin(a: [Lesson], b: [Lesson]) -> Bool {
+spec fn are_alike(a: [Lesson], b: [Lesson]) -> Bool {
   a == b or look_alike(figure_taught_by(a), figure_taught_by(b))
 }
 
 // The heir is this shape of the parent's, or else looks like it and like none of the others.
 pub spec fn stands_for_just(heir: [Lesson], shape: Learned, parent: [Learned]) -> Bool {
   heir == shape.lessons or every other in parent {
-    are_kin(other.lessons, heir) == (other.lessons == shape.lessons)
+    are_alike(other.lessons, heir) == (other.lessons == shape.lessons)
   }
 }
 
@@ -53,23 +49,23 @@ spec fn rank(shape: Learned, shapes: [Learned]) -> Int {
   })
 }
 
-// A shape is merged with its look-alikes in the other bowl, unless one of them also looks like
+// A shape gives way to its look-alikes in the other bowl, unless one of them also looks like
 // another in its own. If the other bowl has that very shape, it needs no look-alike.
-spec fn is_merged(shape: Learned, own: [Learned], other: [Learned]) -> Bool {
-  not is_among(shape, other) and every twin in other {
-    not are_kin(shape.lessons, twin.lessons) or stands_for_just(twin.lessons, shape, own)
+spec fn gives_way(shape: Learned, own: [Learned], other: [Learned]) -> Bool {
+  not is_among(shape, other) and every alike in other {
+    not are_alike(shape.lessons, alike.lessons) or stands_for_just(alike.lessons, shape, own)
   }
 }
 
-// This parent kept the shape, or one that's merged with it.
+// This parent kept the shape, or one that gives way to it.
 spec fn is_kept_by(own: [Learned], heir: [Lesson], other: [Learned]) -> Bool {
   any shape in own { shape.is_kept and passes_to(heir, shape, own, other) }
 }
 
 spec fn passes_to(heir: [Lesson], shape: Learned, own: [Learned], other: [Learned]) -> Bool {
   shape.lessons == heir
-    or (is_merged(shape, own, other) and any twin in other {
-      twin.lessons == heir and are_kin(shape.lessons, twin.lessons)
+    or (gives_way(shape, own, other) and any alike in other {
+      alike.lessons == heir and are_alike(shape.lessons, alike.lessons)
     })
 }
 
@@ -189,16 +185,17 @@ pub fn mixed_shapes(first: [Learned], second: [Learned], room: Size) -> Mixture 
   Mixture { shapes, left_over: rest }
 }
 
-// A bowl's turn to give a shape, and the shapes of the other bowl that it's merged with.
-data Turn { shape: Learned, matches: List<Learned> }
+// A bowl's turn to give a shape, and the shapes of the other bowl that it gives way to.
+data Turn { shape: Learned, gives_way_to: List<Learned> }
 
 fn Turn.is_met_by(self, heir: [Lesson]) -> Bool {
-  @shape.lessons == heir or @matches.any(twin => twin.lessons == heir)
+  @shape.lessons == heir or @gives_way_to.any(alike => alike.lessons == heir)
 }
 
-// A shape can't stand for several, so it gives way to them.
+// If two shapes would give way to each other, the one whose turn comes first stays. A shape can't
+// stand for several, so then it gives its turn to the first of them.
 fn Turn.gift(self) -> Learned {
-  if @matches.size > 1 { @matches[0] } else { @shape }
+  if @gives_way_to.size > 1 { @gives_way_to[0] } else { @shape }
 }
 
 // Working out a shape's figure is slow, so it's done once.
@@ -211,8 +208,8 @@ fn outlined(shapes: [Learned]) -> List<Outlined> {
   shapes.map(shape => Outlined { shape, figure: figure_taught_by(shape.lessons) })
 }
 
-fn Outlined.is_kin_of(self, other: Outlined) -> Bool {
-  claim result == are_kin(@shape.lessons, other.shape.lessons)
+fn Outlined.looks_like(self, other: Outlined) -> Bool {
+  claim result == are_alike(@shape.lessons, other.shape.lessons)
 
   @shape.lessons == other.shape.lessons or look_alike(@figure, other.figure)
 }
@@ -229,17 +226,17 @@ fn turns_of(own: [Learned], other: [Learned]) -> List<Turn> {
       turn.shape == ours[i].shape and is_turn_of(turn, own, other)
     }
 
-    twins = theirs.filter(each => one.is_kin_of(each))
-    is_shared = twins.any(twin => twin.shape.lessons == one.shape.lessons)
-    is_tangled = twins.any(twin => {
-      ours.any(rival => rival.shape.lessons != one.shape.lessons and rival.is_kin_of(twin))
+    look_alikes = theirs.filter(each => one.looks_like(each))
+    is_shared = look_alikes.any(alike => alike.shape.lessons == one.shape.lessons)
+    is_tangled = look_alikes.any(alike => {
+      ours.any(rival => rival.shape.lessons != one.shape.lessons and rival.looks_like(alike))
     })
 
-    prove is_tangled == any twin in twins { has_rival(one, twin, ours) }
-    prove are_twins(twins, one.shape, other)
-    proof merges_unless_tangled(one, twins, ours, own, other)
-    matches = if is_shared or is_tangled { [] } else { twins.map(twin => twin.shape) }
-    turn = Turn { shape: one.shape, matches }
+    prove is_tangled == any alike in look_alikes { has_rival(one, alike, ours) }
+    prove are_look_alikes(look_alikes, one.shape, other)
+    proof gives_way_unless_tangled(one, look_alikes, ours, own, other)
+    gives_way_to = if is_shared or is_tangled { [] } else { look_alikes.map(alike => alike.shape) }
+    turn = Turn { shape: one.shape, gives_way_to }
     prove is_turn_of(turn, own, other)
     turns.push(turn)
   }
@@ -247,37 +244,37 @@ fn turns_of(own: [Learned], other: [Learned]) -> List<Turn> {
   turns
 }
 
-// The twin also looks like another shape of this one's bowl.
-spec fn has_rival(one: Outlined, twin: Outlined, ours: [Outlined]) -> Bool {
+// The look-alike also looks like another shape of this one's bowl.
+spec fn has_rival(one: Outlined, alike: Outlined, ours: [Outlined]) -> Bool {
   any rival in ours {
-    rival.shape.lessons != one.shape.lessons and are_kin(rival.shape.lessons, twin.shape.lessons)
+    rival.shape.lessons != one.shape.lessons and are_alike(rival.shape.lessons, alike.shape.lessons)
   }
 }
 
-spec fn are_twins(twins: [Outlined], shape: Learned, other: [Learned]) -> Bool {
-  (every twin in twins {
-    other.has(twin.shape) and are_kin(shape.lessons, twin.shape.lessons)
+spec fn are_look_alikes(look_alikes: [Outlined], shape: Learned, other: [Learned]) -> Bool {
+  (every alike in look_alikes {
+    other.has(alike.shape) and are_alike(shape.lessons, alike.shape.lessons)
   })
     and every each in other {
-      not are_kin(shape.lessons, each.lessons) or any twin in twins { twin.shape == each }
+      not are_alike(shape.lessons, each.lessons) or any alike in look_alikes { alike.shape == each }
     }
 }
 
-proof fn merges_unless_tangled(
+proof fn gives_way_unless_tangled(
   one: Outlined,
-  twins: [Outlined],
+  look_alikes: [Outlined],
   ours: [Outlined],
   own: [Learned],
   other: [Learned],
 ) {
-  require has_just(ours, own) and are_twins(twins, one.shape, other)
-  claim is_merged(one.shape, own, other) == every twin in twins {
-    twin.shape.lessons != one.shape.lessons and not has_rival(one, twin, ours)
+  require has_just(ours, own) and are_look_alikes(look_alikes, one.shape, other)
+  claim gives_way(one.shape, own, other) == every alike in look_alikes {
+    alike.shape.lessons != one.shape.lessons and not has_rival(one, alike, ours)
   }
 
-  prove every twin in twins {
-    twin.shape.lessons == one.shape.lessons
-      or has_rival(one, twin, ours) != stands_for_just(twin.shape.lessons, one.shape, own)
+  prove every alike in look_alikes {
+    alike.shape.lessons == one.shape.lessons
+      or has_rival(one, alike, ours) != stands_for_just(alike.shape.lessons, one.shape, own)
   }
 }
 
@@ -289,15 +286,15 @@ spec fn has_just(outlines: [Outlined], shapes: [Learned]) -> Bool {
 
 spec fn is_turn_of(turn: Turn, own: [Learned], other: [Learned]) -> Bool {
   own.has(turn.shape)
-    and if is_merged(turn.shape, own, other) {
-      (every twin in turn.matches {
-        other.has(twin) and are_kin(turn.shape.lessons, twin.lessons)
+    and if gives_way(turn.shape, own, other) {
+      (every alike in turn.gives_way_to {
+        other.has(alike) and are_alike(turn.shape.lessons, alike.lessons)
       })
-        and every twin in other {
-          not are_kin(turn.shape.lessons, twin.lessons) or turn.matches.has(twin)
+        and every alike in other {
+          not are_alike(turn.shape.lessons, alike.lessons) or turn.gives_way_to.has(alike)
         }
     } else {
-      turn.matches.is_empty()
+      turn.gives_way_to.is_empty()
     }
 }
 
@@ -322,7 +319,7 @@ spec fn comes_from_turns(given: [Learned], turns: [Turn]) -> Bool {
   }
 }
 
-// A turn gives nothing if its shape, or one that it's merged with, has been given.
+// A turn gives nothing if its shape, or one that it gives way to, has been given.
 fn once_each(turns: [Turn]) -> List<Learned> {
   claim result.size <= turns.size and are_all_different(result) and comes_from_turns(result, turns)
   claim every i, turn in turns { is_met_by_then(i, turn, result) }
@@ -371,8 +368,8 @@ proof fn meets_both(turn: Turn, a: Learned, b: Learned, own: [Learned], other: [
   }
 
   prove not is_among(a, other) and not is_among(b, own)
-  prove every twin in other {
-    are_kin(a.lessons, twin.lessons) == are_kin(twin.lessons, a.lessons)
+  prove every alike in other {
+    are_alike(a.lessons, alike.lessons) == are_alike(alike.lessons, a.lessons)
   }
 
   prove if turn.gift().lessons == a.lessons or turn.gift().lessons == b.lessons {
@@ -497,19 +494,16 @@ pub fn mixed_memories(first: [Memory], second: [Memory], room: Size) -> List<Mem
   claim every memory in result { first.has(memory) or second.has(memory) }
   claim result.size == room
     or every memory in first + second { is_remembered(memory.drawing, result) }
-  claim every turn, memory in first { 2 * turn >= room or is_remembered(memory.drawing, result) }
-  claim every turn, memory in second {
-    2 * turn + 1 >= room or is_remembered(memory.drawing, result)
-  }
-
+  claim every i, memory in first { 2 * i >= room or is_remembered(memory.drawing, result) }
+  claim every i, memory in second { 2 * i + 1 >= room or is_remembered(memory.drawing, result) }
   claim every later, memory in result { not is_remembered(memory.drawing, result[..later]) }
   claim every i in 1..result.size { result[i - 1].fed_at.ms() >= result[i].fed_at.ms() }
 
   var mixed = List<Memory>()
-  turns = alternating(first, second)
-  for at, memory in turns {
+  offered = alternating(first, second)
+  for at, memory in offered {
     invariant every i in 0..at {
-      (mixed.size == room and i >= room) or is_remembered(turns[i].drawing, mixed)
+      (mixed.size == room and i >= room) or is_remembered(offered[i].drawing, mixed)
     }
 
     is_new = not mixed.any(other => other.drawing == memory.drawing)
@@ -519,35 +513,16 @@ pub fn mixed_memories(first: [Memory], second: [Memory], room: Size) -> List<Mem
   mixed.sorted_by(memory => -memory.fed_at.ms())
 }
 
-pub spec fn is_remembered(drawing: Drawing, memories: [Memory]) -> Bool {
-  any memory in memories { memory.drawing == drawing }
-}
-
 fn in_giving_order(shapes: [Learned]) -> List<Learned> {
   claim is_permutation(result, shapes)
-  claim every turn, shape in result { rank(shape, shapes) > turn }
+  claim every i, shape in result { rank(shape, shapes) > i }
 
   sorted = shapes.sorted_by(shape => (not shape.is_kept, -shape.love))
-  prove every turn, shape in sorted { rank(shape, sorted) > turn } by {
-    prove rank(shape, sorted[..turn + 1]) == turn + 1
+  prove every i, shape in sorted { rank(shape, sorted) > i } by {
+    prove rank(shape, sorted[..i + 1]) == i + 1
   }
 
   sorted
-}
-
-// An open curve may resemble a loop that doesn't resemble it. One bowl can learn both of those, so
-// they're different shapes here too.
-pub fn look_alike(a: Figure, b: Figure) -> Bool { resembles(a, b) and resembles(b, a) }
-
-spec fn are_alike(a: Learned, b: Learned) -> Bool {
-  look_alike(figure_taught_by(a.lessons), figure_taught_by(b.lessons))
-}
-
-// Which of two shapes is poured first can't decide whether they're the same.
-pub proof fn likeness_is_mutual(a: Learned, b: Learned) {
-  claim if are_alike(a, b) returns one_way and are_alike(b, a) returns other_way {
-    one_way == other_way
-  }
 }
 
 fn alternating<T: Copy + Equal>(first: [T], second: [T]) -> List<T> {
