@@ -3,11 +3,13 @@ import json { Json }
 import ./drawing { Drawing }
 import ./dreams { Dream, dream_up }
 import ./fitting { look_alike }
-import ./lessons { Learned, Lesson, Love, Memory, Sunken, figure_taught_by, has_own_name, is_among, is_remembered, kept_count, max_kept, max_love, names_in }
+import ./lessons {
+  Learned, Lesson, Love, Memory, Sunken, figure_taught_by, has_own_name, is_among, is_remembered,
+  kept_count, max_kept, max_love, names_in,
+}
 import ./mixing {
   are_all_different, has_favorites, has_inherited_marks, has_kept_shapes, has_no_pair_twice,
-  has_own_heir, is_heir, mixed_memories,
-  mixed_shapes, stands_for_just,
+  has_own_heir, is_heir, mixed_memories, mixed_shapes, stands_for_just,
 }
 import ./names { coin_name, numbered }
 import ./noticing { Notion, has_lesson_from, has_shape_to_teach, is_traceable, notions_in }
