@@ -15,7 +15,7 @@ import ./names { coin_name, numbered }
 import ./noticing { Notion, has_lesson_from, has_shape_to_teach, is_traceable, notions_in }
 import ./sculpting { sculpt }
 import ./shapes { Shape, innate_count, innate_shapes }
-import ./visits { Visits, dreams_owed, max_dreams }
+import ./visits { Absence, Visits, max_dreams }
 
 pub const vocabulary_size = 12
 pub const max_memories = 24
@@ -584,30 +584,32 @@ pub fn Bowl.wake(edit self, now: Moment, seed: u32) -> Int {
   claim @dreams.size == min(old @dreams.size + result, 8)
   claim every i in result..@dreams.size { @dreams[i] == (old @dreams)[i - result] }
 
-  away = now - @visited_at
-  count = dreams_owed(away)
-  vocabulary = @vocabulary()
-  var dreams = copy @dreams
-  for i in 1..=count {
-    dreams.insert(0, dream_up(vocabulary, seed +% u32(i), @visited_at + away / (count + 1) * i))
-  }
-
-  dreams.truncate(max_dreams)
-  @dreams = dreams
+  count = @dream_through(Absence { from: @visited_at, until: now, seed })
   @visited_at = now
   count
 }
 
-// Has the dreams of visits that were kept apart from it.
+// Has the dreams of visits that were kept apart from it, just as if it had been woken at each.
 pub fn Bowl.catch_up(edit self, visits: Visits) {
   claim identical(self, Bowl { ..old self, dreams: @dreams, visited_at: visits.latest })
 
-  for absence in visits.absences {
-    @visited_at = absence.from
-    _ = @wake(absence.until, absence.seed)
+  for absence in visits.absences { _ = @dream_through(absence) }
+  @visited_at = visits.latest
+}
+
+// Spreads its dreams evenly over the absence, and returns how many they are.
+fn Bowl.dream_through(edit self, absence: Absence) -> Int {
+  count = absence.dream_count()
+  interval = (absence.until - absence.from) / (count + 1)
+  vocabulary = @vocabulary()
+  var dreams = copy @dreams
+  for i in 1..=count {
+    dreams.insert(0, dream_up(vocabulary, absence.seed +% u32(i), absence.from + interval * i))
   }
 
-  @visited_at = visits.latest
+  dreams.truncate(max_dreams)
+  @dreams = dreams
+  count
 }
 
 fn least_loved_unkept(shapes: [Learned]) -> Int? {

@@ -16,8 +16,8 @@ live visits = storage.slot("visits", List<Visits>(), shows_notice: false)
 pub var open_key = ""
 pub live is_ready = storeroom.all.has(@open_key)
 
-// An empty bowl stands in for the moment before the shelf has loaded.
-pub live bowl = with_visits(@open_key) else Bowl("", Moment.epoch())
+// The open bowl. An empty one stands in for the moment before the shelf has loaded.
+pub live bowl = bowl_with_visits(@open_key) else Bowl("", Moment.epoch())
 pub live vocabulary = @bowl.vocabulary()
 pub live colors = @bowl.colors
 
@@ -43,7 +43,10 @@ fn visits_to(key: Str, bowl: Bowl, all: [Visits]) -> Visits {
     else Visits { bowl_key: key, since, latest: since }
 }
 
-fn with_visits(key: Str) -> Bowl? {
+// It lacks any dreams that it has had since it was last changed, but has all that pouring needs.
+pub fn bowl_without_visits(key: Str) -> Bowl? { storeroom.all.get(key) }
+
+fn bowl_with_visits(key: Str) -> Bowl? {
   var saved = try storeroom.all.get(key)
   saved.catch_up(visits_to(key, saved, @visits.value))
   saved
@@ -78,29 +81,27 @@ fn change<R: Owned, E>(make_change: fn(edit Bowl) -> R fails E) -> R fails E {
   outcome
 }
 
-// A feeding is a visit, so the sea first has any dreams that it's owed.
+// A feeding is a visit, so the sea first has any dreams that it's owed. The bowl is about to be
+// written anyway, so this visit goes straight into it, and the two are saved or lost together.
 pub fn feed(drawing: Drawing) -> Growth? {
   now = Clock.now()
   change((edit bowl) => {
+    // Any seed would do. But tracings come from Random, so a draw here would change the ones that
+    // the page tests count on.
     _ = bowl.wake(now, u32.wrap(now.ms()))
     bowl.feed(drawing, now)
   })
 }
 
-// Returns how many dreams the open bowl has had since it was last visited.
-pub fn wake(seed: u32) -> Int {
+// A look is a visit too, but mustn't write the bowl, so it's recorded apart. This returns how many
+// dreams the open bowl has had since its last visit.
+pub fn look_in(seed: u32) -> Int {
   (key, now, is_saved) = (copy @open_key, Clock.now(), storeroom.is_saved)
   saved = storeroom.all.get(key) else return 0
   @visits.change(all => {
     var own = visits_to(key, saved, all)
     count = own.add(now, seed)
-
-    // Visits to an earlier copy are of no more use once this one is saved.
-    all.retain(other => {
-      is_replaced = other.since == own.since or (other.since < own.since and is_saved)
-      other.bowl_key != key or not is_replaced
-    })
-
+    all.retain(other => not own.supersede(other, is_saved))
     all.push(own)
     count
   })
@@ -116,7 +117,6 @@ pub fn bring_back(depth: Int) -> Growth { change(bowl => bowl.bring_back(depth))
 
 pub fn rub_out(drawing: Drawing) { change(bowl => bowl.rub_out(drawing)) }
 
-pub fn bowl_at(key: Str) -> Bowl? { storeroom.all.get(key) }
 pub fn open(key: Str) { @open_key = key }
 
 pub fn remove(key: Str) {

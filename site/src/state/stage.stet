@@ -180,7 +180,7 @@ fn return_to_tab() {
 }
 
 fn wake() {
-  count = shelf.wake(new_seed())
+  count = shelf.look_in(new_seed())
   if count == 0 { return }
   raise(:past_dream(shelf.bowl.dreams[0]))
   @latest_news = :dreamed(count)
@@ -251,8 +251,8 @@ action return_to_notes() {
 }
 
 pub fn pour(first_key: Str, second_key: Str, name: Str) {
-  first = shelf.bowl_at(first_key) else return
-  second = shelf.bowl_at(second_key) else return
+  first = shelf.bowl_without_visits(first_key) else return
+  second = shelf.bowl_without_visits(second_key) else return
   @just_poured = :poured(water_hue(first.learned), water_hue(second.learned))
   shelf.add(bowl.pour(first, second, name, Clock.now()))
 }

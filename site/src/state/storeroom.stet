@@ -66,14 +66,14 @@ fn read_all() {
       texts[key] = (await Files.read_text(file)) else @files.get(key) else ""
     }
 
-    for key in @files.keys() + texts.keys() { take_in(key, texts.get(key)) }
+    for key in @files.keys() + texts.keys() { yield_to(key, texts.get(key)) }
   }
 
   @is_loading = false
 }
 
 // What another tab has saved stands, even if a change to the older copy is waiting here.
-fn take_in(key: Str, text: Text?) {
+fn yield_to(key: Str, text: Text?) {
   if text == @files.get(key) { return }
   theirs = if text is some(saved) { json.try_decode<Bowl>(saved) } else { none }
   if @waiting.swap_remove(key) and theirs != @all.get(key) {
@@ -96,13 +96,13 @@ fn note_file(key: Str, text: Text?) {
 
 // Returns false if the change has to go on waiting.
 pub fn save(key: Str) -> Bool {
-  claim before Storage.set_file(_, _) { last check_file(key) returned true }
+  claim before Storage.set_file(_, _) { last yield_to_file(key) returned true }
 
   asked_at = Clock.now()
-  if not await check_file(key) { return false }
+  if not await yield_to_file(key) { return false }
 
   // A tab that was frozen while it read has an old answer.
-  if Clock.now() - asked_at > 1s and not await check_file(key) { return false }
+  if Clock.now() - asked_at > 1s and not await yield_to_file(key) { return false }
   if not @waiting.has(key) { return true }
 
   bowl = @all.get(key).map(each => copy each)
@@ -113,11 +113,12 @@ pub fn save(key: Str) -> Bool {
   true
 }
 
-// Takes in one bowl's file, and returns false if that couldn't be read.
-fn check_file(key: Str) -> Bool {
+// Reads one bowl's file again. If another tab has changed it, that replaces this tab's bowl, and any
+// change that's waiting is dropped. Returns false if the file couldn't be read.
+fn yield_to_file(key: Str) -> Bool {
   match await Storage.get_file(folder + key) {
-    :found(file) => take_in(key, (await Files.read_text(file)) else return false)
-    :missing => take_in(key, none)
+    :found(file) => yield_to(key, (await Files.read_text(file)) else return false)
+    :missing => yield_to(key, none)
     :failed(_) => return false
   }
 

@@ -15,8 +15,8 @@ pub view Pouring(on.close) {
 
   // It's none if one bowl is chosen twice, or if another tab has emptied one.
   live third: Bowl? = if @first_key != @second_key
-      and shelf.bowl_at(@first_key) is some(first)
-      and shelf.bowl_at(@second_key) is some(second) {
+      and shelf.bowl_without_visits(@first_key) is some(first)
+      and shelf.bowl_without_visits(@second_key) is some(second) {
     pour(first, second, shelf.unused_name("Mixed waters"), Moment.epoch())
   } else {
     none
@@ -62,12 +62,12 @@ view Parent(label: Str, edit chosen: Text) {
   <div class="parent">
     <select aria-label={label} value={edit @chosen}>
       // Another tab may have emptied the chosen bowl, or there may be no second one to choose.
-      if shelf.bowl_at(@chosen) is none {
+      if shelf.bowl_without_visits(@chosen) is none {
         <option value={@chosen} disabled>"Choose a bowl"</option>
       }
       for each in shelf.labels { <option value={each.key}>{each.name}</option> }
     </select>
-    if shelf.bowl_at(@chosen) is some(bowl) { <Contents bowl={bowl}/> }
+    if shelf.bowl_without_visits(@chosen) is some(bowl) { <Contents bowl={bowl}/> }
   </div>
 }
 
