@@ -1,5 +1,6 @@
 import test_tabs { BrowserTab, TestColor, css, wait }
 import ./rules/letters { bowl_of, letters }
+import ./rules/samples { at, memory_of }
 import ./visitor { arrive, arrive_at, choose_for, draw, feed_stroke, names, pick_from_menu }
 
 with test_tabs
@@ -37,6 +38,20 @@ test "the last copy falls when the next is fed" {
   feed_stroke(tab, [(100, 500), (700, 500)])
   wait(5s)
   expect has_foam(tab, 360, 418) and not has_foam(tab, 142, 100)
+}
+
+test "the last copy falls, and doesn't just vanish, when another bowl is opened" {
+  set_time_limit(120s)
+  tab = arrive_at(bowl_of([], memories: [memory_of([[at(100, 500), at(700, 500)]])]))
+  tab.click("Your bowl")
+  feed_an_l(tab)
+  wait(5s)
+  tab.set_frame_rate(20)
+  tab.click("Letters")
+  wait(100ms)
+  expect has_foam(tab, 142, 100)
+  wait(2s)
+  expect not has_foam(tab, 142, 100)
 }
 
 test "a learned shape's foam has its own color" {

@@ -6,7 +6,7 @@ import ./rules/letters { bowl_of, letters }
 import ./rules/samples { at, memory_of }
 import ./visitor {
   arrive, arrive_at, bottle_open_bowl, bowls, choose_for, drawings, feed_stroke, feed_tracings,
-  leave_for, marks, names, news, open_bowl, rename_bowl, rub_out, save_elsewhere, sunken,
+  headline, leave_for, marks, names, news, open_bowl, rename_bowl, rub_out, save_elsewhere, sunken,
 }
 
 with test_tabs
@@ -184,6 +184,18 @@ test "a rubbing out that's lost isn't reported, though its drawing is now only i
   tab.set_storage_full(false)
   save_elsewhere(tab, bowl_of(letters("A")))
   expect tab.has_text(css("body"), "were lost") and news(tab) == ""
+}
+
+test "a change that's lost with its bowl leaves no news, even of the next bowl's dream" {
+  set_time_limit(120s)
+  tab = arrive_at(bowl_of([]))
+  leave_for(tab, 11m)
+  tab.set_storage_full(true)
+  feed_tracings(tab, "cat", 1)
+  tab.set_storage_full(false)
+  tab.store_file("bowls/shared", none)
+  expect tab.has_text(css("body"), "were lost") and open_bowl(tab) == "Your bowl"
+  expect headline(tab).starts_with("It dreamed of a") and news(tab) == ""
 }
 
 test "a bowl whose last visit is dated in the future dreams from when it's opened" {
