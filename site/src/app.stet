@@ -5,8 +5,8 @@ import widgets/shortcuts
 import widgets/toasts
 import widgets/tooltips
 import ./state/desk
+import ./state/examined
 import ./state/shelf
-import ./state/stage
 import ./state/storeroom
 import ./views/bowl_picture
 import ./views/caption
@@ -56,7 +56,7 @@ view Page() {
         <figure class="stage"><bowl_picture.BowlPicture/><caption.Caption/></figure>
         <notebook.Notebook/>
       </main>
-      if stage.examined is some(slot) { <origins.Origins slot={slot}/> }
+      if examined.slot is some(slot) { <origins.Origins slot={slot}/> }
     }
     <dialog.ConfirmDialog/>
     <toasts.ToastList/>

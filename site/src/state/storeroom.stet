@@ -113,8 +113,8 @@ pub fn save(key: Str) -> Bool {
   true
 }
 
-// Reads one bowl's file again. If another tab has changed it, that replaces this tab's bowl, and any
-// change that's waiting is dropped. Returns false if the file couldn't be read.
+// Reads one bowl's file again. If another tab has changed it, that replaces this tab's bowl, and
+// any change that's waiting is dropped. Returns false if the file couldn't be read.
 fn yield_to_file(key: Str) -> Bool {
   match await Storage.get_file(folder + key) {
     :found(file) => yield_to(key, (await Files.read_text(file)) else return false)

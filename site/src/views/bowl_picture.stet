@@ -8,6 +8,7 @@ import ../scene/layout
 import ../scene/sculpture
 import ../scene/streams
 import ../scene/vessel
+import ../state/news
 import ../state/shelf
 import ../state/stage
 
@@ -29,7 +30,7 @@ task raise {
   restart on stage.parts, shelf.colors, stage.act
 
   // A bowl that's being poured has to fill before it can raise anything.
-  delay = if stage.news is :poured(_, _) { streams.pour_seconds } else { 0.0 }
+  delay = if news.current is :poured(_, _) { streams.pour_seconds } else { 0.0 }
   next = Raising {
     strands: whip_up(stage.parts),
     colors: shelf.colors,
@@ -69,7 +70,7 @@ fn advance(seconds: F64) {
 fn paint(pen: CanvasRenderingContext2D, sprites: [OffscreenCanvas], age: F64) {
   pen.clear_rect(0, 0, layout.width, layout.height)
   vessel.paint_bowl(pen, @hue, shelf.vocabulary, shelf.colors, @breeze.time)
-  if age < 0.0 and stage.news is :poured(first_hue, second_hue) {
+  if age < 0.0 and news.current is :poured(first_hue, second_hue) {
     streams.paint_streams(pen, first_hue, second_hue, age + streams.pour_seconds)
   }
 

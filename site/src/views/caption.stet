@@ -3,6 +3,8 @@ import ../rules/drawing { Drawing }
 import ../rules/dreams { Dream }
 import ../rules/sculpting { percent_of }
 import ../rules/tally { shares_of }
+import ../state/examined
+import ../state/news
 import ../state/shelf
 import ../state/stage
 import ../state/storeroom
@@ -70,7 +72,7 @@ view Ingredient(slot: Int, children: view()) {
 }
 
 view News() {
-  match stage.news {
+  match news.current {
     :nothing => {}
     :poured(_, _) => <p class="news">"The two seas have mingled in a third bowl."</p>
     :dreamed(count) => <p class="news">
@@ -88,24 +90,24 @@ view News() {
     </p>
     :rubbed_out(_) => <p class="news">"The drawing that you picked has been rubbed out."</p>
     :sank(shape) => <p class="news">"It has let {shape.name} sink to the deep."</p>
-    :returned(_, forgotten) => {
-      shape = shelf.vocabulary.get(stage.fresh else return) else return
+    :returned(_, growth) => {
+      shape = shelf.vocabulary.get(news.fresh else return) else return
       <p class="news learned">
         "{shape.name} is back from the deep."
-        if forgotten is some(name) { " {name} has sunk in its place." }
+        if growth.forgotten is some(name) { " {name} has sunk in its place." }
       </p>
     }
-    :learned(_, forgotten, lost) => {
-      slot = stage.fresh else return
+    :learned(_, growth) => {
+      slot = news.fresh else return
       shape = shelf.vocabulary.get(slot) else return
       <p class="news learned">
         "It has learned a new shape, {shape.name}."
-        if forgotten is some(name) {
+        if growth.forgotten is some(name) {
           " To make room, it forgot {name}. That has sunk to the deep."
         }
-        if lost is some(name) { " {name}, the oldest there, is lost for good." }
+        if growth.lost is some(name) { " {name}, the oldest there, is lost for good." }
         " "
-        <button class="link" on.click={stage.examine(slot)}>"See where it came from"</button>
+        <button class="link" on.click={examined.open(slot)}>"See where it came from"</button>
       </p>
     }
   }

@@ -4,8 +4,8 @@ import widgets/dialog
 import ../rules/lessons { Lesson, Sunken, figure_taught_by, max_love }
 import ../rules/shapes { innate_count }
 import ../scene/colors { tint_of }
+import ../state/examined
 import ../state/shelf
-import ../state/stage
 import ./fates { BringingBack, Keeping }
 import ./naming { NameField }
 import ./pictures { Glyph, Ink }
@@ -19,7 +19,7 @@ pub view Origins(slot: Int) {
   <dialog.Dialog
     class="origins"
     aria-label="Where {shape.name} came from"
-    on.close={stage.examine(none)}
+    on.close={examined.close()}
   >
     <header>
       <Glyph figure={shape.figure} color={shelf.colors[slot]}/>
@@ -45,7 +45,7 @@ pub view Origins(slot: Int) {
           on.rename={shelf.rename_shape(slot, value)}
         />
       }
-      <button type="button" autofocus on.click={stage.examine(none)}>"Close"</button>
+      <button type="button" autofocus on.click={examined.close()}>"Close"</button>
     </footer>
   </dialog.Dialog>
 }

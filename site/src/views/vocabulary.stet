@@ -4,6 +4,8 @@ import ../rules/bowl { vocabulary_size }
 import ../rules/lessons { lessons_needed, max_love }
 import ../rules/noticing { Notion, unlike_notions }
 import ../rules/shapes { innate_count }
+import ../state/examined
+import ../state/news
 import ../state/shelf
 import ../state/stage
 import ./pictures { Glyph }
@@ -39,12 +41,12 @@ view Place(slot: Int) {
     none
   }
 
-  <li class.fresh={stage.fresh == slot}>
+  <li class.fresh={news.fresh == slot}>
     <button
       class="plain"
       aria-label={shape.name}
       aria-description={mark}
-      on.click={stage.examine(slot)}
+      on.click={examined.open(slot)}
       on.pointerenter={stage.spotlight(slot)}
       on.pointerleave={stage.spotlight(none)}
       on.focus={if is_focus_showing() { stage.spotlight(slot) }}
