@@ -8,6 +8,10 @@ import ./state/desk
 import ./state/examined
 import ./state/shelf
 import ./state/storeroom
+
+// Tasks run in the order of these imports, and a visit has to pick what's raised before it's
+// painted.
+import ./state/visiting
 import ./views/bowl_picture
 import ./views/caption
 import ./views/notebook

@@ -42,7 +42,9 @@ test "the last copy falls when the next is fed" {
 
 test "the last copy falls, and doesn't just vanish, when another bowl is opened" {
   set_time_limit(120s)
-  tab = arrive_at(bowl_of([], memories: [memory_of([[at(100, 500), at(700, 500)]])]))
+
+  // F is an L, so this bowl would copy the L differently, if that were still on show as it opened.
+  tab = arrive_at(bowl_of(letters("F"), memories: [memory_of([[at(100, 500), at(700, 500)]])]))
   tab.click("Your bowl")
   feed_an_l(tab)
   wait(5s)

@@ -5,8 +5,8 @@ import widgets/dialog
 import ../rules/bowl { Refusal, WouldLose }
 import ../rules/lessons { Sunken, max_kept }
 import ../rules/shapes { innate_count }
+import ../state/commands
 import ../state/shelf
-import ../state/stage
 
 pub view Keeping(slot: Int) {
   var refusal: Refusal? = none
@@ -21,7 +21,7 @@ pub view Keeping(slot: Int) {
   fn let_go(may_lose: Sunken?) {
     @refusal = none
     @at_risk = none
-    stage.let_go(may_lose) catch failure {
+    commands.let_go(may_lose) catch failure {
       match failure {
         Refusal(why) => @refusal = why
         WouldLose(warning) => @at_risk = warning.oldest
@@ -74,7 +74,7 @@ pub view BringingBack(shape: Sunken) {
     </p>
   }
   <p class="row">
-    <button type="button" on.click={stage.bring_back(shape) catch why { @refusal = why }}>
+    <button type="button" on.click={commands.bring_back(shape) catch why { @refusal = why }}>
       <Icon name={icons.arrow_up_from_line}/>
       "Bring it back"
     </button>

@@ -4,8 +4,8 @@ import widgets/dialog
 import ../rules/bowl { Bowl, pour }
 import ../rules/shapes { innate_count }
 import ../scene/colors { water_hue }
+import ../state/commands
 import ../state/shelf
-import ../state/stage
 import ./pictures { Glyph, SmallBowl }
 
 pub view Pouring(on.close) {
@@ -25,7 +25,7 @@ pub view Pouring(on.close) {
   fn submit() {
     usual_name = @third?.name else return
     typed = unicode.trim(@name)
-    stage.pour(@first_key, @second_key, if typed.is_empty() { usual_name } else { typed })
+    commands.pour(@first_key, @second_key, if typed.is_empty() { usual_name } else { typed })
     on.close()
   }
 

@@ -4,6 +4,7 @@ import icons { Icon }
 import widgets/dialog
 import ../rules/bowl { Indelible }
 import ../rules/drawing { Drawing }
+import ../state/commands
 import ../state/shelf
 import ../state/stage
 
@@ -28,7 +29,7 @@ pub view RubbingOut() {
 
     drawing = @at_risk else return
     if await agrees_to_rub_out() {
-      stage.rub_out(drawing) catch why { @refusal = why }
+      commands.rub_out(drawing) catch why { @refusal = why }
     }
 
     @at_risk = none

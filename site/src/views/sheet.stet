@@ -3,9 +3,9 @@ import icons { Icon }
 import ../rules/drawing { max_specks, sheet_size }
 import ../rules/stencils { Stencil }
 import ../rules/vector { Vector }
+import ../state/commands
 import ../state/desk
 import ../state/shelf
-import ../state/stage
 import ./pictures { Ink, Lines }
 
 fn point_of(event: PointerEvent) -> Vector {
@@ -26,7 +26,7 @@ fn spot_of(event: PointerEvent) -> Vector { Vector { x: event.client_x, y: event
 fn press_feed(event: PointerEvent) {
   is_second_half = event.click_count > 1 or @feeding_press?.bowl_key == shelf.open_key
   if is_second_half and desk.last_fed is not none { return }
-  stage.feed()
+  commands.feed()
   remember(Press { bowl_key: shelf.open_key, spot: spot_of(event) })
 }
 
