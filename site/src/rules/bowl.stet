@@ -20,6 +20,8 @@ import ./visits { Absence, Visits, max_dreams }
 
 part bowl/feeding, bowl/making_room, bowl/fates, bowl/rubbing, bowl/waking, bowl/pouring
 
+// Each limit is a bare number in some claim, on purpose. A slip in its constant then fails a proof,
+// where a claim that named the constant would slip with it. The other claims can use the name.
 pub const vocabulary_size = 12
 pub const max_memories = 24
 pub const max_sunken = 9
@@ -59,7 +61,7 @@ pub type Bowl {
   }
   // Only a feeding puts a drawing in a bowl, so one that's rubbed out stays out. The other three
   // are private steps, which are handed what they add.
-  claim every method except [feed, remember, learn, sink] {
+  claim every method except [feed, remember, admit, sink] {
     every drawing: Drawing { not holds(self, drawing) or holds(old self, drawing) }
   }
 
@@ -67,10 +69,10 @@ pub Bowl is Json { is_saved = true }
 
 // The drawing is somewhere in the bowl, and so would be in its bottle.
 spec fn holds(bowl: Bowl, drawing: Drawing) -> Bool {
-  is_remembered(drawing, bowl.memories) or has_taught(drawing, bowl)
+  is_remembered(drawing, bowl.memories) or is_in_a_lesson(drawing, bowl)
 }
 
-spec fn has_taught(drawing: Drawing, bowl: Bowl) -> Bool {
+spec fn is_in_a_lesson(drawing: Drawing, bowl: Bowl) -> Bool {
   (any shape in bowl.learned { has_lesson_from(shape.lessons, drawing) })
     or any shape in bowl.deep { has_lesson_from(shape.lessons, drawing) }
 }

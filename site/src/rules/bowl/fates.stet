@@ -143,7 +143,10 @@ pub fn Bowl.bring_back(edit self, depth: Int) -> Growth {
   }
 
   sunken = @deep.remove(depth)
-  growth = @learn(Learned { name: sunken.name, lessons: sunken.lessons, love: first_love })
+  growth = @admit(Learned { name: sunken.name, lessons: sunken.lessons, love: first_love })
+
+  // Its name may have been taken while it was away, and naming it afresh then adds a number. That
+  // comes last, since a shape that has just sunk for it no longer holds a name.
   @rename_shape(growth.slot, sunken.name)
   growth
 }

@@ -98,13 +98,16 @@ pub fn Bowl.feed(edit self, drawing: Drawing, now: Moment) -> Growth? {
   @admire(drawing)
   newest = Memory { drawing, fed_at: now, bowl_name: @name }
   @remember(newest)
+
+  // These are the same as `@notions()`, since noticing looks at outlines and never at love. But
+  // that isn't proved, so this uses the vocabulary that the claims name, from before love moved.
   notion = try notions_in(newest, @memories[1..], vocabulary).first_where(each => each.is_ripe())
   prove is_traceable(notion.lessons, fed, @memories[1..])
   prove is_traceable(notion.lessons, fed, old @memories)
   name = coin_name(drawing, names_in(@learned))
 
   // allow(slow-guard): it compares three drawings, once for each shape that's learned.
-  @learn(Learned { name, lessons: notion.lessons, love: first_love })
+  @admit(Learned { name, lessons: notion.lessons, love: first_love })
 }
 
 fn Bowl.admire(edit self, drawing: Drawing) {

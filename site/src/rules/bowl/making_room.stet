@@ -5,9 +5,9 @@ part of bowl
 // any that this pushed out of the deep.
 pub data Growth { slot: Int, forgotten: Text?, lost: Text? = none }
 
-// In a full vocabulary, the new shape takes the place of the next to go, which sinks. The dreams of
-// that one fade.
-fn Bowl.learn(edit self, shape: Learned) -> Growth {
+// Gives a place to a shape that's been learned or brought back. In a full vocabulary it takes that
+// of the next to go, which sinks. The dreams of that one fade.
+fn Bowl.admit(edit self, shape: Learned) -> Growth {
   require not shape.is_kept
 
   slot = @next_to_go() else {

@@ -5,7 +5,7 @@ part of bowl
 pub type Indelible = has_gone | has_taught(known: List<Text>, sunken: List<Text>)
 
 pub fn Bowl.rub_out(edit self, drawing: Drawing) {
-  claim fails == (has_taught(drawing, old self) or not is_remembered(drawing, old @memories))
+  claim fails == (is_in_a_lesson(drawing, old self) or not is_remembered(drawing, old @memories))
   claim if fails { identical(self, old self) }
 
   // It's nowhere in the bowl, and no other drawing is lost.
