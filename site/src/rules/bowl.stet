@@ -91,6 +91,9 @@ pub fn Bowl.vocabulary(self) -> List<Shape> {
   innate_shapes() + @learned.map(each => each.shape())
 }
 
+// The shape in this place of the vocabulary, unless that's innate or vacant.
+pub fn Bowl.learned_at(self, slot: Int) -> read Learned? { @learned.get(slot - innate_count) }
+
 pub fn Bowl.remembers(self, drawing: Drawing) -> Bool {
   @memories.any(memory => memory.drawing == drawing)
 }

@@ -1,6 +1,5 @@
 // A way to hold on to one of the open bowl's shapes, wherever it moves.
 import ../rules/lessons { Lesson }
-import ../rules/shapes { innate_count }
 import ./shelf
 
 // A shape, by its color and what taught it, since another tab may move it to another place, or give
@@ -8,10 +7,7 @@ import ./shelf
 pub data Tenant { color: Int, lessons: List<Lesson> }
 
 pub fn tenant_of(slot: Int) -> Tenant {
-  Tenant {
-    color: shelf.colors[slot],
-    lessons: shelf.bowl.learned.get(slot - innate_count)?.lessons else [],
-  }
+  Tenant { color: shelf.colors[slot], lessons: shelf.bowl.learned_at(slot)?.lessons else [] }
 }
 
 // Where the shape is now, unless it has left the vocabulary.

@@ -1,17 +1,16 @@
 // The say that a player has in what the sea forgets.
-import browser
 import icons { Icon }
 import widgets/dialog
 import ../rules/bowl { Refusal, WouldLose }
 import ../rules/lessons { Sunken, max_kept }
-import ../rules/shapes { innate_count }
 import ../state/commands
 import ../state/shelf
+import ./refusals { Refused }
 
 pub view Keeping(slot: Int) {
   var refusal: Refusal? = none
   var at_risk: Sunken? = none
-  live is_kept = shelf.bowl.learned.get(slot - innate_count)?.is_kept == true
+  live is_kept = shelf.bowl.learned_at(slot)?.is_kept == true
 
   fn set_kept(is_wanted: Bool) {
     @refusal = none
@@ -53,7 +52,7 @@ pub view Keeping(slot: Int) {
       <Icon name={icons.arrow_down_to_line}/>"Let it go"
     </button>
   </p>
-  if @refusal is some(why) { <Refused why={why}/> }
+  if @refusal is some(why) { <Refused><Reason why={why}/></Refused> }
 }
 
 fn agrees_to_lose(oldest: Sunken) -> Bool {
@@ -79,18 +78,15 @@ pub view BringingBack(shape: Sunken) {
       "Bring it back"
     </button>
   </p>
-  if @refusal is some(why) { <Refused why={why}/> }
+  if @refusal is some(why) { <Refused><Reason why={why}/></Refused> }
 }
 
-// On a phone the dialog scrolls, and this may be past its edge.
-view Refused(why: Refusal) {
-  <p class="alert warning" role="alert" on.mount={element.scroll_into_view(block: :nearest)}>
-    match why {
-      :keeps_enough => "A bowl can keep only {max_kept} shapes safe. Stop keeping another one first."
-      :is_kept => "It can't be let go while it's kept safe."
-      :knows_one_like_it(name) => {
-        "It can't come back while the sea knows “{name}”, which looks like it."
-      }
+view Reason(why: Refusal) {
+  match why {
+    :keeps_enough => "A bowl can keep only {max_kept} shapes safe. Stop keeping another one first."
+    :is_kept => "It can't be let go while it's kept safe."
+    :knows_one_like_it(name) => {
+      "It can't come back while the sea knows “{name}”, which looks like it."
     }
-  </p>
+  }
 }

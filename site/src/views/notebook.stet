@@ -9,7 +9,7 @@ import ../rules/sculpting { figure_at }
 import ../state/shelf
 import ../state/stage
 import ./deep { Deep }
-import ./pictures { Ink, Tinted }
+import ./pictures { Strokes, Tinted }
 import ./rubbing { RubbingOut }
 import ./vocabulary { Vocabulary }
 
@@ -69,7 +69,7 @@ view Remembered(memory: Memory, number: Int) {
       on.click={stage.show(:copy_of(memory.drawing))}
     >
       <svg viewBox="0 0 1000 1000" aria-hidden="true">
-        for i, stroke in memory.drawing.strokes key i { <Ink specks={stroke}/> }
+        <Strokes strokes={memory.drawing.strokes}/>
       </svg>
     </button>
   </li>

@@ -1,6 +1,7 @@
 // Where a shape came from: the drawings that taught it, with the piece that it took from each.
 import locale
 import widgets/dialog
+import ../rules/figure { Figure }
 import ../rules/lessons { Lesson, Sunken, figure_taught_by, max_love }
 import ../rules/shapes { innate_count }
 import ../scene/colors { tint_of }
@@ -8,7 +9,7 @@ import ../state/examined
 import ../state/shelf
 import ./fates { BringingBack, Keeping }
 import ./naming { NameField }
-import ./pictures { Glyph, Ink }
+import ./pictures { Glyph, Ink, Strokes }
 
 // A sunken shape has no color of its own, so its pieces are marked in this one.
 const deep_hue = 200
@@ -16,28 +17,22 @@ const deep_hue = 200
 pub view Origins(slot: Int) {
   shape = shelf.vocabulary.get(slot) else return
 
-  <dialog.Dialog
-    class="origins"
-    aria-label="Where {shape.name} came from"
+  <Frame
+    name={shape.name}
+    figure={shape.figure}
+    color={shelf.colors[slot]}
     on.close={examined.close()}
   >
-    <header>
-      <Glyph figure={shape.figure} color={shelf.colors[slot]}/>
-      <h2>{shape.name}</h2>
-    </header>
-    if slot < innate_count {
-      <p>"Every sea is born knowing this shape, and never forgets it. No drawing taught it."</p>
-    } else {
-      <Teachers
-        lessons={shelf.bowl.learned[slot - innate_count].lessons}
-        hue={tint_of(shelf.colors[slot]).hue}
-      />
+    if shelf.bowl.learned_at(slot) is some(learned) {
+      <Teachers lessons={learned.lessons} hue={tint_of(shelf.colors[slot]).hue}/>
       <p class="aside">
         "The sea's love for it is {shape.love * 100 / max_love} out of 100. That grows as the shape explains drawings, and fades when it doesn't."
       </p>
       <Keeping slot={slot}/>
+    } else {
+      <p>"Every sea is born knowing this shape, and never forgets it. No drawing taught it."</p>
     }
-    <footer>
+    view field() {
       if slot >= innate_count {
         <NameField
           label="Your name for it"
@@ -45,21 +40,37 @@ pub view Origins(slot: Int) {
           on.rename={shelf.rename_shape(slot, value)}
         />
       }
-      <button type="button" autofocus on.click={examined.close()}>"Close"</button>
-    </footer>
-  </dialog.Dialog>
+    }
+  </Frame>
 }
 
 pub view SunkenOrigins(shape: Sunken, on.close) {
-  <dialog.Dialog class="origins" aria-label="Where {shape.name} came from" on.close={on.close()}>
-    <header>
-      <Glyph figure={figure_taught_by(shape.lessons)}/>
-      <h2>{shape.name}</h2>
-    </header>
+  <Frame name={shape.name} figure={figure_taught_by(shape.lessons)} on.close={on.close()}>
     <Teachers lessons={shape.lessons} hue={deep_hue}/>
     <p class="aside">"It lies in the deep, and plays no part in copies or dreams."</p>
     <BringingBack shape={shape}/>
-    <footer><button type="button" autofocus on.click={on.close()}>"Close"</button></footer>
+  </Frame>
+}
+
+// A shape's dialog. Any field goes beside the button that closes it.
+view Frame(
+  name: Str,
+  figure: Figure,
+  color: Int? = none,
+  on.close,
+  children: view(),
+  field: view(),
+) {
+  <dialog.Dialog class="origins" aria-label="Where {name} came from" on.close={on.close()}>
+    <header>
+      <Glyph figure={figure} color={color}/>
+      <h2>{name}</h2>
+    </header>
+    children()
+    <footer>
+      field()
+      <button type="button" autofocus on.click={on.close()}>"Close"</button>
+    </footer>
   </dialog.Dialog>
 }
 
@@ -80,9 +91,7 @@ view Teacher(lesson: Lesson, hue: Int) {
           <Ink specks={stretch.specks(memory.drawing)}/>
         }
       </g>
-      <g class="whole">
-        for i, stroke in memory.drawing.strokes key i { <Ink specks={stroke}/> }
-      </g>
+      <g class="whole"><Strokes strokes={memory.drawing.strokes}/></g>
     </svg>
     <span class="fed-to">"Fed to “{memory.bowl_name}”"</span>
     <small>{locale.date_time(memory.fed_at)}</small>

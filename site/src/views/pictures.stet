@@ -1,5 +1,5 @@
 // Small line pictures, in SVG.
-import ../rules/drawing { Speck }
+import ../rules/drawing { Speck, Stroke }
 import ../rules/figure { Figure }
 import ../rules/vector { Vector }
 import ../scene/colors { tint_of }
@@ -12,6 +12,10 @@ pub view Lines(paths: [List<Vector>]) {
 
 pub view Ink(specks: [Speck], ...polyline) {
   <polyline points={specks.map(speck => "{speck.x},{speck.y}").join(" ")} .../>
+}
+
+pub view Strokes(strokes: [Stroke]) {
+  for i, stroke in strokes key i { <Ink specks={stroke}/> }
 }
 
 // A figure in one of a bowl's twelve colors.

@@ -1,1 +1,1 @@
-.rub, .alert { margin-top: 0.9rem; }
+.rub, .refusal { margin-top: 0.9rem; }

@@ -1,5 +1,4 @@
 // Rubs out the drawing that's picked, which is the one whose copy is on show.
-import browser
 import icons { Icon }
 import widgets/dialog
 import ../rules/bowl { Indelible }
@@ -7,6 +6,7 @@ import ../rules/drawing { Drawing }
 import ../state/commands
 import ../state/shelf
 import ../state/stage
+import ./refusals { Refused }
 
 pub view RubbingOut() {
   var refusal: Indelible? = none
@@ -51,7 +51,7 @@ pub view RubbingOut() {
       "Rub it out"
     </button>
   }
-  if @refusal is some(why) { <Refused why={why}/> }
+  if @refusal is some(why) { <Refused class="refusal"><Reason why={why}/></Refused> }
 }
 
 fn agrees_to_rub_out() -> Bool {
@@ -63,15 +63,13 @@ fn agrees_to_rub_out() -> Bool {
   )
 }
 
-view Refused(why: Indelible) {
-  <p class="alert warning" role="alert" on.mount={element.scroll_into_view(block: :nearest)}>
-    match why {
-      :has_gone => "That drawing had already gone, so nothing was rubbed out."
-      :has_taught(known, sunken) => {
-        shapes = known.map(name => "“{name}”") + sunken.map(name => "“{name}” (in the deep)")
-        "It can't be rubbed out, since a shape keeps the drawings that taught it. This one taught {shapes.join(", ")}."
-        " To be rid of it, pour this bowl with a new one while all that it taught is in the deep, and rub it out of the third."
-      }
+view Reason(why: Indelible) {
+  match why {
+    :has_gone => "That drawing had already gone, so nothing was rubbed out."
+    :has_taught(known, sunken) => {
+      shapes = known.map(name => "“{name}”") + sunken.map(name => "“{name}” (in the deep)")
+      "It can't be rubbed out, since a shape keeps the drawings that taught it. This one taught {shapes.join(", ")}."
+      " To be rid of it, pour this bowl with a new one while all that it taught is in the deep, and rub it out of the third."
     }
-  </p>
+  }
 }

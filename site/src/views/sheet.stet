@@ -6,7 +6,7 @@ import ../rules/vector { Vector }
 import ../state/commands
 import ../state/desk
 import ../state/shelf
-import ./pictures { Ink, Lines }
+import ./pictures { Ink, Lines, Strokes }
 
 fn point_of(event: PointerEvent) -> Vector {
   Vector { x: event.x / event.width, y: event.y / event.height } * F64(sheet_size)
@@ -101,12 +101,8 @@ view Sheet() {
       on.pointerup={desk.release(event.id)}
       on.pointercancel={desk.release(event.id)}
     >
-      if desk.last_fed is some(fed) {
-        <g class="fed">
-          for i, stroke in fed.strokes key i { <Ink specks={stroke}/> }
-        </g>
-      }
-      for i, stroke in desk.sketch.strokes key i { <Ink specks={stroke}/> }
+      if desk.last_fed is some(fed) { <g class="fed"><Strokes strokes={fed.strokes}/></g> }
+      <Strokes strokes={desk.sketch.strokes}/>
       if desk.sketch.wet is [first, ..] { <Ink specks={[first].list() + desk.sketch.wet}/> }
     </svg>
     if desk.is_empty {

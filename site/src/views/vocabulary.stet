@@ -32,7 +32,7 @@ fn is_focus_showing() -> Bool { document.query_selector(":focus-visible") is not
 
 view Place(slot: Int) {
   shape = shelf.vocabulary.get(slot) else return
-  is_kept = shelf.bowl.learned.get(slot - innate_count)?.is_kept == true
+  is_kept = shelf.bowl.learned_at(slot)?.is_kept == true
   mark: Str? = if is_kept {
     "kept"
   } else if shelf.bowl.next_to_go() == slot {
