@@ -5,6 +5,7 @@ import ../rules/bowl { Refusal, WouldLose }
 import ../rules/lessons { Sunken, max_kept }
 import ../state/commands
 import ../state/shelf
+import ./double_press
 import ./refusals { Refused }
 
 pub view Keeping(slot: Int) {
@@ -12,9 +13,10 @@ pub view Keeping(slot: Int) {
   var at_risk: Sunken? = none
   live is_kept = shelf.bowl.learned_at(slot)?.is_kept == true
 
-  fn set_kept(is_wanted: Bool) {
+  fn toggle_kept(event: PointerEvent) {
+    if double_press.is_second_click(event) { return }
     @refusal = none
-    shelf.set_kept(slot, is_wanted) catch why { @refusal = why }
+    shelf.set_kept(slot, not @is_kept) catch why { @refusal = why }
   }
 
   fn let_go(may_lose: Sunken?) {
@@ -43,8 +45,7 @@ pub view Keeping(slot: Int) {
     <p class="aside">"It's next to go, when the sea needs room for another shape."</p>
   }
   <p class="row">
-    // The second half of a double click would undo the first.
-    <button type="button" on.click={if event.click_count <= 1 { set_kept(not @is_kept) }}>
+    <button type="button" on.click={toggle_kept(event)}>
       <Icon name={icons.anchor}/>
       if @is_kept { "Stop keeping it" } else { "Keep it safe" }
     </button>

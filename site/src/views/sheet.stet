@@ -5,46 +5,23 @@ import ../rules/stencils { Stencil }
 import ../rules/vector { Vector }
 import ../state/commands
 import ../state/desk
-import ../state/shelf
+import ./double_press
 import ./pictures { Ink, Lines, Strokes }
 
 fn point_of(event: PointerEvent) -> Vector {
   Vector { x: event.x / event.width, y: event.y / event.height } * F64(sheet_size)
 }
 
-// The two halves of a double click or tap are this close, in time and in pixels.
-const double_press_time = 500ms
-const double_press_reach = 40.0
-
-data Press { bowl_key: Text, spot: Vector }
-
-// The press that has just fed the sea, for as long as another could be its second half.
-var feeding_press: Press? = none
-
-fn spot_of(event: PointerEvent) -> Vector { Vector { x: event.client_x, y: event.client_y } }
-
 fn press_feed(event: PointerEvent) {
-  is_second_half = event.click_count > 1 or @feeding_press?.bowl_key == shelf.open_key
-  if is_second_half and desk.last_fed is not none { return }
+  if double_press.repeats_feeding(event) { return }
   commands.feed()
-  remember(Press { bowl_key: shelf.open_key, spot: spot_of(event) })
+  double_press.note_feeding(event)
 }
 
-// The time starts once the copy is made, since a second press has to wait for that.
-action remember(press: Press) {
-  restart if running
-
-  @feeding_press = press
-  await next_draw()
-  await sleep(double_press_time)
-  @feeding_press = none
-}
-
-// A feeding may scroll the sheet under the finger, where a second tap would start a new drawing.
 fn press_sheet(event: PointerEvent) {
-  is_second_half =
-    @feeding_press is some(press) and press.spot.distance_to(spot_of(event)) < double_press_reach
-  if event.button == 0 and not is_second_half { desk.press(event.id, point_of(event)) }
+  if event.button == 0 and not double_press.is_where_it_fed(event) {
+    desk.press(event.id, point_of(event))
+  }
 }
 
 pub view Desk() {
