@@ -1,6 +1,7 @@
-import test_tabs { css, open_blank_tab }
+// The whole page at random. Each subject's own tests are in a file beside this one.
+import test_tabs
 import ./rules/letters { bowl_of, letters }
-import ./visitor { arrive, arrive_at, feed_tracings, headline, pick_from_menu }
+import ./visitor { arrive, arrive_at }
 
 with test_tabs
 
@@ -18,21 +19,4 @@ test "nor does it in a full bowl with a full deep" {
   tab.reload()
   tab.click("The deep")
   tab.run_random_steps(20)
-}
-
-test "the page fits a phone, and a feeding brings the bowl into sight" {
-  tab = arrive()
-  tab.resize(360, 640)
-  for _ in 0..3 { pick_from_menu(tab, "Fill a new bowl") }
-  feed_tracings(tab, "cat", 1)
-  expect not tab.overflows_horizontally(css("html"))
-  expect -1.0 <= tab.bounding_box(css("#bowl")).y < 380.0
-}
-
-test "a first visit works even if nothing can be saved" {
-  tab = open_blank_tab()
-  tab.set_storage_full(true)
-  tab.visit("/")
-  feed_tracings(tab, "fish", 1)
-  expect headline(tab).starts_with("A copy in")
 }

@@ -82,13 +82,6 @@ test "a bottle may have 4,000,000 bytes, but no more" {
   expect open_bowl(tab) == "Raised on teapots 2"
 }
 
-test "a saved bowl that can't be read is reported, and the others still open" {
-  tab = arrive()
-  tab.store_file("bowls/broken", `{"name":`.bytes)
-  tab.reload()
-  expect tab.has_text(role(:alert), "1 saved bowl couldn't be read") and bowls(tab).size == 2
-}
-
 test "marks and the deep travel in a bottle, which is refused if it has too many of either" {
   set_time_limit(120s)
   (first, second) = two_full_parents()

@@ -1,7 +1,10 @@
+import json
 import test_tabs { BrowserTab, css, wait }
 import ./rules/bowl { Bowl }
+import ./rules/letters { bowl_of, letters }
 import ./visitor {
-  arrive, choose_for, feed_tracings, headline, leave_for, marks, news, save_elsewhere,
+  arrive, arrive_at, bottle_open_bowl, choose_for, feed_tracings, headline, leave_for, marks, news,
+  save_elsewhere,
 }
 
 with test_tabs
@@ -158,4 +161,26 @@ test "a bowl that's opened shows its new dream, though another bowl's copy was o
   tab.click("Sleeper")
   expect headline(tab).starts_with("It dreamed of a")
   expect news(tab) == "While it was left alone, it had 2 dreams."
+}
+
+// However briefly a look held an old copy, writing that could undo another tab's save.
+test "looking at a bowl never writes it, and its dreams are kept all the same" {
+  set_time_limit(120s)
+  bowl = bowl_of(letters("A B"), visited_at: Clock.now())
+  tab = arrive_at(bowl)
+  tab.set_reduced_motion(true)
+  leave_for(tab, 25m)
+  expect news(tab) == "While it was left alone, it had 2 dreams."
+  dreams = json.decode<Bowl>(bottle_open_bowl(tab)).dreams
+  for name in ["Your bowl", "Letters"] { tab.click(name) }
+  tab.reload()
+  expect json.decode<Bowl>(bottle_open_bowl(tab)).dreams == dreams and dreams.size == 2
+  expect tab.stored_file("bowls/shared")?.text() == json.encode(bowl)
+}
+
+test "a bowl whose last visit is dated in the future dreams from when it's opened" {
+  set_time_limit(120s)
+  tab = arrive_at(bowl_of([], visited_at: Clock.now() + 1000h))
+  leave_for(tab, 11m, pause: 0s)
+  expect news(tab) == "While it was left alone, it had 1 dream."
 }

@@ -75,25 +75,6 @@ test "after a reload, the sea raises its last copy again" {
   expect tab.texts(css(".ingredients li")) == before and before.size >= 3
 }
 
-test "a double click feeds a cat once, and it can be fed again two seconds later" {
-  tab = arrive()
-  tab.click("Trace a cat")
-  tab.double_click("Feed the sea")
-  expect headline(tab).starts_with("A copy in") and news(tab) == ""
-  wait(2s)
-  tab.click("Feed it again")
-  expect news(tab).starts_with("It has met this very drawing before")
-}
-
-test "a double click on the third snail teaches one shape, which the news names" {
-  tab = arrive()
-  feed_tracings(tab, "snail", 2)
-  tab.click("Trace a snail")
-  tab.double_click("Feed the sea")
-  expect names(tab).size == 4
-  expect news(tab).starts_with("It has learned a new shape, {names(tab)[3]}.")
-}
-
 test "a tiny triangle gets no copy, but is remembered" {
   tab = arrive()
   feed_stroke(tab, [(500, 500), (540, 500), (520, 465), (500, 500)])

@@ -1,6 +1,10 @@
-// How the sheet fits the screen.
+// How the page fits a phone, and screens of other shapes.
 import test_tabs { BrowserTab, css }
-import ./visitor { arrive, sheet }
+import ./rules/lessons { Learned }
+import ./rules/letters { bowl_of, letters }
+import ./visitor {
+  arrive, arrive_at, feed_tracings, marks, news, pick_from_menu, rename_bowl, sheet,
+}
 
 with test_tabs
 
@@ -43,4 +47,59 @@ test "the sheet and its buttons fit every other screen too" {
       if width >= 400 or height >= 480 { expect_sheet_fits(tab, width, height) }
     }
   }
+}
+
+test "the page fits a phone, and a feeding brings the bowl into sight" {
+  tab = arrive()
+  tab.resize(360, 640)
+  for _ in 0..3 { pick_from_menu(tab, "Fill a new bowl") }
+  feed_tracings(tab, "cat", 1)
+  expect not tab.overflows_horizontally(css("html"))
+  expect -1.0 <= tab.bounding_box(css("#bowl")).y < 380.0
+}
+
+fn fits(tab: BrowserTab) -> Bool { not tab.overflows_horizontally(css("html, dialog")) }
+
+test "a phone has room for the widest name, wherever a bowl's or a shape's is shown" {
+  set_time_limit(120s)
+  widest = "W".repeat(40)
+  tab = arrive()
+  tab.resize(360, 640)
+  rename_bowl(tab, widest)
+  feed_tracings(tab, "snail", 3)
+  tab.click("See where it came from")
+  tab.type("Your name for it", widest)
+  tab.press("enter")
+  expect fits(tab)
+  tab.click("Close")
+  expect fits(tab)
+  tab.click("Pour two together")
+  tab.type("Name the third bowl", widest)
+  expect fits(tab)
+  tab.click("Pour")
+  expect fits(tab)
+  pick_from_menu(tab, "Empty this bowl")
+  expect fits(tab)
+}
+
+test "a phone has room for the marks, the deep and their dialogs, with the widest names" {
+  set_time_limit(120s)
+  wide = letters("A B C D E F G H I R S T U V W X Y Z")
+    .map(shape => { Learned { ..shape, name: shape.name + "W".repeat(39) } })
+
+  tab = arrive_at(bowl_of(wide[..9], deep: wide[9..]))
+  tab.resize(360, 640)
+  tab.click(wide[0].name)
+  tab.click("Let it go")
+  expect fits(tab)
+  tab.click("Cancel")
+  tab.click("Keep it safe")
+  expect fits(tab)
+  tab.click("Close")
+  expect marks(tab).size == 2 and fits(tab)
+  tab.click("The deep")
+  tab.click(wide[17].name)
+  expect fits(tab)
+  tab.click("Bring it back")
+  expect news(tab).ends_with("has sunk in its place.") and fits(tab)
 }

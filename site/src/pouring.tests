@@ -1,10 +1,10 @@
 import json
-import test_tabs { BrowserTab, css, wait }
+import test_tabs { css, wait }
 import ./rules/letters { two_full_parents }
 import ./rules/samples { box, fed_on, three_times }
 import ./visitor {
-  arrive, arrive_at, bowls, drawings, empty, feed_tracings, marks, names, news, open_bowl,
-  pick_from_menu, rename_bowl, rub_out, sunken,
+  arrive, arrive_at, bowls, drawings, empty, feed_tracings, marks, named_in, names, news, open_bowl,
+  rub_out, sunken,
 }
 
 with test_tabs
@@ -88,69 +88,6 @@ test "bowls that aren't given names get different ones" {
   }
 
   expect bowls(tab)[2..] == ["Mixed waters", "Mixed waters 2"]
-}
-
-test "a bowl that another tab has emptied can't be poured" {
-  set_time_limit(120s)
-  (first, second) = (arrive(), arrive())
-  first.click("Pour two together")
-  empty(second, "Raised on teapots")
-  expect first.is_disabled("Pour")
-}
-
-// The words that a select is showing.
-fn named_in(tab: BrowserTab, select: Str) -> Text {
-  tab.texts(css("[aria-label='{select}'] option[value='{tab.value(select)}']")).join("")
-}
-
-test "when a chosen bowl is emptied, no other takes its place until one is picked" {
-  set_time_limit(120s)
-  (first, second) = (arrive(), arrive())
-  for _ in 0..2 {
-    wait(1s)
-    pick_from_menu(second, "Fill a new bowl")
-  }
-
-  select = each("First bowl", "Second bowl")
-  first.click("Pour two together")
-  first.type("Second bowl", "Raised on teapots")
-  first.type(select, "New bowl")
-  empty(second, "New bowl")
-  expect named_in(first, select) == "Choose a bowl" and first.is_disabled("Pour")
-  first.press_in("Name the third bowl", "enter")
-  expect bowls(second) == ["Raised on teapots", "Your bowl", "New bowl 2"]
-
-  first.type(select, "New bowl 2")
-  expect first.count(css("option")) == 6
-  first.click("Pour")
-  parents = if select == "First bowl" {
-    "“New bowl 2” and “Raised on teapots”"
-  } else {
-    "“Your bowl” and “New bowl 2”"
-  }
-
-  expect first.is_visible("Poured from {parents}.")
-}
-
-test "the bowls that are named are the ones poured, though another tab changes the shelf" {
-  set_time_limit(120s)
-  (first, second) = (arrive(), arrive())
-  wait(1s)
-  pick_from_menu(second, "Fill a new bowl")
-  feed_tracings(second, "snail", 3)
-  first.click("Pour two together")
-  first.type("Second bowl", "New bowl")
-
-  // The chosen bowl learns another shape and gets a new name, and the one before it goes.
-  feed_tracings(second, "snail", 1)
-  rename_bowl(second, "Snails")
-  snails = names(second)
-  empty(second, "Raised on teapots")
-
-  expect named_in(first, "First bowl") == "Your bowl" and named_in(first, "Second bowl") == "Snails"
-  first.click("Pour")
-  expect first.is_visible("Poured from “Your bowl” and “Snails”.")
-  expect names(first).sorted() == snails.sorted() and snails.size == 5
 }
 
 test "with only one bowl, there's nothing to pour it with" {

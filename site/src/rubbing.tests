@@ -1,12 +1,10 @@
 import test_tabs { BrowserTab, css, role, wait }
 import ./visitor {
   arrive, ask_to_rub_out, choose_for, drawings, feed_tracings, headline, love_for, names, news,
-  rename_bowl, rub_out, sightings,
+  rub_out, rubbed_out, sightings,
 }
 
 with test_tabs
-
-const rubbed_out = "The drawing that you picked has been rubbed out."
 
 fn picked(tab: BrowserTab) -> Text? {
   tab.attribute(css(".drawings [aria-pressed=true]"), "aria-label")
@@ -109,27 +107,6 @@ test "the sea has the dreams that it was owed before a drawing was rubbed out" {
   rub_out(tab, 1)
   tab.reload()
   expect news(tab) == "While it was left alone, it had 1 dream."
-}
-
-test "the news doesn't say that a drawing is rubbed out while it's still in the saved bowl" {
-  set_time_limit(120s)
-  tab = arrive()
-  wait(1s)
-  feed_tracings(tab, "cat", 2)
-  tab.set_storage_full(true)
-  rub_out(tab, 1)
-  expect news(tab) == "That couldn't be saved, so the drawing may be back after a reload."
-
-  // Any later save takes the change along.
-  tab.set_storage_full(false)
-  is_saved_later = each(true, false)
-  if is_saved_later {
-    rename_bowl(tab, "Puddle")
-    expect news(tab) == rubbed_out
-  }
-
-  tab.reload()
-  expect drawings(tab).size == if is_saved_later { 1 } else { 2 }
 }
 
 test "the keyboard can rub a drawing out, and is then still in the notes" {

@@ -1,8 +1,8 @@
 // What the page tests' visitor does.
 import json
 import test_tabs { BrowserTab, css, open_tab, wait }
-import ./rules/letters { stroke_of }
 import ./rules/bowl { Bowl }
+import ./rules/letters { stroke_of }
 import ./rules/vector { Vector }
 
 pub fn arrive() -> BrowserTab {
@@ -121,6 +121,8 @@ pub fn drawings(tab: BrowserTab) -> List<Text> {
   })
 }
 
+pub const rubbed_out = "The drawing that you picked has been rubbed out."
+
 pub fn ask_to_rub_out(tab: BrowserTab, number: Int) {
   tab.click("Drawings")
   tab.click("Copy drawing {number} again")
@@ -154,4 +156,9 @@ pub fn bottle_open_bowl(tab: BrowserTab) -> Text {
   tab.click("Bottle this bowl")
   tab.click("Close")
   (tab.downloads().last() else panic("nothing was bottled")).text()
+}
+
+// The words that a select is showing.
+pub fn named_in(tab: BrowserTab, select: Str) -> Text {
+  tab.texts(css("[aria-label='{select}'] option[value='{tab.value(select)}']")).join("")
 }

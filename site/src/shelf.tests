@@ -1,4 +1,5 @@
-import test_tabs { css, wait }
+// Filling, opening and emptying bowls, and what's on the shelf after a reload.
+import test_tabs { css, role, wait }
 import ./visitor {
   arrive, bowls, empty, feed_tracings, headline, names, open_bowl, pick_from_menu, rename_bowl,
 }
@@ -52,27 +53,11 @@ test "emptying a bowl asks first, and the last bowl can't be emptied" {
   expect tab.is_disabled("Empty this bowl")
 }
 
-test "two tabs feed one sea" {
-  (first, second) = (arrive(), arrive())
-  feed_tracings(first, "snail", 1)
-  feed_tracings(second, "snail", 1)
-  feed_tracings(first, "snail", 1)
-  expect bowls(second).size == 2 and names(first).size == 4 and names(second) == names(first)
-}
-
-test "a tab moves on when another empties the bowl whose shape it's examining" {
-  (first, second) = (arrive(), arrive())
-  first.click("Raised on teapots")
-  first.click(names(first)[3])
-  empty(second, "Raised on teapots")
-  expect open_bowl(first) == "Your bowl" and first.count(css("dialog")) == 0
-}
-
-test "with storage full, the sea still copies, and the page says that it couldn't save" {
+test "a saved bowl that can't be read is reported, and the others still open" {
   tab = arrive()
-  tab.set_storage_full(true)
-  feed_tracings(tab, "fish", 1)
-  expect headline(tab).starts_with("A copy in") and tab.screen().contains("save")
+  tab.store_file("bowls/broken", `{"name":`.bytes)
+  tab.reload()
+  expect tab.has_text(role(:alert), "1 saved bowl couldn't be read") and bowls(tab).size == 2
 }
 
 test "damaged bowls are counted and left as they are, while the good ones are fed and saved" {

@@ -1,15 +1,32 @@
-// What a tab shows when another changes the same bowl.
+// What a tab shows and does when another changes the same bowl, or the shelf.
 import json
 import test_tabs { css, role, wait }
 import ./rules/bowl { Bowl }
 import ./rules/letters { bowl_of, bring_back, keep, let_go, letters, slot_of }
 import ./rules/samples { at, drawing_of, fed_on, hook, noon, raised_on, three_times, traced }
 import ./visitor {
-  arrive, arrive_at, ask_to_rub_out, choose_for, drawings, feed_stroke, feed_tracings, marks, names,
-  news, open_bowl, rub_out, save_elsewhere, sunken,
+  arrive, arrive_at, ask_to_rub_out, bowls, choose_for, drawings, empty, feed_stroke, feed_tracings,
+  marks, named_in, names, news, open_bowl, pick_from_menu, rename_bowl, rub_out, save_elsewhere,
+  sunken,
 }
 
 with test_tabs
+
+test "two tabs feed one sea" {
+  (first, second) = (arrive(), arrive())
+  feed_tracings(first, "snail", 1)
+  feed_tracings(second, "snail", 1)
+  feed_tracings(first, "snail", 1)
+  expect bowls(second).size == 2 and names(first).size == 4 and names(second) == names(first)
+}
+
+test "a tab moves on when another empties the bowl whose shape it's examining" {
+  (first, second) = (arrive(), arrive())
+  first.click("Raised on teapots")
+  first.click(names(first)[3])
+  empty(second, "Raised on teapots")
+  expect open_bowl(first) == "Your bowl" and first.count(css("dialog")) == 0
+}
 
 test "a name that's typed for a shape never goes to the one that takes its place" {
   set_time_limit(120s)
@@ -208,4 +225,62 @@ test "another tab's copy stays on show when a different drawing is rubbed out" {
   feed_tracings(first, "cat", 2)
   rub_out(first, 1)
   expect second.texts(css(".ingredients li")) == ["Reed ×1 100%"]
+}
+
+test "a bowl that another tab has emptied can't be poured" {
+  set_time_limit(120s)
+  (first, second) = (arrive(), arrive())
+  first.click("Pour two together")
+  empty(second, "Raised on teapots")
+  expect first.is_disabled("Pour")
+}
+
+test "when a chosen bowl is emptied, no other takes its place until one is picked" {
+  set_time_limit(120s)
+  (first, second) = (arrive(), arrive())
+  for _ in 0..2 {
+    wait(1s)
+    pick_from_menu(second, "Fill a new bowl")
+  }
+
+  select = each("First bowl", "Second bowl")
+  first.click("Pour two together")
+  first.type("Second bowl", "Raised on teapots")
+  first.type(select, "New bowl")
+  empty(second, "New bowl")
+  expect named_in(first, select) == "Choose a bowl" and first.is_disabled("Pour")
+  first.press_in("Name the third bowl", "enter")
+  expect bowls(second) == ["Raised on teapots", "Your bowl", "New bowl 2"]
+
+  first.type(select, "New bowl 2")
+  expect first.count(css("option")) == 6
+  first.click("Pour")
+  parents = if select == "First bowl" {
+    "“New bowl 2” and “Raised on teapots”"
+  } else {
+    "“Your bowl” and “New bowl 2”"
+  }
+
+  expect first.is_visible("Poured from {parents}.")
+}
+
+test "the bowls that are named are the ones poured, though another tab changes the shelf" {
+  set_time_limit(120s)
+  (first, second) = (arrive(), arrive())
+  wait(1s)
+  pick_from_menu(second, "Fill a new bowl")
+  feed_tracings(second, "snail", 3)
+  first.click("Pour two together")
+  first.type("Second bowl", "New bowl")
+
+  // The chosen bowl learns another shape and gets a new name, and the one before it goes.
+  feed_tracings(second, "snail", 1)
+  rename_bowl(second, "Snails")
+  snails = names(second)
+  empty(second, "Raised on teapots")
+
+  expect named_in(first, "First bowl") == "Your bowl" and named_in(first, "Second bowl") == "Snails"
+  first.click("Pour")
+  expect first.is_visible("Poured from “Your bowl” and “Snails”.")
+  expect names(first).sorted() == snails.sorted() and snails.size == 5
 }

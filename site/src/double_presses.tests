@@ -2,7 +2,8 @@
 import test_tabs { BrowserTab, css, wait }
 import ./rules/letters { bowl_of, letters }
 import ./visitor {
-  arrive_at, ask_to_rub_out, bowls, draw, drawings, love_for, marks, names, sheet, sunken,
+  arrive, arrive_at, ask_to_rub_out, bowls, draw, drawings, feed_tracings, headline, love_for,
+  marks, names, news, sheet, sunken,
 }
 
 with test_tabs
@@ -19,6 +20,25 @@ fn arrive_with_a_line() -> BrowserTab {
   tab.set_reduced_motion(true)
   draw(tab, [(100, 200), (800, 200)])
   tab
+}
+
+test "a double click feeds a cat once, and it can be fed again two seconds later" {
+  tab = arrive()
+  tab.click("Trace a cat")
+  tab.double_click("Feed the sea")
+  expect headline(tab).starts_with("A copy in") and news(tab) == ""
+  wait(2s)
+  tab.click("Feed it again")
+  expect news(tab).starts_with("It has met this very drawing before")
+}
+
+test "a double click on the third snail teaches one shape, which the news names" {
+  tab = arrive()
+  feed_tracings(tab, "snail", 2)
+  tab.click("Trace a snail")
+  tab.double_click("Feed the sea")
+  expect names(tab).size == 4
+  expect news(tab).starts_with("It has learned a new shape, {names(tab)[3]}.")
 }
 
 type Way = double_click | two_clicks | two_taps | two_keys

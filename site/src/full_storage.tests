@@ -1,12 +1,13 @@
-// What becomes of saved work when another tab has an older copy of the bowl.
+// What becomes of a change that can't be saved yet, whatever another tab does while it waits.
 import json
-import test_tabs { BrowserTab, css, wait }
+import test_tabs { BrowserTab, css, open_blank_tab, wait }
 import ./rules/bowl { Bowl }
 import ./rules/letters { bowl_of, letters }
 import ./rules/samples { at, memory_of }
 import ./visitor {
   arrive, arrive_at, bottle_open_bowl, bowls, choose_for, drawings, feed_stroke, feed_tracings,
-  headline, leave_for, marks, names, news, open_bowl, rename_bowl, rub_out, save_elsewhere, sunken,
+  headline, leave_for, marks, names, news, open_bowl, rename_bowl, rub_out, rubbed_out,
+  save_elsewhere, sunken,
 }
 
 with test_tabs
@@ -15,6 +16,21 @@ const unsaved = "Your changes couldn't be saved on this device."
 
 const lost =
   "Your unsaved changes to “Your bowl” were lost, because another tab changed that bowl first."
+
+test "with storage full, the sea still copies, and the page says that it couldn't save" {
+  tab = arrive()
+  tab.set_storage_full(true)
+  feed_tracings(tab, "fish", 1)
+  expect headline(tab).starts_with("A copy in") and tab.screen().contains("save")
+}
+
+test "a first visit works even if nothing can be saved" {
+  tab = open_blank_tab()
+  tab.set_storage_full(true)
+  tab.visit("/")
+  feed_tracings(tab, "fish", 1)
+  expect headline(tab).starts_with("A copy in")
+}
 
 test "a tab that looked at a bowl, or fed it, while storage was full undoes nothing later" {
   set_time_limit(180s)
@@ -136,21 +152,6 @@ test "saved work always stands, and a change that had to wait is saved, or is sa
   }
 }
 
-// However briefly a look held an old copy, writing that could undo another tab's save.
-test "looking at a bowl never writes it, and its dreams are kept all the same" {
-  set_time_limit(120s)
-  bowl = bowl_of(letters("A B"), visited_at: Clock.now())
-  tab = arrive_at(bowl)
-  tab.set_reduced_motion(true)
-  leave_for(tab, 25m)
-  expect news(tab) == "While it was left alone, it had 2 dreams."
-  dreams = json.decode<Bowl>(bottle_open_bowl(tab)).dreams
-  for name in ["Your bowl", "Letters"] { tab.click(name) }
-  tab.reload()
-  expect json.decode<Bowl>(bottle_open_bowl(tab)).dreams == dreams and dreams.size == 2
-  expect tab.stored_file("bowls/shared")?.text() == json.encode(bowl)
-}
-
 test "a change that's waiting can be tried again, and the browser asks before it's left behind" {
   set_time_limit(120s)
   tab = arrive()
@@ -198,9 +199,23 @@ test "a change that's lost with its bowl leaves no news, even of the next bowl's
   expect headline(tab).starts_with("It dreamed of a") and news(tab) == ""
 }
 
-test "a bowl whose last visit is dated in the future dreams from when it's opened" {
+test "the news doesn't say that a drawing is rubbed out while it's still in the saved bowl" {
   set_time_limit(120s)
-  tab = arrive_at(bowl_of([], visited_at: Clock.now() + 1000h))
-  leave_for(tab, 11m, pause: 0s)
-  expect news(tab) == "While it was left alone, it had 1 dream."
+  tab = arrive()
+  wait(1s)
+  feed_tracings(tab, "cat", 2)
+  tab.set_storage_full(true)
+  rub_out(tab, 1)
+  expect news(tab) == "That couldn't be saved, so the drawing may be back after a reload."
+
+  // Any later save takes the change along.
+  tab.set_storage_full(false)
+  is_saved_later = each(true, false)
+  if is_saved_later {
+    rename_bowl(tab, "Puddle")
+    expect news(tab) == rubbed_out
+  }
+
+  tab.reload()
+  expect drawings(tab).size == if is_saved_later { 1 } else { 2 }
 }
