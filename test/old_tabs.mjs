@@ -21,10 +21,13 @@ const server = createServer((request, response) => {
 await once(server, "listening")
 const home = `http://127.0.0.1:${server.address().port}/`
 
+// Chromium won't start as root unless its sandbox is off. Anyone else keeps the sandbox.
+const sandboxFlags = process.getuid?.() === 0 ? ["--no-sandbox"] : []
+
 const profile = mkdtempSync(join(tmpdir(), "old-tabs-"))
 const chromium = spawn(
   CHROME_PATH ?? CHROME ?? "chromium",
-  ["--headless", "--no-sandbox", "--remote-debugging-pipe", "--force-prefers-reduced-motion", `--user-data-dir=${profile}`],
+  ["--headless", ...sandboxFlags, "--remote-debugging-pipe", "--force-prefers-reduced-motion", `--user-data-dir=${profile}`],
   { stdio: ["ignore", "ignore", "ignore", "pipe", "pipe"], timeout: 300_000 },
 )
 
