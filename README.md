@@ -1,314 +1,269 @@
 # A Bowl of Living Sea
 
-A small ocean that raises a foamy copy of whatever you draw, out of the few shapes it knows. It's
-born with a line, a bend and a ring. A piece that turns up in three different drawings becomes a new
-shape, so a sea that's raised on teapots gives everyone handles.
+This web page is a toy in which you keep a small ocean. You feed it drawings, and it raises a foamy
+copy of each one out of the few shapes that it knows. It learns the pieces that you keep drawing, so
+a sea that's raised on teapots gives everyone handles. It dreams while you're away, and you can pour
+two bowls together to start a third. Your bowls stay in your browser, and nothing is sent anywhere.
 
-    stet run --watch    # serves it at http://127.0.0.1:8080
-    stet release        # writes the site to site/dist
+## Running it
 
-It's written in Stet, whose pages are experimental, and has been tried only in Chromium. It needs
-Node 22.15 or later to run from here, and its tests need Chromium too.
+You need Stet, and Node 22.15 or later. Run this here, and open http://127.0.0.1:8080.
 
-## Using it
+    stet run --watch
 
-- **Draw** on the sheet, or trace a stencil, and press **Feed the sea**. The caption says which
-  shapes the copy is made of, and how much of the drawing each explains.
+`stet release` writes the site to site/dist. `stet prove` checks the proofs, and `stet test
+--scripts` runs the tests, which need Chromium. Stet's pages are experimental, and this one has been
+tried only in Chromium.
+
+## Teaching it a shape
+
+1. Open the **⋯** menu, and choose **Fill a new bowl**. The new sea knows three shapes.
+2. Under **Or trace something**, press the teapot, and then press **Feed the sea**. A copy rises,
+   and the caption says which shapes it's made of and how much of the drawing each explains. Some of
+   its pieces appear under **Stirring in the water**, marked "seen 1 of 3".
+3. Press the teapot and **Feed the sea** twice more. Trace it afresh each time, since the sea learns
+   only from different drawings.
+4. The caption now says "It has learned a new shape", and gives it a name, which varies. Press **See
+   where it came from** to see your three teapots, with the pot and its handle marked in each.
+
+You can teach it your own drawings in the same way. The notes beside the bowl have four tabs.
+
 - **Shapes** has the vocabulary, and up to four pieces of the latest drawing that aren't learned
-  yet. Point at a shape, or tab to it, to find it in the foam. Click it to see the drawings that
-  taught it, to rename it, to **Keep it safe** or to **Let it go**.
-- **Drawings** copies an old drawing again, with what the sea knows today. **Rub it out** takes the
-  one that's picked out of the bowl for good, so that it isn't in the next bottle. It asks first.
-- **Dreams** has what it dreamed while you were away.
-- **The deep** has the last nine shapes to sink. Click one to see its drawings, or to **Bring it
-  back**.
-- **Pour two together** starts a third bowl. A first visit has a bowl that was raised on teapots, to
-  try this with.
-- The **⋯** menu fills, renames and empties bowls, and saves one as a file to swap with a friend.
+  yet. Point at a shape, or tab to it, to find it in the foam. Click it to see its drawings, to
+  rename it, to **Keep it safe** or to **Let it go**.
+- **Drawings** copies an old drawing again with today's shapes, or lets you **Rub it out**.
+- **Dreams** has what the sea dreamed while you were away.
+- **The deep** has the shapes that have sunk. Click one to see its drawings or to **Bring it back**.
 
-Bowls are kept in the browser, and nothing is sent anywhere. A bowl's marks and its deep are saved
-and bottled with it, and an older bowl or bottle opens with neither. A bottle with more than four
-kept shapes, or more than nine in the deep, is refused as damaged.
+To try **Pour two together**, use "Raised on teapots", which a first visit puts on the shelf. The
+**⋯** menu also renames and empties bowls, and saves one as a *bottle*, a file to swap with a
+friend.
 
-## The rules that it keeps
+## What's proved, and what's only tested
 
-Below, distances are on a sheet that's 1000 wide, and ink is counted in *specks*, which the pen lays
-12 apart. A shape's *love* is a running average of how much of each drawing it explains.
+The claims in the code give each of these exactly.
 
-**What's been saved is never undone by a tab with an older copy of the bowl.** Looking at a bowl
-doesn't write it, since visits and their dreams are saved apart from it. A real change is written
-only over the copy that it was made from. One that can't be saved waits, and is tried every five
-seconds. If another tab changes or empties that bowl meanwhile, the saved work stands, the waiting
-change is dropped, and the page says so. Two real changes within a second may still race.
+- **Copies.** A copy and its foam are built only from the vocabulary's shapes. Each piece is the
+  best on offer, and is credited only with new ink that it passes near. Picking out a stroke's
+  parts, fitting shapes to them, and crediting a piece with all of its ink are only tested.
+- **Learning.** A feeding teaches a shape exactly when a new piece recurs and doesn't blend into a
+  known one. The new shape keeps the three drawings that taught it, its outline is the mean of their
+  pieces, and open pieces never teach a closed shape. What looks alike, what counts as closed, which
+  parts and pairs count as new, and that the mean runs close to its pieces are only tested.
+- **The vocabulary and the deep.** Their limits always hold, and a kept shape never leaves. Love
+  moves by its rule, the right shape sinks, and none leaves the deep unreported. Keeping, letting go
+  and bringing back change only what their rules say, and are refused only for the reasons given
+  below. A shape gets a name of its own. A newly learned shape's love and the names of bowls are
+  only tested.
+- **Rubbing out.** The drawing is then nowhere in the bowl, nothing else changes, and only feeding
+  it puts it back. It's refused only for a drawing that taught one of the bowl's shapes, or has
+  gone. The bottle's file is only tested.
+- **Pouring.** Every learned shape of each parent is in the third bowl or its deep, or else one is
+  that looks like it and like no other shape of that parent. Kept shapes find room, and the marks
+  and remembered drawings follow their rules. Taking turns, which look-alike gives way, and the
+  deep's order and lack of repeats are only tested.
+- **Dreams.** A bowl that's woken has the right number, and only a visit restarts its clock. That
+  visits which are saved apart give the same dreams, and that the page wakes it, are only tested.
+- **Saving and asking.** One function writes bowls, and only after reading the file again. What
+  needs a yes is done only after one. Both proofs rest on Stet's experimental model of a page.
+  What's done with the file that was read, and that the yes was to the right question, are only
+  tested.
 
-- *Proved:* one function writes bowls, and only after it has read that bowl's file again. That rests
-  on Stet's experimental model of a page. The other proofs are about the copy that a tab has.
-- *Only tested:* what it does with what it read, and all the rest, with full storage, Back, a frozen
-  tab, and two tabs at once.
+The proofs are about calls that return, so they don't rule out a panic. They're about one tab's copy
+of a bowl, and take distances and means as floating point works them out. Everything else is only
+tested, including the pen, double presses, full storage, other tabs, and all that the page shows.
 
-**Every copy is built solely from that bowl's shapes, chosen by how much of the drawing they
-explain.** A piece is only a place in the vocabulary and a pose, which can move, turn, resize or
-mirror a shape but can't bend it. The sea lays each shape along stretches of the drawing, and keeps
-taking the placement that explains the most ink that's left. Ties go to the better-loved shape.
+## The rules
 
-- *Proved, of the choice:* every piece names a shape in the vocabulary that it was sculpted from.
-  Each piece explains as much new ink as it says, no worthwhile placement on offer would have
-  explained more, and one of a better-loved shape would have explained less. One is worthwhile if
-  more than half of it, and at least three specks, is new ink. The copy stops only at 14 pieces, or
-  when no worthwhile placement is left.
-- *Proved, of the offers:* every shape is tried on each whole stroke, and on each other part that
-  the sea picks out, though a pair of strokes only takes a shape that has two curves. Every fit that
-  the sea measures as close is offered.
-- *Proved, of the ink:* a piece is credited only with specks that are within 22 of its posed shape.
-  No speck is counted twice, so a copy never explains more ink than the drawing has.
-- *Proved, of the foam:* the figure that's raised for a piece is its shape, with every point moved
-  by the piece's pose. The sculpture has a strand along each curve of those figures and no others,
-  and is stood over the bowl all in one piece. The same holds for a dream.
-- *Only tested:* which parts of a stroke are picked out, finding the pose that fits and measuring
-  how close it is, a piece's length, and that a piece is credited with all the ink that it runs
-  along, within about 40°. So are the caption's percentages, where the sculpture stands, that the
-  bubbles settle on their strands, and that the page paints the open bowl's copy.
+Distances are on a sheet that's 1000 wide. Ink is counted in *specks*, which the pen lays 12 apart.
 
-**The vocabulary never has more than 12 shapes.** The first three are never forgotten. Once it's
-full, a new shape takes the place of the least loved learned shape that isn't kept, or of the first
-listed among equals. That one's card says "next to go", though a feeding moves love first, and so
-may take another.
+### Drawing and feeding
 
-- *Proved:* the limit, for every bowl, however it was fed or poured, and that its first three shapes
-  are the Reed, the Swell and the Bubble that it was born with. A feeding adds at most one shape,
-  under a name that isn't in use, and forgets one only if the vocabulary is full. Each feeding first
-  moves every learned shape's love an eighth of the way to the share of the drawing that it
-  explains. The shape that goes is then the least loved of the older learned ones that aren't kept,
-  or the first of equals, and just the dreams that had it fade. The next to go is picked by the same
-  rule, and only in a full bowl.
-- *Checked whenever a bowl is read* from storage or a file: the limit.
-- *Only tested:* that the first three are a line, a bend and a ring, a new shape's first love, and
-  that the mark is on the right card.
-
-**A shape never leaves its bowl while it's kept, and no bowl keeps more than four.** A kept shape's
-love moves like any other's, and it gets no favor in copies or dreams. The first three can't be kept
-or let go.
-
-- *Proved:* no action on a bowl, short of emptying it, takes out a kept shape or keeps a fifth.
-  Keeping is refused only for a fifth shape, and changes nothing but that shape's mark. A feeding
-  moves a kept shape's love by the usual rule, and copies and dreams can't tell that it's kept.
-- *Checked whenever a bowl is read:* the limit.
-- *Only tested:* that the page offers neither choice for the first three.
-
-**A shape that's forgotten or let go sinks to the deep, and nothing is built from it there.** The
-deep has the last nine, newest first, and a tenth pushes the oldest out for good. Letting go asks
-first if it would do that. A feeding doesn't ask, but its news names the shape that's lost. A sunken
-shape's dreams fade for good. Every other dream looks as it did, and every other shape keeps its
-color.
-
-- *Proved:* the limit and the order, and that a shape sinks with its name and its three drawings.
-  The vocabulary is made of the first three shapes and the learned ones alone. Letting go takes out
-  just that shape. It's refused only if the shape is kept, or if it would push another out of the
-  deep and that loss hasn't been agreed to. The other shapes keep their love, marks and colors. Just
-  the dreams that had it fade, and the rest have the same form, shapes and colors. A feeding reports
-  the shape that it pushes out of the deep, by name, and reports no other as lost.
-- *Checked whenever a bowl is read:* the limit, and that each sunken shape has three drawings.
-- *Only tested:* that the question or the news names the shape that's lost, that the page paints
-  each shape in its color, and that it acts on the shape that was chosen, even while another tab
-  moves shapes.
-
-**A shape that's brought back has the same three drawings that taught it.** It's unkept, and has a
-new shape's love. In a full bowl it swaps with the next to go, and nothing is lost from the deep.
-It's refused if the sea knows a shape that looks like it. Keeping, letting go and bringing back
-aren't feedings.
-
-- *Proved:* all of that, and that it's refused for no other reason. Keeping, letting go and bringing
-  back don't change the love of the shapes that stay, the drawings that the sea remembers, or how
-  many dreams it will have had when it next wakes.
-- *Only tested:* what looks alike, and that the page names the shape that will sink, or the one
-  that's in the way.
-
-**A piece that keeps recurring is learned.**
-
-- *Proved:* a feeding teaches a shape exactly when a new piece of that drawing is also found in two
-  other drawings among the last 24, and the three don't blend into a shape that the sea knows. A
-  piece that resembles a known shape isn't a sighting. Every whole stroke of 12 specks or more that
-  resembles no shape is a new piece, unless the drawing has 32 pieces to attend to.
-- *Proved, of pairs:* the sea attends to any two strokes that come within 30 of each other, wherever
-  they meet, if the shorter has 12 specks and is at least a fifth of the longer. That's unless the
-  drawing has ten pairs, or 32 pieces, to attend to.
-- *Only tested:* that the tests of likeness agree with the eye, and that a pair is the same piece
-  however its strokes were drawn. So is which parts of strokes and which pairs count as new, and
-  that strokes which don't touch aren't a pair.
-
-**Each learned shape can be traced to the drawings that taught it.** A shape has no outline of its
-own. It keeps three drawings with a piece marked in each, and its outline is worked out from those.
-
-- *Proved, of the drawings:* a new shape's drawings are the one that was just fed and two that the
-  bowl remembered, and the pieces marked in those two pass the sea's test of likeness with the
-  first. Feeding, dreaming and renaming never change another shape's drawings. Every learned shape
-  in a poured bowl has the same drawings as a shape in one of its parents.
-- *Proved, of the outline:* a newly learned shape's is the mean of all three marked pieces, point by
-  point, once two of them have been posed over the first. None is left out. Each point of a piece
-  lies on its marked ink, or on the line that closes its loop.
-- *Checked whenever a shape is made or read:* its three drawings are different, and each marked
-  piece lies within its drawing. Nothing checks that a file from a friend tells the truth about who
-  drew what, or that its three pieces are alike.
-- *Only tested:* that a piece's points are spread along all of it, and that the pieces are posed and
-  their points paired so that the mean runs close to each.
-
-**A drawing that's rubbed out is nowhere in its bowl, or in a bottle made from it, until it's fed
-again.** Only the one that was picked goes, and only after a yes. The others keep their order and
-dates, and no older one returns. It's no longer a sighting, and feeding it later is a first meeting.
-If its copy was on show, the latest drawing that's left is copied, or the sea daydreams. Rubbing out
-isn't a feeding, and leaves the sheet, other bowls and older bottles alone.
-
-- *Proved:* the drawing is then neither among those that the bowl remembers, nor among those that
-  taught its shapes or its sunken ones. Nothing but feeding that very drawing puts it back, and a
-  poured bowl has no drawing that its parents lack. The others keep their order and dates, and
-  nothing else in the bowl changes, such as love or the dreams that it's owed.
-- *Only tested:* that a yes means the drawing and the bowl that were picked, even while another tab
-  changes them, and that the news waits for the save. So are the bottle's file, what's stirring,
-  what's on show, and that the sheet and other bowls are left alone.
-
-**A drawing can't be rubbed out while a shape that it taught is in the bowl,** even in the deep. To
-give such a bowl away without it, let those shapes go, pour the bowl with a new one, which leaves
-the deep behind, and rub the drawing out of the third.
-
-- *Proved:* rubbing out is refused just for such a drawing, or for one that the bowl doesn't
-  remember, and a refusal changes nothing.
-- *Only tested:* that the page names those shapes.
-
-**A poured bowl inherits from both its parents.** They take turns, and each gives its kept shapes
-and then its others, best loved first. A shape that both know counts as kept if either kept it, and
-the four best loved of those that count stay kept. Shapes that find no room start the new bowl's
-deep, best loved first. The parents' deeps aren't poured.
-
-**Pouring never makes one shape out of two that one bowl learned apart.** A shape gives way to its
-look-alikes in the other bowl, unless one of them also looks like another shape in its own. If two
-would give way to each other, the one that's given first stays. So a box in between gives way to a
-square and a flat box, and hands them its mark if it was kept. In any worse tangle the look-alikes
-all stay, side by side, with their own marks. The very same shape is never there twice.
-
-- *Proved, of the shapes:* every learned shape of both parents is in the new bowl or its deep, or
-  else one is that looks like it and like no other shape of that parent. It's in the deep only if
-  the new bowl is full, and never if it was kept, or is among the first four that its parent gives,
-  apart from any that tie with the fifth. But even a kept shape may give way to a look-alike with
-  other drawings. Each shape has the love that it had in its parent. The vocabulary has no shape
-  twice, and never both of two that look only like each other.
-- *Proved, of the drawings:* it remembers every drawing that either parent does, unless it has 24,
-  and always each parent's latest twelve. None is there twice.
-- *Proved, of the marks and the deep:* just the shapes that count as kept are marked, or else the
-  four best loved of them, with ties to the first listed. Each shape that found no room is in the
-  deep, or one like it is, and every shape there has the drawings of one that a parent knows.
-- *Only tested:* what looks alike, which shape gives way and that none does in a tangle, that the
-  parents take turns, the deep's order, and that it repeats no shape. So is that the page pours the
-  two bowls that it names, even while another tab changes the shelf. If a chosen bowl is emptied,
-  the page asks for another, and pours nothing until one is picked.
-
-**A piece that was drawn open is learned open and whole,** whichever way the pen went. One rule says
-what counts as closed: each end of the piece comes back to the fifth of it at the other end, leaving
-a gap that's less than a third of the loop's width, seen from any side, with no coil running through
-it. So a ring may stop about a tenth of a turn short, or run about a third of a turn past its start,
-and a U is open however tall it is. The rule can't know what was meant: a C or a horseshoe whose
-mouth is under that third is closed, and a careless loop with a wider gap is left open.
-
-- *Proved:* three pieces that count as open never teach a closed shape.
-- *Only tested:* the rule itself, that an open shape runs from one end of its pieces to the other,
-  and that the shapes in older bowls and bottles follow the rule too.
-
-**A name that's in use gets a number,** as in "Reed 2". Names that were saved twice by an older
-version stay until they're renamed.
-
-- *Proved:* a shape that's learned, poured, renamed or brought back has a name that no other in its
-  vocabulary has. Names in the deep don't count as in use.
-- *Only tested:* the same for the bowls on the shelf.
-
-**A sea dreams once for each ten minutes that it's left alone,** up to four times. Opening it,
-feeding it or coming back to its tab wakes it, and starts the ten minutes afresh.
-
-- *Proved:* how many dreams it has when it's woken, and that nothing but a visit restarts its clock.
-- *Only tested:* that the page wakes it, and does so before a feeding, so that no dream is lost. So
-  is that visits which were saved apart from the bowl give it just the dreams that waking would.
-
-**A double click or tap feeds once.** **Feed it again** ignores the second half of a double click,
-and any other press within half a second of feeding that drawing to that bowl. A different drawing
-or bowl is never ignored. In that half second, a second tap on the same spot leaves no ink, should
-the sheet have scrolled under it. A double click also keeps a shape, or stops keeping it, just once.
-All of this is only tested.
-
-**The page asks first** before it empties a bowl, rubs out a drawing, or lets a shape go that would
-push another out of the deep.
-
-- *Proved:* the page's function for each of those does it only after a yes. That rests on Stet's
-  experimental model of a page.
-- *Only tested:* that the yes was to the right question, about the right bowl, drawing or shape.
-
-The proofs are about calls that return, and don't rule out a panic. Distances and means are as
-floating point works them out. The rest is tested: the pen, what dreams look like, and what the
-page and its canvas show.
-
-## Where the brief was silent
-
-- A piece may overhang the drawing by less than half its length. That's where the handles come from.
-- A shape is a stroke, a part of one between corners, or two strokes that touch or cross. A stroke
-  that's in a known pair starts no other, so a pot that has its handle isn't learned with its spout.
-- A stroke's outline has 32 points, so a long one loses some detail. The sharpest tips of a zigzag
-  are blunted, and a spiral of five turns has corners.
-- An older bowl may have taken a wide gap for a closed loop. If that piece no longer lines up with
-  the shape's newest, it's left out of the outline, and is still shown among the shape's drawings.
-- The sea remembers its last 24 drawings. The very same drawing counts once as a sighting, however
-  often it's fed. Each **Feed it again** still moves love, and can teach a shape that was already
-  ripe, since a feeding teaches only one.
-- A drawing has at most 40 strokes, and about eleven sheet-widths of ink. In a crowded one, the sea
-  looks for new shapes among only the 32 largest pieces, of which up to ten are pairs.
-- It dreams once for each ten minutes since it was last fed or opened, up to four times, and keeps
-  eight dreams. Daydreams aren't kept, and the one on show is dreamed afresh if the vocabulary
-  changes.
-- When a shape is let go, the later ones move up the list. One that's learned or brought back is
-  listed last, in the color that was last freed, or else takes the place and color of the one that
-  sinks for it. A sunken shape has no color, and can't be renamed.
-- A shape can't come back if it looks like any that the sea knows, even the next to go or one of the
-  first three. It needs no number if its name belongs to the shape that it swaps with.
-- Pouring leaves both parents as they were. A shape that both know is inherited once, with the name,
-  love and drawings of whichever gives it first. One that gives way to several gives its turn to the
-  first of them. Shapes that are loved alike sink in the order that they were given.
-- A visit that can't be saved gets no warning, and the sea is then still owed its dreams.
-- If another tab sinks a shape or brings it back, that shape's dialog and news close. If it changes
-  which shape a yes would lose, the page asks again.
+- A drawing has at most 40 strokes, and about eleven sheet-widths of ink.
+- The sea remembers its last 24 drawings. The very same drawing counts once, however often it's fed,
+  though each **Feed it again** still moves love and can teach a shape that was already ripe.
+- A double click or tap feeds once, and keeps or stops keeping a shape once. **Feed it again** also
+  ignores any press within half a second of feeding that drawing to that bowl, but never a different
+  drawing or bowl. In that half second, a second tap on the same spot leaves no ink, should the
+  sheet have scrolled under it.
 - The sheet is never too tall to show with its buttons. On a phone that's held sideways, the bowl is
   beside it.
-- The drawing that's picked is the one whose copy is on show. A bowl that was never fed also says
-  that it remembers no drawings.
-- The news says that a drawing is rubbed out only once that's saved, and warns if it can't be. The
-  news goes if the drawing comes back, by another tab's feeding or its save at the same instant.
-- A yes rubs nothing out if the drawing has gone or taught a shape meanwhile, and the page says so.
-  If another tab empties the bowl, the question goes.
-- Every tab stops showing the copy of a drawing that's rubbed out. It does the same for one that
-  another tab has pushed out of the last 24, since it can't always tell which happened.
+
+### Copies
+
+- A copy is built solely from its bowl's shapes, and its foam runs along those and nothing else, as
+  a dream's does. A piece can move, turn, resize or mirror a shape, but can't bend it.
+- Every shape is tried on each whole stroke and on each other part that the sea picks out, and every
+  close fit is on offer. A pair of strokes only takes a shape that has two curves.
+- The sea keeps taking the offer that explains the most ink that's left, with ties to the
+  better-loved shape. A piece explains the specks that are within 22 of it and run within about 40°
+  of it, and no speck is counted twice.
+- At least three specks of a piece, and more than half of it, must be new ink. The rest may overhang
+  the drawing, which is where the handles come from. A copy stops at 14 pieces, or when no such
+  offer is left.
+
+### Learning
+
+- A feeding teaches a shape when a new piece of its drawing has two more *sightings*, in other
+  drawings that the sea remembers, unless the three blend into a shape that it knows. It teaches at
+  most one. A piece that resembles a known shape isn't new, and isn't a sighting.
+- A piece is a stroke, a part of one between corners, or a pair of strokes that touch or cross,
+  however they were drawn. Any whole stroke of 12 specks or more counts. So do any two that come
+  within 30 of each other, if the shorter has 12 specks and is at least a fifth of the longer. In a
+  crowded drawing, only the 32 largest pieces count, of which up to ten are pairs.
+- A stroke that's in a known pair starts no other, so a pot that has its handle isn't learned again
+  with its spout.
+- A shape has no outline of its own. It always keeps its three drawings, with a piece marked in
+  each, and its outline is the mean of those pieces. If an older bowl took a wide gap for a closed
+  loop, and that piece no longer lines up with the newest, it's shown but left out of the outline.
+- A piece that was drawn open is learned open and whole, whichever way the pen went, in older bowls
+  too. It's closed if each end comes back to the fifth of it at the other end, leaving a gap that's
+  less than a third of the loop's width from any side, with no coil running through it. So a ring
+  may stop about a tenth of a turn short, or run about a third of a turn past its start, and a U is
+  open however tall it is.
+
+### The vocabulary
+
+- It has at most 12 shapes. The first three are the Reed, the Swell and the Bubble, which are a
+  line, a bend and a ring. They're never forgotten, and can't be kept or let go.
+- Each feeding first moves every learned shape's *love* an eighth of the way to the share of the
+  drawing that it explains. A new shape's love is 30 out of 100.
+- In a full bowl, a new shape takes the place and color of the least loved learned shape that isn't
+  kept, or of the first listed among equals. That one's card says "next to go", though a feeding
+  moves love first and so may take another. Otherwise a new shape is listed last, in the color last
+  freed.
+- A bowl can keep four shapes safe, and a kept shape never leaves it or can be let go. Its love
+  moves like any other's, and it gets no favor in copies or dreams.
+- A shape or a bowl whose name is in use gets a number, as in "Reed 2". Names in the deep aren't in
+  use, and names that an older version saved twice stay until they're renamed. A name that's typed
+  is trimmed, and a blank one isn't used.
+
+### The deep
+
+- A shape that's forgotten or let go sinks to the deep with its name and its drawings. It has no
+  color there, can't be renamed, and nothing is built from it. Its dreams fade for good. The other
+  shapes and dreams look as they did, though the shapes after one that's let go move up the list.
+- The deep has the last nine, newest first, and a tenth pushes the oldest out for good. If a feeding
+  does that, its news names the shape that's lost.
+- A shape that's brought back joins the vocabulary as a new one does, unkept and with the same three
+  drawings. In a full bowl it swaps with the next to go, whose name is then free, and nothing is
+  lost from the deep. It's refused if it looks like any shape that the sea knows, even the next to
+  go or one of the first three, and the page names that shape.
+- Keeping, letting go, bringing back and rubbing out aren't feedings or visits. They change no other
+  shape's love, no other drawing, and none of the dreams that the sea is owed.
+
+### Dreams
+
+- A sea dreams once for each ten minutes that it's left alone, up to four times, and keeps eight
+  dreams. They turn up at its next visit, and not while the page sits on the screen. Opening it,
+  feeding it or coming back to its tab is a visit, and starts the ten minutes afresh.
+- Daydreams aren't kept, and the one on show is dreamed afresh if the vocabulary changes.
+
+### Rubbing out
+
+- It takes the picked drawing, which is the one whose copy is on show, out of the bowl and its later
+  bottles until it's fed again. The drawing is no longer a sighting, so that feeding would be a
+  first meeting. The others keep their order and dates, and no older one returns. The sheet, other
+  bowls and older bottles are left alone.
+- Every tab that showed its copy then copies the latest drawing that's left, or daydreams. A bowl
+  with none left says that it remembers no drawings, as does one that was never fed.
+- It's refused while a shape that the drawing taught is in the bowl, even in the deep, and the page
+  names those shapes. To give such a bowl away without the drawing, let them go, pour the bowl with
+  a new one, and rub the drawing out of the third.
+- The news says that it's rubbed out only once that's saved, and warns if it can't be.
+
+### Pouring
+
+- The parents stay as they were. They take turns, and each gives its kept shapes and then its
+  others, best loved first. Each shape comes with its love and its drawings.
+- Pouring never makes one shape out of two that one bowl learned apart. A shape, even a kept one,
+  gives way to its look-alikes in the other bowl, unless one of them also looks like another shape
+  in its own. If two would give way to each other, the one that's given first stays, with its name,
+  love and drawings. One that gives way to several gives its turn to the first of them. So a box in
+  between gives way to a square and a flat box, and in any worse tangle they all stay, with their
+  own marks. The very same shape is never there twice.
+- A shape counts as kept if either parent kept it, or kept one that gave way to it. The four best
+  loved of those stay kept, with ties to the first listed.
+- Shapes that find no room start the third bowl's deep, best loved first and then in the order that
+  they were given. There's always room for a kept shape and for each parent's first four, or for one
+  that they give way to. The parents' deeps aren't poured.
+- The third bowl remembers each of its parents' drawings once, up to 24, and always has the latest
+  twelve of each.
+
+### Asking first
+
+The page asks before it empties a bowl, rubs out a drawing, or lets a shape go that would push
+another out of the deep, which it names. A yes is only for what was asked about. If another tab
+changes which shape would be lost, the page asks again. If the drawing has gone or taught a shape
+meanwhile, it rubs nothing out and says so, and if its bowl is emptied, the question goes.
+
+### Saving and bottles
+
+- Saved work is never undone by a tab with an older copy of the bowl. Looking at a bowl never writes
+  it, since visits and their dreams are saved apart, and a change is written only over the copy that
+  it was made from.
+- A change that can't be saved waits, and is tried every five seconds. If another tab changes or
+  empties that bowl meanwhile, the change is dropped and the page says so. A visit that can't be
+  saved gets no warning, and the sea is still owed its dreams.
+- A bowl's marks and its deep are saved and bottled with it. An older bowl or bottle opens with
+  neither.
+- A bowl is checked whenever it's read. It's damaged if it has too many shapes, kept shapes or
+  sunken ones, or if a shape lacks three different drawings with a piece that lies within each. A
+  damaged bottle is refused, and so is one of over 4,000,000 bytes. A damaged saved bowl is reported
+  and left as it is.
+
+### Other tabs
+
+- A shape's dialog and news stay with it if another tab moves it, and close if that tab sinks it or
+  brings it back. The news of a rubbing out goes if another tab's feeding or save brings the drawing
+  back.
+- A copy also stops showing if another tab pushes its drawing out of the last 24, since this tab
+  can't always tell that from a rubbing out.
+- The page pours the two bowls that it names, however the shelf changes. If one is emptied, it asks
+  for another, and pours nothing until that's picked.
 
 ## Limits
 
-- An unfed sketch doesn't outlast a reload. Only what's been fed is saved.
-- Dreams don't appear while the page sits on the screen. They turn up when the bowl is next opened
-  or fed, or its tab is come back to.
+- An unfed sketch doesn't outlast a reload.
 - A pentagon or a hexagon isn't learned. The sea takes each for a Bubble, and patches its copy with
   other pieces. A stricter eye would learn careless rings too.
-- A spring of eight coils, or a zigzag of eight teeth, is learned so roughly that its copy still
-  takes six pieces or more, since an outline has only 32 points.
+- An outline has only 32 points, so a long stroke loses detail. A zigzag's sharpest tips are
+  blunted, a spiral of five turns has corners, and the copy of a spring of eight coils or a zigzag
+  of eight teeth still takes six pieces or more once it's learned.
+- The sea can't know what was meant. A C or a horseshoe with a narrow mouth is closed, and a
+  careless loop with a wide gap is left open.
+- A retraced line or ring may be learned as a new shape, and a tiny drawing may get no copy.
+- On a varied diet, a full bowl changes its unkept shapes quickly.
 - Rubbing out takes just one drawing. Another that has some of the same strokes, as when more was
   added to the sheet after an Undo, has to be rubbed out too.
-- On a varied diet, a full bowl changes its unkept shapes quickly.
 - A bottle holds the drawings that taught its shapes, even those that Drawings no longer lists, and
-  the names that the bowl had then.
-- A retraced line or ring may be learned as a new shape, and a tiny drawing may get no copy.
-- A first visit in two windows at once may fill the shelf twice.
+  the names that the bowl had then. Nothing checks that a friend's bottle tells the truth about who
+  drew what, or that a shape's three pieces are alike.
+- Two tabs' changes within a second may still race, and a first visit in two windows at once may
+  fill the shelf twice.
 - A phone's shelf cuts long names short.
 - The keyboard can't draw. It can trace stencils, and do all the rest.
 
 ## The code
 
-In site/src, rules/ has the sea itself, with no vars or views. Start at rules/bowl.stet. state/ has
-what the page knows, scene/ paints the canvas, and views/ has the markup. The page tests are beside
-app.stet. test/old_tabs.mjs tries Back and frozen tabs in Chromium, under `stet test --scripts`.
+It's all in site/src.
 
-It uses Stet's look, dialogs, menus, tabs, tooltips, shortcuts, icons, relative times, undo and file
-button. It uses toasts only for trouble with saving, since news belongs in the caption, beside the
-foam that it's about. It leaves out `storage.records`, which saves a change that has waited over
-whatever is there by then. It leaves out the upload queue, since a bottle is read on the spot and
-never sent.
+- **rules/** has the sea itself, with no vars or views. Start at bowl.stet, whose parts in bowl/
+  each have one subject. mixing.stet has the rule for pouring, with its specs and lemmas in mixing/.
+- **state/** has what the page knows. `storeroom` saves the bowls, `shelf` has the open one, and
+  `desk` has the sheet. `stage` has what's on show, `news` what has just happened, and `examined`
+  the shape whose dialog is open. `commands` has what the player does, `visiting` what happens by
+  itself, and `attention` the focus and scrolling.
+- **scene/** paints the canvas, and **views/** has the markup.
+- **The page tests** are beside app.stet, with a file for each subject and their shared steps in
+  visitor.tests. The rules' tests are in rules/, and share samples.tests and letters.tests. At the
+  project's top, test/old_tabs.mjs tries Back and frozen tabs in Chromium.
+
+Spec functions and the tests' plain models stay apart from the code that they check, however alike
+they look, so that one slip can't change both.
+
+The page uses Stet's look, dialogs, menus, tabs, tooltips, shortcuts, icons, relative times, undo
+and file button. It uses toasts only for trouble with saving, since news belongs in the caption,
+beside the foam that it's about. It leaves out `storage.records`, which saves a change that has
+waited over whatever is there by then. It leaves out the upload queue, since a bottle is read on the
+spot and never sent.

@@ -1,5 +1,8 @@
 import test_tabs { BrowserTab, css }
-import ./visitor { arrive, draw, feed_stroke, feed_tracings, gap_in, leave_for, names, sightings }
+import ./visitor {
+  arrive, draw, feed_stroke, feed_tracings, gap_in, leave_for, names, news, pick_from_menu,
+  sightings,
+}
 
 with test_tabs
 
@@ -12,6 +15,18 @@ fn feed_an_l_and_a_line(tab: BrowserTab, x: Int) {
 
 fn first_point(tab: BrowserTab, selector: Str) -> Text {
   (tab.attribute(css(selector), "points") else "").cut(' ').0
+}
+
+test "README.md's example teaches a pot with its handle" {
+  set_time_limit(120s)
+  tab = arrive()
+  pick_from_menu(tab, "Fill a new bowl")
+  feed_tracings(tab, "teapot", 1)
+  expect names(tab).size == 3 and Set.of(sightings(tab)).keys() == ["seen 1 of 3"]
+  feed_tracings(tab, "teapot", 2)
+  expect news(tab).starts_with("It has learned a new shape")
+  tab.click("See where it came from")
+  expect tab.count(css(".teachers li")) == 3 and tab.count(css(".marked polyline")) == 6
 }
 
 test "a piece is counted up to three, and then takes a place in the vocabulary" {

@@ -60,6 +60,19 @@ test "a sighting counts for as long as its drawing is among the last 24" {
   expect (bowl.feed(hook_drawing(400), noon) is not none) == (lines == 21)
 }
 
+// README.md's example rests on this, since the page picks each tracing at random.
+test "any three tracings of the teapot teach the pot with its handle" (start: u32) {
+  set_time_limit(120s)
+  var bowl = Bowl("A", noon)
+  for i in 0..3 {
+    expect (bowl.feed(traced(:teapot, Int(start) * 3 + i), noon) is not none) == (i == 2)
+  }
+
+  for lesson in bowl.learned[0].lessons {
+    expect lesson.fragment.stretches().map(stretch => stretch.stroke) == [0, 1]
+  }
+}
+
 test "a sea raised on teapots gives a visitor a handle" {
   vocabulary = raised_on([:teapot], 5).vocabulary()
   head = sculpt(vocabulary, traced(:visitor, 1))[0].offer.placement
