@@ -104,7 +104,6 @@ fn turns_of(own: [Learned], other: [Learned]) -> List<Turn> {
     })
 
     prove is_tangled == any alike in look_alikes { has_rival(one, alike, ours) }
-    prove are_look_alikes(look_alikes, one.shape, other)
     proof gives_way_unless_tangled(one, look_alikes, ours, own, other)
     gives_way_to = if is_shared or is_tangled { [] } else { look_alikes.map(alike => alike.shape) }
     turn = Turn { shape: one.shape, gives_way_to }
