@@ -11,9 +11,9 @@ You need Stet, and Node 22.15 or later. Run this here, and open http://127.0.0.1
 
     stet run --watch
 
-`stet release` writes the site to site/dist. `stet prove` checks the proofs, and `stet test
---scripts` runs the tests, which need Chromium. Stet's pages are experimental, and this one has been
-tried only in Chromium.
+`stet release` writes the site to site/dist. `stet prove` checks the proofs, and
+`stet test --scripts` runs the tests, which need Chromium. Stet's pages are experimental, and this
+one has been tried only in Chromium.
 
 ## Teaching it a shape
 
@@ -41,7 +41,7 @@ friend.
 
 ## What's proved, and what's only tested
 
-The claims in the code give each of these exactly.
+Each item begins with what's proved, which the claims in the code state exactly.
 
 - **Copies.** A copy and its foam are built only from the vocabulary's shapes. Each piece is the
   best on offer, and is credited only with new ink that it passes near. Picking out a stroke's
@@ -59,9 +59,9 @@ The claims in the code give each of these exactly.
   it puts it back. It's refused only for a drawing that taught one of the bowl's shapes, or has
   gone. The bottle's file is only tested.
 - **Pouring.** Every learned shape of each parent is in the third bowl or its deep, or else one is
-  that looks like it and like no other shape of that parent. Kept shapes find room, and the marks
-  and remembered drawings follow their rules. Taking turns, which look-alike gives way, and the
-  deep's order and lack of repeats are only tested.
+  that looks like it and like no other shape of that parent. For a kept shape, that one isn't in
+  the deep. The marks and the remembered drawings follow their rules. Taking turns, which look-alike
+  gives way, and the deep's order and lack of repeats are only tested.
 - **Dreams.** A bowl that's woken has the right number, and only a visit restarts its clock. That
   visits which are saved apart give the same dreams, and that the page wakes it, are only tested.
 - **Saving and asking.** One function writes bowls, and only after reading the file again. What
