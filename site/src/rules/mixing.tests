@@ -185,11 +185,11 @@ test "however boxes are tangled, just those that the rule names give way" (a: Bo
   var wanted = Set<Text>()
   for side, own in sets {
     other = sets[1 - side]
-    for turn, one in own {
-      twins = other.filter(twin => (twin - one).abs() <= 1)
-      is_tangled = twins.any(twin => own.count(rival => (rival - twin).abs() <= 1) > 1)
-      is_first = twins is [twin] and other.count(each => each < twin) >= turn + side
-      if twins.is_empty() or is_tangled or is_first { wanted.add(labels[side][turn]) }
+    for place, one in own {
+      look_alikes = other.filter(alike => (alike - one).abs() <= 1)
+      is_tangled = look_alikes.any(alike => own.count(rival => (rival - alike).abs() <= 1) > 1)
+      is_first = look_alikes is [alike] and other.count(each => each < alike) >= place + side
+      if look_alikes.is_empty() or is_tangled or is_first { wanted.add(labels[side][place]) }
     }
   }
 
